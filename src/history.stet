@@ -1,0 +1,56 @@
+// What happened at one apartment. Each list may be in any order.
+import json { Json }
+import time { Date, YearMonth }
+import ./money { Rent }
+
+// `through` is the last month of rent, and is none while the tenant is still there.
+pub data Tenancy is Json { tenant: Text, from: YearMonth, through: YearMonth? = none, rent: Rent }
+  where through is not some(last) or from <= last, "must not end before it begins"
+
+pub fn Tenancy.covers(self, month: YearMonth) -> Bool {
+  @from <= month and (@through is not some(last) or month <= last)
+}
+
+// `rent` is the new base rent that the landlord asks for, without any surcharge.
+pub data Notice is Json { served: Date, effective: YearMonth, rent: Rent }
+
+pub data History is Json { tenancies: List<Tenancy>, notices: List<Notice> = [] }
+
+// The ways that a history can contradict itself.
+pub type Flaw = no_tenancy | tenancies_overlap(YearMonth) | notice_before_start(YearMonth)
+
+pub Flaw is Shown {
+  fn text(self) -> Text {
+    match self {
+      :no_tenancy => "the history has no tenancy"
+      :tenancies_overlap(month) => "two tenancies cover {month}"
+      :notice_before_start(month) => "the notice for {month} is before the first tenancy"
+    }
+  }
+}
+
+pub fn History.tenancy_in(self, month: YearMonth) -> read Tenancy? {
+  @tenancies.first_where(tenancy => tenancy.covers(month))
+}
+
+// In the order that they were served.
+pub fn History.notices_for(self, month: YearMonth) -> List<Notice> {
+  @notices.filter(notice => notice.effective == month).sorted_by(notice => notice.served)
+}
+
+pub fn History.first_tenancy(self) -> read Tenancy {
+  @tenancies.min_by(tenancy => tenancy.from) else fail Flaw.no_tenancy
+}
+
+pub fn History.check(self) {
+  start = @first_tenancy().from
+  tenancies = @tenancies.sorted_by(tenancy => tenancy.from)
+  for at in 1..tenancies.size {
+    month = tenancies[at].from
+    if tenancies[at - 1].covers(month) { fail Flaw.tenancies_overlap(month) }
+  }
+
+  for notice in @notices {
+    if notice.effective < start { fail Flaw.notice_before_start(notice.effective) }
+  }
+}

@@ -1,0 +1,46 @@
+import ./samples { month, notice, tenancy }
+
+test "tenancies may be listed in any order, with gaps between them" {
+  history = History {
+    tenancies: [tenancy("Bo", "2021-03", 900), tenancy("Ann", "2020-01", 800, "2021-01")],
+  }
+
+  history.check()
+  expect history.first_tenancy().tenant == "Ann"
+  expect history.tenancy_in(month("2021-01"))?.tenant == "Ann"
+  expect history.tenancy_in(month("2021-02")) is none
+  expect history.tenancy_in(month("2999-12"))?.tenant == "Bo"
+}
+
+test "a history needs a tenancy, and only one at a time" {
+  expect History { tenancies: [] }.check() fails :no_tenancy
+
+  first = tenancy("Ann", each("2020-01", "2021-03"), 800, each<Str?>(none, "2021-03", "2030-01"))
+  expect History {
+    tenancies: [tenancy("Bo", "2021-03", 900), first],
+  }.check() fails :tenancies_overlap(YearMonth { year: 2021, month: 3 })
+}
+
+test "a tenancy can't end before it begins, or be free" {
+  text = each(
+    `{"tenant": "Ann", "from": "2020-02", "through": "2020-01", "rent": 800}`,
+    `{"tenant": "Ann", "from": "2020-02", "rent": 0}`,
+  )
+  expect json.decode<Tenancy>(text) fails json.Error { .. }
+}
+
+test "a notice before the first tenancy has no rent to be measured against" {
+  history = History {
+    tenancies: [tenancy("Ann", "2020-01", 800)],
+    notices: [notice("2019-12", 810)],
+  }
+
+  expect history.check() fails :notice_before_start(_)
+}
+
+test "a month's notices come in the order that they were served" {
+  early = notice("2021-03", 820, served: "2021-01-01")
+  late = notice("2021-03", 810, served: "2021-01-02")
+  history = History { tenancies: [], notices: [late, notice("2021-04", 830), early] }
+  expect history.notices_for(month("2021-03")) == [early, late]
+}

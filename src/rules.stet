@@ -1,0 +1,37 @@
+// A city's rent control, as the adviser describes it.
+import json { Json }
+import time { Date, Year, YearMonth }
+import ./money { Rate }
+
+pub type Count = Int where it >= 0
+pub type Months = Int where it >= 1
+
+// A rent year is named for the calendar year in which it begins.
+pub data Allowance is Json { year: Year, percent: Rate }
+
+pub type Allowances = List<Allowance> where has_distinct_years(it), "must not list a year twice"
+
+fn has_distinct_years(allowances: [Allowance]) -> Bool {
+  Set.of(allowances.map(allowance => allowance.year)).size == allowances.size
+}
+
+pub data Rules is Json {
+  allowances: Allowances,
+  year_starts_in: time.Month = 1,
+  bank_years: Count? = none,  // How many later years may use an allowance. None means any.
+  max_increase: Rate? = none,
+  months_between_increases: Months = 12,
+  notice_days: Count = 30,
+}
+
+pub fn Rules.rent_year(self, month: YearMonth) -> Int {
+  if month.month >= @year_starts_in { month.year } else { month.year - 1 }
+}
+
+pub fn Rules.allowance(self, year: Int) -> Rate? {
+  @allowances.first_where(allowance => allowance.year == year)?.percent
+}
+
+pub fn Rules.is_timely(self, served: Date, effective: YearMonth) -> Bool {
+  time.days_between(served, effective.first_day()) >= @notice_days
+}

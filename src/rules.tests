@@ -1,0 +1,27 @@
+import ./samples { allowing, day, month }
+
+test "a rent year is named for the year in which it begins" {
+  rules = Rules { ..allowing([]), year_starts_in: 3 }
+  expect rules.rent_year(month("2021-02")) == 2020
+  expect rules.rent_year(month("2021-03")) == 2021
+}
+
+test "notice is counted in days, up to the first of the month" {
+  expect allowing([]).is_timely(day("2021-01-30"), month("2021-03"))
+  expect not allowing([]).is_timely(day("2021-01-31"), month("2021-03"))
+}
+
+test "only the allowances are required" {
+  expect json.decode_strict<Rules>(`{"allowances": [{"year": 2021, "percent": 1.8}]}`)
+    == allowing([1.8])
+}
+
+test "rules that have no one meaning are refused" {
+  text = each(
+    `{"allowances": [{"year": 2021, "percent": 1}, {"year": 2021, "percent": 2}]}`,
+    `{"allowances": [{"year": 2021, "percent": -1}]}`,
+    `{"allowances": [{"year": 2021, "percent": 1.005}]}`,
+    `{"allowances": [], "months_between_increases": 0}`,
+  )
+  expect json.decode_strict<Rules>(text) fails json.Error { .. }
+}
