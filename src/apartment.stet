@@ -84,6 +84,52 @@ pub fn Apartment.apply_notice(edit self, rules: Rules, notice: Notice) -> Verdic
   :lawful(draws)
 }
 
+// How much of the bank a new lease may use.
+fn Apartment.usable_by_lease(self, rules: Rules, month: YearMonth) -> Percent {
+  if rules.vacancy.keeps_bank and not @is_too_soon(rules, month) { @usable(rules) } else { 0 }
+}
+
+// The highest base rent for a lease that begins in this month, or none if any is lawful.
+pub fn Apartment.lease_limit(self, rules: Rules, month: YearMonth) -> Money? {
+  match rules.vacancy.increase {
+    :market => none
+    :percent(bonus) => @base + money.share_of(@base, bonus + @usable_by_lease(rules, month))
+  }
+}
+
+// The tenant moves in whatever the verdict, but at the old base if the new rent is void.
+pub fn Apartment.apply_lease(edit self, rules: Rules, month: YearMonth, rent: Rent) -> Verdict {
+  claim @base == if result is :void(_) { old @base } else { rent }
+  claim @last_raised == month
+  claim if not rules.vacancy.keeps_bank { @bank.available() == 0 }
+
+  // Any rise beyond the vacancy increase is paid for from the bank.
+  claim if result is :lawful(draws) and rules.vacancy.increase is :percent(bonus) {
+    is_within(old @base, @base, bonus + draws.sum(draw => draw.percent))
+  }
+
+  verdict = if @lease_limit(rules, month) is some(limit) and rent > limit {
+    Verdict.void(:over_limit(limit))
+  } else {
+    draws = @bank.spend(banked_part_of_lease(rules, @base, rent))
+    @base = rent
+    Verdict.lawful(draws)
+  }
+
+  @last_raised = month
+  if not rules.vacancy.keeps_bank { @bank.forfeit_before(Int.max_value()) }
+  verdict
+}
+
+// The vacancy increase is used first, since it can't be saved.
+fn banked_part_of_lease(rules: Rules, base: Rent, rent: Rent) -> Percent {
+  if rent <= base { return 0 }
+  match rules.vacancy.increase {
+    :market => 0
+    :percent(bonus) => max(money.percent_of_rise(base, rent) - bonus, 0)
+  }
+}
+
 spec fn is_within(from: Rent, to: Rent, percent: Percent) -> Bool {
   to.units * 10_000 <= from.units * (10_000 + percent.units)
 }

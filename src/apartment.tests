@@ -1,3 +1,4 @@
+import ./rules { Vacancy, VacancyIncrease }
 import ./samples { allowing, month, notice }
 
 // Let for 1,000.00 in January 2020, and then granted each of the rules' allowances.
@@ -45,4 +46,34 @@ test "a cut needs no notice, and lowers the base" {
   var apartment = saved_up(rules)
   expect apartment.apply_notice(rules, notice("2021-03", 900, served: "2021-03-20")) == :lawful([])
   expect apartment.apply_notice(rules, notice("2021-04", 1000)) == :void(:over_limit(945))
+}
+
+fn on_vacancy(increase: VacancyIncrease, keeps_bank: Bool) -> Rules {
+  Rules { ..allowing([2, 3]), vacancy: Vacancy { increase, keeps_bank } }
+}
+
+test "a market lease sets any base, and the bank may be lost with it" {
+  rules = on_vacancy(:market, keeps_bank: false)
+  var apartment = saved_up(rules)
+  expect apartment.apply_lease(rules, month("2022-06"), 2500) == :lawful([])
+  expect apartment.notice_limit(rules) == 2500
+}
+
+test "a lease uses the vacancy increase, and then a bank that's kept" {
+  rules = on_vacancy(:percent(10), keeps_bank: true)
+  var apartment = saved_up(rules)
+  expect apartment.lease_limit(rules, month("2022-06")) == 1150
+  expect apartment.apply_lease(rules, month("2022-06"), 1110)
+    == :lawful([Draw { year: 2021, percent: 1 }])
+
+  // The bank can't be used again so soon.
+  expect apartment.lease_limit(rules, month("2023-05")) == 1221
+}
+
+test "a lease over the limit leaves the old base, and the new tenant still gets a year" {
+  rules = on_vacancy(:percent(10), keeps_bank: false)
+  var apartment = saved_up(rules)
+  expect apartment.apply_lease(rules, month("2022-06"), 1100.01) == :void(:over_limit(1100))
+  expect apartment.base == 1000
+  expect apartment.apply_notice(rules, notice("2023-05", 1001)) == :void(:too_soon)
 }

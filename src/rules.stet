@@ -15,6 +15,11 @@ fn has_distinct_years(allowances: [Allowance]) -> Bool {
   Set.of(allowances.map(allowance => allowance.year)).size == allowances.size
 }
 
+// What a new tenant may be asked for, beyond the last lawful base rent.
+pub type VacancyIncrease = market | percent(Rate)
+
+pub data Vacancy is Json { increase: VacancyIncrease, keeps_bank: Bool }
+
 pub data Rules is Json {
   allowances: Allowances,
   year_starts_in: time.Month = 1,
@@ -22,6 +27,7 @@ pub data Rules is Json {
   max_increase: Rate? = none,
   months_between_increases: Months = 12,
   notice_days: Count = 30,
+  vacancy: Vacancy = Vacancy { increase: :percent(0), keeps_bank: true },
 }
 
 pub fn Rules.rent_year(self, month: YearMonth) -> Int {
