@@ -9,7 +9,7 @@ import ./money { Money, Percent, Rent }
 import ./rules { Rules }
 
 // Why an increase is void. If several apply, the first one here is given.
-pub type Defect = short_notice | too_soon | over_limit(Money)
+pub type Defect = no_tenant | short_notice | too_soon | over_limit(Money)
 
 // A lawful rent comes with the allowances that paid for it.
 pub type Verdict = lawful(List<Draw>) | void(Defect)

@@ -14,6 +14,11 @@ pub fn Tenancy.covers(self, month: YearMonth) -> Bool {
 // `rent` is the new base rent that the landlord asks for, without any surcharge.
 pub data Notice is Json { served: Date, effective: YearMonth, rent: Rent }
 
+// A notice only binds a tenant who's there both when it's served and when it takes effect.
+pub fn Notice.binds(self, tenancy: Tenancy) -> Bool {
+  tenancy.from <= @served.year_month() and tenancy.covers(@effective)
+}
+
 pub data History is Json { tenancies: List<Tenancy>, notices: List<Notice> = [] }
 
 // The ways that a history can contradict itself.
@@ -40,6 +45,11 @@ pub fn History.notices_for(self, month: YearMonth) -> List<Notice> {
 
 pub fn History.first_tenancy(self) -> read Tenancy {
   @tenancies.min_by(tenancy => tenancy.from) else fail Flaw.no_tenancy
+}
+
+// The last month in which a notice or a lease takes effect.
+pub fn History.last_demand(self) -> YearMonth? {
+  (@notices.map(notice => notice.effective) + @tenancies.map(tenancy => tenancy.from)).max()
 }
 
 pub fn History.check(self) {

@@ -1,0 +1,77 @@
+// The library's way in: `ledger.replay` turns rules and a history into a Ledger.
+import time { Date, YearMonth }
+import ./bank
+import ./history { History }
+import ./money { Money }
+import ./replay { Replay, Row, Ruling }
+import ./rules { Rules }
+
+// What one tenancy was overcharged in all.
+pub data Refund { tenant: Text, from: YearMonth, amount: Money }
+
+// All of this is as of the month that was asked about, except that `rulings` also covers the
+// notices and leases that are still to take effect.
+pub data Ledger {
+  months: List<Row>,
+  rulings: List<Ruling>,
+  bank: List<bank.Entry>,
+  refunds: List<Refund>,
+  overcharge: Money,
+}
+
+pub type Unanswerable = before_start(YearMonth) | no_allowance(Int)
+
+pub Unanswerable is Shown {
+  fn text(self) -> Text {
+    match self {
+      :before_start(start) => "the history doesn't begin until {start}"
+      :no_allowance(year) => "the rules give no allowance for {year} (write 0 if there was none)"
+    }
+  }
+}
+
+// Works out the rent from the first tenancy's first month through the month of `today`.
+pub fn replay(rules: Rules, history: History, today: Date) -> Ledger {
+  claim if succeeds {
+    result.overcharge == result.months.sum(row => max(row.charged - row.lawful, 0))
+  }
+
+  history.check()
+  first = history.first_tenancy()
+  this_month = today.year_month()
+  if this_month < first.from { fail Unanswerable.before_start(first.from) }
+  last_month = max(this_month, history.last_demand() else this_month)
+  check_allowances(rules, first.from, last_month)
+
+  var state = Replay.new(first), months = List<Row>()
+  for month in first.from.through(this_month) { months.push(state.advance(rules, history, month)) }
+
+  var later = copy state
+  for month in this_month.through(last_month)[1..] { _ = later.advance(rules, history, month) }
+
+  Ledger {
+    months,
+    rulings: later.rulings,
+    bank: state.apartment.bank.entries,
+    refunds: refunds(history, months),
+    overcharge: months.sum(row => row.overcharge),
+  }
+}
+
+// Taking a missing year for 0 would make a lawful increase look like an overcharge.
+fn check_allowances(rules: Rules, first: YearMonth, last: YearMonth) {
+  for year in rules.rent_year(first) + 1..=rules.rent_year(last) {
+    if rules.allowance(year) is none { fail Unanswerable.no_allowance(year) }
+  }
+}
+
+fn refunds(history: History, months: [Row]) -> List<Refund> {
+  history.tenancies
+    .sorted_by(tenancy => tenancy.from)
+    .map(tenancy => Refund {
+      tenant: tenancy.tenant,
+      from: tenancy.from,
+      amount: months.sum(row => if tenancy.covers(row.month) { row.overcharge } else { 0 }),
+    })
+    .filter(refund => refund.amount > 0)
+}

@@ -1,0 +1,92 @@
+import ./history { Notice }
+import ./replay { Demand }
+import ./rules { Vacancy }
+import ./samples { allowing, day, month, notice, tenancy }
+
+// Ann has paid 1,000.00 since January 2020.
+fn ann(notices: List<Notice> = []) -> History {
+  History { tenancies: [tenancy("Ann", "2020-01", 1000)], notices }
+}
+
+fn Ledger.at(self, text: Str) -> Row {
+  @months.first_where(row => row.month == month(text)) else panic("no such month")
+}
+
+test "every month has a row, and skipped allowances build up" {
+  ledger = replay(allowing([2, 3]), ann(), day("2022-03-15"))
+  expect ledger.months.size == 27
+  expect ledger.months.all(row => row.lawful == 1000 and row.overcharge == 0)
+  expect ["2020-12", "2021-01", "2022-01"].map(text => ledger.at(text).banked) == [0, 2, 5]
+}
+
+test "an increase on top of a void one is measured from the lawful base" {
+  // The second notice is only 2% above the first.
+  history = ann([notice("2021-01", 1100), notice("2022-01", 1122), notice("2023-01", 1060)])
+  ledger = replay(allowing([2, 2, 2]), history, day("2023-01-01"))
+  expect ledger.rulings[0].verdict == :void(:over_limit(1020))
+  expect ledger.rulings[1].verdict == :void(:over_limit(1040))
+  expect ledger.at("2022-12").lawful == 1000 and ledger.at("2022-12").charged == 1122
+  expect ledger.at("2023-01").lawful == 1060 and ledger.at("2023-01").banked == 0
+  expect ledger.overcharge == 2664  // 12 * 100 + 12 * 122
+}
+
+test "a void rent doesn't pass to the next tenant, and each is owed their own overcharge" {
+  history = History {
+    tenancies: [tenancy("Bo", "2021-05", 1100), tenancy("Ann", "2020-01", 1000, "2021-03")],
+    notices: [notice("2021-01", 1100)],
+  }
+
+  ledger = replay(allowing([2]), history, day("2021-06-01"))
+  expect ledger.at("2021-04") is Row { tenant: none, .. }
+  expect ledger.at("2021-04").lawful == 0 and ledger.at("2021-04").charged == 0
+  expect ledger.refunds == [
+    Refund { tenant: "Ann", from: month("2020-01"), amount: 300 },
+    Refund { tenant: "Bo", from: month("2021-05"), amount: 200 },
+  ]
+}
+
+test "a notice lapses when its tenant leaves" {
+  history = History {
+    tenancies: [tenancy("Ann", "2020-01", 1000, "2021-01"), tenancy("Bo", "2021-03", 1000)],
+    notices: [notice(each("2021-02", "2021-03", "2022-03"), 1010, served: "2020-12-01")],
+  }
+
+  ledger = replay(allowing([2, 2]), history, day("2022-06-01"))
+  expect ledger.rulings.first_where(ruling => ruling.demand == Demand.notice)?.verdict
+    == :void(:no_tenant)
+  expect ledger.at("2022-06").charged == 1000
+}
+
+test "a market rent that's set as a year begins doesn't get that year's allowance too" {
+  rules = Rules { ..allowing([2, 3]), vacancy: Vacancy { increase: :market, keeps_bank: false } }
+  history = History {
+    tenancies: [tenancy("Ann", "2020-01", 1000, "2020-12"), tenancy("Bo", "2021-01", 2000)],
+  }
+
+  expect replay(rules, history, day("2022-01-01")).at("2022-01").banked == 3
+}
+
+test "a notice that's still to take effect is ruled on, but changes no total" {
+  ledger = replay(allowing([2]), ann([notice("2021-06", 1020)]), day("2021-04-20"))
+  expect ledger.rulings[0].verdict is :lawful(_)
+  expect ledger.months.last()?.lawful == 1000
+  expect ledger.bank == [bank.Entry { year: 2021, granted: 2 }]
+}
+
+test "a missing allowance is never guessed" {
+  expect replay(allowing([2]), ann(), day("2022-01-01")) fails Unanswerable.no_allowance(2022)
+  expect replay(
+    allowing([2]),
+    ann([notice("2022-01", 1010)]),
+    day("2021-11-01"),
+  ) fails Unanswerable.no_allowance(2022)
+  expect replay(
+    Rules { ..allowing([2]), year_starts_in: 3 },
+    ann(),
+    day("2021-01-01"),
+  ) fails Unanswerable.no_allowance(2020)
+}
+
+test "there's no ledger before the first tenancy" {
+  expect replay(allowing([]), ann(), day("2019-12-31")) fails Unanswerable.before_start(_)
+}

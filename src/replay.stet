@@ -1,0 +1,84 @@
+// Goes through a history one month at a time.
+import time { YearMonth }
+import ./apartment { Apartment, Verdict }
+import ./history { History, Notice, Tenancy }
+import ./money { Money, Percent, Rent }
+import ./rules { Rules }
+
+// One month's rent. Nothing is due or charged in a month that has no tenant.
+pub data Row {
+  month: YearMonth,
+  tenant: Text?,
+  base: Rent,
+  lawful: Money,
+  charged: Money,
+  overcharge: Money,
+  banked: Percent,
+}
+
+pub type Demand = notice | lease
+
+// What became of a rent that the landlord asked for. `base` is the lawful base just before it.
+pub data Ruling { month: YearMonth, demand: Demand, base: Rent, asked: Rent, verdict: Verdict }
+
+pub type Replay {
+  start: YearMonth,
+  asked: Rent,  // The base rent that the landlord last asked for, lawfully or not.
+  pub readonly apartment: Apartment,
+  pub readonly rulings: List<Ruling> = [],
+}
+
+// The first tenancy's rent is taken to be lawful.
+pub fn Replay.new(first: Tenancy) -> Replay {
+  Replay { start: first.from, asked: first.rent, apartment: Apartment.new(first.rent, first.from) }
+}
+
+// Call this for each month in turn, from the first tenancy's first.
+pub fn Replay.advance(edit self, rules: Rules, history: History, month: YearMonth) -> Row {
+  claim result.month == month
+  claim result.overcharge == max(result.charged - result.lawful, 0)
+
+  tenancy = history.tenancy_in(month)
+  if month > @start {
+    // The allowance comes first, so that a lease that empties the bank takes this one too.
+    if month.month == rules.year_starts_in { @apartment.begin_rent_year(rules, month.year) }
+    if tenancy is some(new) and new.from == month { @move_in(rules, new) }
+  }
+
+  for notice in history.notices_for(month) {
+    @take_notice(rules, notice, is_binding: tenancy is some(current) and notice.binds(current))
+  }
+
+  base = @apartment.base
+  lawful: Money = if tenancy is none { 0 } else { base }
+  charged: Money = if tenancy is none { 0 } else { @asked }
+  Row {
+    month,
+    tenant: tenancy?.tenant,
+    base,
+    lawful,
+    charged,
+    overcharge: max(charged - lawful, 0),
+    banked: @apartment.bank.available(),
+  }
+}
+
+fn Replay.move_in(edit self, rules: Rules, tenancy: Tenancy) {
+  base = @apartment.base
+  verdict = @apartment.apply_lease(rules, tenancy.from, tenancy.rent)
+  @asked = tenancy.rent
+  @rulings.push(Ruling { month: tenancy.from, demand: :lease, base, asked: tenancy.rent, verdict })
+}
+
+fn Replay.take_notice(edit self, rules: Rules, notice: Notice, is_binding: Bool) {
+  base = @apartment.base
+  verdict = if is_binding { @apartment.apply_notice(rules, notice) } else { :void(:no_tenant) }
+  if is_binding { @asked = notice.rent }
+  @rulings.push(Ruling {
+    month: notice.effective,
+    demand: :notice,
+    base,
+    asked: notice.rent,
+    verdict,
+  })
+}
