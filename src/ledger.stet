@@ -1,4 +1,5 @@
 // The library's way in: `ledger.replay` turns rules and a history into a Ledger.
+import json { Json }
 import time { Date, YearMonth }
 import ./bank
 import ./history { History }
@@ -11,7 +12,7 @@ pub data Refund { tenant: Text, from: YearMonth, amount: Money }
 
 // All of this is as of the month that was asked about, except that `rulings` also covers the
 // notices and leases that are still to take effect.
-pub data Ledger {
+pub data Ledger is Json {
   months: List<Row>,
   rulings: List<Ruling>,
   bank: List<bank.Entry>,

@@ -1,0 +1,76 @@
+// These run the real main on a simulated machine.
+import server/scenarios { CommandResult, run_command, write_file }
+
+const rules_file = `{"allowances": [{"year": 2021, "percent": 2}, {"year": 2022, "percent": 3}]}`
+const history_file = `
+  {
+    "tenancies": [{"tenant": "Ann", "from": "2020-12", "rent": 1000}],
+    "notices": [
+      {"served": "2021-10-01", "effective": "2021-12", "rent": 1100},
+      {"served": "2022-01-01", "effective": "2022-03", "rent": 1040}
+    ]
+  }
+  `
+
+fn with_files(scene: fn()) {
+  files = [("rules", rules_file.bytes), ("history", history_file.bytes)]
+  scenarios.run(main, autostart: false, files: files, scene)
+}
+
+fn refusal(exit_code: u8, message: Str) -> CommandResult {
+  CommandResult { exit_code, stderr: "banked-rent: {message}\n" }
+}
+
+test "the report shows the months, the rulings, the bank and the overcharge" with scenarios {
+  expected = """
+    From     Through  Tenant      Base    Lawful   Charged    Over  Banked
+    2020-12  2020-12  Ann     1,000.00  1,000.00  1,000.00    0.00   0.00%
+    2021-01  2021-11  Ann     1,000.00  1,000.00  1,000.00    0.00   2.00%
+    2021-12  2021-12  Ann     1,000.00  1,000.00  1,100.00  100.00   2.00%
+    2022-01  2022-02  Ann     1,000.00  1,000.00  1,100.00  100.00   5.00%
+    2022-03  2022-06  Ann     1,040.00  1,040.00  1,040.00    0.00   1.00%
+
+    Month    By          Base     Asked  Ruling
+    2021-12  notice  1,000.00  1,100.00  void: the most allowed was 1,020.00
+    2022-03  notice  1,000.00  1,040.00  lawful: uses 2.00% from 2021, 2.00% from 2022
+
+    Year  Allowed   Used   Lost  Banked
+    2021    2.00%  2.00%  0.00%   0.00%
+    2022    3.00%  2.00%  0.00%   1.00%
+
+    Owed to  Moved in  Amount
+    Ann      2020-12   300.00
+    Total overcharge: 300.00
+
+    """
+  with_files(() => {
+    expect run_command("rules history --as-of 2022-06-15") == CommandResult { stdout: expected }
+  })
+}
+
+test "JSON has every month" with scenarios {
+  with_files(() => {
+    output = json.parse(run_command("rules history --as-of 2022-06-15 --json").stdout)
+    expect output.at("months").items().count() == 19
+    expect output.at("months").item(12).at("overcharge").json() == "100.00"
+    expect output.at("rulings").item(0).at("verdict").json() == `{"void":{"over_limit":1020.00}}`
+  })
+}
+
+test "each mistake is named" with scenarios {
+  with_files(() => {
+    expect run_command("rules").exit_code == 2
+    expect run_command("rules x") == refusal(2, `"x": no such file or folder`)
+    expect run_command("rules history --as-of 2023-01-01")
+      == refusal(1, "the rules give no allowance for 2023 (write 0 if there was none)")
+
+    write_file("empty", `{"tenancies": []}`)
+    expect run_command("rules empty") == refusal(1, "the history has no tenancy")
+
+    write_file("misspelled", `{"allowances": [], "max_increse": 5}`)
+    expect run_command("misspelled history") == refusal(
+      1,
+      "in the rules: line 1: max_increse isn't allowed here. Did you mean max_increase?",
+    )
+  })
+}

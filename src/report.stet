@@ -1,0 +1,101 @@
+// A ledger as text, for an adviser to read.
+import unicode
+import ./apartment { Defect, Verdict }
+import ./ledger { Ledger }
+import ./money { Money, Percent }
+import ./replay { Row }
+
+pub fn text(ledger: Ledger) -> Text {
+  [months(ledger), rulings(ledger), bank(ledger), overcharge(ledger)]
+    .filter(section => not section.is_empty())
+    .join("\n")
+}
+
+fn amount(value: Money) -> Text { value.text().with_commas() }
+
+fn percent(value: Percent) -> Text { "{value}%" }
+
+// A table under its headings, or nothing if it has no rows.
+fn section(headings: List<Text>, alignments: [unicode.Align], rows: List<List<Text>>) -> Text {
+  if rows.is_empty() { "" } else { unicode.format_table([headings] + rows, alignments) }
+}
+
+fn month_cells(row: Row) -> List<Text> {
+  [
+    row.tenant else "(vacant)",
+    amount(row.base),
+    amount(row.lawful),
+    amount(row.charged),
+    amount(row.overcharge),
+    percent(row.banked),
+  ]
+}
+
+// A run of months that are alike shares one line.
+fn months(ledger: Ledger) -> Text {
+  var lines = List<List<Text>>()
+  for run in ledger.months.chunks_by(row => month_cells(row)) {
+    lines.push(["{run[0].month}", "{run[run.size - 1].month}"] + month_cells(run[0]))
+  }
+
+  section(
+    ["From", "Through", "Tenant", "Base", "Lawful", "Charged", "Over", "Banked"],
+    [:left, :left, :left, :right, :right, :right, :right, :right],
+    lines,
+  )
+}
+
+fn defect_text(defect: Defect) -> Text {
+  match defect {
+    :no_tenant => "not served on that month's tenant"
+    :short_notice => "too little notice"
+    :too_soon => "too soon after the last increase or move-in"
+    :over_limit(limit) => "the most allowed was {amount(limit)}"
+  }
+}
+
+fn verdict_text(verdict: Verdict) -> Text {
+  match verdict {
+    :lawful([]) => "lawful"
+    :lawful(draws) =>
+      "lawful: uses " + draws.map(draw => "{percent(draw.percent)} from {draw.year}").join(", ")
+    :void(defect) => "void: {defect_text(defect)}"
+  }
+}
+
+fn rulings(ledger: Ledger) -> Text {
+  section(
+    ["Month", "By", "Base", "Asked", "Ruling"],
+    [:left, :left, :right, :right],
+    ledger.rulings.map(ruling => [
+      "{ruling.month}",
+      "{ruling.demand}",
+      amount(ruling.base),
+      amount(ruling.asked),
+      verdict_text(ruling.verdict),
+    ]),
+  )
+}
+
+fn bank(ledger: Ledger) -> Text {
+  section(
+    ["Year", "Allowed", "Used", "Lost", "Banked"],
+    [:left, :right, :right, :right, :right],
+    ledger.bank.map(entry => [
+      "{entry.year}",
+      percent(entry.granted),
+      percent(entry.used),
+      percent(entry.lost),
+      percent(entry.left()),
+    ]),
+  )
+}
+
+fn overcharge(ledger: Ledger) -> Text {
+  refunds = section(
+    ["Owed to", "Moved in", "Amount"],
+    [:left, :left, :right],
+    ledger.refunds.map(refund => [refund.tenant, "{refund.from}", amount(refund.amount)]),
+  )
+  refunds + "Total overcharge: {amount(ledger.overcharge)}\n"
+}
