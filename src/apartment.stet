@@ -4,12 +4,12 @@
 // into a later rent.
 import time { YearMonth }
 import ./bank { Bank, Draw }
-import ./history { Notice }
+import ./history { Notice, Tenancy }
 import ./money { Money, Percent, Rent }
 import ./rules { Rules }
 
 // Why an increase is void. If several apply, the first one here is given.
-pub type Defect = no_tenant | short_notice | too_soon | over_limit(Money)
+pub type Defect = no_tenant | frozen | short_notice | too_soon | over_limit(Money)
 
 // A lawful rent comes with the allowances that paid for it.
 pub type Verdict = lawful(List<Draw>) | void(Defect)
@@ -44,15 +44,16 @@ pub fn Apartment.notice_limit(self, rules: Rules) -> Money {
   @base + money.share_of(@base, @usable(rules))
 }
 
-fn Apartment.notice_defect(self, rules: Rules, notice: Notice) -> Defect? {
+fn Apartment.notice_defect(self, rules: Rules, notice: Notice, is_frozen: Bool) -> Defect? {
   if notice.rent <= @base { return none }
+  if is_frozen { return :frozen }
   if not rules.is_timely(notice.served, notice.effective) { return :short_notice }
   if @is_too_soon(rules, notice.effective) { return :too_soon }
   limit = @notice_limit(rules)
   if notice.rent > limit { :over_limit(limit) } else { none }
 }
 
-pub fn Apartment.apply_notice(edit self, rules: Rules, notice: Notice) -> Verdict {
+pub fn Apartment.apply_notice(edit self, rules: Rules, notice: Notice, is_frozen: Bool) -> Verdict {
   // A void notice leaves no trace, and a lawful one sets the base.
   claim if result is :void(_) { identical(self, old self) } else { @base == notice.rent }
 
@@ -66,13 +67,14 @@ pub fn Apartment.apply_notice(edit self, rules: Rules, notice: Notice) -> Verdic
   // A notice raises the rent exactly when it meets every condition.
   claim (@base > old @base)
     == (notice.rent > old @base
+      and not is_frozen
       and time.days_between(notice.served, notice.effective.first_day()) >= rules.notice_days
       and (old @last_raised).months_until(notice.effective) >= rules.months_between_increases
       and is_within(old @base, notice.rent, (old self).bank.available())
       and (rules.max_increase is not some(cap) or is_within(old @base, notice.rent, cap)))
   claim @last_raised == if @base > old @base { notice.effective } else { old @last_raised }
 
-  if @notice_defect(rules, notice) is some(defect) { return :void(defect) }
+  if @notice_defect(rules, notice, is_frozen) is some(defect) { return :void(defect) }
 
   var draws = List<Draw>()
   if notice.rent > @base {
@@ -97,10 +99,18 @@ pub fn Apartment.lease_limit(self, rules: Rules, month: YearMonth) -> Money? {
   }
 }
 
+fn Apartment.lease_defect(self, rules: Rules, lease: Tenancy, is_frozen: Bool) -> Defect? {
+  if lease.rent <= @base { return none }
+  if is_frozen { return :frozen }
+  limit = try @lease_limit(rules, lease.from)
+  if lease.rent > limit { :over_limit(limit) } else { none }
+}
+
 // The tenant moves in whatever the verdict, but at the old base if the new rent is void.
-pub fn Apartment.apply_lease(edit self, rules: Rules, month: YearMonth, rent: Rent) -> Verdict {
-  claim @base == if result is :void(_) { old @base } else { rent }
-  claim @last_raised == month
+pub fn Apartment.apply_lease(edit self, rules: Rules, lease: Tenancy, is_frozen: Bool) -> Verdict {
+  claim @base == if result is :void(_) { old @base } else { lease.rent }
+  claim if is_frozen { @base <= old @base }
+  claim @last_raised == lease.from
   claim if not rules.vacancy.keeps_bank { @bank.available() == 0 }
 
   // Any rise beyond the vacancy increase is paid for from the bank.
@@ -108,15 +118,15 @@ pub fn Apartment.apply_lease(edit self, rules: Rules, month: YearMonth, rent: Re
     is_within(old @base, @base, bonus + draws.sum(draw => draw.percent))
   }
 
-  verdict = if @lease_limit(rules, month) is some(limit) and rent > limit {
-    Verdict.void(:over_limit(limit))
+  verdict = if @lease_defect(rules, lease, is_frozen) is some(defect) {
+    Verdict.void(defect)
   } else {
-    draws = @bank.spend(banked_part_of_lease(rules, @base, rent))
-    @base = rent
+    draws = @bank.spend(banked_part_of_lease(rules, @base, lease.rent))
+    @base = lease.rent
     Verdict.lawful(draws)
   }
 
-  @last_raised = month
+  @last_raised = lease.from
   if not rules.vacancy.keeps_bank { @bank.forfeit_before(Int.max_value()) }
   verdict
 }

@@ -19,7 +19,14 @@ pub fn Notice.binds(self, tenancy: Tenancy) -> Bool {
   tenancy.from <= @served.year_month() and tenancy.covers(@effective)
 }
 
-pub data History is Json { tenancies: List<Tenancy>, notices: List<Notice> = [] }
+pub data Violation is Json { fault: Text, cited: Date, repaired: Date? = none }
+  where repaired is not some(day) or cited <= day, "must not be repaired before it's cited"
+
+pub data History is Json {
+  tenancies: List<Tenancy>,
+  notices: List<Notice> = [],
+  violations: List<Violation> = [],
+}
 
 // The ways that a history can contradict itself.
 pub type Flaw = no_tenancy | tenancies_overlap(YearMonth) | notice_before_start(YearMonth)
@@ -45,6 +52,20 @@ pub fn History.notices_for(self, month: YearMonth) -> List<Notice> {
 
 pub fn History.first_tenancy(self) -> read Tenancy {
   @tenancies.min_by(tenancy => tenancy.from) else fail Flaw.no_tenancy
+}
+
+// Rent falls due on the first of the month, so that's the day that counts.
+pub fn History.is_frozen(self, month: YearMonth, repair_days: Int) -> Bool {
+  claim result == any violation in @violations {
+    violation.cited.day_number() + repair_days <= month.first_day().day_number()
+      and not (violation.repaired is some(repaired) and repaired <= month.first_day())
+  }
+
+  due = month.first_day()
+  @violations.any(violation => {
+    time.days_between(violation.cited, due) >= repair_days
+      and (violation.repaired is not some(day) or day > due)
+  })
 }
 
 // The last month in which a notice or a lease takes effect.

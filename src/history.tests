@@ -1,4 +1,4 @@
-import ./samples { month, notice, tenancy }
+import ./samples { month, notice, tenancy, violation }
 
 test "tenancies may be listed in any order, with gaps between them" {
   history = History {
@@ -43,4 +43,21 @@ test "a month's notices come in the order that they were served" {
   late = notice("2021-03", 810, served: "2021-01-02")
   history = History { tenancies: [], notices: [late, notice("2021-04", 830), early] }
   expect history.notices_for(month("2021-03")) == [early, late]
+}
+
+test "a month is frozen if a fault is overdue and unrepaired on its first day" {
+  history = History { tenancies: [], violations: [violation("2021-01-02", "2021-04-01")] }
+  months = month("2021-01").through(month("2021-04"))
+  expect months.map(m => history.is_frozen(m, repair_days: 30)) == [false, true, true, false]
+  expect months.map(m => history.is_frozen(m, repair_days: 31)) == [false, false, true, false]
+}
+
+test "a freeze lasts until every fault is repaired" {
+  violations: List<Violation> = [violation("2021-01-02", "2021-04-01"), violation("2021-02-10")]
+  expect History { tenancies: [], violations }.is_frozen(month("2999-01"), repair_days: 0)
+}
+
+test "a fault can't be repaired before it's cited" {
+  text = `{"fault": "leak", "cited": "2021-01-02", "repaired": "2021-01-01"}`
+  expect json.decode<Violation>(text) fails json.Error { .. }
 }

@@ -1,7 +1,7 @@
 import ./history { Notice }
 import ./replay { Demand }
 import ./rules { Vacancy }
-import ./samples { allowing, day, month, notice, tenancy }
+import ./samples { allowing, day, month, notice, tenancy, violation }
 
 // Ann has paid 1,000.00 since January 2020.
 fn ann(notices: List<Notice> = []) -> History {
@@ -89,4 +89,27 @@ test "a missing allowance is never guessed" {
 
 test "there's no ledger before the first tenancy" {
   expect replay(allowing([]), ann(), day("2019-12-31")) fails Unanswerable.before_start(_)
+}
+
+test "an increase in a freeze stays void after the repair, but its allowance is saved" {
+  history = History {
+    ..ann([notice("2021-01", 1020), notice("2022-01", 1050)]),
+    violations: [violation("2020-11-10", "2021-05-20")],
+  }
+
+  ledger = replay(allowing([2, 3]), history, day("2022-01-01"))
+  expect ledger.months.count(row => row.is_frozen) == 6
+  expect ledger.rulings[0].verdict == :void(:frozen)
+  expect ledger.at("2021-12").lawful == 1000
+  expect ledger.at("2022-01").lawful == 1050
+}
+
+test "a change of tenant doesn't get around a freeze" {
+  rules = Rules { ..allowing([]), vacancy: Vacancy { increase: :market, keeps_bank: false } }
+  history = History {
+    tenancies: [tenancy("Ann", "2020-01", 1000, "2020-05"), tenancy("Bo", "2020-06", 2000)],
+    violations: [violation("2020-03-01")],
+  }
+
+  expect replay(rules, history, day("2020-06-01")).at("2020-06").lawful == 1000
 }

@@ -9,6 +9,7 @@ import ./rules { Rules }
 pub data Row {
   month: YearMonth,
   tenant: Text?,
+  is_frozen: Bool,
   base: Rent,
   lawful: Money,
   charged: Money,
@@ -37,16 +38,21 @@ pub fn Replay.new(first: Tenancy) -> Replay {
 pub fn Replay.advance(edit self, rules: Rules, history: History, month: YearMonth) -> Row {
   claim result.month == month
   claim result.overcharge == max(result.charged - result.lawful, 0)
+  claim result.base == @apartment.base
+  claim result.is_frozen == history.is_frozen(month, rules.repair_days)
+  claim if result.is_frozen { result.base <= old @apartment.base }
 
   tenancy = history.tenancy_in(month)
+  is_frozen = history.is_frozen(month, rules.repair_days)
   if month > @start {
     // The allowance comes first, so that a lease that empties the bank takes this one too.
     if month.month == rules.year_starts_in { @apartment.begin_rent_year(rules, month.year) }
-    if tenancy is some(new) and new.from == month { @move_in(rules, new) }
+    if tenancy is some(new) and new.from == month { @move_in(rules, new, is_frozen) }
   }
 
   for notice in history.notices_for(month) {
-    @take_notice(rules, notice, is_binding: tenancy is some(current) and notice.binds(current))
+    is_binding = tenancy is some(current) and notice.binds(current)
+    @take_notice(rules, notice, is_binding, is_frozen)
   }
 
   base = @apartment.base
@@ -55,6 +61,7 @@ pub fn Replay.advance(edit self, rules: Rules, history: History, month: YearMont
   Row {
     month,
     tenant: tenancy?.tenant,
+    is_frozen,
     base,
     lawful,
     charged,
@@ -63,16 +70,21 @@ pub fn Replay.advance(edit self, rules: Rules, history: History, month: YearMont
   }
 }
 
-fn Replay.move_in(edit self, rules: Rules, tenancy: Tenancy) {
+fn Replay.move_in(edit self, rules: Rules, tenancy: Tenancy, is_frozen: Bool) {
   base = @apartment.base
-  verdict = @apartment.apply_lease(rules, tenancy.from, tenancy.rent)
+  verdict = @apartment.apply_lease(rules, tenancy, is_frozen)
   @asked = tenancy.rent
   @rulings.push(Ruling { month: tenancy.from, demand: :lease, base, asked: tenancy.rent, verdict })
 }
 
-fn Replay.take_notice(edit self, rules: Rules, notice: Notice, is_binding: Bool) {
+fn Replay.take_notice(edit self, rules: Rules, notice: Notice, is_binding: Bool, is_frozen: Bool) {
   base = @apartment.base
-  verdict = if is_binding { @apartment.apply_notice(rules, notice) } else { :void(:no_tenant) }
+  verdict = if is_binding {
+    @apartment.apply_notice(rules, notice, is_frozen)
+  } else {
+    :void(:no_tenant)
+  }
+
   if is_binding { @asked = notice.rent }
   @rulings.push(Ruling {
     month: notice.effective,

@@ -28,6 +28,7 @@ fn month_cells(row: Row) -> List<Text> {
     amount(row.charged),
     amount(row.overcharge),
     percent(row.banked),
+    if row.is_frozen { "frozen" } else { "" },
   ]
 }
 
@@ -39,7 +40,7 @@ fn months(ledger: Ledger) -> Text {
   }
 
   section(
-    ["From", "Through", "Tenant", "Base", "Lawful", "Charged", "Over", "Banked"],
+    ["From", "Through", "Tenant", "Base", "Lawful", "Charged", "Over", "Banked", ""],
     [:left, :left, :left, :right, :right, :right, :right, :right],
     lines,
   )
@@ -48,6 +49,7 @@ fn months(ledger: Ledger) -> Text {
 fn defect_text(defect: Defect) -> Text {
   match defect {
     :no_tenant => "not served on that month's tenant"
+    :frozen => "the rent was frozen for an unrepaired fault"
     :short_notice => "too little notice"
     :too_soon => "too soon after the last increase or move-in"
     :over_limit(limit) => "the most allowed was {amount(limit)}"

@@ -27,6 +27,7 @@ pub data Rules is Json {
   max_increase: Rate? = none,
   months_between_increases: Months = 12,
   notice_days: Count = 30,
+  repair_days: Count = 0,  // How long a landlord has to repair a fault before the rent freezes.
   vacancy: Vacancy = Vacancy { increase: :percent(0), keeps_bank: true },
 }
 

@@ -1,6 +1,6 @@
 // Short ways to write the tests' values.
 import time { Date, YearMonth }
-import ./history { Notice, Tenancy }
+import ./history { Notice, Tenancy, Violation }
 import ./money { Rate, Rent }
 import ./rules { Allowance, Rules }
 
@@ -23,4 +23,8 @@ pub fn tenancy(tenant: Str, from: Str, rent: Rent, through: Str? = none) -> Tena
 pub fn notice(effective: Str, rent: Rent, served: Str? = none) -> Notice {
   in_time = month(effective).first_day().plus_days(-60) else panic("that's too early")
   Notice { served: served.map(text => day(text)) else in_time, effective: month(effective), rent }
+}
+
+pub fn violation(cited: Str, repaired: Str? = none) -> Violation {
+  Violation { fault: "no heat", cited: day(cited), repaired: repaired.map(text => day(text)) }
 }
