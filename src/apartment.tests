@@ -60,7 +60,7 @@ test "a cut needs no notice, and lowers the base" {
 }
 
 fn on_vacancy(increase: VacancyIncrease, keeps_bank: Bool) -> Rules {
-  Rules { ..allowing([2, 3]), vacancy: Vacancy { increase, keeps_bank } }
+  Rules { ..allowing([2, 3]), vacancy: Vacancy { increase, keeps_bank, keeps_surcharges: false } }
 }
 
 test "a market lease sets any base, and the bank may be lost with it" {

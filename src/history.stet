@@ -1,7 +1,7 @@
 // What happened at one apartment. Each list may be in any order.
 import json { Json }
 import time { Date, YearMonth }
-import ./money { Rent }
+import ./money { Amount, Money, Rent, max_amount }
 
 // `through` is the last month of rent, and is none while the tenant is still there.
 pub data Tenancy is Json { tenant: Text, from: YearMonth, through: YearMonth? = none, rent: Rent }
@@ -19,17 +19,26 @@ pub fn Notice.binds(self, tenancy: Tenancy) -> Bool {
   tenancy.from <= @served.year_month() and tenancy.covers(@effective)
 }
 
+// Work whose cost the landlord may recover, up to the approved `total`, from the month `from` on.
+pub data Improvement is Json { work: Text, from: YearMonth, total: Amount, monthly: Rent }
+
 pub data Violation is Json { fault: Text, cited: Date, repaired: Date? = none }
   where repaired is not some(day) or cited <= day, "must not be repaired before it's cited"
 
 pub data History is Json {
   tenancies: List<Tenancy>,
   notices: List<Notice> = [],
+  improvements: List<Improvement> = [],
   violations: List<Violation> = [],
 }
 
 // The ways that a history can contradict itself.
-pub type Flaw = no_tenancy | tenancies_overlap(YearMonth) | notice_before_start(YearMonth)
+pub type Flaw =
+  | no_tenancy
+  | tenancies_overlap(YearMonth)
+  | notice_before_start(YearMonth)
+  | surcharge_before_start(YearMonth)
+  | improvements_too_costly
 
 pub Flaw is Shown {
   fn text(self) -> Text {
@@ -37,6 +46,8 @@ pub Flaw is Shown {
       :no_tenancy => "the history has no tenancy"
       :tenancies_overlap(month) => "two tenancies cover {month}"
       :notice_before_start(month) => "the notice for {month} is before the first tenancy"
+      :surcharge_before_start(month) => "the surcharge from {month} is before the first tenancy"
+      :improvements_too_costly => "the improvements add up to more than {max_amount}"
     }
   }
 }
@@ -83,5 +94,13 @@ pub fn History.check(self) {
 
   for notice in @notices {
     if notice.effective < start { fail Flaw.notice_before_start(notice.effective) }
+  }
+
+  var cost: Money = 0
+  for improvement in @improvements {
+    // Earlier tenants would have paid an unknown part of it, which would be collected twice.
+    if improvement.from < start { fail Flaw.surcharge_before_start(improvement.from) }
+    cost += improvement.total
+    if cost > max_amount { fail Flaw.improvements_too_costly }
   }
 }

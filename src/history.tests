@@ -1,4 +1,4 @@
-import ./samples { month, notice, tenancy, violation }
+import ./samples { improvement, month, notice, tenancy, violation }
 
 test "tenancies may be listed in any order, with gaps between them" {
   history = History {
@@ -60,4 +60,15 @@ test "a freeze lasts until every fault is repaired" {
 test "a fault can't be repaired before it's cited" {
   text = `{"fault": "leak", "cited": "2021-01-02", "repaired": "2021-01-01"}`
   expect json.decode<Violation>(text) fails json.Error { .. }
+}
+
+test "a surcharge can't begin before the history does, or be too large to add up" {
+  var history = History { tenancies: [tenancy("Ann", "2020-01", 800)] }
+  history.improvements = [improvement("2019-12", total: 100, monthly: 10)]
+  expect history.check() fails :surcharge_before_start(_)
+
+  history.improvements = [improvement("2020-01", total: max_amount, monthly: 10)]
+  history.check()
+  history.improvements.push(improvement("2020-01", total: 0.01, monthly: 10))
+  expect history.check() fails :improvements_too_costly
 }

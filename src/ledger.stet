@@ -6,6 +6,7 @@ import ./history { History }
 import ./money { Money }
 import ./replay { Replay, Row, Ruling }
 import ./rules { Rules }
+import ./surcharges
 
 // What one tenancy was overcharged in all.
 pub data Refund { tenant: Text, from: YearMonth, amount: Money }
@@ -16,6 +17,7 @@ pub data Ledger is Json {
   months: List<Row>,
   rulings: List<Ruling>,
   bank: List<bank.Entry>,
+  surcharges: List<surcharges.Account>,
   refunds: List<Refund>,
   overcharge: Money,
 }
@@ -44,7 +46,7 @@ pub fn replay(rules: Rules, history: History, today: Date) -> Ledger {
   last_month = max(this_month, history.last_demand() else this_month)
   check_allowances(rules, first.from, last_month)
 
-  var state = Replay.new(first), months = List<Row>()
+  var state = Replay.new(first, history.improvements), months = List<Row>()
   for month in first.from.through(this_month) { months.push(state.advance(rules, history, month)) }
 
   var later = copy state
@@ -54,6 +56,7 @@ pub fn replay(rules: Rules, history: History, today: Date) -> Ledger {
     months,
     rulings: later.rulings,
     bank: state.apartment.bank.entries,
+    surcharges: state.surcharges.accounts,
     refunds: refunds(history, months),
     overcharge: months.sum(row => row.overcharge),
   }

@@ -1,7 +1,9 @@
 import ./history { Notice }
 import ./replay { Demand }
 import ./rules { Vacancy }
-import ./samples { allowing, day, month, notice, tenancy, violation }
+import ./samples { allowing, day, improvement, month, notice, tenancy, violation }
+
+const decontrol = Vacancy { increase: :market, keeps_bank: false, keeps_surcharges: false }
 
 // Ann has paid 1,000.00 since January 2020.
 fn ann(notices: List<Notice> = []) -> History {
@@ -58,7 +60,7 @@ test "a notice lapses when its tenant leaves" {
 }
 
 test "a market rent that's set as a year begins doesn't get that year's allowance too" {
-  rules = Rules { ..allowing([2, 3]), vacancy: Vacancy { increase: :market, keeps_bank: false } }
+  rules = Rules { ..allowing([2, 3]), vacancy: decontrol }
   history = History {
     tenancies: [tenancy("Ann", "2020-01", 1000, "2020-12"), tenancy("Bo", "2021-01", 2000)],
   }
@@ -105,11 +107,37 @@ test "an increase in a freeze stays void after the repair, but its allowance is 
 }
 
 test "a change of tenant doesn't get around a freeze" {
-  rules = Rules { ..allowing([]), vacancy: Vacancy { increase: :market, keeps_bank: false } }
+  rules = Rules { ..allowing([]), vacancy: decontrol }
   history = History {
     tenancies: [tenancy("Ann", "2020-01", 1000, "2020-05"), tenancy("Bo", "2020-06", 2000)],
     violations: [violation("2020-03-01")],
   }
 
   expect replay(rules, history, day("2020-06-01")).at("2020-06").lawful == 1000
+}
+
+test "an increase is worked out on the base alone, and doesn't grow a surcharge" {
+  history = History {
+    ..ann([notice("2021-01", 1022), notice("2021-02", 1020)]),
+    improvements: [improvement("2020-12", total: 350, monthly: 100)],
+  }
+
+  ledger = replay(allowing([2]), history, day("2021-04-01"))
+  expect ledger.rulings[0].verdict == :void(:over_limit(1020))
+  expect ledger.months.last_items(6).map(row => row.lawful) == [1000, 1100, 1100, 1120, 1070, 1020]
+}
+
+test "a surcharge pauses while nobody lives there, and the vacancy rules may end it" {
+  history = History {
+    tenancies: [tenancy("Ann", "2020-01", 1000, "2020-02"), tenancy("Bo", "2020-04", 1000)],
+    improvements: [improvement("2020-01", total: 160, monthly: 100)],
+  }
+
+  var rules = Rules { ..allowing([]), max_surcharge: 5 }
+  expect replay(rules, history, day("2020-06-01")).months.map(row => row.surcharge)
+    == [50, 50, 0, 50, 10, 0]
+
+  rules.vacancy = decontrol
+  expect replay(rules, history, day("2020-06-01")).months.map(row => row.surcharge)
+    == [50, 50, 0, 0, 0, 0]
 }

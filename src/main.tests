@@ -8,7 +8,8 @@ const history_file = `
     "notices": [
       {"served": "2021-10-01", "effective": "2021-12", "rent": 1100},
       {"served": "2022-01-01", "effective": "2022-03", "rent": 1040}
-    ]
+    ],
+    "improvements": [{"work": "boiler", "from": "2022-03", "total": 600, "monthly": 25}]
   }
   `
 
@@ -21,14 +22,14 @@ fn refusal(exit_code: u8, message: Str) -> CommandResult {
   CommandResult { exit_code, stderr: "banked-rent: {message}\n" }
 }
 
-test "the report shows the months, the rulings, the bank and the overcharge" with scenarios {
+test "the report shows each part of the ledger" with scenarios {
   expected = """
-    From     Through  Tenant      Base    Lawful   Charged    Over  Banked
-    2020-12  2020-12  Ann     1,000.00  1,000.00  1,000.00    0.00   0.00%
-    2021-01  2021-11  Ann     1,000.00  1,000.00  1,000.00    0.00   2.00%
-    2021-12  2021-12  Ann     1,000.00  1,000.00  1,100.00  100.00   2.00%
-    2022-01  2022-02  Ann     1,000.00  1,000.00  1,100.00  100.00   5.00%
-    2022-03  2022-06  Ann     1,040.00  1,040.00  1,040.00    0.00   1.00%
+    From     Through  Tenant      Base  Surcharge    Lawful   Charged    Over  Banked
+    2020-12  2020-12  Ann     1,000.00       0.00  1,000.00  1,000.00    0.00   0.00%
+    2021-01  2021-11  Ann     1,000.00       0.00  1,000.00  1,000.00    0.00   2.00%
+    2021-12  2021-12  Ann     1,000.00       0.00  1,000.00  1,100.00  100.00   2.00%
+    2022-01  2022-02  Ann     1,000.00       0.00  1,000.00  1,100.00  100.00   5.00%
+    2022-03  2022-06  Ann     1,040.00      25.00  1,065.00  1,065.00    0.00   1.00%
 
     Month    By          Base     Asked  Ruling
     2021-12  notice  1,000.00  1,100.00  void: the most allowed was 1,020.00
@@ -37,6 +38,9 @@ test "the report shows the months, the rulings, the bank and the overcharge" wit
     Year  Allowed   Used   Lost  Banked
     2021    2.00%  2.00%  0.00%   0.00%
     2022    3.00%  2.00%  0.00%   1.00%
+
+    Improvement  From     Approved  Collected  Status
+    boiler       2022-03    600.00     100.00  500.00 to go
 
     Owed to  Moved in  Amount
     Ann      2020-12   300.00

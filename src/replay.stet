@@ -1,9 +1,10 @@
 // Goes through a history one month at a time.
 import time { YearMonth }
 import ./apartment { Apartment, Verdict }
-import ./history { History, Notice, Tenancy }
+import ./history { History, Improvement, Notice, Tenancy }
 import ./money { Money, Percent, Rent }
 import ./rules { Rules }
+import ./surcharges { Surcharges }
 
 // One month's rent. Nothing is due or charged in a month that has no tenant.
 pub data Row {
@@ -11,6 +12,7 @@ pub data Row {
   tenant: Text?,
   is_frozen: Bool,
   base: Rent,
+  surcharge: Money,
   lawful: Money,
   charged: Money,
   overcharge: Money,
@@ -26,12 +28,18 @@ pub type Replay {
   start: YearMonth,
   asked: Rent,  // The base rent that the landlord last asked for, lawfully or not.
   pub readonly apartment: Apartment,
+  pub readonly surcharges: Surcharges,
   pub readonly rulings: List<Ruling> = [],
 }
 
 // The first tenancy's rent is taken to be lawful.
-pub fn Replay.new(first: Tenancy) -> Replay {
-  Replay { start: first.from, asked: first.rent, apartment: Apartment.new(first.rent, first.from) }
+pub fn Replay.new(first: Tenancy, improvements: [Improvement]) -> Replay {
+  Replay {
+    start: first.from,
+    asked: first.rent,
+    apartment: Apartment.new(first.rent, first.from),
+    surcharges: Surcharges.new(improvements),
+  }
 }
 
 // Call this for each month in turn, from the first tenancy's first.
@@ -56,13 +64,20 @@ pub fn Replay.advance(edit self, rules: Rules, history: History, month: YearMont
   }
 
   base = @apartment.base
-  lawful: Money = if tenancy is none { 0 } else { base }
-  charged: Money = if tenancy is none { 0 } else { @asked }
+  var surcharge: Money = 0, lawful: Money = 0, charged: Money = 0
+  if tenancy is not none {
+    cap = rules.max_surcharge.map(percent => money.share_of(base, percent))
+    surcharge = @surcharges.collect(month, cap, is_frozen)
+    lawful = base + surcharge
+    charged = @asked + surcharge
+  }
+
   Row {
     month,
     tenant: tenancy?.tenant,
     is_frozen,
     base,
+    surcharge,
     lawful,
     charged,
     overcharge: max(charged - lawful, 0),
@@ -74,6 +89,7 @@ fn Replay.move_in(edit self, rules: Rules, tenancy: Tenancy, is_frozen: Bool) {
   base = @apartment.base
   verdict = @apartment.apply_lease(rules, tenancy, is_frozen)
   @asked = tenancy.rent
+  if not rules.vacancy.keeps_surcharges { @surcharges.write_off_before(tenancy.from) }
   @rulings.push(Ruling { month: tenancy.from, demand: :lease, base, asked: tenancy.rent, verdict })
 }
 

@@ -4,9 +4,10 @@ import ./apartment { Defect, Verdict }
 import ./ledger { Ledger }
 import ./money { Money, Percent }
 import ./replay { Row }
+import ./surcharges { Account }
 
 pub fn text(ledger: Ledger) -> Text {
-  [months(ledger), rulings(ledger), bank(ledger), overcharge(ledger)]
+  [months(ledger), rulings(ledger), bank(ledger), improvements(ledger), overcharge(ledger)]
     .filter(section => not section.is_empty())
     .join("\n")
 }
@@ -24,6 +25,7 @@ fn month_cells(row: Row) -> List<Text> {
   [
     row.tenant else "(vacant)",
     amount(row.base),
+    amount(row.surcharge),
     amount(row.lawful),
     amount(row.charged),
     amount(row.overcharge),
@@ -40,8 +42,8 @@ fn months(ledger: Ledger) -> Text {
   }
 
   section(
-    ["From", "Through", "Tenant", "Base", "Lawful", "Charged", "Over", "Banked", ""],
-    [:left, :left, :left, :right, :right, :right, :right, :right],
+    ["From", "Through", "Tenant", "Base", "Surcharge", "Lawful", "Charged", "Over", "Banked", ""],
+    [:left, :left, :left, :right, :right, :right, :right, :right, :right],
     lines,
   )
 }
@@ -89,6 +91,26 @@ fn bank(ledger: Ledger) -> Text {
       percent(entry.used),
       percent(entry.lost),
       percent(entry.left()),
+    ]),
+  )
+}
+
+fn surcharge_status(account: Account) -> Text {
+  left = account.improvement.total - account.collected
+  if left == 0 { return "recovered" }
+  if account.is_written_off { "ended by a vacancy" } else { "{amount(left)} to go" }
+}
+
+fn improvements(ledger: Ledger) -> Text {
+  section(
+    ["Improvement", "From", "Approved", "Collected", "Status"],
+    [:left, :left, :right, :right],
+    ledger.surcharges.map(account => [
+      account.improvement.work,
+      "{account.improvement.from}",
+      amount(account.improvement.total),
+      amount(account.collected),
+      surcharge_status(account),
     ]),
   )
 }

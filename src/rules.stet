@@ -18,17 +18,18 @@ fn has_distinct_years(allowances: [Allowance]) -> Bool {
 // What a new tenant may be asked for, beyond the last lawful base rent.
 pub type VacancyIncrease = market | percent(Rate)
 
-pub data Vacancy is Json { increase: VacancyIncrease, keeps_bank: Bool }
+pub data Vacancy is Json { increase: VacancyIncrease, keeps_bank: Bool, keeps_surcharges: Bool }
 
 pub data Rules is Json {
   allowances: Allowances,
   year_starts_in: time.Month = 1,
   bank_years: Count? = none,  // How many later years may use an allowance. None means any.
   max_increase: Rate? = none,
+  max_surcharge: Rate? = none,  // For all surcharges together, as a share of the base rent.
   months_between_increases: Months = 12,
   notice_days: Count = 30,
   repair_days: Count = 0,  // How long a landlord has to repair a fault before the rent freezes.
-  vacancy: Vacancy = Vacancy { increase: :percent(0), keeps_bank: true },
+  vacancy: Vacancy = Vacancy { increase: :percent(0), keeps_bank: true, keeps_surcharges: true },
 }
 
 pub fn Rules.rent_year(self, month: YearMonth) -> Int {

@@ -1,7 +1,7 @@
 // Short ways to write the tests' values.
 import time { Date, YearMonth }
-import ./history { Notice, Tenancy, Violation }
-import ./money { Rate, Rent }
+import ./history { Improvement, Notice, Tenancy, Violation }
+import ./money { Amount, Rate, Rent }
 import ./rules { Allowance, Rules }
 
 pub fn month(text: Str) -> YearMonth { YearMonth.parse(text) else panic("that's not a month") }
@@ -27,4 +27,8 @@ pub fn notice(effective: Str, rent: Rent, served: Str? = none) -> Notice {
 
 pub fn violation(cited: Str, repaired: Str? = none) -> Violation {
   Violation { fault: "no heat", cited: day(cited), repaired: repaired.map(text => day(text)) }
+}
+
+pub fn improvement(from: Str, total: Amount, monthly: Rent) -> Improvement {
+  Improvement { work: "roof", from: month(from), total, monthly }
 }

@@ -1,0 +1,62 @@
+// Temporary surcharges, which are kept apart from the base rent and end once they're recovered.
+import time { YearMonth }
+import ./history { Improvement }
+import ./money { Amount, Money }
+
+pub data Account {
+  improvement: Improvement,
+  collected: Amount = 0,
+  latest: Amount = 0,  // What it collected in the last month that had a tenant.
+  is_written_off: Bool = false,
+}
+
+pub type Surcharges { pub readonly accounts: List<Account> }
+  claim every account in @accounts {
+    account.collected <= account.improvement.total and account.latest <= account.improvement.monthly
+  }
+
+pub fn Surcharges.new(improvements: [Improvement]) -> Surcharges {
+  oldest_first = improvements.sorted_by(improvement => improvement.from)
+  Surcharges { accounts: oldest_first.map(improvement => Account { improvement }) }
+}
+
+pub spec fn Surcharges.collected(self) -> Money { @accounts.sum(account => account.collected) }
+
+pub spec fn Surcharges.latest(self) -> Money { @accounts.sum(account => account.latest) }
+
+// What an account would collect if there were no cap. In a freeze, none starts or grows.
+fn Account.due(self, month: YearMonth, is_frozen: Bool) -> Money {
+  if @is_written_off or month < @improvement.from { return 0 }
+  installment = if is_frozen { @latest } else { @improvement.monthly }
+  min(installment, @improvement.total - @collected)
+}
+
+// Collects one month's surcharges, oldest first. What the cap holds back is collected later, by
+// running for longer.
+pub fn Surcharges.collect(edit self, month: YearMonth, cap: Money?, is_frozen: Bool) -> Money {
+  require cap is not some(most) or most >= 0
+
+  claim result >= 0 and result == @latest()
+  claim @collected() == (old self).collected() + result
+  claim if cap is some(most) { result <= most }
+  claim if is_frozen { result <= (old self).latest() }
+
+  var total: Money = 0
+  for edit account in @accounts {
+    due = account.due(month, is_frozen)
+    account.latest = if cap is some(most) { min(due, most - total) } else { due }
+    account.collected += account.latest
+    total += account.latest
+  }
+
+  total
+}
+
+// Ends the surcharges that began before this month, recovered or not.
+pub fn Surcharges.write_off_before(edit self, month: YearMonth) {
+  for edit account in @accounts {
+    if account.improvement.from < month and account.collected < account.improvement.total {
+      account.is_written_off = true
+    }
+  }
+}
