@@ -25,11 +25,16 @@ pub data Improvement is Json { work: Text, from: YearMonth, total: Amount, month
 pub data Violation is Json { fault: Text, cited: Date, repaired: Date? = none }
   where repaired is not some(day) or cited <= day, "must not be repaired before it's cited"
 
+// The whole rent that was really charged in each of these months, surcharges included.
+pub data Charge is Json { from: YearMonth, through: YearMonth, amount: Amount }
+  where from <= through, "must not end before it begins"
+
 pub data History is Json {
   tenancies: List<Tenancy>,
   notices: List<Notice> = [],
   improvements: List<Improvement> = [],
   violations: List<Violation> = [],
+  charges: List<Charge> = [],
 }
 
 // The ways that a history can contradict itself.
@@ -39,6 +44,8 @@ pub type Flaw =
   | notice_before_start(YearMonth)
   | surcharge_before_start(YearMonth)
   | improvements_too_costly
+  | charges_overlap(YearMonth)
+  | charge_without_tenant(YearMonth)
 
 pub Flaw is Shown {
   fn text(self) -> Text {
@@ -48,12 +55,18 @@ pub Flaw is Shown {
       :notice_before_start(month) => "the notice for {month} is before the first tenancy"
       :surcharge_before_start(month) => "the surcharge from {month} is before the first tenancy"
       :improvements_too_costly => "the improvements add up to more than {max_amount}"
+      :charges_overlap(month) => "two charges cover {month}"
+      :charge_without_tenant(month) => "there's a charge for {month}, but no tenant"
     }
   }
 }
 
 pub fn History.tenancy_in(self, month: YearMonth) -> read Tenancy? {
   @tenancies.first_where(tenancy => tenancy.covers(month))
+}
+
+pub fn History.charge_in(self, month: YearMonth) -> Amount? {
+  @charges.first_where(charge => charge.from <= month <= charge.through)?.amount
 }
 
 // In the order that they were served.
@@ -102,5 +115,17 @@ pub fn History.check(self) {
     if improvement.from < start { fail Flaw.surcharge_before_start(improvement.from) }
     cost += improvement.total
     if cost > max_amount { fail Flaw.improvements_too_costly }
+  }
+
+  @check_charges()
+}
+
+fn History.check_charges(self) {
+  charges = @charges.sorted_by(charge => charge.from)
+  for at, charge in charges {
+    if at > 0 and charges[at - 1].through >= charge.from { fail Flaw.charges_overlap(charge.from) }
+    for month in charge.from.through(charge.through) {
+      if @tenancy_in(month) is none { fail Flaw.charge_without_tenant(month) }
+    }
   }
 }

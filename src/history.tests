@@ -1,4 +1,4 @@
-import ./samples { improvement, month, notice, tenancy, violation }
+import ./samples { charge, improvement, month, notice, tenancy, violation }
 
 test "tenancies may be listed in any order, with gaps between them" {
   history = History {
@@ -71,4 +71,16 @@ test "a surcharge can't begin before the history does, or be too large to add up
   history.check()
   history.improvements.push(improvement("2020-01", total: 0.01, monthly: 10))
   expect history.check() fails :improvements_too_costly
+}
+
+test "a month has at most one charge, and only if it has a tenant" {
+  var history = History { tenancies: [tenancy("Ann", "2020-01", 800, "2020-12")] }
+  history.charges = [charge("2020-06", "2020-12", 810), charge("2020-01", "2020-05", 800)]
+  history.check()
+
+  history.charges[1].through = month("2020-06")
+  expect history.check() fails :charges_overlap(YearMonth { year: 2020, month: 6 })
+
+  history.charges = [charge("2020-06", "2021-03", 810)]
+  expect history.check() fails :charge_without_tenant(YearMonth { year: 2021, month: 1 })
 }

@@ -1,7 +1,7 @@
 import ./history { Notice }
 import ./replay { Demand }
 import ./rules { Vacancy }
-import ./samples { allowing, day, improvement, month, notice, tenancy, violation }
+import ./samples { allowing, charge, day, improvement, month, notice, tenancy, violation }
 
 const decontrol = Vacancy { increase: :market, keeps_bank: false, keeps_surcharges: false }
 
@@ -140,4 +140,16 @@ test "a surcharge pauses while nobody lives there, and the vacancy rules may end
   rules.vacancy = decontrol
   expect replay(rules, history, day("2020-06-01")).months.map(row => row.surcharge)
     == [50, 50, 0, 0, 0, 0]
+}
+
+test "a surcharge that's kept on is an overcharge, which a cheap month doesn't offset" {
+  history = History {
+    ..ann(),
+    improvements: [improvement("2020-01", total: 250, monthly: 100)],
+    charges: [charge("2020-01", "2020-04", 1100), charge("2020-05", "2020-05", 0)],
+  }
+
+  ledger = replay(allowing([]), history, day("2020-06-01"))
+  expect ledger.months.map(row => row.overcharge) == [0, 0, 50, 100, 0, 0]
+  expect ledger.overcharge == 150
 }

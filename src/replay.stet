@@ -69,7 +69,7 @@ pub fn Replay.advance(edit self, rules: Rules, history: History, month: YearMont
     cap = rules.max_surcharge.map(percent => money.share_of(base, percent))
     surcharge = @surcharges.collect(month, cap, is_frozen)
     lawful = base + surcharge
-    charged = @asked + surcharge
+    charged = history.charge_in(month) else (@asked + surcharge)
   }
 
   Row {

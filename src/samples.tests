@@ -1,6 +1,6 @@
 // Short ways to write the tests' values.
 import time { Date, YearMonth }
-import ./history { Improvement, Notice, Tenancy, Violation }
+import ./history { Charge, Improvement, Notice, Tenancy, Violation }
 import ./money { Amount, Rate, Rent }
 import ./rules { Allowance, Rules }
 
@@ -31,4 +31,8 @@ pub fn violation(cited: Str, repaired: Str? = none) -> Violation {
 
 pub fn improvement(from: Str, total: Amount, monthly: Rent) -> Improvement {
   Improvement { work: "roof", from: month(from), total, monthly }
+}
+
+pub fn charge(from: Str, through: Str, amount: Amount) -> Charge {
+  Charge { from: month(from), through: month(through), amount }
 }
