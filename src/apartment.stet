@@ -41,6 +41,12 @@ fn Apartment.usable(self, rules: Rules) -> Percent {
 
 // The highest base rent that the bank and the cap allow.
 pub fn Apartment.notice_limit(self, rules: Rules) -> Money {
+  claim every rent: Rent {
+    (rent <= result)
+      == (is_within(@base, rent, @bank.available())
+        and (rules.max_increase is not some(cap) or is_within(@base, rent, cap)))
+  }
+
   @base + money.share_of(@base, @usable(rules))
 }
 

@@ -25,6 +25,12 @@ pub data Improvement is Json { work: Text, from: YearMonth, total: Amount, month
 pub data Violation is Json { fault: Text, cited: Date, repaired: Date? = none }
   where repaired is not some(day) or cited <= day, "must not be repaired before it's cited"
 
+// Rent falls due on the first of the month, so that's the day that counts.
+fn Violation.freezes(self, month: YearMonth, repair_days: Int) -> Bool {
+  due = month.first_day()
+  time.days_between(@cited, due) >= repair_days and (@repaired is not some(day) or day > due)
+}
+
 // The whole rent that was really charged in each of these months, surcharges included.
 pub data Charge is Json { from: YearMonth, through: YearMonth, amount: Amount }
   where from <= through, "must not end before it begins"
@@ -78,18 +84,18 @@ pub fn History.first_tenancy(self) -> read Tenancy {
   @tenancies.min_by(tenancy => tenancy.from) else fail Flaw.no_tenancy
 }
 
-// Rent falls due on the first of the month, so that's the day that counts.
 pub fn History.is_frozen(self, month: YearMonth, repair_days: Int) -> Bool {
   claim result == any violation in @violations {
     violation.cited.day_number() + repair_days <= month.first_day().day_number()
       and not (violation.repaired is some(repaired) and repaired <= month.first_day())
   }
 
-  due = month.first_day()
-  @violations.any(violation => {
-    time.days_between(violation.cited, due) >= repair_days
-      and (violation.repaired is not some(day) or day > due)
-  })
+  @violations.any(violation => violation.freezes(month, repair_days))
+}
+
+// Whether the history leaves this month and every later one frozen.
+pub fn History.is_frozen_for_good(self, month: YearMonth, repair_days: Int) -> Bool {
+  @violations.any(violation => violation.repaired is none and violation.freezes(month, repair_days))
 }
 
 // The last month in which a notice or a lease takes effect.

@@ -4,6 +4,7 @@ import time { Date, YearMonth }
 import ./bank
 import ./history { History }
 import ./money { Money }
+import ./outlook { Outlook }
 import ./replay { Replay, Row, Ruling }
 import ./rules { Rules }
 import ./surcharges
@@ -20,6 +21,7 @@ pub data Ledger is Json {
   surcharges: List<surcharges.Account>,
   refunds: List<Refund>,
   overcharge: Money,
+  next: Outlook,
 }
 
 pub type Unanswerable = before_start(YearMonth) | no_allowance(Int)
@@ -59,6 +61,7 @@ pub fn replay(rules: Rules, history: History, today: Date) -> Ledger {
     surcharges: state.surcharges.accounts,
     refunds: refunds(history, months),
     overcharge: months.sum(row => row.overcharge),
+    next: outlook.after(state, rules, history, today),
   }
 }
 

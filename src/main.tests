@@ -46,6 +46,10 @@ test "the report shows each part of the ledger" with scenarios {
     Ann      2020-12   300.00
     Total overcharge: 300.00
 
+    Next increase: 2023-03, with notice served by 2023-01-30.
+    The base rent may rise by up to 10.40, to 1,050.40,
+    and perhaps by more once the allowance for 2023 is known.
+
     """
   with_files(() => {
     expect run_command("rules history --as-of 2022-06-15") == CommandResult { stdout: expected }

@@ -3,11 +3,19 @@ import unicode
 import ./apartment { Defect, Verdict }
 import ./ledger { Ledger }
 import ./money { Money, Percent }
+import ./outlook { Limit, Outlook }
 import ./replay { Row }
 import ./surcharges { Account }
 
 pub fn text(ledger: Ledger) -> Text {
-  [months(ledger), rulings(ledger), bank(ledger), improvements(ledger), overcharge(ledger)]
+  [
+    months(ledger),
+    rulings(ledger),
+    bank(ledger),
+    improvements(ledger),
+    overcharge(ledger),
+    next_increase(ledger.next),
+  ]
     .filter(section => not section.is_empty())
     .join("\n")
 }
@@ -122,4 +130,24 @@ fn overcharge(ledger: Ledger) -> Text {
     ledger.refunds.map(refund => [refund.tenant, "{refund.from}", amount(refund.amount)]),
   )
   refunds + "Total overcharge: {amount(ledger.overcharge)}\n"
+}
+
+fn limit_text(base: Money, limit: Limit) -> Text {
+  match limit {
+    :exactly(rent) => "by up to {amount(rent - base)}, to {amount(rent)}."
+    :at_least(known) => "by up to {amount(known.rent - base)}, to {amount(known.rent)},\n"
+      + "and perhaps by more once the allowance for {known.awaits} is known."
+    :market => "to the market rent."
+  }
+}
+
+fn next_increase(next: Outlook) -> Text {
+  match next {
+    :notice(notice) => "Next increase: {notice.month}, with notice served by {notice.serve_by}.\n"
+      + "The base rent may rise {limit_text(notice.base, notice.limit)}\n"
+    :lease(lease) => "Next increase: {lease.month}, with a new lease.\n"
+      + "The base rent may rise {limit_text(lease.base, lease.limit)}\n"
+    :frozen => "Next increase: none until the faults are repaired.\n"
+    :no_month => "Next increase: none.\n"
+  }
 }

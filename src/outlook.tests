@@ -1,0 +1,63 @@
+import ./ledger
+import ./rules { Vacancy }
+import ./samples { allowing, day, month, notice, tenancy, violation }
+
+fn next(rules: Rules, history: History, today: Str) -> Outlook {
+  ledger.replay(rules, history, day(today)).next
+}
+
+fn by(effective: Str, serve_by: Str, base: Rent, limit: Limit) -> Outlook {
+  :notice(ByNotice { month: month(effective), serve_by: day(serve_by), base, limit })
+}
+
+fn ann(through: Str? = none) -> History {
+  History { tenancies: [tenancy("Ann", "2020-01", 1000, through)] }
+}
+
+test "the next increase leaves time for notice" {
+  expect next(allowing([2]), ann(), "2021-01-30")
+    == by("2021-03", "2021-01-30", 1000, :exactly(1020))
+  expect next(allowing([2]), ann(), "2021-01-31")
+    == by("2021-04", "2021-03-02", 1000, :exactly(1020))
+}
+
+test "it comes a year after a lawful notice, even one that's still to take effect" {
+  history = History { ..ann(), notices: [notice("2021-03", 1010)] }
+  expect next(allowing([2, 3]), history, "2021-01-15")
+    == by("2022-03", "2022-01-30", 1010, :exactly(1050.40))
+}
+
+test "with an empty bank, it waits for an allowance" {
+  expect next(allowing([0, 3]), ann(), "2021-01-15")
+    == by("2022-01", "2021-12-02", 1000, :exactly(1030))
+}
+
+test "until a year's allowance is known, the limit is only a floor" {
+  expect next(allowing([2]), ann(), "2021-11-15")
+    == by("2022-01", "2021-12-02", 1000, :at_least(Provisional { rent: 1020, awaits: 2022 }))
+}
+
+test "a freeze puts it off until the repair" {
+  var history = History { ..ann(), violations: [violation("2021-01-10")] }
+  expect next(allowing([2]), history, "2021-01-15") == :frozen
+
+  history.violations[0].repaired = day("2021-05-02")
+  expect next(allowing([2]), history, "2021-01-15")
+    == by("2021-06", "2021-05-02", 1000, :exactly(1020))
+}
+
+test "if the tenant leaves first, the vacancy rules set it" {
+  var rules = allowing([2])
+  rules.vacancy = Vacancy { increase: :percent(10), keeps_bank: true, keeps_surcharges: true }
+  expect next(rules, ann(through: "2021-02"), "2021-01-15")
+    == :lease(ByLease { month: month("2021-03"), base: 1000, limit: :exactly(1120) })
+
+  rules.vacancy.increase = :market
+  expect next(rules, ann(through: "2020-06"), "2021-01-15")
+    == :lease(ByLease { month: month("2021-02"), base: 1000, limit: :market })
+}
+
+test "the search ends with the calendar" {
+  expect next(Rules { ..allowing([2]), notice_days: Int.max_value() }, ann(), "2021-01-15")
+    == :no_month
+}
