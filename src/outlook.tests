@@ -61,3 +61,10 @@ test "the search ends with the calendar" {
   expect next(Rules { ..allowing([2]), notice_days: Int.max_value() }, ann(), "2021-01-15")
     == :no_month
 }
+
+test "a tenant who's still to move in can't be served until then" {
+  rules = Rules { ..allowing([2]), months_between_increases: 1, notice_days: 60 }
+  var history = ann(through: "2021-01")
+  history.tenancies.push(tenancy("Bo", "2021-04", 1000))
+  expect next(rules, history, "2021-01-15") == by("2021-06", "2021-04-02", 1000, :exactly(1020))
+}

@@ -1,0 +1,107 @@
+// The rules that compare one replay with another, tried on generated histories.
+import time { Date, YearMonth }
+import ./history { History, Notice, Tenancy }
+import ./ledger { Ledger }
+import ./money { Money }
+import ./outlook { Limit }
+import ./rules { Allowance }
+import ./worlds { World }
+
+fn World.replay(self, history: History) -> Ledger { ledger.replay(@rules(), history, @today()) }
+
+test "void notices make no difference to any month's lawful rent or bank" (world: World) {
+  var history = world.history()
+  before = world.replay(history)
+
+  // The rulings on notices come in this order.
+  in_order = history.notices.sorted_by(notice => (notice.effective, notice.served))
+  history.notices.clear()
+  for at, ruling in before.rulings.filter(each_one => each_one.demand is :notice) {
+    if ruling.verdict is :lawful(_) { history.notices.push(in_order[at]) }
+  }
+
+  after = world.replay(history)
+  expect after.months.map(row => (row.base, row.lawful, row.banked))
+    == before.months.map(row => (row.base, row.lawful, row.banked))
+}
+
+test "improvements make no difference to the base rent" (world: World) {
+  with_works = world.replay(world.history())
+  without = world.replay(History { ..world.history(), improvements: [] })
+  expect with_works.months.map(row => row.base) == without.months.map(row => row.base)
+  expect with_works.rulings == without.rulings
+}
+
+// Whether one more notice or lease would lawfully raise the rent in its month. Years whose
+// allowance isn't known yet are given none.
+fn World.is_raised(self, history: History, month: YearMonth, rent: Money) -> Bool {
+  var rules = @rules()
+  for year in 2027..=month.year { rules.allowances.push(Allowance { year, percent: 0 }) }
+  ledger.replay(rules, history, @today()).rulings.any(ruling => {
+    ruling.month == month
+      and ruling.asked == rent
+      and rent > ruling.base
+      and ruling.verdict is :lawful(_)
+  })
+}
+
+fn World.may_notice(self, served: Date, month: YearMonth, rent: Money) -> Bool {
+  var history = @history()
+  history.notices.push(Notice { served, effective: month, rent })
+  @is_raised(history, month, rent)
+}
+
+fn World.may_lease(self, month: YearMonth, rent: Money) -> Bool {
+  var history = @history()
+  history.tenancies.push(Tenancy { tenant: "new", from: month, rent })
+  @is_raised(history, month, rent)
+}
+
+fn highest(limit: Limit) -> Money? {
+  match limit {
+    :exactly(rent) => rent
+    :at_least(known) => known.rent
+    :market => none
+  }
+}
+
+test "the next increase would be lawful, and one cent more wouldn't be" (world: World) {
+  match world.replay(world.history()).next {
+    :notice(next) => {
+      rent = highest(next.limit) else panic("a notice always has a limit")
+      a_day_late = next.serve_by.plus_days(1) else panic("that's near 2020")
+      expect next.serve_by >= world.today()
+      expect world.may_notice(next.serve_by, next.month, rent) == (rent > next.base)
+      expect rent > next.base or next.limit is :at_least(_)
+      expect not world.may_notice(next.serve_by, next.month, rent + 0.01)
+      expect not world.may_notice(a_day_late, next.month, rent)
+    }
+    :lease(next) => if highest(next.limit) is some(rent) {
+      expect world.may_lease(next.month, rent) == (rent > next.base)
+      expect not world.may_lease(next.month, rent + 0.01)
+    } else {
+      expect world.may_lease(next.month, money.max_amount)
+    }
+    :frozen => expect world.history().violations.any(violation => violation.repaired is none)
+    :no_month => panic("these histories end long before the calendar does")
+  }
+}
+
+test "no new notice could raise the rent before the next increase" (world: World) {
+  history = world.history()
+  last = match world.replay(history).next {
+    :notice(next) => next.month
+    :lease(next) => next.month
+    else => YearMonth { year: 2026, month: 12 }
+  }
+
+  // An unknown allowance can only matter from 2027 on.
+  until = min(last, YearMonth { year: 2026, month: 12 })
+  for row in ledger.replay(world.rules(), history, until.first_day()).months {
+    if row.month <= world.today().year_month() or row.month >= last { continue }
+    if history.notices.any(notice => notice.effective == row.month) { continue }
+    tenancy = history.tenancy_in(row.month) else continue
+    served = max(world.today(), tenancy.from.first_day())
+    expect not world.may_notice(served, row.month, row.base + 0.01)
+  }
+}

@@ -1,0 +1,124 @@
+// Generated rules and histories. They're kept to a few years and to rents that are close together,
+// so that events collide, and lawful and void increases are both common.
+import time { Date, YearMonth }
+import ./history { Charge, History, Improvement, Notice, Tenancy, Violation }
+import ./money { Money, Percent, Rate, Rent }
+import ./rules { Allowance, Rules, Vacancy }
+
+pub type MonthIndex = Int where 0 <= it < 60
+pub type Days = Int where 0 <= it <= 400
+pub type Few = Int where 0 <= it <= 12
+
+pub data Stay { gap: Bool, months: MonthIndex, rent: Few }
+pub data Raise { effective: MonthIndex, days_early: Days, rent: Few, cents: Few }
+pub data Work { from: MonthIndex, total: Days, monthly: Few }
+pub data Fault { cited: MonthIndex, day: Few, days_open: Days? }
+
+pub data World {
+  allowances: [Few; 7],
+  year_starts_in: time.Month,
+  bank_years: Few?,
+  max_increase: Few?,
+  max_surcharge: Few?,
+  months_between: Few,
+  notice_days: Few,
+  repair_days: Few,
+  vacancy_increase: Few?,
+  keeps_bank: Bool,
+  keeps_surcharges: Bool,
+  earlier_stays: List<Stay>,
+  last_stay: Stay,
+  is_still_let: Bool,
+  raises: List<Raise>,
+  works: List<Work>,
+  faults: List<Fault>,
+  charged_months: List<(MonthIndex, Few)>,
+  months_ago: MonthIndex,
+}
+
+fn month_at(index: Int) -> YearMonth {
+  YearMonth { year: 2020 + index / 12, month: index % 12 + 1 }
+}
+
+fn day_at(index: Int, days_later: Int) -> Date {
+  month_at(index).first_day().plus_days(days_later) else panic("that's near 2020")
+}
+
+fn rate(steps: Few) -> Rate { Percent.units(steps * 75) }
+
+fn rent(steps: Few, cents: Few = 0) -> Rent { Money.units(100_000 + steps * 750 + cents) }
+
+pub fn World.today(self) -> Date { day_at(59 - @months_ago, 14) }
+
+pub fn World.rules(self) -> Rules {
+  var allowances = List<Allowance>()
+  for at, steps in @allowances {
+    allowances.push(Allowance { year: 2020 + at, percent: rate(steps) })
+  }
+
+  Rules {
+    allowances,
+    year_starts_in: @year_starts_in,
+    bank_years: @bank_years.map(years => years % 4),
+    max_increase: @max_increase.map(steps => rate(steps)),
+    max_surcharge: @max_surcharge.map(steps => rate(steps)),
+    months_between_increases: 13 - @months_between,
+    notice_days: @notice_days * 5,
+    repair_days: @repair_days * 5,
+    vacancy: Vacancy {
+      increase: if @vacancy_increase is some(steps) { :percent(rate(steps)) } else { :market },
+      keeps_bank: @keeps_bank,
+      keeps_surcharges: @keeps_surcharges,
+    },
+  }
+}
+
+fn World.tenancies(self) -> List<Tenancy> {
+  var tenancies = List<Tenancy>(), from = 0
+  for stay in @earlier_stays + [@last_stay] {
+    if from >= 60 { break }
+    through = from + stay.months
+    tenancies.push(Tenancy {
+      tenant: "tenant {from}",
+      from: month_at(from),
+      through: month_at(through),
+      rent: rent(stay.rent),
+    })
+
+    from = through + if stay.gap { 3 } else { 1 }
+  }
+
+  if @is_still_let { tenancies[tenancies.size - 1].through = none }
+  tenancies.reversed()
+}
+
+pub fn World.history(self) -> History {
+  var history = History { tenancies: @tenancies() }
+  history.notices = @raises.map(raise => Notice {
+    served: day_at(raise.effective, 10 - raise.days_early),
+    effective: month_at(raise.effective),
+    rent: rent(raise.rent, raise.cents),
+  })
+
+  history.improvements = @works.map(work => Improvement {
+    work: "work",
+    from: month_at(work.from),
+    total: Money.units(work.total * 101),
+    monthly: Money.units(work.monthly * 500 + 1),
+  })
+
+  history.violations = @faults.map(fault => Violation {
+    fault: "fault",
+    cited: day_at(fault.cited, fault.day),
+    repaired: fault.days_open.map(days => day_at(fault.cited, fault.day + days)),
+  })
+
+  for (index, steps) in @charged_months {
+    month = month_at(index)
+    if history.tenancy_in(month) is not none and history.charge_in(month) is none {
+      history.charges.push(Charge { from: month, through: month, amount: rent(steps) })
+    }
+  }
+
+  history
+}
