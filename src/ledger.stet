@@ -41,6 +41,19 @@ pub fn replay(rules: Rules, history: History, today: Date) -> Ledger {
     result.overcharge == result.months.sum(row => max(row.charged - row.lawful, 0))
   }
 
+  // What the months collect is what the improvements are credited with, and none gets too much.
+  claim if succeeds {
+    result.months.sum(row => row.surcharge) == result.surcharges.sum(account => account.collected)
+      and is_permutation(
+        result.surcharges.map(account => account.improvement),
+        history.improvements,
+      )
+      and every account in result.surcharges { account.collected <= account.improvement.total }
+  }
+
+  // The rent never goes up in a freeze.
+  claim if succeeds { holds_in_freezes(result.months, rules, history) }
+
   history.check()
   first = history.first_tenancy()
   this_month = today.year_month()
@@ -49,7 +62,18 @@ pub fn replay(rules: Rules, history: History, today: Date) -> Ledger {
   check_allowances(rules, first.from, last_month)
 
   var state = Replay.new(first, history.improvements), months = List<Row>()
-  for month in first.from.through(this_month) { months.push(state.advance(rules, history, month)) }
+  for month in first.from.through(this_month) {
+    invariant months.sum(row => row.surcharge) == state.surcharges.collected()
+    invariant is_permutation(state.surcharges.improvements(), history.improvements)
+    invariant every row in months { row.overcharge == max(row.charged - row.lawful, 0) }
+    invariant holds_in_freezes(months, rules, history)
+    invariant if months.last() is some(last) {
+      last.base == state.apartment.base
+        and (last.tenant is none or last.lawful == last.base + state.surcharges.latest())
+    }
+
+    months.push(state.advance(rules, history, month))
+  }
 
   var later = copy state
   for month in this_month.through(last_month)[1..] { _ = later.advance(rules, history, month) }
@@ -62,6 +86,15 @@ pub fn replay(rules: Rules, history: History, today: Date) -> Ledger {
     refunds: refunds(history, months),
     overcharge: months.sum(row => row.overcharge),
     next: outlook.after(state, rules, history, today),
+  }
+}
+
+spec fn holds_in_freezes(months: [Row], rules: Rules, history: History) -> Bool {
+  every at in 1..months.size {
+    if history.is_frozen(months[at].month, rules.repair_days) {
+      months[at].base <= months[at - 1].base
+        and (months[at - 1].tenant is none or months[at].lawful <= months[at - 1].lawful)
+    }
   }
 }
 

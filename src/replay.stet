@@ -49,6 +49,15 @@ pub fn Replay.advance(edit self, rules: Rules, history: History, month: YearMont
   claim result.base == @apartment.base
   claim result.is_frozen == history.is_frozen(month, rules.repair_days)
   claim if result.is_frozen { result.base <= old @apartment.base }
+  claim if result.is_frozen { result.surcharge <= (old self).surcharges.latest() }
+  claim if result.tenant is none {
+    result.lawful == 0 and result.surcharge == 0
+  } else {
+    result.lawful == result.base + result.surcharge and result.surcharge == @surcharges.latest()
+  }
+
+  claim @surcharges.collected() == (old self).surcharges.collected() + result.surcharge
+  claim @surcharges.improvements() == (old self).surcharges.improvements()
 
   tenancy = history.tenancy_in(month)
   is_frozen = history.is_frozen(month, rules.repair_days)

@@ -16,11 +16,17 @@ pub type Surcharges { pub readonly accounts: List<Account> }
   }
 
 pub fn Surcharges.new(improvements: [Improvement]) -> Surcharges {
+  claim is_permutation(result.improvements(), improvements) and result.collected() == 0
+
   oldest_first = improvements.sorted_by(improvement => improvement.from)
   Surcharges { accounts: oldest_first.map(improvement => Account { improvement }) }
 }
 
 pub spec fn Surcharges.collected(self) -> Money { @accounts.sum(account => account.collected) }
+
+pub spec fn Surcharges.improvements(self) -> [Improvement] {
+  @accounts.map(account => account.improvement)
+}
 
 pub spec fn Surcharges.latest(self) -> Money { @accounts.sum(account => account.latest) }
 
@@ -38,6 +44,7 @@ pub fn Surcharges.collect(edit self, month: YearMonth, cap: Money?, is_frozen: B
 
   claim result >= 0 and result == @latest()
   claim @collected() == (old self).collected() + result
+  claim @improvements() == (old self).improvements()
   claim if cap is some(most) { result <= most }
   claim if is_frozen { result <= (old self).latest() }
 
@@ -54,6 +61,9 @@ pub fn Surcharges.collect(edit self, month: YearMonth, cap: Money?, is_frozen: B
 
 // Ends the surcharges that began before this month, recovered or not.
 pub fn Surcharges.write_off_before(edit self, month: YearMonth) {
+  claim @improvements() == (old self).improvements()
+  claim @collected() == (old self).collected() and @latest() == (old self).latest()
+
   for edit account in @accounts {
     if account.improvement.from < month and account.collected < account.improvement.total {
       account.is_written_off = true
