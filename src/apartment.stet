@@ -14,6 +14,10 @@ pub type Defect = no_tenant | frozen | short_notice | too_soon | over_limit(Mone
 // A lawful rent comes with the allowances that paid for it.
 pub type Verdict = lawful(List<Draw>) | void(Defect)
 
+pub spec fn Verdict.draws(self) -> [Draw] {
+  if self is :lawful(draws) { draws } else { [] }
+}
+
 pub type Apartment {
   pub readonly base: Rent,
   pub readonly last_raised: YearMonth,  // A move-in counts as a raise.
@@ -70,6 +74,8 @@ pub fn Apartment.apply_notice(edit self, rules: Rules, notice: Notice, is_frozen
       and @base.units * 10_000 <= old @base.units * (10_000 + spent.units)
   }
 
+  claim bank.is_withdrawal(old @bank, @bank, result.draws())
+
   // A notice raises the rent exactly when it meets every condition.
   claim (@base > old @base)
     == (notice.rent > old @base
@@ -117,6 +123,7 @@ pub fn Apartment.apply_lease(edit self, rules: Rules, lease: Tenancy, is_frozen:
   claim @base == if result is :void(_) { old @base } else { lease.rent }
   claim if is_frozen { @base <= old @base }
   claim @last_raised == lease.from
+  claim bank.is_withdrawal(old @bank, @bank, result.draws())
   claim if not rules.vacancy.keeps_bank { @bank.available() == 0 }
 
   // Any rise beyond the vacancy increase is paid for from the bank.
@@ -146,6 +153,6 @@ fn banked_part_of_lease(rules: Rules, base: Rent, rent: Rent) -> Percent {
   }
 }
 
-spec fn is_within(from: Rent, to: Rent, percent: Percent) -> Bool {
+pub spec fn is_within(from: Rent, to: Rent, percent: Percent) -> Bool {
   to.units * 10_000 <= from.units * (10_000 + percent.units)
 }

@@ -9,6 +9,10 @@ pub fn Entry.left(self) -> Percent { @granted - @used - @lost }
 // The part of one year's allowance that went into one increase.
 pub data Draw { year: Year, percent: Rate }
 
+pub spec fn drawn_from(draws: [Draw], year: Int) -> Percent {
+  draws.sum(draw => if draw.year == year { draw.percent } else { 0 })
+}
+
 pub type Bank { pub readonly entries: List<Entry> = [] }
   // No year is granted twice, and none gives more than it was granted.
   claim every i in 0..@entries.size {
@@ -17,6 +21,16 @@ pub type Bank { pub readonly entries: List<Entry> = [] }
   claim every entry in @entries { entry.used + entry.lost <= entry.granted }
 
 pub fn Bank.new() -> Bank { Bank {} }
+
+pub spec fn Bank.granted_for(self, year: Int) -> Percent {
+  @entries.sum(entry => if entry.year == year { entry.granted } else { 0 })
+}
+
+pub spec fn Bank.used_from(self, year: Int) -> Percent {
+  claim result <= @granted_for(year)
+
+  @entries.sum(entry => if entry.year == year { entry.used } else { 0 })
+}
 
 pub fn Bank.available(self) -> Percent {
   claim result >= 0
@@ -28,6 +42,10 @@ pub fn Bank.grant(edit self, year: Year, percent: Rate) {
   require @entries.last() is not some(last) or last.year < year
 
   claim @entries == old @entries + [Entry { year, granted: percent }]
+  claim every y: Int {
+    @used_from(y) == (old self).used_from(y)
+      and @granted_for(y) == if y == year { percent } else { (old self).granted_for(y) }
+  }
 
   @entries.push(Entry { year, granted: percent })
 }
@@ -38,8 +56,20 @@ pub fn Bank.forfeit_before(edit self, year: Int) {
     if entry.year < year { Entry { ..entry, lost: entry.granted - entry.used } } else { entry }
   })
 
+  claim every y: Int {
+    @used_from(y) == (old self).used_from(y) and @granted_for(y) == (old self).granted_for(y)
+  }
+
   for edit entry in @entries {
     if entry.year < year { entry.lost = entry.granted - entry.used }
+  }
+}
+
+// Each year's account shows exactly these draws, and nothing new is granted.
+pub spec fn is_withdrawal(before: Bank, after: Bank, draws: [Draw]) -> Bool {
+  every year: Int {
+    after.used_from(year) == before.used_from(year) + drawn_from(draws, year)
+      and after.granted_for(year) == before.granted_for(year)
   }
 }
 
@@ -49,12 +79,14 @@ pub fn Bank.spend(edit self, percent: Percent) -> List<Draw> {
 
   claim result.sum(draw => draw.percent) == percent
   claim @available() == (old self).available() - percent
+  claim is_withdrawal(old self, self, result)
 
   var draws = List<Draw>(), needed = percent
   for at, edit entry in @entries {
     invariant draws.sum(draw => draw.percent) + needed == percent
     invariant 0 <= needed <= @entries[at..].sum(each => each.left())
     invariant @entries.sum(each => each.left()) - needed == (old self).available() - percent
+    invariant is_withdrawal(old self, self, draws)
 
     part = min(needed, entry.left())
     if part > 0 {

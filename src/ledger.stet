@@ -5,7 +5,7 @@ import ./bank
 import ./history { History }
 import ./money { Money }
 import ./outlook { Outlook }
-import ./replay { Replay, Row, Ruling }
+import ./replay { Replay, Row, Ruling, drawn_from, is_chain }
 import ./rules { Rules }
 import ./surcharges
 
@@ -41,6 +41,16 @@ pub fn replay(rules: Rules, history: History, today: Date) -> Ledger {
     result.overcharge == result.months.sum(row => max(row.charged - row.lawful, 0))
   }
 
+  // An invalid increase never becomes the base for a later one.
+  claim if succeeds { is_chain(history.first_tenancy().rent, result.rulings) }
+
+  // Every lawful increase is paid for, and no year's allowance pays for more than it's worth.
+  claim if succeeds {
+    (every ruling in result.rulings { ruling.is_paid_for(rules) }) and every year: Int {
+      drawn_from(result.rulings, year) <= (rules.allowance(year) else 0)
+    }
+  }
+
   // What the months collect is what the improvements are credited with, and none gets too much.
   claim if succeeds {
     result.months.sum(row => row.surcharge) == result.surcharges.sum(account => account.collected)
@@ -63,6 +73,7 @@ pub fn replay(rules: Rules, history: History, today: Date) -> Ledger {
 
   var state = Replay.new(first, history.improvements), months = List<Row>()
   for month in first.from.through(this_month) {
+    invariant state.is_sound(rules)
     invariant months.sum(row => row.surcharge) == state.surcharges.collected()
     invariant is_permutation(state.surcharges.improvements(), history.improvements)
     invariant every row in months { row.overcharge == max(row.charged - row.lawful, 0) }
@@ -76,7 +87,11 @@ pub fn replay(rules: Rules, history: History, today: Date) -> Ledger {
   }
 
   var later = copy state
-  for month in this_month.through(last_month)[1..] { _ = later.advance(rules, history, month) }
+  for month in this_month.through(last_month)[1..] {
+    invariant later.is_sound(rules)
+
+    _ = later.advance(rules, history, month)
+  }
 
   Ledger {
     months,

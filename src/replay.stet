@@ -1,6 +1,7 @@
 // Goes through a history one month at a time.
 import time { YearMonth }
 import ./apartment { Apartment, Verdict }
+import ./bank
 import ./history { History, Improvement, Notice, Tenancy }
 import ./money { Money, Percent, Rent }
 import ./rules { Rules }
@@ -24,18 +25,55 @@ pub type Demand = notice | lease
 // What became of a rent that the landlord asked for. `base` is the lawful base just before it.
 pub data Ruling { month: YearMonth, demand: Demand, base: Rent, asked: Rent, verdict: Verdict }
 
+pub spec fn Ruling.base_after(self) -> Rent {
+  if @verdict is :lawful(_) { @asked } else { @base }
+}
+
+// Each ruling starts from the last rent that was ruled lawful, or else from the first rent.
+pub spec fn is_chain(first_rent: Rent, rulings: [Ruling]) -> Bool {
+  every at, ruling in rulings {
+    ruling.base == if at == 0 { first_rent } else { rulings[at - 1].base_after() }
+  }
+}
+
+pub spec fn drawn_from(rulings: [Ruling], year: Int) -> Percent {
+  rulings.sum(ruling => bank.drawn_from(ruling.verdict.draws(), year))
+}
+
+// A lawful rise is covered by its draws, together with the vacancy increase if it's a lease.
+pub spec fn Ruling.is_paid_for(self, rules: Rules) -> Bool {
+  drawn = @verdict.draws().sum(draw => draw.percent)
+  match (@demand, rules.vacancy.increase) {
+    (:notice, _) => apartment.is_within(@base, @base_after(), drawn)
+    (:lease, :percent(bonus)) => apartment.is_within(@base, @base_after(), bonus + drawn)
+    (:lease, :market) => true
+  }
+}
+
 pub type Replay {
-  start: YearMonth,
+  pub readonly first: Tenancy,
   asked: Rent,  // The base rent that the landlord last asked for, lawfully or not.
   pub readonly apartment: Apartment,
   pub readonly surcharges: Surcharges,
   pub readonly rulings: List<Ruling> = [],
 }
 
+// The base rent and the bank are what the rulings say they are.
+pub spec fn Replay.is_sound(self, rules: Rules) -> Bool {
+  is_chain(@first.rent, @rulings)
+    and @apartment.base
+      == (if @rulings.last() is some(last) { last.base_after() } else { @first.rent })
+    and (every ruling in @rulings { ruling.is_paid_for(rules) })
+    and every year: Int {
+      drawn_from(@rulings, year) == @apartment.bank.used_from(year)
+        and @apartment.bank.granted_for(year) <= (rules.allowance(year) else 0)
+    }
+}
+
 // The first tenancy's rent is taken to be lawful.
 pub fn Replay.new(first: Tenancy, improvements: [Improvement]) -> Replay {
   Replay {
-    start: first.from,
+    first,
     asked: first.rent,
     apartment: Apartment.new(first.rent, first.from),
     surcharges: Surcharges.new(improvements),
@@ -58,16 +96,19 @@ pub fn Replay.advance(edit self, rules: Rules, history: History, month: YearMont
 
   claim @surcharges.collected() == (old self).surcharges.collected() + result.surcharge
   claim @surcharges.improvements() == (old self).surcharges.improvements()
+  claim if (old self).is_sound(rules) { @is_sound(rules) }
 
   tenancy = history.tenancy_in(month)
   is_frozen = history.is_frozen(month, rules.repair_days)
-  if month > @start {
+  if month > @first.from {
     // The allowance comes first, so that a lease that empties the bank takes this one too.
     if month.month == rules.year_starts_in { @apartment.begin_rent_year(rules, month.year) }
     if tenancy is some(new) and new.from == month { @move_in(rules, new, is_frozen) }
   }
 
   for notice in history.notices_for(month) {
+    invariant if (old self).is_sound(rules) { @is_sound(rules) }
+
     is_binding = tenancy is some(current) and notice.binds(current)
     @take_notice(rules, notice, is_binding, is_frozen)
   }
@@ -95,6 +136,8 @@ pub fn Replay.advance(edit self, rules: Rules, history: History, month: YearMont
 }
 
 fn Replay.move_in(edit self, rules: Rules, tenancy: Tenancy, is_frozen: Bool) {
+  claim if (old self).is_sound(rules) { @is_sound(rules) }
+
   base = @apartment.base
   verdict = @apartment.apply_lease(rules, tenancy, is_frozen)
   @asked = tenancy.rent
@@ -103,6 +146,8 @@ fn Replay.move_in(edit self, rules: Rules, tenancy: Tenancy, is_frozen: Bool) {
 }
 
 fn Replay.take_notice(edit self, rules: Rules, notice: Notice, is_binding: Bool, is_frozen: Bool) {
+  claim if (old self).is_sound(rules) { @is_sound(rules) }
+
   base = @apartment.base
   verdict = if is_binding {
     @apartment.apply_notice(rules, notice, is_frozen)
