@@ -5,7 +5,7 @@ import ./bank
 import ./history { History }
 import ./money { Money }
 import ./outlook { Outlook }
-import ./replay { Replay, Row, Ruling, drawn_from, is_chain }
+import ./replay { Replay, Row, Ruling, drawn_from, is_chain, is_lawful_base }
 import ./rules { Rules }
 import ./surcharges
 
@@ -41,6 +41,15 @@ pub fn replay(rules: Rules, history: History, today: Date) -> Ledger {
     result.overcharge == result.months.sum(row => max(row.charged - row.lawful, 0))
   }
 
+  // Every month has a row, and its rent is a base that was lawfully set, plus its surcharges.
+  claim if succeeds {
+    result.months.map(row => row.month) == history.first_tenancy().from.through(today.year_month())
+      and every row in result.months {
+        is_lawful_base(row.base, history.first_tenancy().rent, result.rulings)
+          and (row.tenant is none or row.lawful == row.base + row.surcharge)
+      }
+  }
+
   // An invalid increase never becomes the base for a later one.
   claim if succeeds { is_chain(history.first_tenancy().rent, result.rulings) }
 
@@ -72,7 +81,11 @@ pub fn replay(rules: Rules, history: History, today: Date) -> Ledger {
   check_allowances(rules, first.from, last_month)
 
   var state = Replay.new(first, history.improvements), months = List<Row>()
-  for month in first.from.through(this_month) {
+  calendar = first.from.through(this_month)
+  for at, month in calendar {
+    invariant months.map(row => row.month) == calendar[..at]
+    invariant every row in months { is_lawful_base(row.base, first.rent, state.rulings) }
+    invariant every row in months { row.tenant is none or row.lawful == row.base + row.surcharge }
     invariant state.is_sound(rules)
     invariant months.sum(row => row.surcharge) == state.surcharges.collected()
     invariant is_permutation(state.surcharges.improvements(), history.improvements)
@@ -89,6 +102,7 @@ pub fn replay(rules: Rules, history: History, today: Date) -> Ledger {
   var later = copy state
   for month in this_month.through(last_month)[1..] {
     invariant later.is_sound(rules)
+    invariant every row in months { is_lawful_base(row.base, first.rent, later.rulings) }
 
     _ = later.advance(rules, history, month)
   }

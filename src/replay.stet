@@ -36,6 +36,11 @@ pub spec fn is_chain(first_rent: Rent, rulings: [Ruling]) -> Bool {
   }
 }
 
+pub spec fn is_lawful_base(base: Rent, first_rent: Rent, rulings: [Ruling]) -> Bool {
+  base == first_rent
+    or any ruling in rulings { ruling.verdict is :lawful(_) and ruling.asked == base }
+}
+
 pub spec fn drawn_from(rulings: [Ruling], year: Int) -> Percent {
   rulings.sum(ruling => bank.drawn_from(ruling.verdict.draws(), year))
 }
@@ -61,6 +66,7 @@ pub type Replay {
 // The base rent and the bank are what the rulings say they are.
 pub spec fn Replay.is_sound(self, rules: Rules) -> Bool {
   is_chain(@first.rent, @rulings)
+    and is_lawful_base(@apartment.base, @first.rent, @rulings)
     and @apartment.base
       == (if @rulings.last() is some(last) { last.base_after() } else { @first.rent })
     and (every ruling in @rulings { ruling.is_paid_for(rules) })
@@ -97,6 +103,7 @@ pub fn Replay.advance(edit self, rules: Rules, history: History, month: YearMont
   claim @surcharges.collected() == (old self).surcharges.collected() + result.surcharge
   claim @surcharges.improvements() == (old self).surcharges.improvements()
   claim if (old self).is_sound(rules) { @is_sound(rules) }
+  claim every ruling in old @rulings { @rulings.has(ruling) }
 
   tenancy = history.tenancy_in(month)
   is_frozen = history.is_frozen(month, rules.repair_days)
@@ -108,6 +115,7 @@ pub fn Replay.advance(edit self, rules: Rules, history: History, month: YearMont
 
   for notice in history.notices_for(month) {
     invariant if (old self).is_sound(rules) { @is_sound(rules) }
+    invariant every ruling in old @rulings { @rulings.has(ruling) }
 
     is_binding = tenancy is some(current) and notice.binds(current)
     @take_notice(rules, notice, is_binding, is_frozen)
