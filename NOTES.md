@@ -19,3 +19,31 @@ SPEC.md names no city's law, so these were decided here. Each changes somebody's
 4. My rent doesn't go up while it's frozen for an unrepaired fault.
 5. Every cent that I'm charged above a month's lawful rent is counted as an overcharge.
 6. The next increase that I'm told of would be lawful, and one cent more wouldn't be.
+
+## Other rules
+- Rent is by whole months. Nothing is due in a vacant month, but allowances are still saved.
+- A rent year is named for the year in which it begins. The bank starts empty, and a rent year that
+  begins in the history's first month grants nothing.
+- Within a month the allowance comes first, then a new lease, then notices in the order that they
+  were served (or listed, for the same day), then surcharges.
+- An increase uses the oldest allowances first. It's rounded up to 0.01%, and the rest stays saved.
+- A notice that doesn't raise the lawful base needs no notice period, and doesn't restart the wait.
+- A notice lapses if its month is vacant, or if it was served before the month that the tenant
+  moved in. It's then not taken to have been charged.
+- A lease uses the vacancy increase first, and then a bank that's kept, if the wait is over. If its
+  rent is void the old base stays, and the vacancy rules on the bank and surcharges still apply.
+- A month is frozen if a fault is overdue and unrepaired on its first day. A freeze stops a lease's
+  increase too. Surcharges go on in it, but none starts or grows.
+- A surcharge needs no notice. Under the cap the oldest goes first, and the others run for longer.
+  It counts as collected when it's lawfully due, whatever was charged.
+- A vacancy that doesn't keep surcharges ends those that began before the new tenant's first month.
+- A month that was charged less than its lawful rent doesn't offset an overcharge. There's no
+  interest, penalty or time limit on a refund.
+- The rules have to give every rent year up to the as-of month, and up to the last notice or lease.
+- Notices and leases after the as-of month are ruled on, but aren't in its totals.
+- The next increase is in the first month after the as-of month in which a new notice could raise
+  the rent, or, if the apartment is left vacant first, in which a lease could begin outside a freeze.
+  It takes the history's later events to happen, and skips a month that already has a notice.
+  If it depends on an allowance that the rules don't give yet, its limit is what the bank alone allows.
+- A history is refused if tenancies or charges overlap, if a vacant month has a charge, or if a
+  notice or a surcharge takes effect before the first tenancy. So is a file with an unknown field.

@@ -14,7 +14,8 @@ pub fn Tenancy.covers(self, month: YearMonth) -> Bool {
 // `rent` is the new base rent that the landlord asks for, without any surcharge.
 pub data Notice is Json { served: Date, effective: YearMonth, rent: Rent }
 
-// A notice only binds a tenant who's there both when it's served and when it takes effect.
+// A notice only binds a tenant who had moved in when it was served, and is there when it takes
+// effect.
 pub fn Notice.binds(self, tenancy: Tenancy) -> Bool {
   tenancy.from <= @served.year_month() and tenancy.covers(@effective)
 }

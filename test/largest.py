@@ -1,0 +1,47 @@
+#!/usr/bin/env python3
+"""Runs the built program on the whole calendar, with the largest amounts that it accepts."""
+import json
+import os
+import subprocess
+from decimal import Decimal
+
+MOST = 100_000_000_000
+YEARS = range(10_000)
+
+
+def replay(rules, history, *options):
+    for name, value in [("rules.json", rules), ("history.json", history)]:
+        with open(name, "w") as file:
+            json.dump(value, file)
+    command = [os.environ["PROGRAM"], "rules.json", "history.json", *options]
+    return subprocess.run(command, check=True, stdout=subprocess.PIPE, text=True).stdout
+
+
+rules = {"allowances": [{"year": year, "percent": 1000} for year in YEARS]}
+
+# The largest overcharge: the rent is frozen at one cent, and the most is asked for every year.
+frozen = {
+    "tenancies": [{"tenant": "Ann", "from": "0000-01", "rent": 0.01}],
+    "notices": [
+        {"served": f"{year:04}-01-01", "effective": f"{year:04}-01", "rent": MOST} for year in YEARS
+    ],
+    "violations": [{"fault": "no heat", "cited": "0000-01-01"}],
+}
+ledger = json.loads(replay(rules, frozen, "--as-of", "9999-12-31", "--json"), parse_float=Decimal)
+assert len(ledger["months"]) == 120_000
+assert ledger["overcharge"] == 120_000 * (MOST - Decimal("0.01"))
+
+# The largest increase: every allowance is saved, through a thousand tenancies and improvements.
+saved = {
+    "tenancies": [
+        {"tenant": "Ann", "from": f"{year:04}-01", "through": f"{year + 9:04}-12", "rent": MOST}
+        for year in YEARS[::10]
+    ],
+    "improvements": [
+        {"work": "roof", "from": f"{year:04}-01", "total": MOST // 1000, "monthly": 999_999.99}
+        for year in YEARS[::10]
+    ],
+}
+report = replay(rules, saved, "--as-of", "9999-06-30")
+assert report.count("recovered") == 1000
+assert f"by up to {MOST * 10 * 9999:,}.00" in report
