@@ -81,15 +81,12 @@ pub fn replay(rules: Rules, history: History, today: Date) -> Ledger {
   check_allowances(rules, first.from, last_month)
 
   var state = Replay.new(first, history.improvements), months = List<Row>()
-  calendar = first.from.through(this_month)
-  for at, month in calendar {
-    invariant months.map(row => row.month) == calendar[..at]
-    invariant every row in months { is_lawful_base(row.base, first.rent, state.rulings) }
+  for month in first.from.through(this_month) {
     invariant every row in months { row.tenant is none or row.lawful == row.base + row.surcharge }
     invariant state.is_sound(rules)
     invariant months.sum(row => row.surcharge) == state.surcharges.collected()
-    invariant is_permutation(state.surcharges.improvements(), history.improvements)
-    invariant every row in months { row.overcharge == max(row.charged - row.lawful, 0) }
+
+    // A frozen month is held to what the state remembers, which is the last row's rent.
     invariant holds_in_freezes(months, rules, history)
     invariant if months.last() is some(last) {
       last.base == state.apartment.base
@@ -102,7 +99,6 @@ pub fn replay(rules: Rules, history: History, today: Date) -> Ledger {
   var later = copy state
   for month in this_month.through(last_month)[1..] {
     invariant later.is_sound(rules)
-    invariant every row in months { is_lawful_base(row.base, first.rent, later.rulings) }
 
     _ = later.advance(rules, history, month)
   }

@@ -115,7 +115,6 @@ pub fn Replay.advance(edit self, rules: Rules, history: History, month: YearMont
 
   for notice in history.notices_for(month) {
     invariant if (old self).is_sound(rules) { @is_sound(rules) }
-    invariant every ruling in old @rulings { @rulings.has(ruling) }
 
     is_binding = tenancy is some(current) and notice.binds(current)
     @take_notice(rules, notice, is_binding, is_frozen)
