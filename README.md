@@ -124,15 +124,16 @@ Of every ledger that `ledger.replay` returns:
 
 Of the parts:
 - A notice that binds the tenant raises the rent exactly when the rent isn't frozen, the notice is
-  in time, the wait is over, and the rise is within the bank and the cap. A void one changes nothing.
-- The limit that's quoted for the next notice is exactly what the bank and the cap allow.
+  in time, the wait is over, and the rise is within the bank and the cap.
+- A void notice leaves the base rent, the bank and the wait as they were.
+- The limit on a notice is, to the cent, what the bank and the cap allow.
 - A surcharge's installment is never above its approved monthly amount, whatever the base rent.
 
 ## What's only tested
 These are tested on examples, and on generated histories against a plain model or a second replay:
-which notices, tenant and charge belong to a month; when allowances are granted and expire; that a
-lawful lease or installment is never refused; the surcharge cap; that surcharges never affect the
-base rent; each tenant's refund; and the month of the next increase, and its limit for a lease.
+finding the first rent, a year's allowance, and a month's notices, tenant and charge; when allowances
+are granted and expire; that a lawful lease or installment is never refused; the caps on surcharges
+and leases; that surcharges never affect the base rent; each tenant's refund; and the next increase.
 
 Reading and checking the files, and the report, are tested on examples. Overflow is checked at run
 time, and test/largest.py replays all 10,000 years of the calendar with the largest amounts.
