@@ -1,6 +1,6 @@
 import ./history { Notice }
 import ./replay { Demand }
-import ./rules { Vacancy }
+import ./rules { Allowance, Vacancy }
 import ./samples { allowing, charge, day, improvement, month, notice, tenancy, violation }
 
 const decontrol = Vacancy { increase: :market, keeps_bank: false, keeps_surcharges: false }
@@ -45,6 +45,34 @@ test "a void rent doesn't pass to the next tenant, and each is owed their own ov
     Refund { tenant: "Ann", from: month("2020-01"), amount: 300 },
     Refund { tenant: "Bo", from: month("2021-05"), amount: 200 },
   ]
+}
+
+test "a tenant who leaves and comes back is owed each overcharge once" {
+  history = History {
+    tenancies: [tenancy("Ann", "2020-01", 1000, "2020-03"), tenancy("Ann", "2020-06", 1000)],
+    charges: [charge("2020-02", "2020-03", 1010), charge("2020-06", "2020-06", 1005)],
+  }
+
+  expect replay(allowing([]), history, day("2020-07-01")).refunds == [
+    Refund { tenant: "Ann", from: month("2020-01"), amount: 20 },
+    Refund { tenant: "Ann", from: month("2020-06"), amount: 5 },
+  ]
+}
+
+test "the first allowance is that of the first rent year to begin after the move-in" {
+  (moved_in, granted_in) = each(
+    ("2019-01", "2019-03"),
+    ("2019-02", "2019-03"),
+    ("2019-03", "2020-03"),
+    ("2019-12", "2020-03"),
+  )
+  rules = Rules {
+    allowances: [Allowance { year: 2019, percent: 2 }, Allowance { year: 2020, percent: 3 }],
+    year_starts_in: 3,
+  }
+
+  ledger = replay(rules, History { tenancies: [tenancy("Ann", moved_in, 1000)] }, day("2020-03-01"))
+  expect ledger.months.first_where(row => row.banked > 0)?.month == month(granted_in)
 }
 
 test "a notice lapses when its tenant leaves" {

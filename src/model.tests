@@ -6,15 +6,30 @@ import ./ledger
 import ./rules { Rules }
 import ./worlds { World }
 
-data Month { base: Int, lawful: Int, charged: Int, tokens: Int }
+data Month {
+  tenant: Text? = none,
+  is_frozen: Bool,
+  base: Int,
+  surcharge: Int = 0,
+  lawful: Int = 0,
+  charged: Int = 0,
+  tokens: Int,
+}
+
+data Debt { tenant: Text, from: YearMonth, amount: Int }
 
 data Model {
   base: Int,
   asked: Int,
   last_raised: Int,
   tokens: List<Int> = [],  // Each is the year that it came from.
-  owed: List<Int>,         // These two have an item for each improvement, oldest first.
+  spent: List<Int> = [],
+  lost: List<Int> = [],
+  owed: List<Int>,  // These three have an item for each improvement, oldest first.
   paid_last: List<Int>,
+  paid: List<Int>,
+  months: List<Month> = [],
+  debts: List<Debt> = [],
 }
 
 fn number(month: YearMonth) -> Int { month.year * 12 + month.month - 1 }
@@ -27,6 +42,7 @@ fn days_before(day: Date, month: YearMonth) -> Int {
 fn Model.try_rent(edit self, rent: Int, free: Int, most_tokens: Int) -> Bool {
   for count in 0..=min(most_tokens, @tokens.size) {
     if rent <= @base + @base * (free + count) / 10_000 {
+      @spent.extend(@tokens[..count])
       @tokens.remove_range(0, count)
       @base = rent
       return true
@@ -56,12 +72,19 @@ fn Model.live(
       if allowance.year == month.year { @tokens.grow_by(allowance.percent.units, month.year) }
     }
 
-    if rules.bank_years is some(years) { @tokens.retain(year => year + years >= month.year) }
+    if rules.bank_years is some(years) {
+      @lost += @tokens.filter(year => year + years < month.year)
+      @tokens.retain(year => year + years >= month.year)
+    }
   }
 
   tenancy = history.tenancies.first_where(each_one => {
     each_one.from <= month <= (each_one.through else month)
-  }) else return Month { base: @base, lawful: 0, charged: 0, tokens: @tokens.size }
+  }) else return Month { is_frozen, base: @base, tokens: @tokens.size }
+
+  if tenancy.from == month {
+    @debts.push(Debt { tenant: tenancy.tenant, from: month, amount: 0 })
+  }
 
   if tenancy.from == month and not is_first {
     @asked = tenancy.rent.units
@@ -75,7 +98,7 @@ fn Model.live(
     }
 
     @last_raised = now
-    if not rules.vacancy.keeps_bank { @tokens.clear() }
+    if not rules.vacancy.keeps_bank { @lost += replace(edit @tokens, []) }
     for at, work in works {
       if work.from < month and not rules.vacancy.keeps_surcharges { @owed[at] = 0 }
     }
@@ -99,19 +122,31 @@ fn Model.live(
     var paid = if work.from <= month { min(min(work.monthly.units, @owed[at]), room) } else { 0 }
     if is_frozen { paid = min(paid, @paid_last[at]) }
     @paid_last[at] = paid
+    @paid[at] += paid
     @owed[at] -= paid
     room -= paid
   }
 
-  var charged = @asked + @paid_last.sum()
+  surcharge = @paid_last.sum()
+  lawful = @base + surcharge
+  var charged = @asked + surcharge
   for charge in history.charges {
     if charge.from <= month <= charge.through { charged = charge.amount.units }
   }
 
-  Month { base: @base, lawful: @base + @paid_last.sum(), charged, tokens: @tokens.size }
+  if charged > lawful { @debts[@debts.size - 1].amount += charged - lawful }
+  Month {
+    tenant: tenancy.tenant,
+    is_frozen,
+    base: @base,
+    surcharge,
+    lawful,
+    charged,
+    tokens: @tokens.size,
+  }
 }
 
-fn model_months(rules: Rules, history: History, today: Date) -> List<Month> {
+fn Model.through(rules: Rules, history: History, today: Date) -> Model {
   first = history.tenancies.sorted_by(tenancy => tenancy.from)[0]
   var model = Model {
     base: first.rent.units,
@@ -119,27 +154,45 @@ fn model_months(rules: Rules, history: History, today: Date) -> List<Month> {
     last_raised: number(first.from),
     owed: history.improvements.sorted_by(work => work.from).map(work => work.total.units),
     paid_last: history.improvements.map(_ => 0),
+    paid: history.improvements.map(_ => 0),
   }
 
-  var months = List<Month>()
   for month in first.from.through(today.year_month()) {
-    months.push(model.live(rules, history, month, is_first: month == first.from))
+    lived = model.live(rules, history, month, is_first: month == first.from)
+    model.months.push(lived)
   }
 
-  months
+  model
 }
 
-test "every month agrees with the model" (world: World) {
-  expected = model_months(world.rules(), world.history(), world.today())
+test "every month and every total agrees with the model" (world: World) {
+  model = Model.through(world.rules(), world.history(), world.today())
   actual = ledger.replay(world.rules(), world.history(), world.today())
   expect actual.months.map(row => Month {
+    tenant: row.tenant,
+    is_frozen: row.is_frozen,
     base: row.base.units,
+    surcharge: row.surcharge.units,
     lawful: row.lawful.units,
     charged: row.charged.units,
     tokens: row.banked.units,
-  }) == expected
+  }) == model.months
 
-  overcharge = expected.sum(month => max(month.charged - month.lawful, 0))
+  overcharge = model.months.sum(month => max(month.charged - month.lawful, 0))
   expect actual.overcharge.units == overcharge
   expect actual.refunds.sum(refund => refund.amount.units) == overcharge
+  expect actual.refunds.map(refund => Debt {
+    tenant: refund.tenant,
+    from: refund.from,
+    amount: refund.amount.units,
+  }) == model.debts.filter(debt => debt.amount > 0)
+
+  expect actual.surcharges.map(account => account.collected.units) == model.paid
+  for entry in actual.bank {
+    expect entry.used.units == model.spent.count(year => year == entry.year)
+    expect entry.lost.units == model.lost.count(year => year == entry.year)
+  }
+
+  expect actual.bank.sum(entry => entry.granted.units)
+    == model.tokens.size + model.spent.size + model.lost.size
 }

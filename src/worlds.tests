@@ -9,12 +9,17 @@ pub type MonthIndex = Int where 0 <= it < 60
 pub type Days = Int where 0 <= it <= 400
 pub type Few = Int where 0 <= it <= 12
 
-pub data Stay { gap: Bool, months: MonthIndex, rent: Few }
+// With only two names, a tenant often comes back.
+pub type Name = ann | bo
+
+pub data Stay { tenant: Name, gap: Bool, months: MonthIndex, rent: Few }
 pub data Raise { effective: MonthIndex, days_early: Days, rent: Few, cents: Few }
 pub data Work { from: MonthIndex, total: Days, monthly: Few }
 pub data Fault { cited: MonthIndex, day: Few, days_open: Days? }
+pub data Bill { from: MonthIndex, more_months: Few, amount: Few }
 
 pub data World {
+  starts_in: time.Month,  // The first move-in is in this month of 2020.
   allowances: [Few; 7],
   year_starts_in: time.Month,
   bank_years: Few?,
@@ -32,23 +37,23 @@ pub data World {
   raises: List<Raise>,
   works: List<Work>,
   faults: List<Fault>,
-  charged_months: List<(MonthIndex, Few)>,
+  bills: List<Bill>,
   months_ago: MonthIndex,
 }
 
-fn month_at(index: Int) -> YearMonth {
-  YearMonth { year: 2020 + index / 12, month: index % 12 + 1 }
+fn World.month_at(self, index: Int) -> YearMonth {
+  YearMonth { year: 2020, month: @starts_in }.plus_months(index) else panic("that's near 2020")
 }
 
-fn day_at(index: Int, days_later: Int) -> Date {
-  month_at(index).first_day().plus_days(days_later) else panic("that's near 2020")
+fn World.day_at(self, index: Int, days_later: Int) -> Date {
+  @month_at(index).first_day().plus_days(days_later) else panic("that's near 2020")
 }
 
 fn rate(steps: Few) -> Rate { Percent.units(steps * 75) }
 
 fn rent(steps: Few, cents: Few = 0) -> Rent { Money.units(100_000 + steps * 750 + cents) }
 
-pub fn World.today(self) -> Date { day_at(59 - @months_ago, 14) }
+pub fn World.today(self) -> Date { @day_at(59 - @months_ago, 14) }
 
 pub fn World.rules(self) -> Rules {
   var allowances = List<Allowance>()
@@ -79,9 +84,9 @@ fn World.tenancies(self) -> List<Tenancy> {
     if from >= 60 { break }
     through = from + stay.months
     tenancies.push(Tenancy {
-      tenant: "tenant {from}",
-      from: month_at(from),
-      through: month_at(through),
+      tenant: stay.tenant.name,
+      from: @month_at(from),
+      through: @month_at(through),
       rent: rent(stay.rent),
     })
 
@@ -95,28 +100,33 @@ fn World.tenancies(self) -> List<Tenancy> {
 pub fn World.history(self) -> History {
   var history = History { tenancies: @tenancies() }
   history.notices = @raises.map(raise => Notice {
-    served: day_at(raise.effective, 10 - raise.days_early),
-    effective: month_at(raise.effective),
+    served: @day_at(raise.effective, 10 - raise.days_early),
+    effective: @month_at(raise.effective),
     rent: rent(raise.rent, raise.cents),
   })
 
   history.improvements = @works.map(work => Improvement {
     work: "work",
-    from: month_at(work.from),
+    from: @month_at(work.from),
     total: Money.units(work.total * 101),
     monthly: Money.units(work.monthly * 500 + 1),
   })
 
   history.violations = @faults.map(fault => Violation {
     fault: "fault",
-    cited: day_at(fault.cited, fault.day),
-    repaired: fault.days_open.map(days => day_at(fault.cited, fault.day + days)),
+    cited: @day_at(fault.cited, fault.day),
+    repaired: fault.days_open.map(days => @day_at(fault.cited, fault.day + days)),
   })
 
-  for (index, steps) in @charged_months {
-    month = month_at(index)
-    if history.tenancy_in(month) is not none and history.charge_in(month) is none {
-      history.charges.push(Charge { from: month, through: month, amount: rent(steps) })
+  for bill in @bills {
+    from = @month_at(bill.from)
+    through = @month_at(bill.from + bill.more_months)
+    is_free = from.through(through).all(month => {
+      history.tenancy_in(month) is not none and history.charge_in(month) is none
+    })
+
+    if is_free {
+      history.charges.push(Charge { from, through, amount: rent(bill.amount) })
     }
   }
 
