@@ -3,6 +3,8 @@
 import time { Date, YearMonth }
 import ./history { History }
 import ./ledger
+import ./money { Money }
+import ./outlook { ByLease, ByNotice, Limit, Outlook, Provisional }
 import ./rules { Rules }
 import ./worlds { World }
 
@@ -163,6 +165,56 @@ fn Model.through(rules: Rules, history: History, today: Date) -> Model {
   }
 
   model
+}
+
+// The limit on a rise that gets `free` hundredths of a percent, and may use the bank if `has_bank`.
+fn Model.limit(self, rules: Rules, free: Int, has_bank: Bool, awaits: time.Year?) -> Limit {
+  cap = rules.max_increase.map(percent => percent.units) else Int.max_value()
+  saved = if has_bank { min(@tokens.size, cap) } else { 0 }
+  rent = Money.units(@base + @base * (free + saved) / 10_000)
+  if awaits is some(year) { :at_least(Provisional { rent, awaits: year }) } else { :exactly(rent) }
+}
+
+// Lives on from the month of `today` until the rent could be raised.
+fn Model.next(edit self, rules: Rules, history: History, today: Date) -> Outlook {
+  var unknown_years = List<time.Year>()
+  for month in today.year_month().through(YearMonth { year: 2039, month: 12 })[1..] {
+    is_known = rules.allowances.any(allowance => allowance.year == month.year)
+    if month.month == rules.year_starts_in and not is_known { unknown_years.push(month.year) }
+    if @live(rules, history, month, is_first: false).is_frozen { continue }
+
+    base = Money.units(@base)
+    is_due = number(month) - @last_raised >= rules.months_between_increases
+    if history.tenancies.all(tenancy => tenancy.through is some(last) and last < month) {
+      keeps_bank = rules.vacancy.keeps_bank
+      awaits = if keeps_bank { unknown_years.first() } else { none }
+      limit: Limit = match rules.vacancy.increase {
+        :percent(bonus) => @limit(rules, bonus.units, keeps_bank and is_due, awaits)
+        :market => :market
+      }
+
+      return :lease(ByLease { month, base, limit })
+    }
+
+    serve_by = Date.from_day_number(month.first_day().day_number() - rules.notice_days)
+    can_serve = serve_by >= today and history.tenancies.any(tenancy => {
+      tenancy.from.first_day() <= serve_by and month <= (tenancy.through else month)
+    })
+
+    is_taken = history.notices.any(notice => notice.effective == month)
+    limit = @limit(rules, 0, has_bank: true, unknown_years.first())
+    if is_due and can_serve and not is_taken and limit != :exactly(base) {
+      return :notice(ByNotice { month, serve_by, base, limit })
+    }
+  }
+
+  :frozen
+}
+
+test "the next increase agrees with the model" (world: World) {
+  var model = Model.through(world.rules(), world.history(), world.today())
+  expect ledger.replay(world.rules(), world.history(), world.today()).next
+    == model.next(world.rules(), world.history(), world.today())
 }
 
 test "every month and every total agrees with the model" (world: World) {

@@ -57,6 +57,18 @@ test "if the tenant leaves first, the vacancy rules set it" {
     == :lease(ByLease { month: month("2021-02"), base: 1000, limit: :market })
 }
 
+test "a lease's limit awaits an unknown allowance only if the bank is kept" {
+  var rules = allowing([2])
+  rules.vacancy = Vacancy { increase: :percent(10), keeps_bank: true, keeps_surcharges: true }
+  limit = Limit.at_least(Provisional { rent: 1120, awaits: 2022 })
+  expect next(rules, ann(through: "2021-12"), "2021-12-15")
+    == :lease(ByLease { month: month("2022-01"), base: 1000, limit })
+
+  rules.vacancy.keeps_bank = false
+  expect next(rules, ann(through: "2021-12"), "2021-12-15")
+    == :lease(ByLease { month: month("2022-01"), base: 1000, limit: :exactly(1100) })
+}
+
 test "the search ends with the calendar" {
   expect next(Rules { ..allowing([2]), notice_days: Int.max_value() }, ann(), "2021-01-15")
     == :no_month

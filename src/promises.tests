@@ -2,9 +2,9 @@
 import time { Date, YearMonth }
 import ./history { History, Notice, Tenancy }
 import ./ledger { Ledger }
-import ./money { Money }
+import ./money { Money, Rate }
 import ./outlook { Limit }
-import ./rules { Allowance }
+import ./rules { Allowance, Rules }
 import ./worlds { World }
 
 fn World.replay(self, history: History) -> Ledger { ledger.replay(@rules(), history, @today()) }
@@ -32,12 +32,19 @@ test "improvements make no difference to the base rent" (world: World) {
   expect with_works.rulings == without.rulings
 }
 
-// Whether one more notice or lease would lawfully raise the rent in its month. Years whose
-// allowance isn't known yet are given none.
-fn World.is_raised(self, history: History, month: YearMonth, rent: Money) -> Bool {
+// The rules up to this month, if each allowance that isn't known yet turns out to be `unknown`.
+fn World.rules_through(self, month: YearMonth, unknown: Rate) -> Rules {
   var rules = @rules()
-  for year in 2027..=month.year { rules.allowances.push(Allowance { year, percent: 0 }) }
-  ledger.replay(rules, history, @today()).rulings.any(ruling => {
+  for year in 2020..=month.year {
+    if rules.allowance(year) is none { rules.allowances.push(Allowance { year, percent: unknown }) }
+  }
+
+  rules
+}
+
+// Whether one more notice or lease would lawfully raise the rent in its month.
+fn World.is_raised(self, history: History, month: YearMonth, rent: Money, unknown: Rate) -> Bool {
+  ledger.replay(@rules_through(month, unknown), history, @today()).rulings.any(ruling => {
     ruling.month == month
       and ruling.asked == rent
       and rent > ruling.base
@@ -45,16 +52,16 @@ fn World.is_raised(self, history: History, month: YearMonth, rent: Money) -> Boo
   })
 }
 
-fn World.may_notice(self, served: Date, month: YearMonth, rent: Money) -> Bool {
+fn World.may_notice(self, served: Date, month: YearMonth, rent: Money, unknown: Rate = 0) -> Bool {
   var history = @history()
   history.notices.push(Notice { served, effective: month, rent })
-  @is_raised(history, month, rent)
+  @is_raised(history, month, rent, unknown)
 }
 
-fn World.may_lease(self, month: YearMonth, rent: Money) -> Bool {
+fn World.may_lease(self, month: YearMonth, rent: Money, unknown: Rate = 0) -> Bool {
   var history = @history()
   history.tenancies.push(Tenancy { tenant: "new", from: month, rent })
-  @is_raised(history, month, rent)
+  @is_raised(history, month, rent, unknown)
 }
 
 fn highest(limit: Limit) -> Money? {
@@ -87,6 +94,26 @@ test "the next increase would be lawful, and one cent more wouldn't be" (world: 
   }
 }
 
+test "an exact limit holds whatever the unknown allowances are, and a floor stays lawful" (
+  world: World,
+) {
+  match world.replay(world.history()).next {
+    :notice(next) => if highest(next.limit) is some(rent) {
+      expect world.may_notice(next.serve_by, next.month, rent, unknown: 5) == (rent > next.base)
+      if next.limit is :exactly(_) {
+        expect not world.may_notice(next.serve_by, next.month, rent + 0.01, unknown: 5)
+      }
+    }
+    :lease(next) => if highest(next.limit) is some(rent) {
+      expect world.may_lease(next.month, rent, unknown: 5) == (rent > next.base)
+      if next.limit is :exactly(_) {
+        expect not world.may_lease(next.month, rent + 0.01, unknown: 5)
+      }
+    }
+    :frozen | :no_month => {}
+  }
+}
+
 test "no new notice could raise the rent before the next increase" (world: World) {
   history = world.history()
   last = match world.replay(history).next {
@@ -95,9 +122,13 @@ test "no new notice could raise the rent before the next increase" (world: World
     else => YearMonth { year: 2026, month: 12 }
   }
 
-  // An unknown allowance can only matter from 2027 on.
+  // The next increase may be far off or never come, so this looks no further than 2026.
   until = min(last, YearMonth { year: 2026, month: 12 })
-  for row in ledger.replay(world.rules(), history, until.first_day()).months {
+  for row in ledger.replay(
+    world.rules_through(until, unknown: 0),
+    history,
+    until.first_day(),
+  ).months {
     if row.month <= world.today().year_month() or row.month >= last { continue }
     if history.notices.any(notice => notice.effective == row.month) { continue }
     tenancy = history.tenancy_in(row.month) else continue

@@ -21,6 +21,7 @@ pub data Bill { from: MonthIndex, more_months: Few, amount: Few }
 pub data World {
   starts_in: time.Month,  // The first move-in is in this month of 2020.
   allowances: [Few; 7],
+  knows_later_years: Bool,  // Otherwise the rules stop at the last year that the history needs.
   year_starts_in: time.Month,
   bank_years: Few?,
   max_increase: Few?,
@@ -56,9 +57,13 @@ fn rent(steps: Few, cents: Few = 0) -> Rent { Money.units(100_000 + steps * 750 
 pub fn World.today(self) -> Date { @day_at(59 - @months_ago, 14) }
 
 pub fn World.rules(self) -> Rules {
+  last_month = max(@today().year_month(), @history().last_demand() else panic("there's a lease"))
   var allowances = List<Allowance>()
   for at, steps in @allowances {
-    allowances.push(Allowance { year: 2020 + at, percent: rate(steps) })
+    is_needed = YearMonth { year: 2020 + at, month: @year_starts_in } <= last_month
+    if is_needed or @knows_later_years {
+      allowances.push(Allowance { year: 2020 + at, percent: rate(steps) })
+    }
   }
 
   Rules {
