@@ -91,3 +91,20 @@ test "a lease over the limit leaves the old base, and the new tenant still gets 
   expect apartment.apply_notice(rules, notice("2023-05", 1001), is_frozen: false)
     == :void(:too_soon)
 }
+
+test "a lease at the same rent is lawful, even in a freeze" {
+  rules = on_vacancy(:percent(10), keeps_bank: true)
+  var apartment = saved_up(rules)
+  expect apartment.apply_lease(rules, tenancy("Bo", "2022-06", 1000), is_frozen: true)
+    == :lawful([])
+}
+
+test "of several defects, the first is given" {
+  rules = allowing([5])
+  var apartment = saved_up(rules)
+  hasty = notice("2020-06", 2000, served: "2020-05-20")
+  expect apartment.apply_notice(rules, hasty, is_frozen: true) == :void(:frozen)
+  expect apartment.apply_notice(rules, hasty, is_frozen: false) == :void(:short_notice)
+  expect apartment.apply_notice(rules, notice("2020-06", 2000), is_frozen: false)
+    == :void(:too_soon)
+}

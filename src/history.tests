@@ -84,3 +84,26 @@ test "a month has at most one charge, and only if it has a tenant" {
   history.charges = [charge("2020-06", "2021-03", 810)]
   expect history.check() fails :charge_without_tenant(YearMonth { year: 2021, month: 1 })
 }
+
+test "a charge can't end before it begins" {
+  text = `{"from": "2020-02", "through": "2020-01", "amount": 800}`
+  expect json.decode<Charge>(text) fails json.Error { .. }
+}
+
+test "an overlap is found wherever it is in the list" {
+  // Each of the three is a month long, until one of them runs on into the next.
+  long = each(0..2)
+  var tenancies = List<Tenancy>(), charges = List<Charge>()
+  for at in each([0, 1, 2], [2, 1, 0], [1, 2, 0]) {
+    from = "2020-0{at + 1}"
+    through = "2020-0{if at == long { at + 2 } else { at + 1 }}"
+    tenancies.push(tenancy("Ann", from, 800, through))
+    charges.push(charge(from, through, 800))
+  }
+
+  expect History { tenancies }.check() fails :tenancies_overlap(_)
+  expect History {
+    tenancies: [tenancy("Ann", "2020-01", 800)],
+    charges,
+  }.check() fails :charges_overlap(_)
+}

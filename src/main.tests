@@ -65,6 +65,17 @@ test "JSON has every month" with scenarios {
   })
 }
 
+test "the ledger runs through today, unless another day is given" with scenarios {
+  with_files(() => {
+    today = time.date(Clock.now())
+    years = "2021 2022 2023 2024 2025 2026 2027".words()
+      .map(year => `{"year": ` + year + `, "percent": 2}`)
+    write_file("rules", `{"allowances": [` + years.join(", ") + "]}")
+    result = run_command("rules history")
+    expect result.exit_code == 0 and result == run_command("rules history --as-of {today}")
+  })
+}
+
 test "each mistake is named" with scenarios {
   with_files(() => {
     expect run_command("rules").exit_code == 2
@@ -74,6 +85,13 @@ test "each mistake is named" with scenarios {
 
     write_file("empty", `{"tenancies": []}`)
     expect run_command("rules empty") == refusal(1, "the history has no tenancy")
+
+    expect run_command("rules history --as-of 2020-11-30")
+      == refusal(1, "the history doesn't begin until 2020-12")
+
+    write_file("misspelled", `{"tenancies": [], "notice": []}`)
+    expect run_command("rules misspelled")
+      == refusal(1, "in the history: line 1: notice isn't allowed here. Did you mean notices?")
 
     write_file("misspelled", `{"allowances": [], "max_increse": 5}`)
     expect run_command("misspelled history") == refusal(

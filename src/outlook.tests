@@ -46,6 +46,16 @@ test "a freeze puts it off until the repair" {
     == by("2021-06", "2021-05-02", 1000, :exactly(1020))
 }
 
+test "an increase may come between one freeze and another that's still to begin" {
+  rules = Rules { ..allowing([2]), repair_days: 90 }
+  history = History {
+    ..ann(),
+    violations: [violation("2020-10-01", "2021-02-10"), violation("2021-01-10")],
+  }
+
+  expect next(rules, history, "2021-01-15") == by("2021-03", "2021-01-30", 1000, :exactly(1020))
+}
+
 test "if the tenant leaves first, the vacancy rules set it" {
   var rules = allowing([2])
   rules.vacancy = Vacancy { increase: :percent(10), keeps_bank: true, keeps_surcharges: true }

@@ -16,6 +16,20 @@ test "only the allowances are required" {
     == allowing([1.8])
 }
 
+test "the defaults are those that README.md gives" {
+  expect json.decode_strict<Rules>(`{"allowances": []}`) == Rules {
+    allowances: [],
+    year_starts_in: 1,
+    bank_years: none,
+    max_increase: none,
+    max_surcharge: none,
+    months_between_increases: 12,
+    notice_days: 30,
+    repair_days: 0,
+    vacancy: Vacancy { increase: :percent(0), keeps_bank: true, keeps_surcharges: true },
+  }
+}
+
 test "rules that have no one meaning are refused" {
   text = each(
     `{"allowances": [{"year": 2021, "percent": 1}, {"year": 2021, "percent": 2}]}`,

@@ -38,3 +38,10 @@ test "a surcharge that's written off collects no more" {
   surcharges.write_off_before(month("2021-01"))
   expect surcharges.collect_half_year() == [30, 30, 10, 0, 0, 0]
 }
+
+test "a surcharge that was recovered isn't written off" {
+  var surcharges = Surcharges.new([improvement("2021-01", total: 80, monthly: 40)])
+  _ = surcharges.collect_half_year()
+  surcharges.write_off_before(month("2021-07"))
+  expect not surcharges.accounts[0].is_written_off
+}
