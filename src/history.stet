@@ -8,6 +8,8 @@ pub data Tenancy is Json { tenant: Text, from: YearMonth, through: YearMonth? = 
   where through is not some(last) or from <= last, "must not end before it begins"
 
 pub fn Tenancy.covers(self, month: YearMonth) -> Bool {
+  claim result == (@from <= month <= (@through else month))
+
   @from <= month and (@through is not some(last) or month <= last)
 }
 
@@ -82,6 +84,11 @@ pub fn History.notices_for(self, month: YearMonth) -> List<Notice> {
 }
 
 pub fn History.first_tenancy(self) -> read Tenancy {
+  claim fails == @tenancies.is_empty()
+  claim if succeeds {
+    @tenancies.has(result) and every tenancy in @tenancies { result.from <= tenancy.from }
+  }
+
   @tenancies.min_by(tenancy => tenancy.from) else fail Flaw.no_tenancy
 }
 
@@ -104,18 +111,50 @@ pub fn History.last_demand(self) -> YearMonth? {
   (@notices.map(notice => notice.effective) + @tenancies.map(tenancy => tenancy.from)).max()
 }
 
+pub spec fn Tenancy.is_apart_from(self, other: Tenancy) -> Bool {
+  not @covers(other.from) and not other.covers(@from)
+}
+
+pub spec fn Charge.is_apart_from(self, other: Charge) -> Bool {
+  @through < other.from or other.through < @from
+}
+
+// No month has two tenants or two charges, and no notice is for a month before the first tenancy.
+pub spec fn History.is_consistent(self) -> Bool {
+  (every i in 0..@tenancies.size {
+    every j in 0..i { @tenancies[i].is_apart_from(@tenancies[j]) }
+  })
+    and (every i in 0..@charges.size {
+      every j in 0..i { @charges[i].is_apart_from(@charges[j]) }
+    })
+    and every notice in @notices {
+      any tenancy in @tenancies { tenancy.from <= notice.effective }
+    }
+}
+
 pub fn History.check(self) {
+  claim if succeeds { @is_consistent() }
+
   start = @first_tenancy().from
   tenancies = @tenancies.sorted_by(tenancy => tenancy.from)
   for at in 1..tenancies.size {
+    invariant every i in 0..min(at, tenancies.size) {
+      every j in 0..i { tenancies[i].is_apart_from(tenancies[j]) }
+    }
+
     month = tenancies[at].from
     if tenancies[at - 1].covers(month) { fail Flaw.tenancies_overlap(month) }
   }
 
-  for notice in @notices {
+  proof permutation_all_pairs(tenancies, @tenancies, (a, b) => a.is_apart_from(b))
+
+  for at, notice in @notices {
+    invariant every i in 0..at { start <= @notices[i].effective }
+
     if notice.effective < start { fail Flaw.notice_before_start(notice.effective) }
   }
 
+  prove any tenancy in @tenancies { tenancy.from == start }
   var cost: Money = 0
   for improvement in @improvements {
     // Earlier tenants would have paid an unknown part of it, which would be collected twice.
@@ -128,11 +167,23 @@ pub fn History.check(self) {
 }
 
 fn History.check_charges(self) {
+  claim if succeeds {
+    every i in 0..@charges.size {
+      every j in 0..i { @charges[i].is_apart_from(@charges[j]) }
+    }
+  }
+
   charges = @charges.sorted_by(charge => charge.from)
   for at, charge in charges {
+    invariant every i in 0..at {
+      every j in 0..i { charges[i].is_apart_from(charges[j]) }
+    }
+
     if at > 0 and charges[at - 1].through >= charge.from { fail Flaw.charges_overlap(charge.from) }
     for month in charge.from.through(charge.through) {
       if @tenancy_in(month) is none { fail Flaw.charge_without_tenant(month) }
     }
   }
+
+  proof permutation_all_pairs(charges, @charges, (a, b) => a.is_apart_from(b))
 }

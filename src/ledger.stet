@@ -2,7 +2,7 @@
 import json { Json }
 import time { Date, YearMonth }
 import ./bank
-import ./history { History }
+import ./history { History, Tenancy }
 import ./money { Money }
 import ./outlook { Outlook }
 import ./replay { Replay, Row, Ruling, drawn_from, is_chain, is_lawful_base }
@@ -39,6 +39,18 @@ pub Unanswerable is Shown {
 pub fn replay(rules: Rules, history: History, today: Date) -> Ledger {
   claim if succeeds {
     result.overcharge == result.months.sum(row => max(row.charged - row.lawful, 0))
+  }
+
+  claim if succeeds {
+    every row in result.months {
+      row.is_let_as_in(history) and row.overcharge == max(row.charged - row.lawful, 0)
+    }
+  }
+
+  // Each tenancy is owed the overcharges of its own months, and no cent is owed twice or to nobody.
+  claim if succeeds {
+    are_refunds(result.refunds, history, result.months)
+      and result.refunds.sum(refund => refund.amount) == result.overcharge
   }
 
   // Every month has a row, and its rent is a base that was lawfully set, plus its surcharges.
@@ -82,7 +94,10 @@ pub fn replay(rules: Rules, history: History, today: Date) -> Ledger {
 
   var state = Replay.new(first, history.improvements), months = List<Row>()
   for month in first.from.through(this_month) {
-    invariant every row in months { row.tenant is none or row.lawful == row.base + row.surcharge }
+    invariant every row in months {
+      row.is_let_as_in(history) and row.overcharge == max(row.charged - row.lawful, 0)
+    }
+
     invariant state.is_sound(rules)
     invariant months.sum(row => row.surcharge) == state.surcharges.collected()
 
@@ -130,13 +145,79 @@ fn check_allowances(rules: Rules, first: YearMonth, last: YearMonth) {
   }
 }
 
+spec fn overcharge_in(tenancy: Tenancy, months: [Row]) -> Money {
+  months.sum(row => if tenancy.covers(row.month) { row.overcharge } else { 0 })
+}
+
+spec fn Refund.is_for(self, tenancy: Tenancy, months: [Row]) -> Bool {
+  @tenant == tenancy.tenant and @from == tenancy.from and @amount == overcharge_in(tenancy, months)
+}
+
+// There's a refund for each tenancy that was overcharged, and for no other.
+spec fn are_refunds(refunds: [Refund], history: History, months: [Row]) -> Bool {
+  (every refund in refunds {
+    refund.amount > 0 and any tenancy in history.tenancies { refund.is_for(tenancy, months) }
+  })
+    and every tenancy in history.tenancies {
+      overcharge_in(tenancy, months) == 0
+        or any refund in refunds { refund.is_for(tenancy, months) }
+    }
+}
+
 fn refunds(history: History, months: [Row]) -> List<Refund> {
-  history.tenancies
-    .sorted_by(tenancy => tenancy.from)
-    .map(tenancy => Refund {
-      tenant: tenancy.tenant,
-      from: tenancy.from,
-      amount: months.sum(row => if tenancy.covers(row.month) { row.overcharge } else { 0 }),
-    })
-    .filter(refund => refund.amount > 0)
+  proved require history.is_consistent()
+  proved require every row in months {
+    row.overcharge >= 0
+      and (row.overcharge == 0 or any tenancy in history.tenancies { tenancy.covers(row.month) })
+  }
+
+  claim are_refunds(result, history, months)
+  claim result.sum(refund => refund.amount) == months.sum(row => row.overcharge)
+
+  in_order = history.tenancies.sorted_by(tenancy => tenancy.from)
+  owed = in_order.map(tenancy => Refund {
+    tenant: tenancy.tenant,
+    from: tenancy.from,
+    amount: months.sum(row => if tenancy.covers(row.month) { row.overcharge } else { 0 }),
+  })
+
+  prove every at, refund in owed {
+    refund.amount == overcharge_in(in_order[at], months) and refund.amount >= 0
+  }
+
+  prove owed.sum(refund => refund.amount) == in_order.sum(tenancy => overcharge_in(tenancy, months))
+  prove in_order.sum(tenancy => overcharge_in(tenancy, months))
+    == history.tenancies.sum(tenancy => overcharge_in(tenancy, months))
+  proof overcharges_add_up(history.tenancies, months)
+
+  owed.filter(refund => refund.amount > 0)
+}
+
+proof fn is_owed_once(tenancies: [Tenancy], month: YearMonth, amount: Int) {
+  require every i in 0..tenancies.size {
+    every j in 0..i { tenancies[i].is_apart_from(tenancies[j]) }
+  }
+
+  claim tenancies.sum(tenancy => if tenancy.covers(month) { amount } else { 0 })
+    == if any tenancy in tenancies { tenancy.covers(month) } { amount } else { 0 }
+
+  if tenancies.size > 0 { is_owed_once(tenancies[..tenancies.size - 1], month, amount) }
+}
+
+proof fn overcharges_add_up(tenancies: [Tenancy], months: [Row]) {
+  require every i in 0..tenancies.size {
+    every j in 0..i { tenancies[i].is_apart_from(tenancies[j]) }
+  }
+
+  require every row in months {
+    row.overcharge == 0 or any tenancy in tenancies { tenancy.covers(row.month) }
+  }
+
+  claim tenancies.sum(tenancy => overcharge_in(tenancy, months))
+    == months.sum(row => row.overcharge)
+
+  if months.last() is some(last) {
+    overcharges_add_up(tenancies, months[..months.size - 1])
+    is_owed_once(tenancies, last.month, last.overcharge.units)
+  }
 }

@@ -20,6 +20,18 @@ pub data Row {
   banked: Percent,
 }
 
+// The row names the tenant of its month, and a vacant month has nothing due or charged.
+pub spec fn Row.is_let_as_in(self, history: History) -> Bool {
+  match @tenant {
+    some(name) => @lawful == @base + @surcharge
+      and any tenancy in history.tenancies { tenancy.covers(@month) and tenancy.tenant == name }
+    none => @lawful == 0
+      and @surcharge == 0
+      and @charged == 0
+      and every tenancy in history.tenancies { not tenancy.covers(@month) }
+  }
+}
+
 pub type Demand = notice | lease
 
 // What became of a rent that the landlord asked for. `base` is the lawful base just before it.
@@ -88,7 +100,7 @@ pub fn Replay.new(first: Tenancy, improvements: [Improvement]) -> Replay {
 
 // Call this for each month in turn, from the first tenancy's first.
 pub fn Replay.advance(edit self, rules: Rules, history: History, month: YearMonth) -> Row {
-  claim result.month == month
+  claim result.month == month and result.is_let_as_in(history)
   claim result.overcharge == max(result.charged - result.lawful, 0)
   claim result.base == @apartment.base
   claim result.is_frozen == history.is_frozen(month, rules.repair_days)
