@@ -5,7 +5,8 @@ import ./bank
 import ./history { History, Tenancy }
 import ./money { Money }
 import ./outlook { Outlook }
-import ./replay { Replay, Row, Ruling, drawn_from, is_chain, is_lawful_base }
+import ./rents { Ruling, drawn_from, is_chain, is_lawful_base }
+import ./replay { Replay, Row }
 import ./rules { Rules }
 import ./surcharges
 
@@ -98,13 +99,13 @@ pub fn replay(rules: Rules, history: History, today: Date) -> Ledger {
       row.is_let_as_in(history) and row.overcharge == max(row.charged - row.lawful, 0)
     }
 
-    invariant state.is_sound(rules)
+    invariant state.rents.is_sound(rules)
     invariant months.sum(row => row.surcharge) == state.surcharges.collected()
 
     // A frozen month is held to what the state remembers, which is the last row's rent.
     invariant holds_in_freezes(months, rules, history)
     invariant if months.last() is some(last) {
-      last.base == state.apartment.base
+      last.base == state.rents.apartment.base
         and (last.tenant is none or last.lawful == last.base + state.surcharges.latest())
     }
 
@@ -113,15 +114,15 @@ pub fn replay(rules: Rules, history: History, today: Date) -> Ledger {
 
   var later = copy state
   for month in this_month.through(last_month)[1..] {
-    invariant later.is_sound(rules)
+    invariant later.rents.is_sound(rules)
 
     _ = later.advance(rules, history, month)
   }
 
   Ledger {
     months,
-    rulings: later.rulings,
-    bank: state.apartment.bank.entries,
+    rulings: later.rents.rulings,
+    bank: state.rents.apartment.bank.entries,
     surcharges: state.surcharges.accounts,
     refunds: refunds(history, months),
     overcharge: months.sum(row => row.overcharge),

@@ -1,5 +1,5 @@
 import ./history { Notice }
-import ./replay { Demand }
+import ./rents { Demand }
 import ./rules { Allowance, Vacancy }
 import ./samples { allowing, charge, day, improvement, month, notice, tenancy, violation }
 

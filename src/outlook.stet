@@ -43,7 +43,7 @@ pub fn after(take state: Replay, rules: Rules, history: History, today: Date) ->
     if history.tenancy_in(month) is some(tenancy) {
       first_day_to_serve = max(today, tenancy.from.first_day())
       is_open = rules.is_timely(first_day_to_serve, month)
-        and not state.apartment.is_too_soon(rules, month)
+        and not state.rents.apartment.is_too_soon(rules, month)
         and history.notices_for(month).is_empty()
       if is_open and by_notice(state, rules, month, awaits) is some(next) { return :notice(next) }
     } else if history.tenancies.all(tenancy => tenancy.from < month) {
@@ -58,8 +58,8 @@ fn limit_of(rent: Money, awaits: Year?) -> Limit {
 
 // None if it's known that there's nothing to raise the rent with.
 fn by_notice(state: Replay, rules: Rules, month: YearMonth, awaits: Year?) -> ByNotice? {
-  base = state.apartment.base
-  highest = state.apartment.notice_limit(rules)
+  base = state.rents.apartment.base
+  highest = state.rents.apartment.notice_limit(rules)
   if highest == base and awaits is none { return none }
 
   serve_by = month.first_day().plus_days(-rules.notice_days)
@@ -68,10 +68,10 @@ fn by_notice(state: Replay, rules: Rules, month: YearMonth, awaits: Year?) -> By
 }
 
 fn by_lease(state: Replay, rules: Rules, month: YearMonth, awaits: Year?) -> ByLease {
-  limit: Limit = match state.apartment.lease_limit(rules, month) {
+  limit: Limit = match state.rents.apartment.lease_limit(rules, month) {
     some(highest) => limit_of(highest, if rules.vacancy.keeps_bank { awaits } else { none })
     none => :market
   }
 
-  ByLease { month, base: state.apartment.base, limit }
+  ByLease { month, base: state.rents.apartment.base, limit }
 }

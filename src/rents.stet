@@ -1,0 +1,125 @@
+// The base rent through a history, with a ruling on each notice and lease.
+//
+// Nothing here is shown an improvement, a surcharge or a charge, so none can affect the base.
+import time { YearMonth }
+import ./apartment { Apartment, Verdict }
+import ./bank
+import ./history { Notice, Tenancy }
+import ./money { Percent, Rent }
+import ./rules { Rules }
+
+pub type Demand = notice | lease
+
+// What became of a rent that the landlord asked for. `base` is the lawful base just before it.
+pub data Ruling { month: YearMonth, demand: Demand, base: Rent, asked: Rent, verdict: Verdict }
+
+pub spec fn Ruling.base_after(self) -> Rent {
+  if @verdict is :lawful(_) { @asked } else { @base }
+}
+
+// Each ruling starts from the last rent that was ruled lawful, or else from the first rent.
+pub spec fn is_chain(first_rent: Rent, rulings: [Ruling]) -> Bool {
+  every at, ruling in rulings {
+    ruling.base == if at == 0 { first_rent } else { rulings[at - 1].base_after() }
+  }
+}
+
+pub spec fn is_lawful_base(base: Rent, first_rent: Rent, rulings: [Ruling]) -> Bool {
+  base == first_rent
+    or any ruling in rulings { ruling.verdict is :lawful(_) and ruling.asked == base }
+}
+
+pub spec fn drawn_from(rulings: [Ruling], year: Int) -> Percent {
+  rulings.sum(ruling => bank.drawn_from(ruling.verdict.draws(), year))
+}
+
+// A lawful rise is covered by its draws, together with the vacancy increase if it's a lease.
+pub spec fn Ruling.is_paid_for(self, rules: Rules) -> Bool {
+  drawn = @verdict.draws().sum(draw => draw.percent)
+  match (@demand, rules.vacancy.increase) {
+    (:notice, _) => apartment.is_within(@base, @base_after(), drawn)
+    (:lease, :percent(bonus)) => apartment.is_within(@base, @base_after(), bonus + drawn)
+    (:lease, :market) => true
+  }
+}
+
+pub type Rents {
+  pub readonly first: Tenancy,
+  pub readonly asked: Rent,  // The base rent that the landlord last asked for, lawfully or not.
+  pub readonly apartment: Apartment,
+  pub readonly rulings: List<Ruling> = [],
+}
+
+// The base rent and the bank are what the rulings say they are.
+pub spec fn Rents.is_sound(self, rules: Rules) -> Bool {
+  is_chain(@first.rent, @rulings)
+    and is_lawful_base(@apartment.base, @first.rent, @rulings)
+    and @apartment.base
+      == (if @rulings.last() is some(last) { last.base_after() } else { @first.rent })
+    and (every ruling in @rulings { ruling.is_paid_for(rules) })
+    and every year: Int {
+      drawn_from(@rulings, year) == @apartment.bank.used_from(year)
+        and @apartment.bank.granted_for(year) <= (rules.allowance(year) else 0)
+    }
+}
+
+// The first tenancy's rent is taken to be lawful.
+pub fn Rents.new(first: Tenancy) -> Rents {
+  Rents { first, asked: first.rent, apartment: Apartment.new(first.rent, first.from) }
+}
+
+// Takes in one month's allowance, lease and notices.
+pub fn Rents.advance(
+  edit self,
+  rules: Rules,
+  month: YearMonth,
+  tenancy: Tenancy?,
+  notices: [Notice],
+  is_frozen: Bool,
+) {
+  claim if is_frozen { @apartment.base <= old @apartment.base }
+  claim if (old self).is_sound(rules) { @is_sound(rules) }
+  claim every ruling in old @rulings { @rulings.has(ruling) }
+
+  if month > @first.from {
+    // The allowance comes first, so that a lease that empties the bank takes this one too.
+    if month.month == rules.year_starts_in { @apartment.begin_rent_year(rules, month.year) }
+    if tenancy is some(new) and new.from == month { @move_in(rules, new, is_frozen) }
+  }
+
+  for notice in notices {
+    invariant if (old self).is_sound(rules) { @is_sound(rules) }
+
+    is_binding = tenancy is some(current) and notice.binds(current)
+    @take_notice(rules, notice, is_binding, is_frozen)
+  }
+}
+
+fn Rents.move_in(edit self, rules: Rules, tenancy: Tenancy, is_frozen: Bool) {
+  claim if (old self).is_sound(rules) { @is_sound(rules) }
+
+  base = @apartment.base
+  verdict = @apartment.apply_lease(rules, tenancy, is_frozen)
+  @asked = tenancy.rent
+  @rulings.push(Ruling { month: tenancy.from, demand: :lease, base, asked: tenancy.rent, verdict })
+}
+
+fn Rents.take_notice(edit self, rules: Rules, notice: Notice, is_binding: Bool, is_frozen: Bool) {
+  claim if (old self).is_sound(rules) { @is_sound(rules) }
+
+  base = @apartment.base
+  verdict = if is_binding {
+    @apartment.apply_notice(rules, notice, is_frozen)
+  } else {
+    :void(:no_tenant)
+  }
+
+  if is_binding { @asked = notice.rent }
+  @rulings.push(Ruling {
+    month: notice.effective,
+    demand: :notice,
+    base,
+    asked: notice.rent,
+    verdict,
+  })
+}
