@@ -2,6 +2,8 @@
 import json { Json }
 import time { Date, YearMonth }
 import ./bank
+import ./calendar { month_number }
+import ./compounding { rents_through }
 import ./history { History, Tenancy }
 import ./money { Money }
 import ./outlook { Outlook }
@@ -56,7 +58,8 @@ pub fn replay(rules: Rules, history: History, today: Date) -> Ledger {
 
   // Every month has a row, and its rent is a base that was lawfully set, plus its surcharges.
   claim if succeeds {
-    result.months.map(row => row.month) == history.first_tenancy().from.through(today.year_month())
+    result.months.map(row => row.month)
+        == calendar.months(history.first_tenancy().from, today.year_month())
       and every row in result.months {
         is_lawful_base(row.base, history.first_tenancy().rent, result.rulings)
           and (row.tenant is none or row.lawful == row.base + row.surcharge)
@@ -83,6 +86,20 @@ pub fn replay(rules: Rules, history: History, today: Date) -> Ledger {
       and every account in result.surcharges { account.collected <= account.improvement.total }
   }
 
+  // The base rents are those of a replay without surcharges. compounding.stet goes on from here.
+  claim if succeeds {
+    spec first = history.first_tenancy()
+    spec now = month_number(today.year_month())
+    have_bases_alone(result.months, rules, history, first)
+      and rents_through(rules, history, first, now)?.apartment.bank.entries == result.bank
+      and rents_through(
+        rules,
+        history,
+        first,
+        max(now, month_number(history.last_demand() else first.from)),
+      )?.rulings == result.rulings
+  }
+
   // The rent never goes up in a freeze.
   claim if succeeds { holds_in_freezes(result.months, rules, history) }
 
@@ -94,12 +111,14 @@ pub fn replay(rules: Rules, history: History, today: Date) -> Ledger {
   check_allowances(rules, first.from, last_month)
 
   var state = Replay.new(first, history.improvements), months = List<Row>()
-  for month in first.from.through(this_month) {
+  for at, month in calendar.months(first.from, this_month) {
     invariant every row in months {
       row.is_let_as_in(history) and row.overcharge == max(row.charged - row.lawful, 0)
     }
 
-    invariant state.rents.is_sound(rules)
+    invariant state.rents.is_sound(rules) and state.rents.first == first
+    invariant rents_through(rules, history, first, month_number(first.from) + at - 1) == state.rents
+    invariant have_bases_alone(months, rules, history, first)
     invariant months.sum(row => row.surcharge) == state.surcharges.collected()
 
     // A frozen month is held to what the state remembers, which is the last row's rent.
@@ -109,13 +128,16 @@ pub fn replay(rules: Rules, history: History, today: Date) -> Ledger {
         and (last.tenant is none or last.lawful == last.base + state.surcharges.latest())
     }
 
+    prove month_number(month) == month_number(first.from) + at
     months.push(state.advance(rules, history, month))
   }
 
   var later = copy state
-  for month in this_month.through(last_month)[1..] {
-    invariant later.rents.is_sound(rules)
+  for at, month in calendar.months(this_month, last_month)[1..] {
+    invariant rents_through(rules, history, first, month_number(this_month) + at) == later.rents
+    invariant later.rents.is_sound(rules) and later.rents.first == first
 
+    prove month_number(month) == month_number(this_month) + at + 1
     _ = later.advance(rules, history, month)
   }
 
@@ -127,6 +149,12 @@ pub fn replay(rules: Rules, history: History, today: Date) -> Ledger {
     refunds: refunds(history, months),
     overcharge: months.sum(row => row.overcharge),
     next: outlook.after(state, rules, history, today),
+  }
+}
+
+spec fn have_bases_alone(months: [Row], rules: Rules, history: History, first: Tenancy) -> Bool {
+  every row in months {
+    rents_through(rules, history, first, month_number(row.month))?.apartment.base == row.base
   }
 }
 

@@ -9,6 +9,7 @@ import ./rules { Rules }
 import ./worlds { World }
 
 data Month {
+  month: YearMonth,
   tenant: Text? = none,
   is_frozen: Bool,
   base: Int,
@@ -82,7 +83,7 @@ fn Model.live(
 
   tenancy = history.tenancies.first_where(each_one => {
     each_one.from <= month <= (each_one.through else month)
-  }) else return Month { is_frozen, base: @base, tokens: @tokens.size }
+  }) else return Month { month, is_frozen, base: @base, tokens: @tokens.size }
 
   if tenancy.from == month {
     @debts.push(Debt { tenant: tenancy.tenant, from: month, amount: 0 })
@@ -138,6 +139,7 @@ fn Model.live(
 
   if charged > lawful { @debts[@debts.size - 1].amount += charged - lawful }
   Month {
+    month,
     tenant: tenancy.tenant,
     is_frozen,
     base: @base,
@@ -221,6 +223,7 @@ test "every month and every total agrees with the model" (world: World) {
   model = Model.through(world.rules(), world.history(), world.today())
   actual = ledger.replay(world.rules(), world.history(), world.today())
   expect actual.months.map(row => Month {
+    month: row.month,
     tenant: row.tenant,
     is_frozen: row.is_frozen,
     base: row.base.units,

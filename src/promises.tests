@@ -30,6 +30,7 @@ test "improvements make no difference to the base rent" (world: World) {
   without = world.replay(History { ..world.history(), improvements: [] })
   expect with_works.months.map(row => row.base) == without.months.map(row => row.base)
   expect with_works.rulings == without.rulings
+  expect with_works.next == without.next
 }
 
 // The rules up to this month, if each allowance that isn't known yet turns out to be `unknown`.

@@ -73,7 +73,7 @@ pub fn Rents.advance(
   edit self,
   rules: Rules,
   month: YearMonth,
-  tenancy: Tenancy?,
+  tenancy: read Tenancy?,
   notices: [Notice],
   is_frozen: Bool,
 ) {

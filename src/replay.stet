@@ -1,5 +1,7 @@
 // Goes through a history one month at a time.
 import time { YearMonth }
+import ./calendar { month_number }
+import ./compounding { rents_after, rents_through }
 import ./history { History, Improvement, Tenancy }
 import ./money { Money, Percent, Rent }
 import ./rents { Rents }
@@ -54,6 +56,15 @@ pub fn Replay.advance(edit self, rules: Rules, history: History, month: YearMont
   claim @surcharges.collected() == (old self).surcharges.collected() + result.surcharge
   claim @surcharges.improvements() == (old self).surcharges.improvements()
   claim if (old @rents).is_sound(rules) { @rents.is_sound(rules) }
+  claim @rents.first == old @rents.first
+  claim rents_after(old @rents, rules, history, month) == @rents
+  claim if month >= @rents.first.from
+      and rents_through(rules, history, @rents.first, month_number(month) - 1) == old @rents {
+    rents_through(rules, history, @rents.first, month_number(month)) == @rents
+  } by {
+    compounding.rents_go_on(rules, history, @rents.first, month)
+  }
+
   claim every ruling in old @rents.rulings { @rents.rulings.has(ruling) }
 
   tenancy = history.tenancy_in(month)

@@ -1,0 +1,74 @@
+// Proves that a surcharge never compounds into the base rent.
+//
+// `ledger.replay` claims to agree with `rents_through`, a replay that collects no surcharge, and
+// that in turn is shown to ignore the history's improvements and charges.
+import time { Date, YearMonth }
+import ./calendar { month_number }
+import ./history { History, Tenancy }
+import ./ledger { Ledger }
+import ./rents { Rents }
+import ./rules { Rules }
+
+// Whatever the improvements and the charges are, every base rent, ruling and allowance is the same.
+pub proof fn surcharges_never_affect_the_base(rules: Rules, a: History, b: History, today: Date) {
+  require differ_only_in_surcharges(a, b)
+
+  claim if ledger.replay(rules, a, today) returns x and ledger.replay(rules, b, today) returns y {
+    x.months.map(row => row.base) == y.months.map(row => row.base)
+      and x.rulings == y.rulings
+      and x.bank == y.bank
+  }
+}
+
+spec fn differ_only_in_surcharges(a: History, b: History) -> Bool {
+  a.tenancies == b.tenancies and a.notices == b.notices and a.violations == b.violations
+}
+
+// Only proofs call this, since a claim can't call a method that edits. To them, it's none if it
+// would panic.
+pub fn rents_after(before: Rents, rules: Rules, history: History, month: YearMonth) -> Rents? {
+  var after = copy before
+  is_frozen = history.is_frozen(month, rules.repair_days)
+  after.advance(rules, month, history.tenancy_in(month), history.notices_for(month), is_frozen)
+  after
+}
+
+// The Rents at the end of the month with this number.
+pub spec fn rents_through(rules: Rules, history: History, first: Tenancy, last: Int) -> Rents? {
+  opaque
+
+  decreases last + 1
+
+  if last < month_number(first.from) { return Rents.new(first) }
+  if last < 0 or last >= 120_000 { return none }
+  month = YearMonth { year: last / 12, month: last % 12 + 1 }
+  rents_after(try rents_through(rules, history, first, last - 1), rules, history, month)
+}
+
+pub proof fn rents_go_on(rules: Rules, history: History, first: Tenancy, month: YearMonth) {
+  claim if month >= first.from
+      and rents_through(rules, history, first, month_number(month) - 1) is some(before) {
+    identical(
+      rents_through(rules, history, first, month_number(month)),
+      rents_after(before, rules, history, month),
+    )
+  }
+
+  prove month_number(month) / 12 == month.year and month_number(month) % 12 + 1 == month.month
+
+  unfold rents_through(rules, history, first, month_number(month)) 1
+}
+
+proof fn rents_agree(rules: Rules, a: History, b: History, first: Tenancy, last: Int) {
+  require differ_only_in_surcharges(a, b)
+  decreases last + 1
+
+  about rents_through(rules, a, first, last), rents_through(rules, b, first, last)
+
+  claim if rents_through(rules, a, first, last) is some(x)
+      and rents_through(rules, b, first, last) is some(y) {
+    identical(x, y)
+  }
+
+  if last >= month_number(first.from) { rents_agree(rules, a, b, first, last - 1) }
+}
