@@ -75,6 +75,7 @@ pub fn Apartment.apply_notice(edit self, rules: Rules, notice: Notice, is_frozen
   }
 
   claim bank.is_withdrawal(old @bank, @bank, result.draws())
+  claim result is not :void(:no_tenant)
 
   // A notice raises the rent exactly when it meets every condition.
   claim (@base > old @base)
@@ -124,6 +125,7 @@ pub fn Apartment.apply_lease(edit self, rules: Rules, lease: Tenancy, is_frozen:
   claim if is_frozen { @base <= old @base }
   claim @last_raised == lease.from
   claim bank.is_withdrawal(old @bank, @bank, result.draws())
+  claim result is not :void(:no_tenant)
   claim if not rules.vacancy.keeps_bank { @bank.available() == 0 }
 
   // Any rise beyond the vacancy increase is paid for from the bank.

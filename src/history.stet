@@ -80,6 +80,10 @@ pub fn History.charge_in(self, month: YearMonth) -> Amount? {
 
 // In the order that they were served.
 pub fn History.notices_for(self, month: YearMonth) -> List<Notice> {
+  claim every notice in result { notice.effective == month }
+  claim is_permutation(result, @notices.filter(notice => notice.effective == month))
+  claim every at in 1..result.size { result[at - 1].served <= result[at].served }
+
   @notices.filter(notice => notice.effective == month).sorted_by(notice => notice.served)
 }
 

@@ -1,13 +1,14 @@
 // The library's way in: `ledger.replay` turns rules and a history into a Ledger.
 import json { Json }
 import time { Date, YearMonth }
+import ./audit { are_in_order, rows_follow }
 import ./bank
 import ./calendar { month_number }
 import ./compounding { rents_through }
 import ./history { History, Tenancy }
 import ./money { Money }
 import ./outlook { Outlook }
-import ./rents { Ruling, drawn_from, is_chain, is_lawful_base }
+import ./rents { Ruling, drawn_from, is_chain }
 import ./replay { Replay, Row }
 import ./rules { Rules }
 import ./surcharges
@@ -56,14 +57,17 @@ pub fn replay(rules: Rules, history: History, today: Date) -> Ledger {
       and result.refunds.sum(refund => refund.amount) == result.overcharge
   }
 
-  // Every month has a row, and its rent is a base that was lawfully set, plus its surcharges.
+  // Every month has a row.
   claim if succeeds {
     result.months.map(row => row.month)
-        == calendar.months(history.first_tenancy().from, today.year_month())
-      and every row in result.months {
-        is_lawful_base(row.base, history.first_tenancy().rent, result.rulings)
-          and (row.tenant is none or row.lawful == row.base + row.surcharge)
-      }
+      == calendar.months(history.first_tenancy().from, today.year_month())
+  }
+
+  // A month's base is the last rent that was ruled lawful as of that month. Its charge is the one
+  // that the history lists, or else the rent last asked for as of that month, and the surcharges.
+  claim if succeeds {
+    are_in_order(result.rulings)
+      and rows_follow(result.months, history, history.first_tenancy(), result.rulings)
   }
 
   // An invalid increase never becomes the base for a later one.
@@ -116,7 +120,10 @@ pub fn replay(rules: Rules, history: History, today: Date) -> Ledger {
       row.is_let_as_in(history) and row.overcharge == max(row.charged - row.lawful, 0)
     }
 
-    invariant state.rents.is_sound(rules) and state.rents.first == first
+    invariant state.rents.is_sound(rules, month_number(first.from) + at - 1)
+      and state.rents.first == first
+    invariant every row in months { month_number(row.month) < month_number(first.from) + at }
+    invariant rows_follow(months, history, first, state.rents.rulings)
     invariant rents_through(rules, history, first, month_number(first.from) + at - 1) == state.rents
     invariant have_bases_alone(months, rules, history, first)
     invariant months.sum(row => row.surcharge) == state.surcharges.collected()
@@ -135,7 +142,9 @@ pub fn replay(rules: Rules, history: History, today: Date) -> Ledger {
   var later = copy state
   for at, month in calendar.months(this_month, last_month)[1..] {
     invariant rents_through(rules, history, first, month_number(this_month) + at) == later.rents
-    invariant later.rents.is_sound(rules) and later.rents.first == first
+    invariant later.rents.is_sound(rules, month_number(this_month) + at)
+      and later.rents.first == first
+    invariant rows_follow(months, history, first, later.rents.rulings)
 
     prove month_number(month) == month_number(this_month) + at + 1
     _ = later.advance(rules, history, month)

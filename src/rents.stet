@@ -3,7 +3,9 @@
 // Nothing here is shown an improvement, a surcharge or a charge, so none can affect the base.
 import time { YearMonth }
 import ./apartment { Apartment, Verdict }
+import ./audit { are_in_order, as_of, last_asked_rent, last_lawful_rent }
 import ./bank
+import ./calendar { month_number }
 import ./history { Notice, Tenancy }
 import ./money { Percent, Rent }
 import ./rules { Rules }
@@ -22,11 +24,6 @@ pub spec fn is_chain(first_rent: Rent, rulings: [Ruling]) -> Bool {
   every at, ruling in rulings {
     ruling.base == if at == 0 { first_rent } else { rulings[at - 1].base_after() }
   }
-}
-
-pub spec fn is_lawful_base(base: Rent, first_rent: Rent, rulings: [Ruling]) -> Bool {
-  base == first_rent
-    or any ruling in rulings { ruling.verdict is :lawful(_) and ruling.asked == base }
 }
 
 pub spec fn drawn_from(rulings: [Ruling], year: Int) -> Percent {
@@ -50,10 +47,13 @@ pub type Rents {
   pub readonly rulings: List<Ruling> = [],
 }
 
-// The base rent and the bank are what the rulings say they are.
-pub spec fn Rents.is_sound(self, rules: Rules) -> Bool {
+// The base rent and the bank are what the rulings say they are, in the month with this number.
+pub spec fn Rents.is_sound(self, rules: Rules, now: Int) -> Bool {
   is_chain(@first.rent, @rulings)
-    and is_lawful_base(@apartment.base, @first.rent, @rulings)
+    and are_in_order(@rulings)
+    and (every ruling in @rulings { month_number(ruling.month) <= now })
+    and @apartment.base == last_lawful_rent(@first, @rulings)
+    and @asked == last_asked_rent(@first, @rulings)
     and @apartment.base
       == (if @rulings.last() is some(last) { last.base_after() } else { @first.rent })
     and (every ruling in @rulings { ruling.is_paid_for(rules) })
@@ -77,9 +77,12 @@ pub fn Rents.advance(
   notices: [Notice],
   is_frozen: Bool,
 ) {
+  proved require every notice in notices { notice.effective == month }
+
+  spec now = month_number(month)
   claim if is_frozen { @apartment.base <= old @apartment.base }
-  claim if (old self).is_sound(rules) { @is_sound(rules) }
-  claim every ruling in old @rulings { @rulings.has(ruling) }
+  claim if (old self).is_sound(rules, now - 1) { @is_sound(rules, now) }
+  claim every earlier in 0..now { as_of(@rulings, earlier) == as_of(old @rulings, earlier) }
 
   if month > @first.from {
     // The allowance comes first, so that a lease that empties the bank takes this one too.
@@ -88,7 +91,8 @@ pub fn Rents.advance(
   }
 
   for notice in notices {
-    invariant if (old self).is_sound(rules) { @is_sound(rules) }
+    invariant if (old self).is_sound(rules, now - 1) { @is_sound(rules, now) }
+    invariant every earlier in 0..now { as_of(@rulings, earlier) == as_of(old @rulings, earlier) }
 
     is_binding = tenancy is some(current) and notice.binds(current)
     @take_notice(rules, notice, is_binding, is_frozen)
@@ -96,7 +100,13 @@ pub fn Rents.advance(
 }
 
 fn Rents.move_in(edit self, rules: Rules, tenancy: Tenancy, is_frozen: Bool) {
-  claim if (old self).is_sound(rules) { @is_sound(rules) }
+  spec now = month_number(tenancy.from)
+  claim if (old self).is_sound(rules, now)
+      and every ruling in old @rulings { ruling.month < tenancy.from } {
+    @is_sound(rules, now)
+  }
+
+  claim every earlier in 0..now { as_of(@rulings, earlier) == as_of(old @rulings, earlier) }
 
   base = @apartment.base
   verdict = @apartment.apply_lease(rules, tenancy, is_frozen)
@@ -105,7 +115,9 @@ fn Rents.move_in(edit self, rules: Rules, tenancy: Tenancy, is_frozen: Bool) {
 }
 
 fn Rents.take_notice(edit self, rules: Rules, notice: Notice, is_binding: Bool, is_frozen: Bool) {
-  claim if (old self).is_sound(rules) { @is_sound(rules) }
+  spec now = month_number(notice.effective)
+  claim if (old self).is_sound(rules, now) { @is_sound(rules, now) }
+  claim every earlier in 0..now { as_of(@rulings, earlier) == as_of(old @rulings, earlier) }
 
   base = @apartment.base
   verdict = if is_binding {

@@ -1,5 +1,6 @@
 // Goes through a history one month at a time.
 import time { YearMonth }
+import ./audit { as_of, row_follows }
 import ./calendar { month_number }
 import ./compounding { rents_after, rents_through }
 import ./history { History, Improvement, Tenancy }
@@ -41,6 +42,7 @@ pub fn Replay.new(first: Tenancy, improvements: [Improvement]) -> Replay {
 
 // Call this for each month in turn, from the first tenancy's first.
 pub fn Replay.advance(edit self, rules: Rules, history: History, month: YearMonth) -> Row {
+  spec now = month_number(month)
   claim result.month == month and result.is_let_as_in(history)
   claim result.overcharge == max(result.charged - result.lawful, 0)
   claim result.base == @rents.apartment.base
@@ -55,7 +57,11 @@ pub fn Replay.advance(edit self, rules: Rules, history: History, month: YearMont
 
   claim @surcharges.collected() == (old self).surcharges.collected() + result.surcharge
   claim @surcharges.improvements() == (old self).surcharges.improvements()
-  claim if (old @rents).is_sound(rules) { @rents.is_sound(rules) }
+  claim if (old @rents).is_sound(rules, now - 1) { @rents.is_sound(rules, now) }
+  claim if history.is_consistent() and @rents.is_sound(rules, now) {
+    row_follows(result, history, @rents.first, as_of(@rents.rulings, now))
+  }
+
   claim @rents.first == old @rents.first
   claim rents_after(old @rents, rules, history, month) == @rents
   claim if month >= @rents.first.from
@@ -65,7 +71,9 @@ pub fn Replay.advance(edit self, rules: Rules, history: History, month: YearMont
     compounding.rents_go_on(rules, history, @rents.first, month)
   }
 
-  claim every ruling in old @rents.rulings { @rents.rulings.has(ruling) }
+  claim every earlier in 0..now {
+    as_of(@rents.rulings, earlier) == as_of(old @rents.rulings, earlier)
+  }
 
   tenancy = history.tenancy_in(month)
   is_frozen = history.is_frozen(month, rules.repair_days)
