@@ -75,6 +75,7 @@ pub fn Apartment.apply_notice(edit self, rules: Rules, notice: Notice, is_frozen
   }
 
   claim bank.is_withdrawal(old @bank, @bank, result.draws())
+  claim bank.is_oldest_first(old @bank, @bank, result.draws())
   claim result is not :void(:no_tenant)
 
   // A notice raises the rent exactly when it meets every condition.
@@ -126,7 +127,11 @@ pub fn Apartment.apply_lease(edit self, rules: Rules, lease: Tenancy, is_frozen:
   claim @last_raised == lease.from
   claim bank.is_withdrawal(old @bank, @bank, result.draws())
   claim result is not :void(:no_tenant)
-  claim if not rules.vacancy.keeps_bank { @bank.available() == 0 }
+  claim if rules.vacancy.keeps_bank { bank.is_oldest_first(old @bank, @bank, result.draws()) }
+  claim if not rules.vacancy.keeps_bank { @bank.available() == 0 and result.draws().is_empty() }
+  claim if not rules.vacancy.keeps_bank {
+    every year: Int { @bank.left_from(year) == 0 }
+  }
 
   // Any rise beyond the vacancy increase is paid for from the bank.
   claim if result is :lawful(draws) and rules.vacancy.increase is :percent(bonus) {

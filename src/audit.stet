@@ -1,10 +1,13 @@
 // What a ledger has to say, in terms that an adviser could check from its rulings alone. The claims
 // on `ledger.replay` use these terms. Keep them apart from the code that they judge.
+import ./apartment { is_within }
+import ./bank
 import ./calendar { month_number }
 import ./history { History, Tenancy }
-import ./money { Money, Rent }
-import ./rents { Ruling }
+import ./money { Percent, Rent }
+import ./rents { Ruling, drawn_from }
 import ./replay { Row }
+import ./rules { Rules }
 
 // The rulings that have taken effect by the month with this number.
 pub spec fn as_of(rulings: [Ruling], month: Int) -> [Ruling] {
@@ -32,6 +35,55 @@ pub spec fn last_asked_rent(first: Tenancy, rulings: [Ruling]) -> Rent {
   last_asked_rent(first, rulings[..rulings.size - 1])
 }
 
+// The number of the month in which a rent year begins.
+pub spec fn start_of(year: Int, rules: Rules) -> Int { year * 12 + rules.year_starts_in - 1 }
+
+// An allowance is granted as its year begins, if that's after the history's first month.
+pub spec fn granted(year: Int, now: Int, rules: Rules, first: Tenancy) -> Percent {
+  has_begun = 0 <= year < 10_000 and month_number(first.from) < start_of(year, rules) <= now
+  if has_begun { rules.allowance(year) else 0 } else { 0 }
+}
+
+pub spec fn has_expired(year: Int, now: Int, rules: Rules) -> Bool {
+  rules.bank_years is some(years) and start_of(year + years + 1, rules) <= now
+}
+
+pub spec fn was_lost_at_vacancy(year: Int, rules: Rules, rulings: [Ruling]) -> Bool {
+  not rules.vacancy.keeps_bank and any ruling in rulings {
+    ruling.demand is :lease and start_of(year, rules) <= month_number(ruling.month)
+  }
+}
+
+// What may still be used of a year's allowance in the month `now`, after these rulings.
+pub spec fn saved(year: Int, now: Int, rules: Rules, first: Tenancy, rulings: [Ruling]) -> Percent {
+  if has_expired(year, now, rules) or was_lost_at_vacancy(year, rules, rulings) { return 0 }
+  granted(year, now, rules, first) - drawn_from(rulings, year)
+}
+
+pub spec fn all_saved(now: Int, rules: Rules, first: Tenancy, rulings: [Ruling]) -> Percent {
+  opaque
+
+  range_list(0, 10_000).sum(year => saved(year, now, rules, first, rulings))
+}
+
+// The bank's entries show what each year granted, what the rulings drew on it and what's left.
+pub spec fn bank_follows(
+  entries: [bank.Entry],
+  now: Int,
+  rules: Rules,
+  first: Tenancy,
+  rulings: [Ruling],
+) -> Bool {
+  every year: Int {
+    entries.sum(entry => if entry.year == year { entry.granted } else { 0 })
+        == granted(year, now, rules, first)
+      and entries.sum(entry => if entry.year == year { entry.used } else { 0 })
+        == drawn_from(rulings, year)
+      and entries.sum(entry => if entry.year == year { entry.left() } else { 0 })
+        == saved(year, now, rules, first, rulings)
+  }
+}
+
 // A tenant is charged what the history lists, or else the rent last asked for and the surcharges.
 pub spec fn is_charged(row: Row, history: History, asked: Rent) -> Bool {
   charges = history.charges.filter(charge => charge.from <= row.month <= charge.through)
@@ -41,13 +93,26 @@ pub spec fn is_charged(row: Row, history: History, asked: Rent) -> Bool {
 }
 
 // The row follows from the rulings that have taken effect by its month.
-pub spec fn row_follows(row: Row, history: History, first: Tenancy, rulings: [Ruling]) -> Bool {
+pub spec fn row_follows(
+  row: Row,
+  rules: Rules,
+  history: History,
+  first: Tenancy,
+  rulings: [Ruling],
+) -> Bool {
   row.base == last_lawful_rent(first, rulings)
+    and row.banked == all_saved(month_number(row.month), rules, first, rulings)
     and is_charged(row, history, last_asked_rent(first, rulings))
 }
 
-pub spec fn rows_follow(rows: [Row], history: History, first: Tenancy, rulings: [Ruling]) -> Bool {
+pub spec fn rows_follow(
+  rows: [Row],
+  rules: Rules,
+  history: History,
+  first: Tenancy,
+  rulings: [Ruling],
+) -> Bool {
   every row in rows {
-    row_follows(row, history, first, as_of(rulings, month_number(row.month)))
+    row_follows(row, rules, history, first, as_of(rulings, month_number(row.month)))
   }
 }

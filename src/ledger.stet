@@ -1,7 +1,7 @@
 // The library's way in: `ledger.replay` turns rules and a history into a Ledger.
 import json { Json }
 import time { Date, YearMonth }
-import ./audit { are_in_order, rows_follow }
+import ./audit { are_in_order, as_of, bank_follows, rows_follow }
 import ./bank
 import ./calendar { month_number }
 import ./compounding { rents_through }
@@ -65,9 +65,16 @@ pub fn replay(rules: Rules, history: History, today: Date) -> Ledger {
 
   // A month's base is the last rent that was ruled lawful as of that month. Its charge is the one
   // that the history lists, or else the rent last asked for as of that month, and the surcharges.
+  // What it shows as banked is what's saved of every year's allowance.
   claim if succeeds {
     are_in_order(result.rulings)
-      and rows_follow(result.months, history, history.first_tenancy(), result.rulings)
+      and rows_follow(result.months, rules, history, history.first_tenancy(), result.rulings)
+  }
+
+  // The bank has each allowance from the month that its year begins, until it's used or lost.
+  claim if succeeds {
+    spec now = month_number(today.year_month())
+    bank_follows(result.bank, now, rules, history.first_tenancy(), as_of(result.rulings, now))
   }
 
   // An invalid increase never becomes the base for a later one.
@@ -123,7 +130,7 @@ pub fn replay(rules: Rules, history: History, today: Date) -> Ledger {
     invariant state.rents.is_sound(rules, month_number(first.from) + at - 1)
       and state.rents.first == first
     invariant every row in months { month_number(row.month) < month_number(first.from) + at }
-    invariant rows_follow(months, history, first, state.rents.rulings)
+    invariant rows_follow(months, rules, history, first, state.rents.rulings)
     invariant rents_through(rules, history, first, month_number(first.from) + at - 1) == state.rents
     invariant have_bases_alone(months, rules, history, first)
     invariant months.sum(row => row.surcharge) == state.surcharges.collected()
@@ -144,7 +151,8 @@ pub fn replay(rules: Rules, history: History, today: Date) -> Ledger {
     invariant rents_through(rules, history, first, month_number(this_month) + at) == later.rents
     invariant later.rents.is_sound(rules, month_number(this_month) + at)
       and later.rents.first == first
-    invariant rows_follow(months, history, first, later.rents.rulings)
+    invariant rows_follow(months, rules, history, first, later.rents.rulings)
+    invariant as_of(later.rents.rulings, month_number(this_month)) == state.rents.rulings
 
     prove month_number(month) == month_number(this_month) + at + 1
     _ = later.advance(rules, history, month)

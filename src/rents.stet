@@ -3,7 +3,7 @@
 // Nothing here is shown an improvement, a surcharge or a charge, so none can affect the base.
 import time { YearMonth }
 import ./apartment { Apartment, Verdict }
-import ./audit { are_in_order, as_of, last_asked_rent, last_lawful_rent }
+import ./audit { all_saved, are_in_order, as_of, granted, last_asked_rent, last_lawful_rent, saved }
 import ./bank
 import ./calendar { month_number }
 import ./history { Notice, Tenancy }
@@ -59,8 +59,18 @@ pub spec fn Rents.is_sound(self, rules: Rules, now: Int) -> Bool {
     and (every ruling in @rulings { ruling.is_paid_for(rules) })
     and every year: Int {
       drawn_from(@rulings, year) == @apartment.bank.used_from(year)
-        and @apartment.bank.granted_for(year) <= (rules.allowance(year) else 0)
+        and @apartment.bank.granted_for(year) == granted(year, now, rules, @first)
+        and @apartment.bank.left_from(year) == saved(year, now, rules, @first, @rulings)
     }
+}
+
+pub proof fn bank_is_all_saved(rents: Rents, rules: Rules, now: Int) {
+  claim if rents.is_sound(rules, now) {
+    rents.apartment.bank.available() == all_saved(now, rules, rents.first, rents.rulings)
+  }
+
+  bank.adds_up_by_year(rents.apartment.bank)
+  unfold all_saved(now, rules, rents.first, rents.rulings)
 }
 
 // The first tenancy's rent is taken to be lawful.
@@ -87,6 +97,7 @@ pub fn Rents.advance(
   if month > @first.from {
     // The allowance comes first, so that a lease that empties the bank takes this one too.
     if month.month == rules.year_starts_in { @apartment.begin_rent_year(rules, month.year) }
+    prove if (old self).is_sound(rules, now - 1) { @is_sound(rules, now) }
     if tenancy is some(new) and new.from == month { @move_in(rules, new, is_frozen) }
   }
 

@@ -59,7 +59,7 @@ pub fn Replay.advance(edit self, rules: Rules, history: History, month: YearMont
   claim @surcharges.improvements() == (old self).surcharges.improvements()
   claim if (old @rents).is_sound(rules, now - 1) { @rents.is_sound(rules, now) }
   claim if history.is_consistent() and @rents.is_sound(rules, now) {
-    row_follows(result, history, @rents.first, as_of(@rents.rulings, now))
+    row_follows(result, rules, history, @rents.first, as_of(@rents.rulings, now))
   }
 
   claim @rents.first == old @rents.first
@@ -82,6 +82,7 @@ pub fn Replay.advance(edit self, rules: Rules, history: History, month: YearMont
   is_move_in = month > @rents.first.from and tenancy?.from == month
   if is_move_in and not rules.vacancy.keeps_surcharges { @surcharges.write_off_before(month) }
 
+  proof rents.bank_is_all_saved(@rents, rules, now)
   base = @rents.apartment.base
   var surcharge: Money = 0, lawful: Money = 0, charged: Money = 0
   if tenancy is not none {

@@ -37,6 +37,11 @@ pub fn Rules.rent_year(self, month: YearMonth) -> Int {
 }
 
 pub fn Rules.allowance(self, year: Int) -> Rate? {
+  claim match result {
+    some(percent) => any each in @allowances { each.year == year and each.percent == percent }
+    none => every each in @allowances { each.year != year }
+  }
+
   @allowances.first_where(allowance => allowance.year == year)?.percent
 }
 
