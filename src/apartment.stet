@@ -77,6 +77,7 @@ pub fn Apartment.apply_notice(edit self, rules: Rules, notice: Notice, is_frozen
   claim bank.is_withdrawal(old @bank, @bank, result.draws())
   claim bank.is_oldest_first(old @bank, @bank, result.draws())
   claim result is not :void(:no_tenant)
+  claim if rules.max_increase is some(cap) { result.draws().sum(draw => draw.percent) <= cap }
 
   // A notice raises the rent exactly when it meets every condition.
   claim (@base > old @base)
@@ -127,6 +128,7 @@ pub fn Apartment.apply_lease(edit self, rules: Rules, lease: Tenancy, is_frozen:
   claim @last_raised == lease.from
   claim bank.is_withdrawal(old @bank, @bank, result.draws())
   claim result is not :void(:no_tenant)
+  claim if rules.max_increase is some(cap) { result.draws().sum(draw => draw.percent) <= cap }
   claim if rules.vacancy.keeps_bank { bank.is_oldest_first(old @bank, @bank, result.draws()) }
   claim if not rules.vacancy.keeps_bank { @bank.available() == 0 and result.draws().is_empty() }
   claim if not rules.vacancy.keeps_bank {

@@ -84,6 +84,32 @@ pub spec fn bank_follows(
   }
 }
 
+// A ruling draws only on what the earlier ones left saved in its month, oldest first, and within
+// the cap on one increase.
+pub spec fn draws_on_savings(
+  ruling: Ruling,
+  rules: Rules,
+  first: Tenancy,
+  earlier: [Ruling],
+) -> Bool {
+  now = month_number(ruling.month)
+  draws = ruling.verdict.draws()
+  (rules.max_increase is not some(cap) or draws.sum(draw => draw.percent) <= cap)
+    and every draw in draws {
+      0
+          < draw.percent
+          <= bank.drawn_from(draws, draw.year)
+          <= saved(draw.year, now, rules, first, earlier)
+        and every older in 0..draw.year {
+          bank.drawn_from(draws, older) == saved(older, now, rules, first, earlier)
+        }
+    }
+}
+
+pub spec fn rulings_follow(rulings: [Ruling], rules: Rules, first: Tenancy) -> Bool {
+  every at, ruling in rulings { draws_on_savings(ruling, rules, first, rulings[..at]) }
+}
+
 // A tenant is charged what the history lists, or else the rent last asked for and the surcharges.
 pub spec fn is_charged(row: Row, history: History, asked: Rent) -> Bool {
   charges = history.charges.filter(charge => charge.from <= row.month <= charge.through)

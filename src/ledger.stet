@@ -1,7 +1,7 @@
 // The library's way in: `ledger.replay` turns rules and a history into a Ledger.
 import json { Json }
 import time { Date, YearMonth }
-import ./audit { are_in_order, as_of, bank_follows, rows_follow }
+import ./audit { are_in_order, as_of, bank_follows, rows_follow, rulings_follow }
 import ./bank
 import ./calendar { month_number }
 import ./compounding { rents_through }
@@ -85,6 +85,11 @@ pub fn replay(rules: Rules, history: History, today: Date) -> Ledger {
     (every ruling in result.rulings { ruling.is_paid_for(rules) }) and every year: Int {
       drawn_from(result.rulings, year) <= (rules.allowance(year) else 0)
     }
+  }
+
+  // No draw is on a year that hasn't begun, has expired or was lost, or is above the cap.
+  claim if succeeds {
+    rulings_follow(result.rulings, rules, history.first_tenancy())
   }
 
   // What the months collect is what the improvements are credited with, and none gets too much.

@@ -3,7 +3,9 @@
 // Nothing here is shown an improvement, a surcharge or a charge, so none can affect the base.
 import time { YearMonth }
 import ./apartment { Apartment, Verdict }
-import ./audit { all_saved, are_in_order, as_of, granted, last_asked_rent, last_lawful_rent, saved }
+import ./audit {
+  all_saved, are_in_order, as_of, granted, last_asked_rent, last_lawful_rent, rulings_follow, saved,
+}
 import ./bank
 import ./calendar { month_number }
 import ./history { Notice, Tenancy }
@@ -51,6 +53,7 @@ pub type Rents {
 pub spec fn Rents.is_sound(self, rules: Rules, now: Int) -> Bool {
   is_chain(@first.rent, @rulings)
     and are_in_order(@rulings)
+    and rulings_follow(@rulings, rules, @first)
     and (every ruling in @rulings { month_number(ruling.month) <= now })
     and @apartment.base == last_lawful_rent(@first, @rulings)
     and @asked == last_asked_rent(@first, @rulings)
