@@ -79,6 +79,17 @@ pub fn Apartment.apply_notice(edit self, rules: Rules, notice: Notice, is_frozen
   claim result is not :void(:no_tenant)
   claim if rules.max_increase is some(cap) { result.draws().sum(draw => draw.percent) <= cap }
 
+  // It draws no more than it needs, and a refusal gives a true reason.
+  spec drawn = result.draws().sum(draw => draw.percent)
+  claim drawn == 0 or not is_within(old @base, notice.rent, drawn - 0.01)
+  claim if result is :void(_) { notice.rent > @base }
+  claim if result is :void(:too_soon) { @is_too_soon(rules, notice.effective) }
+  claim if result is :void(:over_limit(limit)) {
+    notice.rent > limit >= @base
+      and not @is_too_soon(rules, notice.effective)
+      and is_highest(limit, @base, @usable(rules))
+  }
+
   // A notice raises the rent exactly when it meets every condition.
   claim (@base > old @base)
     == (notice.rent > old @base
@@ -135,6 +146,21 @@ pub fn Apartment.apply_lease(edit self, rules: Rules, lease: Tenancy, is_frozen:
     every year: Int { @bank.left_from(year) == 0 }
   }
 
+  // It draws no more than it needs or may use, and a refusal gives a true reason.
+  spec drawn = result.draws().sum(draw => draw.percent)
+  spec usable = (old self).usable_by_lease(rules, lease.from)
+  claim drawn <= usable
+  claim drawn == 0
+    or (rules.vacancy.increase is :percent(bonus)
+      and not is_within(old @base, lease.rent, bonus + drawn - 0.01))
+  claim match result {
+    :void(:over_limit(limit)) => lease.rent > limit >= @base
+      and rules.vacancy.increase is :percent(bonus)
+      and is_highest(limit, @base, bonus + usable)
+    :void(:no_tenant | :short_notice | :too_soon) => false
+    :void(:frozen) | :lawful(_) => true
+  }
+
   // Any rise beyond the vacancy increase is paid for from the bank.
   claim if result is :lawful(draws) and rules.vacancy.increase is :percent(bonus) {
     is_within(old @base, @base, bonus + draws.sum(draw => draw.percent))
@@ -164,4 +190,9 @@ fn banked_part_of_lease(rules: Rules, base: Rent, rent: Rent) -> Percent {
 
 pub spec fn is_within(from: Rent, to: Rent, percent: Percent) -> Bool {
   to.units * 10_000 <= from.units * (10_000 + percent.units)
+}
+
+// `limit` is that much above `base`, rounded down to the cent.
+pub spec fn is_highest(limit: Money, base: Rent, percent: Percent) -> Bool {
+  limit.units * 10_000 <= base.units * (10_000 + percent.units) < (limit.units + 1) * 10_000
 }

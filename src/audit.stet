@@ -1,6 +1,7 @@
 // What a ledger has to say, in terms that an adviser could check from its rulings alone. The claims
 // on `ledger.replay` use these terms. Keep them apart from the code that they judge.
-import ./apartment { is_within }
+import time { YearMonth }
+import ./apartment { is_highest, is_within }
 import ./bank
 import ./calendar { month_number }
 import ./history { History, Tenancy }
@@ -106,8 +107,66 @@ pub spec fn draws_on_savings(
     }
 }
 
+// The month of the last move-in or lawful increase.
+pub spec fn last_raise(first: Tenancy, rulings: [Ruling]) -> YearMonth {
+  last = rulings.last() else return first.from
+  if last.demand is :lease or last.base_after() > last.base { return last.month }
+  last_raise(first, rulings[..rulings.size - 1])
+}
+
+// The part of a rise that needs no allowance, or none if all of it is free.
+pub spec fn free_part(ruling: Ruling, rules: Rules) -> Percent? {
+  match (ruling.demand, rules.vacancy.increase) {
+    (:notice, _) => 0
+    (:lease, :percent(bonus)) => bonus
+    (:lease, :market) => none
+  }
+}
+
+// A rise is void for the wait or for its size exactly when the rules say so, and a lawful one draws
+// no more than it needs. The other defects don't depend on the earlier rulings.
+pub spec fn is_ruled_by_limits(
+  ruling: Ruling,
+  rules: Rules,
+  first: Tenancy,
+  earlier: [Ruling],
+) -> Bool {
+  now = month_number(ruling.month)
+  has_waited = now - month_number(last_raise(first, earlier)) >= rules.months_between_increases
+  is_too_soon = ruling.demand is :notice and not has_waited
+  in_bank = all_saved(now, rules, first, earlier)
+  has_bank = has_waited and (ruling.demand is :notice or rules.vacancy.keeps_bank)
+  usable = if has_bank { min(in_bank, rules.max_increase else in_bank) } else { 0 }
+  drawn = ruling.verdict.draws().sum(draw => draw.percent)
+  match ruling.verdict {
+    :lawful(_) => (ruling.asked <= ruling.base or not is_too_soon)
+      and drawn <= usable
+      and (drawn == 0
+        or (free_part(ruling, rules) is some(free)
+          and not is_within(ruling.base, ruling.asked, free + drawn - 0.01)))
+    :void(:too_soon) => ruling.asked > ruling.base and is_too_soon
+    :void(:over_limit(limit)) => ruling.asked > limit >= ruling.base
+      and not is_too_soon
+      and free_part(ruling, rules) is some(free)
+      and is_highest(limit, ruling.base, free + usable)
+    :void(:no_tenant | :frozen | :short_notice) => true
+  }
+}
+
+pub spec fn ruling_follows(
+  ruling: Ruling,
+  rules: Rules,
+  first: Tenancy,
+  earlier: [Ruling],
+) -> Bool {
+  opaque
+
+  draws_on_savings(ruling, rules, first, earlier)
+    and is_ruled_by_limits(ruling, rules, first, earlier)
+}
+
 pub spec fn rulings_follow(rulings: [Ruling], rules: Rules, first: Tenancy) -> Bool {
-  every at, ruling in rulings { draws_on_savings(ruling, rules, first, rulings[..at]) }
+  every at, ruling in rulings { ruling_follows(ruling, rules, first, rulings[..at]) }
 }
 
 // A tenant is charged what the history lists, or else the rent last asked for and the surcharges.

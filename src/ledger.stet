@@ -87,7 +87,8 @@ pub fn replay(rules: Rules, history: History, today: Date) -> Ledger {
     }
   }
 
-  // No draw is on a year that hasn't begun, has expired or was lost, or is above the cap.
+  // No draw is on a year that hasn't begun, has expired or was lost, or is above the cap. A rise is
+  // void for the wait or for its size exactly when the earlier rulings make it so.
   claim if succeeds {
     rulings_follow(result.rulings, rules, history.first_tenancy())
   }

@@ -4,7 +4,8 @@
 import time { YearMonth }
 import ./apartment { Apartment, Verdict }
 import ./audit {
-  all_saved, are_in_order, as_of, granted, last_asked_rent, last_lawful_rent, rulings_follow, saved,
+  all_saved, are_in_order, as_of, granted, last_asked_rent, last_lawful_rent, last_raise,
+  ruling_follows, rulings_follow, saved,
 }
 import ./bank
 import ./calendar { month_number }
@@ -56,6 +57,7 @@ pub spec fn Rents.is_sound(self, rules: Rules, now: Int) -> Bool {
     and rulings_follow(@rulings, rules, @first)
     and (every ruling in @rulings { month_number(ruling.month) <= now })
     and @apartment.base == last_lawful_rent(@first, @rulings)
+    and @apartment.last_raised == last_raise(@first, @rulings)
     and @asked == last_asked_rent(@first, @rulings)
     and @apartment.base
       == (if @rulings.last() is some(last) { last.base_after() } else { @first.rent })
@@ -122,10 +124,21 @@ fn Rents.move_in(edit self, rules: Rules, tenancy: Tenancy, is_frozen: Bool) {
 
   claim every earlier in 0..now { as_of(@rulings, earlier) == as_of(old @rulings, earlier) }
 
+  proof bank_is_all_saved(self, rules, now)
   base = @apartment.base
   verdict = @apartment.apply_lease(rules, tenancy, is_frozen)
   @asked = tenancy.rent
-  @rulings.push(Ruling { month: tenancy.from, demand: :lease, base, asked: tenancy.rent, verdict })
+  ruling = Ruling { month: tenancy.from, demand: :lease, base, asked: tenancy.rent, verdict }
+  prove if (old self).is_sound(rules, now) {
+    audit.draws_on_savings(ruling, rules, @first, @rulings)
+  }
+
+  prove if (old self).is_sound(rules, now) {
+    audit.is_ruled_by_limits(ruling, rules, @first, @rulings)
+  }
+
+  prove if (old self).is_sound(rules, now) { ruling_follows(ruling, rules, @first, @rulings) }
+  @rulings.push(ruling)
 }
 
 fn Rents.take_notice(edit self, rules: Rules, notice: Notice, is_binding: Bool, is_frozen: Bool) {
@@ -133,6 +146,7 @@ fn Rents.take_notice(edit self, rules: Rules, notice: Notice, is_binding: Bool, 
   claim if (old self).is_sound(rules, now) { @is_sound(rules, now) }
   claim every earlier in 0..now { as_of(@rulings, earlier) == as_of(old @rulings, earlier) }
 
+  proof bank_is_all_saved(self, rules, now)
   base = @apartment.base
   verdict = if is_binding {
     @apartment.apply_notice(rules, notice, is_frozen)
@@ -141,11 +155,15 @@ fn Rents.take_notice(edit self, rules: Rules, notice: Notice, is_binding: Bool, 
   }
 
   if is_binding { @asked = notice.rent }
-  @rulings.push(Ruling {
-    month: notice.effective,
-    demand: :notice,
-    base,
-    asked: notice.rent,
-    verdict,
-  })
+  ruling = Ruling { month: notice.effective, demand: :notice, base, asked: notice.rent, verdict }
+  prove if (old self).is_sound(rules, now) {
+    audit.draws_on_savings(ruling, rules, @first, @rulings)
+  }
+
+  prove if (old self).is_sound(rules, now) {
+    audit.is_ruled_by_limits(ruling, rules, @first, @rulings)
+  }
+
+  prove if (old self).is_sound(rules, now) { ruling_follows(ruling, rules, @first, @rulings) }
+  @rulings.push(ruling)
 }
