@@ -83,6 +83,11 @@ pub fn Apartment.apply_notice(edit self, rules: Rules, notice: Notice, is_frozen
   spec drawn = result.draws().sum(draw => draw.percent)
   claim drawn == 0 or not is_within(old @base, notice.rent, drawn - 0.01)
   claim if result is :void(_) { notice.rent > @base }
+  claim (result is :void(:frozen)) == (notice.rent > old @base and is_frozen)
+  claim (result is :void(:short_notice))
+    == (notice.rent > old @base
+      and not is_frozen
+      and not rules.is_timely(notice.served, notice.effective))
   claim if result is :void(:too_soon) { @is_too_soon(rules, notice.effective) }
   claim if result is :void(:over_limit(limit)) {
     notice.rent > limit >= @base
@@ -150,6 +155,7 @@ pub fn Apartment.apply_lease(edit self, rules: Rules, lease: Tenancy, is_frozen:
   spec drawn = result.draws().sum(draw => draw.percent)
   spec usable = (old self).usable_by_lease(rules, lease.from)
   claim drawn <= usable
+  claim (result is :void(:frozen)) == (lease.rent > old @base and is_frozen)
   claim drawn == 0
     or (rules.vacancy.increase is :percent(bonus)
       and not is_within(old @base, lease.rent, bonus + drawn - 0.01))

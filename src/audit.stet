@@ -4,9 +4,9 @@ import time { YearMonth }
 import ./apartment { is_highest, is_within }
 import ./bank
 import ./calendar { month_number }
-import ./history { History, Tenancy }
+import ./history { History, Notice, Tenancy }
 import ./money { Percent, Rent }
-import ./rents { Ruling, drawn_from }
+import ./rents { Demand, Ruling, drawn_from }
 import ./replay { Row }
 import ./rules { Rules }
 
@@ -167,6 +167,86 @@ pub spec fn ruling_follows(
 
 pub spec fn rulings_follow(rulings: [Ruling], rules: Rules, first: Tenancy) -> Bool {
   every at, ruling in rulings { ruling_follows(ruling, rules, first, rulings[..at]) }
+}
+
+// The ruling is on this notice. It's void for a lapse, a freeze or short notice exactly when that's
+// the notice's first defect.
+pub spec fn is_on_notice(
+  ruling: Ruling,
+  notice: Notice,
+  rules: Rules,
+  is_binding: Bool,
+  is_frozen: Bool,
+) -> Bool {
+  is_rise = is_binding and ruling.asked > ruling.base
+  is_late =
+    notice.served.day_number() + rules.notice_days > notice.effective.first_day().day_number()
+  ruling.demand is :notice
+    and ruling.month == notice.effective
+    and ruling.asked == notice.rent
+    and (ruling.verdict is :void(:no_tenant)) == not is_binding
+    and (ruling.verdict is :void(:frozen)) == (is_rise and is_frozen)
+    and (ruling.verdict is :void(:short_notice)) == (is_rise and not is_frozen and is_late)
+}
+
+// Of those three defects, a lease can only have a freeze.
+pub spec fn is_on_lease(ruling: Ruling, is_frozen: Bool) -> Bool {
+  ruling.demand is :lease
+    and ruling.verdict is not :void(:no_tenant | :short_notice)
+    and (ruling.verdict is :void(:frozen)) == (ruling.asked > ruling.base and is_frozen)
+}
+
+pub spec fn is_binding(notice: Notice, history: History) -> Bool {
+  any tenancy in history.tenancies {
+    tenancy.from <= notice.served.year_month() and tenancy.covers(notice.effective)
+  }
+}
+
+pub spec fn rulings_fit_history(rulings: [Ruling], rules: Rules, history: History) -> Bool {
+  every ruling in rulings {
+    is_frozen = history.is_frozen(ruling.month, rules.repair_days)
+    is_on_lease(ruling, is_frozen) or any notice in history.notices {
+      is_on_notice(ruling, notice, rules, is_binding(notice, history), is_frozen)
+    }
+  }
+}
+
+pub spec fn times_ruled(demand: Demand, month: YearMonth, rent: Rent, rulings: [Ruling]) -> Int {
+  rulings.count(
+    ruling => ruling.demand == demand and ruling.month == month and ruling.asked == rent
+  )
+}
+
+// The first tenancy's rent is taken to be lawful, so it needs no ruling.
+pub spec fn times_asked(
+  demand: Demand,
+  month: YearMonth,
+  rent: Rent,
+  history: History,
+  first: Tenancy,
+) -> Int {
+  match demand {
+    :notice => history.notices.count(notice => notice.effective == month and notice.rent == rent)
+    :lease => if month > first.from
+        and any tenancy in history.tenancies { tenancy.from == month and tenancy.rent == rent } {
+      1
+    } else {
+      0
+    }
+  }
+}
+
+// Each notice and lease has one ruling if it takes effect by the month `last`, and nothing else
+// has.
+pub spec fn are_all_ruled(rulings: [Ruling], history: History, first: Tenancy, last: Int) -> Bool {
+  every demand: Demand, month: YearMonth, rent: Rent {
+    times_ruled(demand, month, rent, rulings)
+      == if month_number(month) <= last {
+        times_asked(demand, month, rent, history, first)
+      } else {
+        0
+      }
+  }
 }
 
 // A tenant is charged what the history lists, or else the rent last asked for and the surcharges.

@@ -112,6 +112,9 @@ pub fn History.is_frozen_for_good(self, month: YearMonth, repair_days: Int) -> B
 
 // The last month in which a notice or a lease takes effect.
 pub fn History.last_demand(self) -> YearMonth? {
+  claim every notice in @notices { result is some(last) and notice.effective <= last }
+  claim every tenancy in @tenancies { result is some(last) and tenancy.from <= last }
+
   (@notices.map(notice => notice.effective) + @tenancies.map(tenancy => tenancy.from)).max()
 }
 

@@ -1,7 +1,10 @@
 // The library's way in: `ledger.replay` turns rules and a history into a Ledger.
 import json { Json }
 import time { Date, YearMonth }
-import ./audit { are_in_order, as_of, bank_follows, rows_follow, rulings_follow }
+import ./audit {
+  are_all_ruled, are_in_order, as_of, bank_follows, rows_follow, rulings_fit_history,
+  rulings_follow,
+}
 import ./bank
 import ./calendar { month_number }
 import ./compounding { rents_through }
@@ -77,6 +80,13 @@ pub fn replay(rules: Rules, history: History, today: Date) -> Ledger {
     bank_follows(result.bank, now, rules, history.first_tenancy(), as_of(result.rulings, now))
   }
 
+  // Each notice and later lease is ruled on once, however far off it is. It's void for a lapse, a
+  // freeze or short notice exactly when the history makes it so.
+  claim if succeeds {
+    are_all_ruled(result.rulings, history, history.first_tenancy(), Int.max_value())
+      and rulings_fit_history(result.rulings, rules, history)
+  }
+
   // An invalid increase never becomes the base for a later one.
   claim if succeeds { is_chain(history.first_tenancy().rent, result.rulings) }
 
@@ -137,6 +147,8 @@ pub fn replay(rules: Rules, history: History, today: Date) -> Ledger {
       and state.rents.first == first
     invariant every row in months { month_number(row.month) < month_number(first.from) + at }
     invariant rows_follow(months, rules, history, first, state.rents.rulings)
+    invariant are_all_ruled(state.rents.rulings, history, first, month_number(first.from) + at - 1)
+    invariant rulings_fit_history(state.rents.rulings, rules, history)
     invariant rents_through(rules, history, first, month_number(first.from) + at - 1) == state.rents
     invariant have_bases_alone(months, rules, history, first)
     invariant months.sum(row => row.surcharge) == state.surcharges.collected()
@@ -158,6 +170,8 @@ pub fn replay(rules: Rules, history: History, today: Date) -> Ledger {
     invariant later.rents.is_sound(rules, month_number(this_month) + at)
       and later.rents.first == first
     invariant rows_follow(months, rules, history, first, later.rents.rulings)
+    invariant are_all_ruled(later.rents.rulings, history, first, month_number(this_month) + at)
+    invariant rulings_fit_history(later.rents.rulings, rules, history)
     invariant as_of(later.rents.rulings, month_number(this_month)) == state.rents.rulings
 
     prove month_number(month) == month_number(this_month) + at + 1

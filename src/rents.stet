@@ -83,6 +83,31 @@ pub fn Rents.new(first: Tenancy) -> Rents {
   Rents { first, asked: first.rent, apartment: Apartment.new(first.rent, first.from) }
 }
 
+// `after` adds a ruling on the rent of the month's lease, if it has one, and then one on each
+// notice.
+pub spec fn adds_month(
+  before: [Ruling],
+  after: [Ruling],
+  rules: Rules,
+  month: YearMonth,
+  lease: Rent?,
+  tenancy: read Tenancy?,
+  notices: [Notice],
+  is_frozen: Bool,
+) -> Bool {
+  start = before.size + if lease is none { 0 } else { 1 }
+  after.size == start + notices.size
+    and before.is_prefix_of(after)
+    and (lease is none
+      or (audit.is_on_lease(after[start - 1], is_frozen)
+        and after[start - 1].month == month
+        and after[start - 1].asked == lease))
+    and every at, notice in notices {
+      is_binding = tenancy is some(current) and notice.binds(current)
+      audit.is_on_notice(after[start + at], notice, rules, is_binding, is_frozen)
+    }
+}
+
 // Takes in one month's allowance, lease and notices.
 pub fn Rents.advance(
   edit self,
@@ -99,6 +124,14 @@ pub fn Rents.advance(
   claim if (old self).is_sound(rules, now - 1) { @is_sound(rules, now) }
   claim every earlier in 0..now { as_of(@rulings, earlier) == as_of(old @rulings, earlier) }
 
+  spec lease = if month > (old self).first.from and tenancy?.from == month {
+    tenancy?.rent
+  } else {
+    none
+  }
+
+  claim adds_month(old @rulings, @rulings, rules, month, lease, tenancy, notices, is_frozen)
+
   if month > @first.from {
     // The allowance comes first, so that a lease that empties the bank takes this one too.
     if month.month == rules.year_starts_in { @apartment.begin_rent_year(rules, month.year) }
@@ -106,7 +139,17 @@ pub fn Rents.advance(
     if tenancy is some(new) and new.from == month { @move_in(rules, new, is_frozen) }
   }
 
-  for notice in notices {
+  for done, notice in notices {
+    invariant adds_month(
+      old @rulings,
+      @rulings,
+      rules,
+      month,
+      lease,
+      tenancy,
+      notices[..done],
+      is_frozen,
+    )
     invariant if (old self).is_sound(rules, now - 1) { @is_sound(rules, now) }
     invariant every earlier in 0..now { as_of(@rulings, earlier) == as_of(old @rulings, earlier) }
 
@@ -116,6 +159,12 @@ pub fn Rents.advance(
 }
 
 fn Rents.move_in(edit self, rules: Rules, tenancy: Tenancy, is_frozen: Bool) {
+  claim @rulings.last() is some(last)
+    and @rulings == old @rulings + [last]
+    and audit.is_on_lease(last, is_frozen)
+    and last.month == tenancy.from
+    and last.asked == tenancy.rent
+
   spec now = month_number(tenancy.from)
   claim if (old self).is_sound(rules, now)
       and every ruling in old @rulings { ruling.month < tenancy.from } {
@@ -142,6 +191,10 @@ fn Rents.move_in(edit self, rules: Rules, tenancy: Tenancy, is_frozen: Bool) {
 }
 
 fn Rents.take_notice(edit self, rules: Rules, notice: Notice, is_binding: Bool, is_frozen: Bool) {
+  claim @rulings.last() is some(last)
+    and @rulings == old @rulings + [last]
+    and audit.is_on_notice(last, notice, rules, is_binding, is_frozen)
+
   spec now = month_number(notice.effective)
   claim if (old self).is_sound(rules, now) { @is_sound(rules, now) }
   claim every earlier in 0..now { as_of(@rulings, earlier) == as_of(old @rulings, earlier) }

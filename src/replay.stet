@@ -1,11 +1,13 @@
 // Goes through a history one month at a time.
+part proofs/replay
+
 import time { YearMonth }
-import ./audit { as_of, row_follows }
+import ./audit { are_all_ruled, as_of, row_follows, rulings_fit_history }
 import ./calendar { month_number }
 import ./compounding { rents_after, rents_through }
-import ./history { History, Improvement, Tenancy }
+import ./history { History, Improvement, Notice, Tenancy }
 import ./money { Money, Percent, Rent }
-import ./rents { Rents }
+import ./rents { Demand, Rents, Ruling }
 import ./rules { Rules }
 import ./surcharges { Surcharges }
 
@@ -63,6 +65,15 @@ pub fn Replay.advance(edit self, rules: Rules, history: History, month: YearMont
   }
 
   claim @rents.first == old @rents.first
+  claim if history.is_consistent() and rulings_fit_history(old @rents.rulings, rules, history) {
+    rulings_fit_history(@rents.rulings, rules, history)
+  }
+
+  claim if history.is_consistent()
+      and are_all_ruled(old @rents.rulings, history, @rents.first, now - 1) {
+    are_all_ruled(@rents.rulings, history, @rents.first, now)
+  }
+
   claim rents_after(old @rents, rules, history, month) == @rents
   claim if month >= @rents.first.from
       and rents_through(rules, history, @rents.first, month_number(month) - 1) == old @rents {
@@ -77,7 +88,13 @@ pub fn Replay.advance(edit self, rules: Rules, history: History, month: YearMont
 
   tenancy = history.tenancy_in(month)
   is_frozen = history.is_frozen(month, rules.repair_days)
-  @rents.advance(rules, month, tenancy, history.notices_for(month), is_frozen)
+  notices = history.notices_for(month)
+  spec before = @rents.rulings
+  @rents.advance(rules, month, tenancy, notices, is_frozen)
+  proof if history.is_consistent() {
+    month_fits_history(before, @rents.rulings, rules, history, @rents.first, month, notices)
+    month_is_all_ruled(before, @rents.rulings, rules, history, @rents.first, month, notices)
+  }
 
   is_move_in = month > @rents.first.from and tenancy?.from == month
   if is_move_in and not rules.vacancy.keeps_surcharges { @surcharges.write_off_before(month) }
