@@ -113,6 +113,11 @@ pub fn replay(rules: Rules, history: History, today: Date) -> Ledger {
       and every account in result.surcharges { account.collected <= account.improvement.total }
   }
 
+  // A surcharge never grows past its approved installment, starts early or goes over the cap.
+  claim if succeeds {
+    every row in result.months { row.has_approved_surcharge(rules, history.improvements) }
+  }
+
   // The base rents are those of a replay without surcharges. compounding.stet goes on from here.
   claim if succeeds {
     spec first = history.first_tenancy()
@@ -129,6 +134,11 @@ pub fn replay(rules: Rules, history: History, today: Date) -> Ledger {
 
   // The rent never goes up in a freeze.
   claim if succeeds { holds_in_freezes(result.months, rules, history) }
+
+  // Nor does it when the freeze spans a vacancy, or begins with the history.
+  claim if succeeds {
+    holds_across_vacancies(result.months, rules, history, history.first_tenancy())
+  }
 
   history.check()
   first = history.first_tenancy()
@@ -151,10 +161,14 @@ pub fn replay(rules: Rules, history: History, today: Date) -> Ledger {
     invariant rulings_fit_history(state.rents.rulings, rules, history)
     invariant rents_through(rules, history, first, month_number(first.from) + at - 1) == state.rents
     invariant have_bases_alone(months, rules, history, first)
+    invariant is_permutation(state.surcharges.improvements(), history.improvements)
+    invariant every row in months { row.has_approved_surcharge(rules, history.improvements) }
     invariant months.sum(row => row.surcharge) == state.surcharges.collected()
 
     // A frozen month is held to what the state remembers, which is the last row's rent.
     invariant holds_in_freezes(months, rules, history)
+    invariant holds_across_vacancies(months, rules, history, first)
+    invariant last_rent_due(first, months) == state.rents.apartment.base + state.surcharges.latest()
     invariant if months.last() is some(last) {
       last.base == state.rents.apartment.base
         and (last.tenant is none or last.lawful == last.base + state.surcharges.latest())
@@ -201,6 +215,24 @@ spec fn holds_in_freezes(months: [Row], rules: Rules, history: History) -> Bool 
       months[at].base <= months[at - 1].base
         and (months[at - 1].tenant is none or months[at].lawful <= months[at - 1].lawful)
     }
+  }
+}
+
+// The lawful rent of the last month that had a tenant.
+spec fn last_rent_due(first: Tenancy, months: [Row]) -> Money {
+  last = months.last() else return first.rent
+  if last.tenant is none { last_rent_due(first, months[..months.size - 1]) } else { last.lawful }
+}
+
+spec fn holds_across_vacancies(
+  months: [Row],
+  rules: Rules,
+  history: History,
+  first: Tenancy,
+) -> Bool {
+  every at, row in months {
+    row.is_frozen == history.is_frozen(row.month, rules.repair_days)
+      and (not row.is_frozen or row.lawful <= last_rent_due(first, months[..at]))
   }
 }
 

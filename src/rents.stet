@@ -121,6 +121,7 @@ pub fn Rents.advance(
 
   spec now = month_number(month)
   claim if is_frozen { @apartment.base <= old @apartment.base }
+  claim if tenancy is none { @apartment.base == old @apartment.base }
   claim if (old self).is_sound(rules, now - 1) { @is_sound(rules, now) }
   claim every earlier in 0..now { as_of(@rulings, earlier) == as_of(old @rulings, earlier) }
 

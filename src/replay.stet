@@ -36,6 +36,13 @@ pub spec fn Row.is_let_as_in(self, history: History) -> Bool {
   }
 }
 
+// The surcharges are within their approved installments, and within the cap on the lawful base.
+pub spec fn Row.has_approved_surcharge(self, rules: Rules, improvements: [Improvement]) -> Bool {
+  0 <= @surcharge <= surcharges.approved_in(@month, improvements)
+    and (rules.max_surcharge is not some(cap)
+      or @surcharge.units * 10_000 <= @base.units * cap.units)
+}
+
 pub type Replay { pub readonly rents: Rents, pub readonly surcharges: Surcharges }
 
 pub fn Replay.new(first: Tenancy, improvements: [Improvement]) -> Replay {
@@ -57,6 +64,12 @@ pub fn Replay.advance(edit self, rules: Rules, history: History, month: YearMont
     result.lawful == result.base + result.surcharge and result.surcharge == @surcharges.latest()
   }
 
+  claim if result.tenant is none {
+    result.base == old @rents.apartment.base
+      and @surcharges.latest() == (old self).surcharges.latest()
+  }
+
+  claim result.has_approved_surcharge(rules, @surcharges.improvements())
   claim @surcharges.collected() == (old self).surcharges.collected() + result.surcharge
   claim @surcharges.improvements() == (old self).surcharges.improvements()
   claim if (old @rents).is_sound(rules, now - 1) { @rents.is_sound(rules, now) }

@@ -17,6 +17,7 @@ pub type Surcharges { pub readonly accounts: List<Account> }
 
 pub fn Surcharges.new(improvements: [Improvement]) -> Surcharges {
   claim is_permutation(result.improvements(), improvements) and result.collected() == 0
+  claim result.latest() == 0
 
   oldest_first = improvements.sorted_by(improvement => improvement.from)
   Surcharges { accounts: oldest_first.map(improvement => Account { improvement }) }
@@ -29,6 +30,11 @@ pub spec fn Surcharges.improvements(self) -> [Improvement] {
 }
 
 pub spec fn Surcharges.latest(self) -> Money { @accounts.sum(account => account.latest) }
+
+// The approved installments of the improvements that have begun.
+pub spec fn approved_in(month: YearMonth, improvements: [Improvement]) -> Money {
+  improvements.sum(improvement => if improvement.from <= month { improvement.monthly } else { 0 })
+}
 
 // What an account would collect if there were no cap. In a freeze, none starts or grows.
 fn Account.due(self, month: YearMonth, is_frozen: Bool) -> Money {
@@ -45,6 +51,11 @@ pub fn Surcharges.collect(edit self, month: YearMonth, cap: Money?, is_frozen: B
   claim result >= 0 and result == @latest()
   claim @collected() == (old self).collected() + result
   claim @improvements() == (old self).improvements()
+  claim result <= approved_in(month, @improvements())
+  claim every at, account in @accounts {
+    account.collected == (old @accounts)[at].collected + account.latest
+  }
+
   claim if cap is some(most) { result <= most }
   claim if is_frozen { result <= (old self).latest() }
 
@@ -55,6 +66,13 @@ pub fn Surcharges.collect(edit self, month: YearMonth, cap: Money?, is_frozen: B
     account.collected += account.latest
     total += account.latest
   }
+
+  prove every account in @accounts { account.improvement.from <= month or account.latest == 0 }
+  prove @latest() <= @accounts.sum(account => if account.improvement.from <= month {
+    account.improvement.monthly
+  } else {
+    0
+  })
 
   total
 }
