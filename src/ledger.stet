@@ -140,6 +140,9 @@ pub fn replay(rules: Rules, history: History, today: Date) -> Ledger {
     holds_across_vacancies(result.months, rules, history, history.first_tenancy())
   }
 
+  // There's room for the next increase in its month, and its limit is only called exact if it is.
+  claim if succeeds { result.next.is_open(rules, history, today) }
+
   history.check()
   first = history.first_tenancy()
   this_month = today.year_month()

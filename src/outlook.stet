@@ -1,9 +1,11 @@
 // The next increase: the first month in which one could take effect, and its largest size then.
 import time { Date, Year, YearMonth }
+import ./calendar { month_number }
 import ./history { History }
 import ./money { Money, Rent }
 import ./replay { Replay }
 import ./rules { Rules }
+import ./audit
 
 pub type Outlook =
   | notice(ByNotice)
@@ -22,11 +24,52 @@ pub type Limit = exactly(Money) | at_least(Provisional) | market
 // What the bank alone allows, while the rules don't give the allowance for the year `awaits`.
 pub data Provisional { rent: Money, awaits: Year }
 
+// The rules lack the allowance of a rent year that begins after today's month, and by this one.
+pub spec fn awaits_allowance(month: Int, rules: Rules, today: Date) -> Bool {
+  any year in 0..10_000 {
+    month_number(today.year_month()) < audit.start_of(year, rules) <= month
+      and rules.allowance(year) is none
+  }
+}
+
+// The next increase is in a month to come that isn't frozen. A notice can still be served on that
+// month's tenant, and a lease would overlap no other. The limit is only a floor exactly when an
+// unknown allowance would be in the bank for it.
+pub spec fn Outlook.is_open(self, rules: Rules, history: History, today: Date) -> Bool {
+  match self {
+    :notice(next) => next.month > today.year_month()
+      and not history.is_frozen(next.month, rules.repair_days)
+      and next.serve_by >= today
+      and next.serve_by.day_number() + rules.notice_days == next.month.first_day().day_number()
+      and (any tenancy in history.tenancies {
+        tenancy.covers(next.month) and tenancy.from.first_day() <= next.serve_by
+      })
+      and (next.limit is :at_least(_)) == awaits_allowance(month_number(next.month), rules, today)
+    :lease(next) => next.month > today.year_month()
+      and not history.is_frozen(next.month, rules.repair_days)
+      and (every tenancy in history.tenancies {
+        tenancy.through is some(last) and last < next.month
+      })
+      and (next.limit is :market) == (rules.vacancy.increase is :market)
+      and (next.limit is :market
+        or (next.limit is :at_least(_))
+          == (rules.vacancy.keeps_bank
+            and awaits_allowance(month_number(next.month), rules, today)))
+    :frozen => any violation in history.violations { violation.repaired is none }
+    :no_month => true
+  }
+}
+
 // `state` has been replayed through the month of `today`. Whatever the history says of later
 // months is taken to happen.
 pub fn after(take state: Replay, rules: Rules, history: History, today: Date) -> Outlook {
+  claim result.is_open(rules, history, today)
+
   var month = today.year_month(), awaits: Year? = none
   loop {
+    invariant month >= today.year_month()
+    invariant (awaits is not none) == awaits_allowance(month_number(month), rules, today)
+
     month = month.plus_months(1) else return :no_month
     if awaits is none
         and month.month == rules.year_starts_in
@@ -34,6 +77,7 @@ pub fn after(take state: Replay, rules: Rules, history: History, today: Date) ->
       awaits = month.year
     }
 
+    prove (awaits is not none) == awaits_allowance(month_number(month), rules, today)
     row = state.advance(rules, history, month)
     if row.is_frozen {
       if history.is_frozen_for_good(month, rules.repair_days) { return :frozen }
