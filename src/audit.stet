@@ -6,6 +6,7 @@ import ./bank
 import ./calendar { month_number }
 import ./history { History, Notice, Tenancy }
 import ./money { Percent, Rent }
+import ./outlook { Limit, Outlook }
 import ./rents { Demand, Ruling, drawn_from }
 import ./replay { Row }
 import ./rules { Rules }
@@ -114,9 +115,27 @@ pub spec fn last_raise(first: Tenancy, rulings: [Ruling]) -> YearMonth {
   last_raise(first, rulings[..rulings.size - 1])
 }
 
+pub spec fn has_waited(now: Int, rules: Rules, first: Tenancy, rulings: [Ruling]) -> Bool {
+  now - month_number(last_raise(first, rulings)) >= rules.months_between_increases
+}
+
+// How much of the bank a notice or a lease may use in the month `now`, after these rulings.
+pub spec fn usable(
+  demand: Demand,
+  now: Int,
+  rules: Rules,
+  first: Tenancy,
+  rulings: [Ruling],
+) -> Percent {
+  in_bank = all_saved(now, rules, first, rulings)
+  has_bank =
+    has_waited(now, rules, first, rulings) and (demand is :notice or rules.vacancy.keeps_bank)
+  if has_bank { min(in_bank, rules.max_increase else in_bank) } else { 0 }
+}
+
 // The part of a rise that needs no allowance, or none if all of it is free.
-pub spec fn free_part(ruling: Ruling, rules: Rules) -> Percent? {
-  match (ruling.demand, rules.vacancy.increase) {
+pub spec fn free_part(demand: Demand, rules: Rules) -> Percent? {
+  match (demand, rules.vacancy.increase) {
     (:notice, _) => 0
     (:lease, :percent(bonus)) => bonus
     (:lease, :market) => none
@@ -132,23 +151,20 @@ pub spec fn is_ruled_by_limits(
   earlier: [Ruling],
 ) -> Bool {
   now = month_number(ruling.month)
-  has_waited = now - month_number(last_raise(first, earlier)) >= rules.months_between_increases
-  is_too_soon = ruling.demand is :notice and not has_waited
-  in_bank = all_saved(now, rules, first, earlier)
-  has_bank = has_waited and (ruling.demand is :notice or rules.vacancy.keeps_bank)
-  usable = if has_bank { min(in_bank, rules.max_increase else in_bank) } else { 0 }
+  is_too_soon = ruling.demand is :notice and not has_waited(now, rules, first, earlier)
+  most = usable(ruling.demand, now, rules, first, earlier)
   drawn = ruling.verdict.draws().sum(draw => draw.percent)
   match ruling.verdict {
     :lawful(_) => (ruling.asked <= ruling.base or not is_too_soon)
-      and drawn <= usable
+      and drawn <= most
       and (drawn == 0
-        or (free_part(ruling, rules) is some(free)
+        or (free_part(ruling.demand, rules) is some(free)
           and not is_within(ruling.base, ruling.asked, free + drawn - 0.01)))
     :void(:too_soon) => ruling.asked > ruling.base and is_too_soon
     :void(:over_limit(limit)) => ruling.asked > limit >= ruling.base
       and not is_too_soon
-      and free_part(ruling, rules) is some(free)
-      and is_highest(limit, ruling.base, free + usable)
+      and free_part(ruling.demand, rules) is some(free)
+      and is_highest(limit, ruling.base, free + most)
     :void(:no_tenant | :frozen | :short_notice) => true
   }
 }
@@ -279,5 +295,37 @@ pub spec fn rows_follow(
 ) -> Bool {
   every row in rows {
     row_follows(row, rules, history, first, as_of(rulings, month_number(row.month)))
+  }
+}
+
+spec fn is_limit(
+  limit: Limit,
+  base: Rent,
+  demand: Demand,
+  now: Int,
+  rules: Rules,
+  first: Tenancy,
+  rulings: [Ruling],
+) -> Bool {
+  most = usable(demand, now, rules, first, rulings)
+  base == last_lawful_rent(first, rulings) and match limit {
+    :exactly(rent) => free_part(demand, rules) is some(free) and is_highest(rent, base, free + most)
+    :at_least(known) =>
+      free_part(demand, rules) is some(free) and is_highest(known.rent, base, free + most)
+    :market => free_part(demand, rules) is none
+  }
+}
+
+// The next increase has the limit that a ruling after these would apply, and a notice isn't too
+// soon.
+pub spec fn next_follows(next: Outlook, rules: Rules, first: Tenancy, rulings: [Ruling]) -> Bool {
+  opaque
+
+  now = next.month_number() else return true
+  match next {
+    :notice(notice) => has_waited(now, rules, first, rulings)
+      and is_limit(notice.limit, notice.base, :notice, now, rules, first, rulings)
+    :lease(lease) => is_limit(lease.limit, lease.base, :lease, now, rules, first, rulings)
+    :frozen | :no_month => true
   }
 }

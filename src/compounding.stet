@@ -8,6 +8,7 @@ import ./history { History, Tenancy }
 import ./ledger { Ledger }
 import ./rents { Rents }
 import ./rules { Rules }
+import ./audit
 
 // Whatever the improvements and the charges are, every base rent, ruling and allowance is the same.
 pub proof fn surcharges_never_affect_the_base(rules: Rules, a: History, b: History, today: Date) {
@@ -43,6 +44,31 @@ pub spec fn rents_through(rules: Rules, history: History, first: Tenancy, last: 
   if last < 0 or last >= 120_000 { return none }
   month = YearMonth { year: last / 12, month: last % 12 + 1 }
   rents_after(try rents_through(rules, history, first, last - 1), rules, history, month)
+}
+
+pub spec fn is_replay_through(rents: Rents, last: Int, rules: Rules, history: History) -> Bool {
+  rents_through(rules, history, rents.first, last) == rents
+    and rents.is_sound(rules, last)
+    and audit.are_all_ruled(rents.rulings, history, rents.first, last)
+}
+
+// A longer replay has the same rulings as of an earlier month.
+pub proof fn rulings_stay(
+  rules: Rules,
+  history: History,
+  first: Tenancy,
+  earlier: Int,
+  later: Int,
+) {
+  require month_number(first.from) <= earlier <= later
+  decreases later
+
+  claim if rents_through(rules, history, first, earlier) is some(a)
+      and rents_through(rules, history, first, later) is some(b) {
+    audit.as_of(b.rulings, earlier) == audit.as_of(a.rulings, earlier)
+  }
+
+  if earlier < later { rulings_stay(rules, history, first, earlier, later - 1) }
 }
 
 pub proof fn rents_go_on(rules: Rules, history: History, first: Tenancy, month: YearMonth) {

@@ -7,11 +7,11 @@ import ./audit {
 }
 import ./bank
 import ./calendar { month_number }
-import ./compounding { rents_through }
+import ./compounding { is_replay_through, rents_through }
 import ./history { History, Tenancy }
 import ./money { Money }
 import ./outlook { Outlook }
-import ./rents { Ruling, drawn_from, is_chain }
+import ./rents { Rents, Ruling, drawn_from, is_chain }
 import ./replay { Replay, Row }
 import ./rules { Rules }
 import ./surcharges
@@ -143,6 +143,11 @@ pub fn replay(rules: Rules, history: History, today: Date) -> Ledger {
   // There's room for the next increase in its month, and its limit is only called exact if it is.
   claim if succeeds { result.next.is_open(rules, history, today) }
 
+  // Its limit is, to the cent, the one that a ruling in that month would apply.
+  claim if succeeds and result.next.month_number() is some(now) {
+    audit.next_follows(result.next, rules, history.first_tenancy(), as_of(result.rulings, now))
+  }
+
   history.check()
   first = history.first_tenancy()
   this_month = today.year_month()
@@ -195,6 +200,12 @@ pub fn replay(rules: Rules, history: History, today: Date) -> Ledger {
     _ = later.advance(rules, history, month)
   }
 
+  next = outlook.after(state, rules, history, today)
+  proof if next.month_number() is some(now)
+      and rents_through(rules, history, first, now) is some(then) {
+    same_rulings(then, now, later.rents, month_number(last_month), rules, history)
+  }
+
   Ledger {
     months,
     rulings: later.rents.rulings,
@@ -202,7 +213,7 @@ pub fn replay(rules: Rules, history: History, today: Date) -> Ledger {
     surcharges: state.surcharges.accounts,
     refunds: refunds(history, months),
     overcharge: months.sum(row => row.overcharge),
-    next: outlook.after(state, rules, history, today),
+    next,
   }
 }
 
@@ -320,5 +331,28 @@ proof fn overcharges_add_up(tenancies: [Tenancy], months: [Row]) {
   if months.last() is some(last) {
     overcharges_add_up(tenancies, months[..months.size - 1])
     is_owed_once(tenancies, last.month, last.overcharge.units)
+  }
+}
+
+// A replay through any month has the rulings that a whole one has as of that month.
+proof fn same_rulings(
+  part: Rents,
+  now: Int,
+  whole: Rents,
+  last: Int,
+  rules: Rules,
+  history: History,
+) {
+  require part.first == whole.first and month_number(part.first.from) <= min(now, last)
+  require is_replay_through(part, now, rules, history)
+    and is_replay_through(whole, last, rules, history)
+  require every notice in history.notices { month_number(notice.effective) <= last }
+  require every tenancy in history.tenancies { month_number(tenancy.from) <= last }
+
+  claim as_of(whole.rulings, now) == part.rulings
+
+  compounding.rulings_stay(rules, history, part.first, min(now, last), max(now, last))
+  prove every ruling in part.rulings { month_number(ruling.month) <= last } by {
+    prove audit.times_ruled(ruling.demand, ruling.month, ruling.asked, part.rulings) > 0
   }
 }

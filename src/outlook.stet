@@ -1,11 +1,13 @@
 // The next increase: the first month in which one could take effect, and its largest size then.
 import time { Date, Year, YearMonth }
 import ./calendar { month_number }
+import ./compounding { is_replay_through, rents_through }
 import ./history { History }
 import ./money { Money, Rent }
 import ./replay { Replay }
 import ./rules { Rules }
 import ./audit
+import ./rents
 
 pub type Outlook =
   | notice(ByNotice)
@@ -24,8 +26,18 @@ pub type Limit = exactly(Money) | at_least(Provisional) | market
 // What the bank alone allows, while the rules don't give the allowance for the year `awaits`.
 pub data Provisional { rent: Money, awaits: Year }
 
+pub spec fn Outlook.month_number(self) -> Int? {
+  match self {
+    :notice(next) => month_number(next.month)
+    :lease(next) => month_number(next.month)
+    :frozen | :no_month => none
+  }
+}
+
 // The rules lack the allowance of a rent year that begins after today's month, and by this one.
 pub spec fn awaits_allowance(month: Int, rules: Rules, today: Date) -> Bool {
+  opaque
+
   any year in 0..10_000 {
     month_number(today.year_month()) < audit.start_of(year, rules) <= month
       and rules.allowance(year) is none
@@ -63,14 +75,26 @@ pub spec fn Outlook.is_open(self, rules: Rules, history: History, today: Date) -
 // `state` has been replayed through the month of `today`. Whatever the history says of later
 // months is taken to happen.
 pub fn after(take state: Replay, rules: Rules, history: History, today: Date) -> Outlook {
+  spec first = (old state).rents.first
+  proved require today.year_month() >= first.from and history.is_consistent()
+  proved require is_replay_through(state.rents, month_number(today.year_month()), rules, history)
+
   claim result.is_open(rules, history, today)
+  claim if result.month_number() is some(now) {
+    rents_through(rules, history, first, now) is some(then)
+      and then.first == first
+      and is_replay_through(then, now, rules, history)
+      and audit.next_follows(result, rules, first, then.rulings)
+  }
 
   var month = today.year_month(), awaits: Year? = none
   loop {
-    invariant month >= today.year_month()
+    invariant month >= today.year_month() and state.rents.first == first
+    invariant is_replay_through(state.rents, month_number(month), rules, history)
     invariant (awaits is not none) == awaits_allowance(month_number(month), rules, today)
 
     month = month.plus_months(1) else return :no_month
+    proof awaits_one_more(month, rules, today)
     if awaits is none
         and month.month == rules.year_starts_in
         and rules.allowance(month.year) is none {
@@ -89,7 +113,10 @@ pub fn after(take state: Replay, rules: Rules, history: History, today: Date) ->
       is_open = rules.is_timely(first_day_to_serve, month)
         and not state.rents.apartment.is_too_soon(rules, month)
         and history.notices_for(month).is_empty()
-      if is_open and by_notice(state, rules, month, awaits) is some(next) { return :notice(next) }
+      if is_open and by_notice(state, rules, month, awaits) is some(next) {
+        prove next.serve_by >= first_day_to_serve
+        return :notice(next)
+      }
     } else if history.tenancies.all(tenancy => tenancy.from < month) {
       return :lease(by_lease(state, rules, month, awaits))
     }
@@ -102,6 +129,20 @@ fn limit_of(rent: Money, awaits: Year?) -> Limit {
 
 // None if it's known that there's nothing to raise the rent with.
 fn by_notice(state: Replay, rules: Rules, month: YearMonth, awaits: Year?) -> ByNotice? {
+  proved require state.rents.is_sound(rules, month_number(month))
+    and not state.rents.apartment.is_too_soon(rules, month)
+
+  claim if result is some(next) {
+    next.month == month
+      and (next.limit is :at_least(_)) == (awaits is not none)
+      and next.serve_by.day_number() + rules.notice_days == month.first_day().day_number()
+  }
+
+  claim if result is some(next) {
+    audit.next_follows(:notice(next), rules, state.rents.first, state.rents.rulings)
+  }
+
+  proof rents.bank_is_all_saved(state.rents, rules, month_number(month))
   base = state.rents.apartment.base
   highest = state.rents.apartment.notice_limit(rules)
   if highest == base and awaits is none { return none }
@@ -112,10 +153,29 @@ fn by_notice(state: Replay, rules: Rules, month: YearMonth, awaits: Year?) -> By
 }
 
 fn by_lease(state: Replay, rules: Rules, month: YearMonth, awaits: Year?) -> ByLease {
+  proved require state.rents.is_sound(rules, month_number(month))
+
+  claim result.month == month and (result.limit is :market) == (rules.vacancy.increase is :market)
+  claim result.limit is :market
+    or (result.limit is :at_least(_)) == (rules.vacancy.keeps_bank and awaits is not none)
+  claim audit.next_follows(:lease(result), rules, state.rents.first, state.rents.rulings)
+
+  proof rents.bank_is_all_saved(state.rents, rules, month_number(month))
   limit: Limit = match state.rents.apartment.lease_limit(rules, month) {
     some(highest) => limit_of(highest, if rules.vacancy.keeps_bank { awaits } else { none })
     none => :market
   }
 
   ByLease { month, base: state.rents.apartment.base, limit }
+}
+
+proof fn awaits_one_more(month: YearMonth, rules: Rules, today: Date) {
+  require month > today.year_month()
+
+  claim awaits_allowance(month_number(month), rules, today)
+    == (awaits_allowance(month_number(month) - 1, rules, today)
+      or (month.month == rules.year_starts_in and rules.allowance(month.year) is none))
+
+  prove (audit.start_of(month.year, rules) == month_number(month))
+    == (month.month == rules.year_starts_in)
 }
