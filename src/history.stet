@@ -112,6 +112,11 @@ pub fn History.is_frozen_for_good(self, month: YearMonth, repair_days: Int) -> B
 
 // The last month in which a notice or a lease takes effect.
 pub fn History.last_demand(self) -> YearMonth? {
+  claim if result is some(last) {
+    (any notice in @notices { notice.effective == last })
+      or any tenancy in @tenancies { tenancy.from == last }
+  }
+
   claim every notice in @notices { result is some(last) and notice.effective <= last }
   claim every tenancy in @tenancies { result is some(last) and tenancy.from <= last }
 
@@ -140,7 +145,7 @@ pub spec fn History.is_consistent(self) -> Bool {
 }
 
 pub fn History.check(self) {
-  claim if succeeds { @is_consistent() }
+  claim if succeeds { @is_consistent() and not @tenancies.is_empty() }
 
   start = @first_tenancy().from
   tenancies = @tenancies.sorted_by(tenancy => tenancy.from)

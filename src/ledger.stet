@@ -44,6 +44,10 @@ pub Unanswerable is Shown {
 
 // Works out the rent from the first tenancy's first month through the month of `today`.
 pub fn replay(rules: Rules, history: History, today: Date) -> Ledger {
+  // A history that passes its check is replayed unless it begins later, or an allowance is missing.
+  claim succeeds
+    == (history.check() succeeds and is_answerable(rules, history, history.first_tenancy(), today))
+
   claim if succeeds {
     result.overcharge == result.months.sum(row => max(row.charged - row.lawful, 0))
   }
@@ -151,9 +155,7 @@ pub fn replay(rules: Rules, history: History, today: Date) -> Ledger {
   history.check()
   first = history.first_tenancy()
   this_month = today.year_month()
-  if this_month < first.from { fail Unanswerable.before_start(first.from) }
-  last_month = max(this_month, history.last_demand() else this_month)
-  check_allowances(rules, first.from, last_month)
+  last_month = last_month_to_rule_on(rules, history, first, today)
 
   var state = Replay.new(first, history.improvements), months = List<Row>()
   for at, month in calendar.months(first.from, this_month) {
@@ -250,8 +252,47 @@ spec fn holds_across_vacancies(
   }
 }
 
+// The history has begun, and the rules give each year that begins after its first month and by
+// today, a notice or a lease.
+spec fn is_answerable(rules: Rules, history: History, first: Tenancy, today: Date) -> Bool {
+  opaque
+
+  first.from <= today.year_month() and every year in 0..10_000 {
+    start = audit.start_of(year, rules)
+    is_reached = start <= month_number(today.year_month())
+      or (any notice in history.notices { start <= month_number(notice.effective) })
+      or any tenancy in history.tenancies { start <= month_number(tenancy.from) }
+    start <= month_number(first.from) or not is_reached or rules.allowance(year) is not none
+  }
+}
+
+// Today's month, or that of the last notice or lease if it's later.
+fn last_month_to_rule_on(rules: Rules, history: History, first: Tenancy, today: Date) -> YearMonth {
+  claim succeeds == is_answerable(rules, history, first, today)
+  claim if succeeds {
+    (every notice in history.notices { notice.effective <= result })
+      and every tenancy in history.tenancies { tenancy.from <= result }
+  }
+
+  claim if succeeds {
+    first.from <= today.year_month()
+      and result == max(today.year_month(), history.last_demand() else today.year_month())
+  }
+
+  this_month = today.year_month()
+  if this_month < first.from { fail Unanswerable.before_start(first.from) }
+  last_month = max(this_month, history.last_demand() else this_month)
+  check_allowances(rules, first.from, last_month)
+  last_month
+}
+
 // Taking a missing year for 0 would make a lawful increase look like an overcharge.
 fn check_allowances(rules: Rules, first: YearMonth, last: YearMonth) {
+  claim succeeds == every year in 0..10_000 {
+    not (month_number(first) < audit.start_of(year, rules) <= month_number(last))
+      or rules.allowance(year) is not none
+  }
+
   for year in rules.rent_year(first) + 1..=rules.rent_year(last) {
     if rules.allowance(year) is none { fail Unanswerable.no_allowance(year) }
   }
