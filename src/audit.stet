@@ -1,11 +1,12 @@
 // What a ledger has to say, in terms that an adviser could check from its rulings alone. The claims
 // on `ledger.replay` use these terms. Keep them apart from the code that they judge.
-import time { YearMonth }
+import time { Date, YearMonth }
 import ./apartment { is_highest, is_within }
 import ./bank
 import ./calendar { month_number }
 import ./history { History, Notice, Tenancy }
-import ./money { Percent, Rent }
+import ./ledger { Refund }
+import ./money { Money, Percent, Rent }
 import ./outlook { Limit, Outlook }
 import ./rents { Demand, Ruling, drawn_from }
 import ./replay { Row }
@@ -327,5 +328,68 @@ pub spec fn next_follows(next: Outlook, rules: Rules, first: Tenancy, rulings: [
       and is_limit(notice.limit, notice.base, :notice, now, rules, first, rulings)
     :lease(lease) => is_limit(lease.limit, lease.base, :lease, now, rules, first, rulings)
     :frozen | :no_month => true
+  }
+}
+
+pub spec fn holds_in_freezes(months: [Row], rules: Rules, history: History) -> Bool {
+  every at in 1..months.size {
+    if history.is_frozen(months[at].month, rules.repair_days) {
+      months[at].base <= months[at - 1].base
+        and (months[at - 1].tenant is none or months[at].lawful <= months[at - 1].lawful)
+    }
+  }
+}
+
+// The lawful rent of the last month that had a tenant.
+pub spec fn last_rent_due(first: Tenancy, months: [Row]) -> Money {
+  last = months.last() else return first.rent
+  if last.tenant is none { last_rent_due(first, months[..months.size - 1]) } else { last.lawful }
+}
+
+pub spec fn holds_across_vacancies(
+  months: [Row],
+  rules: Rules,
+  history: History,
+  first: Tenancy,
+) -> Bool {
+  every at, row in months {
+    row.is_frozen == history.is_frozen(row.month, rules.repair_days)
+      and (not row.is_frozen or row.lawful <= last_rent_due(first, months[..at]))
+  }
+}
+
+pub spec fn overcharge_in(tenancy: Tenancy, months: [Row]) -> Money {
+  months.sum(row => if tenancy.covers(row.month) { row.overcharge } else { 0 })
+}
+
+spec fn is_refund_for(refund: Refund, tenancy: Tenancy, months: [Row]) -> Bool {
+  refund.tenant == tenancy.tenant
+    and refund.from == tenancy.from
+    and refund.amount == overcharge_in(tenancy, months)
+}
+
+// There's a refund for each tenancy that was overcharged, and for no other.
+pub spec fn are_refunds(refunds: [Refund], history: History, months: [Row]) -> Bool {
+  (every refund in refunds {
+    refund.amount > 0
+      and any tenancy in history.tenancies { is_refund_for(refund, tenancy, months) }
+  })
+    and every tenancy in history.tenancies {
+      overcharge_in(tenancy, months) == 0
+        or any refund in refunds { is_refund_for(refund, tenancy, months) }
+    }
+}
+
+// The history has begun, and the rules give each year that begins after its first month and by
+// today, a notice or a lease.
+pub spec fn is_answerable(rules: Rules, history: History, first: Tenancy, today: Date) -> Bool {
+  opaque
+
+  first.from <= today.year_month() and every year in 0..10_000 {
+    start = start_of(year, rules)
+    is_reached = start <= month_number(today.year_month())
+      or (any notice in history.notices { start <= month_number(notice.effective) })
+      or any tenancy in history.tenancies { start <= month_number(tenancy.from) }
+    start <= month_number(first.from) or not is_reached or rules.allowance(year) is not none
   }
 }

@@ -7,6 +7,7 @@ import ./calendar { month_number }
 import ./history { History, Tenancy }
 import ./ledger { Ledger }
 import ./rents { Rents }
+import ./replay { Row }
 import ./rules { Rules }
 import ./audit
 
@@ -46,6 +47,18 @@ pub spec fn rents_through(rules: Rules, history: History, first: Tenancy, last: 
   rents_after(try rents_through(rules, history, first, last - 1), rules, history, month)
 }
 
+pub spec fn have_bases_alone(
+  months: [Row],
+  rules: Rules,
+  history: History,
+  first: Tenancy,
+) -> Bool {
+  every row in months {
+    rents_through(rules, history, first, month_number(row.month))?.apartment.base == row.base
+  }
+}
+
+// What's known of the Rents of a replay that has reached the month with this number.
 pub spec fn is_replay_through(rents: Rents, last: Int, rules: Rules, history: History) -> Bool {
   rents_through(rules, history, rents.first, last) == rents
     and rents.is_sound(rules, last)

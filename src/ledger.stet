@@ -1,13 +1,16 @@
 // The library's way in: `ledger.replay` turns rules and a history into a Ledger.
+part proofs/ledger
+
 import json { Json }
 import time { Date, YearMonth }
 import ./audit {
-  are_all_ruled, are_in_order, as_of, bank_follows, rows_follow, rulings_fit_history,
+  are_all_ruled, are_in_order, are_refunds, as_of, bank_follows, holds_across_vacancies,
+  holds_in_freezes, is_answerable, last_rent_due, overcharge_in, rows_follow, rulings_fit_history,
   rulings_follow,
 }
 import ./bank
 import ./calendar { month_number }
-import ./compounding { is_replay_through, rents_through }
+import ./compounding { have_bases_alone, is_replay_through, rents_through }
 import ./history { History, Tenancy }
 import ./money { Money }
 import ./outlook { Outlook }
@@ -48,10 +51,12 @@ pub fn replay(rules: Rules, history: History, today: Date) -> Ledger {
   claim succeeds
     == (history.check() succeeds and is_answerable(rules, history, history.first_tenancy(), today))
 
+  // Every cent that's charged above a month's lawful rent is counted as an overcharge.
   claim if succeeds {
     result.overcharge == result.months.sum(row => max(row.charged - row.lawful, 0))
   }
 
+  // Each row has its month's tenant, whose lawful rent is the base and the surcharges.
   claim if succeeds {
     every row in result.months {
       row.is_let_as_in(history) and row.overcharge == max(row.charged - row.lawful, 0)
@@ -126,14 +131,10 @@ pub fn replay(rules: Rules, history: History, today: Date) -> Ledger {
   claim if succeeds {
     spec first = history.first_tenancy()
     spec now = month_number(today.year_month())
+    spec last = max(now, month_number(history.last_demand() else first.from))
     have_bases_alone(result.months, rules, history, first)
       and rents_through(rules, history, first, now)?.apartment.bank.entries == result.bank
-      and rents_through(
-        rules,
-        history,
-        first,
-        max(now, month_number(history.last_demand() else first.from)),
-      )?.rulings == result.rulings
+      and rents_through(rules, history, first, last)?.rulings == result.rulings
   }
 
   // The rent never goes up in a freeze.
@@ -219,53 +220,6 @@ pub fn replay(rules: Rules, history: History, today: Date) -> Ledger {
   }
 }
 
-spec fn have_bases_alone(months: [Row], rules: Rules, history: History, first: Tenancy) -> Bool {
-  every row in months {
-    rents_through(rules, history, first, month_number(row.month))?.apartment.base == row.base
-  }
-}
-
-spec fn holds_in_freezes(months: [Row], rules: Rules, history: History) -> Bool {
-  every at in 1..months.size {
-    if history.is_frozen(months[at].month, rules.repair_days) {
-      months[at].base <= months[at - 1].base
-        and (months[at - 1].tenant is none or months[at].lawful <= months[at - 1].lawful)
-    }
-  }
-}
-
-// The lawful rent of the last month that had a tenant.
-spec fn last_rent_due(first: Tenancy, months: [Row]) -> Money {
-  last = months.last() else return first.rent
-  if last.tenant is none { last_rent_due(first, months[..months.size - 1]) } else { last.lawful }
-}
-
-spec fn holds_across_vacancies(
-  months: [Row],
-  rules: Rules,
-  history: History,
-  first: Tenancy,
-) -> Bool {
-  every at, row in months {
-    row.is_frozen == history.is_frozen(row.month, rules.repair_days)
-      and (not row.is_frozen or row.lawful <= last_rent_due(first, months[..at]))
-  }
-}
-
-// The history has begun, and the rules give each year that begins after its first month and by
-// today, a notice or a lease.
-spec fn is_answerable(rules: Rules, history: History, first: Tenancy, today: Date) -> Bool {
-  opaque
-
-  first.from <= today.year_month() and every year in 0..10_000 {
-    start = audit.start_of(year, rules)
-    is_reached = start <= month_number(today.year_month())
-      or (any notice in history.notices { start <= month_number(notice.effective) })
-      or any tenancy in history.tenancies { start <= month_number(tenancy.from) }
-    start <= month_number(first.from) or not is_reached or rules.allowance(year) is not none
-  }
-}
-
 // Today's month, or that of the last notice or lease if it's later.
 fn last_month_to_rule_on(rules: Rules, history: History, first: Tenancy, today: Date) -> YearMonth {
   claim succeeds == is_answerable(rules, history, first, today)
@@ -298,25 +252,6 @@ fn check_allowances(rules: Rules, first: YearMonth, last: YearMonth) {
   }
 }
 
-spec fn overcharge_in(tenancy: Tenancy, months: [Row]) -> Money {
-  months.sum(row => if tenancy.covers(row.month) { row.overcharge } else { 0 })
-}
-
-spec fn Refund.is_for(self, tenancy: Tenancy, months: [Row]) -> Bool {
-  @tenant == tenancy.tenant and @from == tenancy.from and @amount == overcharge_in(tenancy, months)
-}
-
-// There's a refund for each tenancy that was overcharged, and for no other.
-spec fn are_refunds(refunds: [Refund], history: History, months: [Row]) -> Bool {
-  (every refund in refunds {
-    refund.amount > 0 and any tenancy in history.tenancies { refund.is_for(tenancy, months) }
-  })
-    and every tenancy in history.tenancies {
-      overcharge_in(tenancy, months) == 0
-        or any refund in refunds { refund.is_for(tenancy, months) }
-    }
-}
-
 fn refunds(history: History, months: [Row]) -> List<Refund> {
   proved require history.is_consistent()
   proved require every row in months {
@@ -344,56 +279,4 @@ fn refunds(history: History, months: [Row]) -> List<Refund> {
   proof overcharges_add_up(history.tenancies, months)
 
   owed.filter(refund => refund.amount > 0)
-}
-
-proof fn is_owed_once(tenancies: [Tenancy], month: YearMonth, amount: Int) {
-  require every i in 0..tenancies.size {
-    every j in 0..i { tenancies[i].is_apart_from(tenancies[j]) }
-  }
-
-  claim tenancies.sum(tenancy => if tenancy.covers(month) { amount } else { 0 })
-    == if any tenancy in tenancies { tenancy.covers(month) } { amount } else { 0 }
-
-  if tenancies.size > 0 { is_owed_once(tenancies[..tenancies.size - 1], month, amount) }
-}
-
-proof fn overcharges_add_up(tenancies: [Tenancy], months: [Row]) {
-  require every i in 0..tenancies.size {
-    every j in 0..i { tenancies[i].is_apart_from(tenancies[j]) }
-  }
-
-  require every row in months {
-    row.overcharge == 0 or any tenancy in tenancies { tenancy.covers(row.month) }
-  }
-
-  claim tenancies.sum(tenancy => overcharge_in(tenancy, months))
-    == months.sum(row => row.overcharge)
-
-  if months.last() is some(last) {
-    overcharges_add_up(tenancies, months[..months.size - 1])
-    is_owed_once(tenancies, last.month, last.overcharge.units)
-  }
-}
-
-// A replay through any month has the rulings that a whole one has as of that month.
-proof fn same_rulings(
-  part: Rents,
-  now: Int,
-  whole: Rents,
-  last: Int,
-  rules: Rules,
-  history: History,
-) {
-  require part.first == whole.first and month_number(part.first.from) <= min(now, last)
-  require is_replay_through(part, now, rules, history)
-    and is_replay_through(whole, last, rules, history)
-  require every notice in history.notices { month_number(notice.effective) <= last }
-  require every tenancy in history.tenancies { month_number(tenancy.from) <= last }
-
-  claim as_of(whole.rulings, now) == part.rulings
-
-  compounding.rulings_stay(rules, history, part.first, min(now, last), max(now, last))
-  prove every ruling in part.rulings { month_number(ruling.month) <= last } by {
-    prove audit.times_ruled(ruling.demand, ruling.month, ruling.asked, part.rulings) > 0
-  }
 }

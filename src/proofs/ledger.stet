@@ -1,0 +1,54 @@
+// Lemmas for the refunds' total, and for the rulings that the next increase follows.
+part of ledger
+
+proof fn is_owed_once(tenancies: [Tenancy], month: YearMonth, amount: Int) {
+  require every i in 0..tenancies.size {
+    every j in 0..i { tenancies[i].is_apart_from(tenancies[j]) }
+  }
+
+  claim tenancies.sum(tenancy => if tenancy.covers(month) { amount } else { 0 })
+    == if any tenancy in tenancies { tenancy.covers(month) } { amount } else { 0 }
+
+  if tenancies.size > 0 { is_owed_once(tenancies[..tenancies.size - 1], month, amount) }
+}
+
+proof fn overcharges_add_up(tenancies: [Tenancy], months: [Row]) {
+  require every i in 0..tenancies.size {
+    every j in 0..i { tenancies[i].is_apart_from(tenancies[j]) }
+  }
+
+  require every row in months {
+    row.overcharge == 0 or any tenancy in tenancies { tenancy.covers(row.month) }
+  }
+
+  claim tenancies.sum(tenancy => overcharge_in(tenancy, months))
+    == months.sum(row => row.overcharge)
+
+  if months.last() is some(last) {
+    overcharges_add_up(tenancies, months[..months.size - 1])
+    is_owed_once(tenancies, last.month, last.overcharge.units)
+  }
+}
+
+// A replay through any month has the rulings that a whole one has as of that month.
+proof fn same_rulings(
+  part: Rents,
+  now: Int,
+  whole: Rents,
+  last: Int,
+  rules: Rules,
+  history: History,
+) {
+  require part.first == whole.first and month_number(part.first.from) <= min(now, last)
+  require is_replay_through(part, now, rules, history)
+    and is_replay_through(whole, last, rules, history)
+  require every notice in history.notices { month_number(notice.effective) <= last }
+  require every tenancy in history.tenancies { month_number(tenancy.from) <= last }
+
+  claim as_of(whole.rulings, now) == part.rulings
+
+  compounding.rulings_stay(rules, history, part.first, min(now, last), max(now, last))
+  prove every ruling in part.rulings { month_number(ruling.month) <= last } by {
+    prove audit.times_ruled(ruling.demand, ruling.month, ruling.asked, part.rulings) > 0
+  }
+}
