@@ -268,10 +268,11 @@ pub spec fn are_all_ruled(rulings: [Ruling], history: History, first: Tenancy, l
 
 // A tenant is charged what the history lists, or else the rent last asked for and the surcharges.
 pub spec fn is_charged(row: Row, history: History, asked: Rent) -> Bool {
-  charges = history.charges.filter(charge => charge.from <= row.month <= charge.through)
   if row.tenant is none { return row.charged == 0 }
-  if charges.is_empty() { return row.charged == asked + row.surcharge }
-  every charge in charges { row.charged == charge.amount }
+  is_listed = any charge in history.charges { charge.from <= row.month <= charge.through }
+  (is_listed or row.charged == asked + row.surcharge) and every charge in history.charges {
+    if charge.from <= row.month <= charge.through { row.charged == charge.amount }
+  }
 }
 
 // The row follows from the rulings that have taken effect by its month.

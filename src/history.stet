@@ -75,6 +75,14 @@ pub fn History.tenancy_in(self, month: YearMonth) -> read Tenancy? {
 }
 
 pub fn History.charge_in(self, month: YearMonth) -> Amount? {
+  claim (result is none)
+    == every charge in @charges { not (charge.from <= month <= charge.through) }
+  claim if @is_consistent() {
+    every charge in @charges {
+      if charge.from <= month <= charge.through { result == charge.amount }
+    }
+  }
+
   @charges.first_where(charge => charge.from <= month <= charge.through)?.amount
 }
 

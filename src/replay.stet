@@ -113,6 +113,7 @@ pub fn Replay.advance(edit self, rules: Rules, history: History, month: YearMont
   if is_move_in and not rules.vacancy.keeps_surcharges { @surcharges.write_off_before(month) }
 
   proof rents.bank_is_all_saved(@rents, rules, now)
+  prove if @rents.is_sound(rules, now) { as_of(@rents.rulings, now) == @rents.rulings }
   base = @rents.apartment.base
   var surcharge: Money = 0, lawful: Money = 0, charged: Money = 0
   if tenancy is not none {
