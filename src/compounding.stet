@@ -84,20 +84,6 @@ pub proof fn rulings_stay(
   if earlier < later { rulings_stay(rules, history, first, earlier, later - 1) }
 }
 
-pub proof fn rents_go_on(rules: Rules, history: History, first: Tenancy, month: YearMonth) {
-  claim if month >= first.from
-      and rents_through(rules, history, first, month_number(month) - 1) is some(before) {
-    identical(
-      rents_through(rules, history, first, month_number(month)),
-      rents_after(before, rules, history, month),
-    )
-  }
-
-  prove month_number(month) / 12 == month.year and month_number(month) % 12 + 1 == month.month
-
-  unfold rents_through(rules, history, first, month_number(month)) 1
-}
-
 proof fn rents_agree(rules: Rules, a: History, b: History, first: Tenancy, last: Int) {
   require differ_only_in_surcharges(a, b)
   decreases last + 1

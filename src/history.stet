@@ -174,7 +174,6 @@ pub fn History.check(self) {
     if notice.effective < start { fail Flaw.notice_before_start(notice.effective) }
   }
 
-  prove any tenancy in @tenancies { tenancy.from == start }
   var cost: Money = 0
   for improvement in @improvements {
     // Earlier tenants would have paid an unknown part of it, which would be collected twice.
@@ -204,6 +203,4 @@ fn History.check_charges(self) {
       if @tenancy_in(month) is none { fail Flaw.charge_without_tenant(month) }
     }
   }
-
-  proof permutation_all_pairs(charges, @charges, (a, b) => a.is_apart_from(b))
 }

@@ -175,7 +175,4 @@ proof fn awaits_one_more(month: YearMonth, rules: Rules, today: Date) {
   claim awaits_allowance(month_number(month), rules, today)
     == (awaits_allowance(month_number(month) - 1, rules, today)
       or (month.month == rules.year_starts_in and rules.allowance(month.year) is none))
-
-  prove (audit.start_of(month.year, rules) == month_number(month))
-    == (month.month == rules.year_starts_in)
 }

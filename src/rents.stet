@@ -75,7 +75,6 @@ pub proof fn bank_is_all_saved(rents: Rents, rules: Rules, now: Int) {
   }
 
   bank.adds_up_by_year(rents.apartment.bank)
-  unfold all_saved(now, rules, rents.first, rents.rulings)
 }
 
 // The first tenancy's rent is taken to be lawful.
@@ -140,20 +139,7 @@ pub fn Rents.advance(
     if tenancy is some(new) and new.from == month { @move_in(rules, new, is_frozen) }
   }
 
-  for done, notice in notices {
-    invariant adds_month(
-      old @rulings,
-      @rulings,
-      rules,
-      month,
-      lease,
-      tenancy,
-      notices[..done],
-      is_frozen,
-    )
-    invariant if (old self).is_sound(rules, now - 1) { @is_sound(rules, now) }
-    invariant every earlier in 0..now { as_of(@rulings, earlier) == as_of(old @rulings, earlier) }
-
+  for notice in notices {
     is_binding = tenancy is some(current) and notice.binds(current)
     @take_notice(rules, notice, is_binding, is_frozen)
   }

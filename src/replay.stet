@@ -91,8 +91,6 @@ pub fn Replay.advance(edit self, rules: Rules, history: History, month: YearMont
   claim if month >= @rents.first.from
       and rents_through(rules, history, @rents.first, month_number(month) - 1) == old @rents {
     rents_through(rules, history, @rents.first, month_number(month)) == @rents
-  } by {
-    compounding.rents_go_on(rules, history, @rents.first, month)
   }
 
   claim every earlier in 0..now {

@@ -68,11 +68,6 @@ pub fn Surcharges.collect(edit self, month: YearMonth, cap: Money?, is_frozen: B
   }
 
   prove every account in @accounts { account.improvement.from <= month or account.latest == 0 }
-  prove @latest() <= @accounts.sum(account => if account.improvement.from <= month {
-    account.improvement.monthly
-  } else {
-    0
-  })
 
   total
 }

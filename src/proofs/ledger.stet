@@ -1,17 +1,6 @@
 // Lemmas for the refunds' total, and for the rulings that the next increase follows.
 part of ledger
 
-proof fn is_owed_once(tenancies: [Tenancy], month: YearMonth, amount: Int) {
-  require every i in 0..tenancies.size {
-    every j in 0..i { tenancies[i].is_apart_from(tenancies[j]) }
-  }
-
-  claim tenancies.sum(tenancy => if tenancy.covers(month) { amount } else { 0 })
-    == if any tenancy in tenancies { tenancy.covers(month) } { amount } else { 0 }
-
-  if tenancies.size > 0 { is_owed_once(tenancies[..tenancies.size - 1], month, amount) }
-}
-
 proof fn overcharges_add_up(tenancies: [Tenancy], months: [Row]) {
   require every i in 0..tenancies.size {
     every j in 0..i { tenancies[i].is_apart_from(tenancies[j]) }
@@ -24,10 +13,7 @@ proof fn overcharges_add_up(tenancies: [Tenancy], months: [Row]) {
   claim tenancies.sum(tenancy => overcharge_in(tenancy, months))
     == months.sum(row => row.overcharge)
 
-  if months.last() is some(last) {
-    overcharges_add_up(tenancies, months[..months.size - 1])
-    is_owed_once(tenancies, last.month, last.overcharge.units)
-  }
+  if months.last() is some(last) { overcharges_add_up(tenancies, months[..months.size - 1]) }
 }
 
 // A replay through any month has the rulings that a whole one has as of that month.

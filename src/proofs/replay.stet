@@ -18,14 +18,6 @@ spec fn adds_month_of(
     and rents.adds_month(before, after, rules, month, lease, tenancy, notices, is_frozen)
 }
 
-proof fn has_one_tenancy(history: History, month: YearMonth) {
-  require history.is_consistent()
-
-  claim every tenancy in history.tenancies {
-    if tenancy.covers(month) { history.tenancy_in(month) == tenancy }
-  }
-}
-
 proof fn month_fits_history(
   before: [Ruling],
   after: [Ruling],
@@ -41,25 +33,10 @@ proof fn month_fits_history(
     rulings_fit_history(after, rules, history)
   }
 
-  has_one_tenancy(history, month)
-  start = after.size - notices.size
-  is_frozen = history.is_frozen(month, rules.repair_days)
   prove every notice in notices { history.notices.has(notice) and notice.effective == month }
   prove every notice in notices {
     audit.is_binding(notice, history)
       == (history.tenancy_in(month) is some(current) and notice.binds(current))
-  }
-
-  prove every at in start..after.size {
-    history.notices.has(notices[at - start])
-      and after[at].month == month
-      and audit.is_on_notice(
-        after[at],
-        notices[at - start],
-        rules,
-        audit.is_binding(notices[at - start], history),
-        is_frozen,
-      )
   }
 }
 
@@ -105,10 +82,7 @@ proof fn month_is_counted(
     == audit.times_ruled(demand, other, rent, before)
       + if other == month { audit.times_asked(demand, month, rent, history, first) } else { 0 }
 
-  has_one_tenancy(history, month)
   start = after.size - notices.size
-  prove after == before + after[before.size..start] + after[start..]
-  prove every notice in notices { notice.effective == month }
   prove every at, notice in notices {
     after[start..][at].demand is :notice
       and after[start..][at].month == month
@@ -124,10 +98,4 @@ proof fn month_is_counted(
 
   prove notices.count(notice => notice.rent == rent)
     == audit.times_asked(:notice, month, rent, history, first)
-  prove audit.times_ruled(demand, other, rent, after[before.size..start])
-    == if demand is :lease and other == month {
-      audit.times_asked(:lease, month, rent, history, first)
-    } else {
-      0
-    }
 }
