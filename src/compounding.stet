@@ -3,13 +3,13 @@
 // `ledger.replay` claims to agree with `rents_through`, a replay that collects no surcharge, and
 // that in turn is shown to ignore the history's improvements and charges.
 import time { Date, YearMonth }
+import ./audit
 import ./calendar { month_number }
 import ./history { History, Tenancy }
 import ./ledger { Ledger }
 import ./rents { Rents }
 import ./replay { Row }
 import ./rules { Rules }
-import ./audit
 
 // Whatever the improvements and the charges are, every base rent, ruling and allowance is the same.
 pub proof fn surcharges_never_affect_the_base(rules: Rules, a: History, b: History, today: Date) {

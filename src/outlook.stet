@@ -1,13 +1,13 @@
 // The next increase: the first month in which one could take effect, and its largest size then.
 import time { Date, Year, YearMonth }
+import ./audit
 import ./calendar { month_number }
 import ./compounding { is_replay_through, rents_through }
 import ./history { History }
 import ./money { Money, Rent }
+import ./rents
 import ./replay { Replay }
 import ./rules { Rules }
-import ./audit
-import ./rents
 
 pub type Outlook =
   | notice(ByNotice)
@@ -45,8 +45,8 @@ pub spec fn awaits_allowance(month: Int, rules: Rules, today: Date) -> Bool {
 }
 
 // The next increase is in a month to come that isn't frozen. A notice can still be served on that
-// month's tenant, and a lease would overlap no other. The limit is only a floor exactly when an
-// unknown allowance would be in the bank for it.
+// month's tenant, and a lease would overlap no other. The limit is a floor exactly when it awaits
+// an allowance, which a lease doesn't if the bank is lost.
 pub spec fn Outlook.is_open(self, rules: Rules, history: History, today: Date) -> Bool {
   match self {
     :notice(next) => next.month > today.year_month()

@@ -19,7 +19,8 @@ test "a surcharge is recovered, ended or still to go" {
 test "the next increase may be by a lease, or there may be none" {
   lease = ByLease { month: month("2021-03"), base: 1000, limit: :exactly(1120) }
   expect next_increase(:lease(lease))
-    == "Next increase: 2021-03, with a new lease.\nThe base rent may rise by up to 120.00, to 1,120.00.\n"
+    == "Next increase: 2021-03, with a new lease.\n"
+      + "The base rent may rise by up to 120.00, to 1,120.00.\n"
   expect limit_text(1000, :market) == "to the market rent."
   expect next_increase(:frozen) == "Next increase: none until the faults are repaired.\n"
   expect next_increase(:no_month) == "Next increase: none.\n"
