@@ -37,6 +37,7 @@ SPEC.md names no city's law, so these were decided here. Each changes somebody's
 - A surcharge needs no notice. Under the cap the oldest goes first, and the others run for longer.
   It counts as collected when it's lawfully due, whatever was charged.
 - A vacancy that doesn't keep surcharges ends those that began before the new tenant's first month.
+- A refund is per tenancy, so a tenant who leaves and comes back may have two.
 - A month that was charged less than its lawful rent doesn't offset an overcharge. There's no
   interest, penalty or time limit on a refund.
 - The rules have to give every rent year up to the as-of month, and up to the last notice or lease.

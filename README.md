@@ -110,30 +110,59 @@ It fails with a `history.Flaw` if the history contradicts itself, and with a `le
 if an allowance is missing or `today` is before the first tenancy.
 
 ## What's proved
-Of every ledger that `ledger.replay` returns:
-- Each notice and lease is measured from the last rent that was ruled lawful, and no month's base is
-  a rent that was only ruled void.
-- Every lawful increase is covered by the allowances that it draws on, plus the vacancy increase
-  for a lease, unless that's the market rent. All the draws on a year add up to no more than its
-  allowance. That a year is granted only once is checked at run time.
-- No improvement is credited with more than its approved total, and the months' surcharges add up to
-  exactly what the improvements are credited with.
-- In a frozen month the base rent is no higher than the month before, and nor is the lawful rent,
-  unless the month before was vacant.
-- The total overcharge is the sum of what each month's charge is above its lawful rent.
+These hold of every ledger that `ledger.replay` returns. The claims are in src/ledger.stet and
+src/compounding.stet, and src/audit.stet defines most of their terms.
 
-Of the parts:
-- A notice that binds the tenant raises the rent exactly when the rent isn't frozen, the notice is
-  in time, the wait is over, and the rise is within the bank and the cap.
-- A void notice leaves the base rent, the bank and the wait as they were.
-- The limit on a notice is, to the cent, what the bank and the cap allow.
-- A surcharge's installment is never above its approved monthly amount, whatever the base rent.
+**An invalid increase never becomes the base.**
+- Every month has a row, whose base is the last rent that was ruled lawful as of that month, or else
+  the first rent. Each notice and lease is measured from the last lawful rent before it.
+- Each notice, and each lease after the first, gets one ruling. The rulings are in order of month.
+- A notice is lawful exactly when it binds its month's tenant, and either doesn't raise the rent, or
+  is outside a freeze, in time, after the wait, and within the bank and the cap.
+- A lease that raises the rent is lawful exactly when it's outside a freeze, and within the vacancy
+  increase plus what it may use of the bank. A void ruling names the first defect.
 
-## What's only tested
-These are tested on examples, and on generated histories against a plain model or a second replay:
-finding the first rent, a year's allowance, and a month's notices, tenant and charge; when allowances
-are granted and expire; that a lawful lease or installment is never refused; the caps on surcharges
-and leases; that surcharges never affect the base rent; each tenant's refund; and the next increase.
+**Each saved allowance is used at most once.**
+- A year's allowance is saved from the month that the year begins, if that's after the first month,
+  until it's used, expires or is lost at a vacancy. Each month's banked figure is what's saved then.
+- A lawful increase draws only on what's still saved, oldest first and within the cap. It draws the
+  least that covers it. All the draws on a year add up to no more than its allowance.
 
-Reading and checking the files, and the report, are tested on examples. Overflow is checked at run
-time, and test/largest.py replays all 10,000 years of the calendar with the largest amounts.
+**A surcharge never compounds, or collects more than its total.**
+- With any other improvements and charges, every base rent, ruling and the bank would be the same.
+- A month's surcharges are within the cap, and within the approved installments of the improvements
+  that have begun. No improvement is credited with more than its approved total, and the months'
+  surcharges add up to exactly what the improvements are credited with.
+
+**The rent doesn't go up in a freeze.** A frozen month's base is no higher than the month before's,
+and its lawful rent is no higher than in the last month that had a tenant. If the first month is
+frozen, its lawful rent is no higher than the first rent.
+
+**Every cent above the lawful rent is an overcharge.**
+- A month's tenant is the history's. Its charge is the one that the history lists, or else the rent
+  last asked for plus the lawful surcharges. Nothing is due or charged in a vacant month.
+- The total overcharge is the sum of what each month's charge is above its lawful rent. Each tenancy
+  is owed that of its own months, and the refunds add up to the total.
+
+**The next increase is lawful, to the cent.** If one is given, its month isn't frozen, and for a
+notice the wait is over and there's time to serve that month's tenant. Its limit is the one that a
+ruling in that month would apply, and isn't called exact if an unknown allowance could raise it.
+
+A history with overlapping tenancies or charges is refused. One that passes its check is refused
+only if it begins after the as-of month, or if an allowance that it needs is missing.
+
+## Where the proofs stop
+These are only tested, on examples and on generated histories against a plain model or a second
+replay:
+- That an installment is collected in full when it's due, which improvement goes first under the
+  cap, and when a vacancy ends a surcharge. The proofs only bound a surcharge from above.
+- That a month's notices are ruled on in the order that they were served, and which ruling is
+  whose if two of them ask for the same rent.
+- That the next increase's month is the earliest, that there's none when none is given, which year
+  a floor awaits, and that improvements don't affect it.
+- The order of the refunds, and that a history with no flaw passes its check.
+
+Reading the files, the other flaws in a history, the report and the command are tested on examples.
+
+The proofs are about calls that return. Overflow, and that a year is granted only once, are checked
+at run time. test/largest.py replays all 10,000 years of the calendar with the largest amounts.
