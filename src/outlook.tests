@@ -90,3 +90,9 @@ test "a tenant who's still to move in can't be served until then" {
   history.tenancies.push(tenancy("Bo", "2021-04", 1000))
   expect next(rules, history, "2021-01-15") == by("2021-06", "2021-04-02", 1000, :exactly(1020))
 }
+
+test "a void notice can be put right for its own month" {
+  rules = Rules { ..allowing([5, 1]), bank_years: 0 }
+  history = History { ..ann(), notices: [notice("2021-12", 1100, served: "2021-10-01")] }
+  expect next(rules, history, "2021-10-15") == by("2021-12", "2021-11-01", 1000, :exactly(1050))
+}
