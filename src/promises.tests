@@ -9,7 +9,9 @@ import ./worlds { World }
 
 fn World.replay(self, history: History) -> Ledger { ledger.replay(@rules(), history, @today()) }
 
-test "void notices make no difference to any month's lawful rent or bank" (world: World) {
+test "void notices make no difference to any lawful rent, the bank or the next increase" (
+  world: World,
+) {
   var history = world.history()
   before = world.replay(history)
 
@@ -23,6 +25,7 @@ test "void notices make no difference to any month's lawful rent or bank" (world
   after = world.replay(history)
   expect after.months.map(row => (row.base, row.lawful, row.banked))
     == before.months.map(row => (row.base, row.lawful, row.banked))
+  expect after.next == before.next
 }
 
 test "improvements make no difference to the base rent" (world: World) {
@@ -65,6 +68,16 @@ fn World.may_lease(self, month: YearMonth, rent: Money, unknown: Rate = 0) -> Bo
   @is_raised(history, month, rent, unknown)
 }
 
+// A month's base rent, if one more notice for it is served as soon as it can be.
+fn World.base_with_notice(self, month: YearMonth, rent: Money) -> Money {
+  var history = @history()
+  tenancy = history.tenancy_in(month) else panic("that month has a tenant")
+  served = max(@today(), tenancy.from.first_day())
+  history.notices.push(Notice { served, effective: month, rent })
+  months = ledger.replay(@rules_through(month, unknown: 0), history, month.first_day()).months
+  months[months.size - 1].base
+}
+
 fn highest(limit: Limit) -> Money? {
   match limit {
     :exactly(rent) => rent
@@ -80,6 +93,7 @@ test "the next increase would be lawful, and one cent more wouldn't be" (world: 
       a_day_late = next.serve_by.plus_days(1) else panic("that's near 2020")
       expect next.serve_by >= world.today()
       expect world.may_notice(next.serve_by, next.month, rent) == (rent > next.base)
+      expect (world.base_with_notice(next.month, rent) > next.base) == (rent > next.base)
       expect rent > next.base or next.limit is :at_least(_)
       expect not world.may_notice(next.serve_by, next.month, rent + 0.01)
       expect not world.may_notice(a_day_late, next.month, rent)
@@ -131,9 +145,7 @@ test "no new notice could raise the rent before the next increase" (world: World
     until.first_day(),
   ).months {
     if row.month <= world.today().year_month() or row.month >= last { continue }
-    if history.notices.any(notice => notice.effective == row.month) { continue }
-    tenancy = history.tenancy_in(row.month) else continue
-    served = max(world.today(), tenancy.from.first_day())
-    expect not world.may_notice(served, row.month, row.base + 0.01)
+    if row.tenant is none { continue }
+    expect world.base_with_notice(row.month, row.base + 0.01) <= row.base
   }
 }
