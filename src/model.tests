@@ -203,7 +203,14 @@ fn Model.next(edit self, rules: Rules, history: History, today: Date) -> Outlook
       tenancy.from.first_day() <= serve_by and month <= (tenancy.through else month)
     })
 
-    is_taken = history.notices.any(notice => notice.effective == month)
+    // The last word on the month's rent is a notice that's still to be served on its tenant.
+    is_taken = history.notices.any(notice => {
+      notice.effective == month and notice.rent == base and history.tenancies.any(tenancy => {
+        tenancy.from <= month <= (tenancy.through else month)
+          and notice.served > max(today, tenancy.from.first_day())
+      })
+    })
+
     limit = @limit(rules, 0, has_bank: true, unknown_years.first())
     if is_due and can_serve and not is_taken and limit != :exactly(base) {
       return :notice(ByNotice { month, serve_by, base, limit })

@@ -112,7 +112,7 @@ pub fn after(take state: Replay, rules: Rules, history: History, today: Date) ->
       first_day_to_serve = max(today, tenancy.from.first_day())
       is_open = rules.is_timely(first_day_to_serve, month)
         and not state.rents.apartment.is_too_soon(rules, month)
-        and history.notices_for(month).is_empty()
+        and not would_be_undone(history, month, first_day_to_serve, row.base)
       if is_open and by_notice(state, rules, month, awaits) is some(next) {
         prove next.serve_by >= first_day_to_serve
         return :notice(next)
@@ -121,6 +121,12 @@ pub fn after(take state: Replay, rules: Rules, history: History, today: Date) ->
       return :lease(by_lease(state, rules, month, awaits))
     }
   }
+}
+
+// Whether a notice that's served later would take a new one's increase back. `base` is the month's
+// base without the new one.
+fn would_be_undone(history: History, month: YearMonth, served: Date, base: Rent) -> Bool {
+  history.notices_for(month).any(notice => notice.served > served and notice.rent <= base)
 }
 
 fn limit_of(rent: Money, awaits: Year?) -> Limit {

@@ -96,3 +96,11 @@ test "a void notice can be put right for its own month" {
   history = History { ..ann(), notices: [notice("2021-12", 1100, served: "2021-10-01")] }
   expect next(rules, history, "2021-10-15") == by("2021-12", "2021-11-01", 1000, :exactly(1050))
 }
+
+test "a cut uses up its month only if it's still to be served" {
+  history = History { ..ann(), notices: [notice("2021-03", 900, served: "2021-01-15")] }
+  expect next(allowing([2]), history, "2021-01-15")
+    == by("2021-03", "2021-01-30", 900, :exactly(918))
+  expect next(allowing([2]), history, "2021-01-14")
+    == by("2021-04", "2021-03-02", 900, :exactly(918))
+}
