@@ -104,3 +104,26 @@ test "a cut uses up its month only if it's still to be served" {
   expect next(allowing([2]), history, "2021-01-14")
     == by("2021-04", "2021-03-02", 900, :exactly(918))
 }
+
+test "a limit that's at the cap doesn't await an allowance" {
+  expect next(Rules { ..allowing([5]), max_increase: 4 }, ann(), "2021-11-15")
+    == by("2022-01", "2021-12-02", 1000, :exactly(1040))
+}
+
+test "nor does the limit of a lease that's too soon to use the bank" {
+  var rules = allowing([2])
+  rules.vacancy = Vacancy { increase: :percent(10), keeps_bank: true, keeps_surcharges: true }
+  history = History { tenancies: [tenancy("Ann", "2021-06", 1000, "2021-12")] }
+  expect next(rules, history, "2021-12-15")
+    == :lease(ByLease { month: month("2022-01"), base: 1000, limit: :exactly(1100) })
+}
+
+test "an allowance that will have expired isn't awaited" {
+  rules = Rules { ..allowing([]), bank_years: 0, months_between_increases: 24 }
+  expect next(rules, ann(), "2020-06-15")
+    == by("2022-01", "2021-12-02", 1000, :at_least(Provisional { rent: 1000, awaits: 2022 }))
+}
+
+test "if the cap allows no increase, none is promised" {
+  expect next(Rules { ..allowing([2]), max_increase: 0 }, ann(), "2021-01-15") == :no_month
+}
