@@ -120,6 +120,16 @@ pub spec fn has_waited(now: Int, rules: Rules, first: Tenancy, rulings: [Ruling]
   now - month_number(last_raise(first, rulings)) >= rules.months_between_increases
 }
 
+spec fn has_bank(
+  demand: Demand,
+  now: Int,
+  rules: Rules,
+  first: Tenancy,
+  rulings: [Ruling],
+) -> Bool {
+  has_waited(now, rules, first, rulings) and (demand is :notice or rules.vacancy.keeps_bank)
+}
+
 // How much of the bank a notice or a lease may use in the month `now`, after these rulings.
 pub spec fn usable(
   demand: Demand,
@@ -129,9 +139,8 @@ pub spec fn usable(
   rulings: [Ruling],
 ) -> Percent {
   in_bank = all_saved(now, rules, first, rulings)
-  has_bank =
-    has_waited(now, rules, first, rulings) and (demand is :notice or rules.vacancy.keeps_bank)
-  if has_bank { min(in_bank, rules.max_increase else in_bank) } else { 0 }
+  if not has_bank(demand, now, rules, first, rulings) { return 0 }
+  min(in_bank, rules.max_increase else in_bank)
 }
 
 // The part of a rise that needs no allowance, or none if all of it is free.
@@ -300,34 +309,66 @@ pub spec fn rows_follow(
   }
 }
 
+// The rules don't give this year's allowance, which begins after today's month and would be there
+// to use in the month `now`.
+pub spec fn is_awaited(year: Int, now: Int, rules: Rules, today: Date) -> Bool {
+  0 <= year < 10_000
+    and month_number(today.year_month()) < start_of(year, rules) <= now
+    and rules.allowance(year) is none
+    and not has_expired(year, now, rules)
+}
+
+// The cap would let a fuller bank pay for a cent more than this rent.
+spec fn is_below_cap(rent: Money, base: Rent, free: Percent, rules: Rules) -> Bool {
+  rules.max_increase is not some(cap)
+    or (rent.units + 1) * 10_000 <= base.units * (10_000 + free.units + cap.units)
+}
+
+// A limit is a floor exactly when an unknown allowance could raise it.
 spec fn is_limit(
   limit: Limit,
   base: Rent,
   demand: Demand,
   now: Int,
+  today: Date,
   rules: Rules,
   first: Tenancy,
   rulings: [Ruling],
 ) -> Bool {
   most = usable(demand, now, rules, first, rulings)
+  may_draw = has_bank(demand, now, rules, first, rulings)
   base == last_lawful_rent(first, rulings) and match limit {
-    :exactly(rent) => free_part(demand, rules) is some(free) and is_highest(rent, base, free + most)
-    :at_least(known) =>
-      free_part(demand, rules) is some(free) and is_highest(known.rent, base, free + most)
+    :exactly(rent) => free_part(demand, rules) is some(free)
+      and is_highest(rent, base, free + most)
+      and not (may_draw
+        and is_below_cap(rent, base, free, rules)
+        and any year: Int { is_awaited(year, now, rules, today) })
+    :at_least(known) => free_part(demand, rules) is some(free)
+      and is_highest(known.rent, base, free + most)
+      and may_draw
+      and is_below_cap(known.rent, base, free, rules)
+      and is_awaited(known.awaits, now, rules, today)
     :market => free_part(demand, rules) is none
   }
 }
 
-// The next increase has the limit that a ruling after these would apply, and a notice isn't too
-// soon.
-pub spec fn next_follows(next: Outlook, rules: Rules, first: Tenancy, rulings: [Ruling]) -> Bool {
+// The next increase has the limit that a ruling after these would apply. A notice isn't too soon,
+// and isn't known to raise nothing.
+pub spec fn next_follows(
+  next: Outlook,
+  today: Date,
+  rules: Rules,
+  first: Tenancy,
+  rulings: [Ruling],
+) -> Bool {
   opaque
 
   now = next.month_number() else return true
   match next {
     :notice(notice) => has_waited(now, rules, first, rulings)
-      and is_limit(notice.limit, notice.base, :notice, now, rules, first, rulings)
-    :lease(lease) => is_limit(lease.limit, lease.base, :lease, now, rules, first, rulings)
+      and (notice.limit is not :exactly(rent) or rent > notice.base)
+      and is_limit(notice.limit, notice.base, :notice, now, today, rules, first, rulings)
+    :lease(lease) => is_limit(lease.limit, lease.base, :lease, now, today, rules, first, rulings)
     :frozen | :no_month => true
   }
 }

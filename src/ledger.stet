@@ -145,12 +145,19 @@ pub fn replay(rules: Rules, history: History, today: Date) -> Ledger {
     holds_across_vacancies(result.months, rules, history, history.first_tenancy())
   }
 
-  // There's room for the next increase in its month, and its limit is only called exact if it is.
+  // There's room for the next increase in its month.
   claim if succeeds { result.next.is_open(rules, history, today) }
 
-  // Its limit is, to the cent, the one that a ruling in that month would apply.
+  // Its limit is, to the cent, the one that a ruling in that month would apply. It's called a floor
+  // exactly when an unknown allowance could raise it.
   claim if succeeds and result.next.month_number() is some(now) {
-    audit.next_follows(result.next, rules, history.first_tenancy(), as_of(result.rulings, now))
+    audit.next_follows(
+      result.next,
+      today,
+      rules,
+      history.first_tenancy(),
+      as_of(result.rulings, now),
+    )
   }
 
   history.check()

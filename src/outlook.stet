@@ -45,8 +45,7 @@ pub spec fn awaits_allowance(month: Int, rules: Rules, today: Date) -> Bool {
 }
 
 // The next increase is in a month to come that isn't frozen. A notice can still be served on that
-// month's tenant, and a lease would overlap no other. The limit is a floor exactly when it awaits
-// an allowance, which a lease doesn't if the bank is lost.
+// month's tenant, and a lease would overlap no other.
 pub spec fn Outlook.is_open(self, rules: Rules, history: History, today: Date) -> Bool {
   match self {
     :notice(next) => next.month > today.year_month()
@@ -56,17 +55,11 @@ pub spec fn Outlook.is_open(self, rules: Rules, history: History, today: Date) -
       and (any tenancy in history.tenancies {
         tenancy.covers(next.month) and tenancy.from.first_day() <= next.serve_by
       })
-      and (next.limit is :at_least(_)) == awaits_allowance(month_number(next.month), rules, today)
     :lease(next) => next.month > today.year_month()
       and not history.is_frozen(next.month, rules.repair_days)
       and (every tenancy in history.tenancies {
         tenancy.through is some(last) and last < next.month
       })
-      and (next.limit is :market) == (rules.vacancy.increase is :market)
-      and (next.limit is :market
-        or (next.limit is :at_least(_))
-          == (rules.vacancy.keeps_bank
-            and awaits_allowance(month_number(next.month), rules, today)))
     :frozen => any violation in history.violations { violation.repaired is none }
     :no_month => true
   }
@@ -84,7 +77,7 @@ pub fn after(take state: Replay, rules: Rules, history: History, today: Date) ->
     rents_through(rules, history, first, now) is some(then)
       and then.first == first
       and is_replay_through(then, now, rules, history)
-      and audit.next_follows(result, rules, first, then.rulings)
+      and audit.next_follows(result, today, rules, first, then.rulings)
   }
 
   var month = today.year_month(), awaits: Year? = none
@@ -113,12 +106,12 @@ pub fn after(take state: Replay, rules: Rules, history: History, today: Date) ->
       is_open = rules.is_timely(first_day_to_serve, month)
         and not state.rents.apartment.is_too_soon(rules, month)
         and not would_be_undone(history, month, first_day_to_serve, row.base)
-      if is_open and by_notice(state, rules, month, awaits) is some(next) {
+      if is_open and by_notice(state, rules, today, month, awaits) is some(next) {
         prove next.serve_by >= first_day_to_serve
         return :notice(next)
       }
     } else if history.tenancies.all(tenancy => tenancy.from < month) {
-      return :lease(by_lease(state, rules, month, awaits))
+      return :lease(by_lease(state, rules, today, month, awaits))
     }
   }
 }
@@ -134,7 +127,13 @@ fn limit_of(rent: Money, awaits: Year?) -> Limit {
 }
 
 // None if it's known that there's nothing to raise the rent with.
-fn by_notice(state: Replay, rules: Rules, month: YearMonth, awaits: Year?) -> ByNotice? {
+fn by_notice(
+  state: Replay,
+  rules: Rules,
+  today: Date,
+  month: YearMonth,
+  awaits: Year?,
+) -> ByNotice? {
   proved require state.rents.is_sound(rules, month_number(month))
     and not state.rents.apartment.is_too_soon(rules, month)
 
@@ -145,7 +144,7 @@ fn by_notice(state: Replay, rules: Rules, month: YearMonth, awaits: Year?) -> By
   }
 
   claim if result is some(next) {
-    audit.next_follows(:notice(next), rules, state.rents.first, state.rents.rulings)
+    audit.next_follows(:notice(next), today, rules, state.rents.first, state.rents.rulings)
   }
 
   proof rents.bank_is_all_saved(state.rents, rules, month_number(month))
@@ -158,13 +157,13 @@ fn by_notice(state: Replay, rules: Rules, month: YearMonth, awaits: Year?) -> By
   ByNotice { month, serve_by, base, limit: limit_of(highest, awaits) }
 }
 
-fn by_lease(state: Replay, rules: Rules, month: YearMonth, awaits: Year?) -> ByLease {
+fn by_lease(state: Replay, rules: Rules, today: Date, month: YearMonth, awaits: Year?) -> ByLease {
   proved require state.rents.is_sound(rules, month_number(month))
 
   claim result.month == month and (result.limit is :market) == (rules.vacancy.increase is :market)
   claim result.limit is :market
     or (result.limit is :at_least(_)) == (rules.vacancy.keeps_bank and awaits is not none)
-  claim audit.next_follows(:lease(result), rules, state.rents.first, state.rents.rulings)
+  claim audit.next_follows(:lease(result), today, rules, state.rents.first, state.rents.rulings)
 
   proof rents.bank_is_all_saved(state.rents, rules, month_number(month))
   limit: Limit = match state.rents.apartment.lease_limit(rules, month) {

@@ -129,6 +129,34 @@ test "an exact limit holds whatever the unknown allowances are, and a floor stay
   }
 }
 
+test "a floor can be beaten if the allowance that it awaits is large" (world: World) {
+  var history = world.history()
+  (month, known) = match world.replay(history).next {
+    :notice(next) => {
+      :at_least(floor) = next.limit else return
+      rent = floor.rent + 0.01
+      history.notices.push(Notice { served: next.serve_by, effective: next.month, rent })
+      (next.month, floor)
+    }
+    :lease(next) => {
+      :at_least(floor) = next.limit else return
+      history.tenancies.push(Tenancy { tenant: "new", from: next.month, rent: floor.rent + 0.01 })
+      (next.month, floor)
+    }
+    :frozen | :no_month => return
+  }
+
+  expect world.rules().allowance(known.awaits) is none
+  var rules = world.rules_through(month, unknown: 0)
+  for edit allowance in rules.allowances {
+    if allowance.year == known.awaits { allowance.percent = 1000 }
+  }
+
+  expect ledger.replay(rules, history, world.today()).rulings.any(ruling => {
+    ruling.month == month and ruling.asked == known.rent + 0.01 and ruling.verdict is :lawful(_)
+  })
+}
+
 test "no new notice could raise the rent before the next increase" (world: World) {
   history = world.history()
   last = match world.replay(history).next {
