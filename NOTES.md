@@ -46,6 +46,7 @@ SPEC.md names no city's law, so these were decided here. Each changes somebody's
   the rent, or, if the apartment is left vacant first, in which a lease could begin outside a freeze.
   It takes the history's later events to happen, so it skips a month if a notice that's still to be
   served would take the whole increase back. A void notice doesn't use up its month.
-  If it depends on an allowance that the rules don't give yet, its limit is what the bank alone allows.
+  If an allowance that the rules don't give yet could raise its limit, what the bank alone allows is
+  given as a floor.
 - A history is refused if tenancies or charges overlap, if a vacant month has a charge, or if a
   notice or a surcharge takes effect before the first tenancy. So is a file with an unknown field.

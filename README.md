@@ -146,7 +146,8 @@ frozen, its lawful rent is no higher than the first rent.
 
 **The next increase is lawful, to the cent.** If one is given, its month isn't frozen, and for a
 notice the wait is over and there's time to serve that month's tenant. Its limit is the one that a
-ruling in that month would apply, and isn't called exact if an unknown allowance could raise it.
+ruling in that month would apply. It's called a floor exactly when an unknown allowance could raise
+it, and the year that it awaits is one that could.
 
 A history with overlapping tenancies or charges is refused. One that passes its check is refused
 only if it begins after the as-of month, or if an allowance that it needs is missing.
@@ -158,8 +159,8 @@ replay:
   cap, and when a vacancy ends a surcharge. The proofs only bound a surcharge from above.
 - That a month's notices are ruled on in the order that they were served, and which ruling is
   whose if two of them ask for the same rent.
-- That the next increase's month is the earliest, that there's none when none is given, which year
-  a floor awaits, and that improvements don't affect it.
+- That the next increase's month is the earliest, that there's none when none is given, that a
+  later notice doesn't take it back, and that improvements don't affect it.
 - The order of the refunds, and that a history with no flaw passes its check.
 
 Reading the files, the other flaws in a history, the report and the command are tested on examples.

@@ -54,6 +54,12 @@ pub fn Apartment.notice_limit(self, rules: Rules) -> Money {
   @base + money.share_of(@base, @usable(rules))
 }
 
+// Whether a fuller bank would allow a higher rent, on top of a rise that needs no allowance.
+pub fn Apartment.has_room_under_cap(self, rules: Rules, free: Percent) -> Bool {
+  cap = rules.max_increase else return true
+  money.share_of(@base, free + @usable(rules)) < money.share_of(@base, free + cap)
+}
+
 fn Apartment.notice_defect(self, rules: Rules, notice: Notice, is_frozen: Bool) -> Defect? {
   if notice.rent <= @base { return none }
   if is_frozen { return :frozen }
@@ -117,9 +123,13 @@ pub fn Apartment.apply_notice(edit self, rules: Rules, notice: Notice, is_frozen
   :lawful(draws)
 }
 
+pub fn Apartment.may_lease_use_bank(self, rules: Rules, month: YearMonth) -> Bool {
+  rules.vacancy.keeps_bank and not @is_too_soon(rules, month)
+}
+
 // How much of the bank a new lease may use.
 fn Apartment.usable_by_lease(self, rules: Rules, month: YearMonth) -> Percent {
-  if rules.vacancy.keeps_bank and not @is_too_soon(rules, month) { @usable(rules) } else { 0 }
+  if @may_lease_use_bank(rules, month) { @usable(rules) } else { 0 }
 }
 
 // The highest base rent for a lease that begins in this month, or none if any is lawful.

@@ -174,24 +174,33 @@ fn Model.limit(self, rules: Rules, free: Int, has_bank: Bool, awaits: time.Year?
   cap = rules.max_increase.map(percent => percent.units) else Int.max_value()
   saved = if has_bank { min(@tokens.size, cap) } else { 0 }
   rent = Money.units(@base + @base * (free + saved) / 10_000)
-  if awaits is some(year) { :at_least(Provisional { rent, awaits: year }) } else { :exactly(rent) }
+  could_grow = has_bank and @base + @base * (free + min(saved + 100_000, cap)) / 10_000 > rent.units
+  if could_grow and awaits is some(year) {
+    :at_least(Provisional { rent, awaits: year })
+  } else {
+    :exactly(rent)
+  }
 }
 
 // Lives on from the month of `today` until the rent could be raised.
 fn Model.next(edit self, rules: Rules, history: History, today: Date) -> Outlook {
-  var unknown_years = List<time.Year>()
+  var unknown_years = List<time.Year>(), is_frozen = false
   for month in today.year_month().through(YearMonth { year: 2039, month: 12 })[1..] {
     is_known = rules.allowances.any(allowance => allowance.year == month.year)
-    if month.month == rules.year_starts_in and not is_known { unknown_years.push(month.year) }
-    if @live(rules, history, month, is_first: false).is_frozen { continue }
+    if month.month == rules.year_starts_in {
+      if not is_known { unknown_years.push(month.year) }
+      unknown_years.retain(year => year + (rules.bank_years else 9999) >= month.year)
+    }
+
+    is_frozen = @live(rules, history, month, is_first: false).is_frozen
+    if is_frozen { continue }
 
     base = Money.units(@base)
     is_due = number(month) - @last_raised >= rules.months_between_increases
     if history.tenancies.all(tenancy => tenancy.through is some(last) and last < month) {
-      keeps_bank = rules.vacancy.keeps_bank
-      awaits = if keeps_bank { unknown_years.first() } else { none }
+      has_bank = rules.vacancy.keeps_bank and is_due
       limit: Limit = match rules.vacancy.increase {
-        :percent(bonus) => @limit(rules, bonus.units, keeps_bank and is_due, awaits)
+        :percent(bonus) => @limit(rules, bonus.units, has_bank, unknown_years.first())
         :market => :market
       }
 
@@ -217,7 +226,7 @@ fn Model.next(edit self, rules: Rules, history: History, today: Date) -> Outlook
     }
   }
 
-  :frozen
+  if is_frozen { :frozen } else { :no_month }
 }
 
 test "the next increase agrees with the model" (world: World) {

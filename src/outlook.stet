@@ -13,7 +13,7 @@ pub type Outlook =
   | notice(ByNotice)
   | lease(ByLease)
   | frozen    // There's none until a fault is repaired, and the history doesn't say when that is.
-  | no_month  // The calendar ends first.
+  | no_month  // The rules allow none before the calendar ends.
 
 pub data ByNotice { month: YearMonth, serve_by: Date, base: Rent, limit: Limit }
 
@@ -31,16 +31,6 @@ pub spec fn Outlook.month_number(self) -> Int? {
     :notice(next) => month_number(next.month)
     :lease(next) => month_number(next.month)
     :frozen | :no_month => none
-  }
-}
-
-// The rules lack the allowance of a rent year that begins after today's month, and by this one.
-pub spec fn awaits_allowance(month: Int, rules: Rules, today: Date) -> Bool {
-  opaque
-
-  any year in 0..10_000 {
-    month_number(today.year_month()) < audit.start_of(year, rules) <= month
-      and rules.allowance(year) is none
   }
 }
 
@@ -80,21 +70,14 @@ pub fn after(take state: Replay, rules: Rules, history: History, today: Date) ->
       and audit.next_follows(result, today, rules, first, then.rulings)
   }
 
-  var month = today.year_month(), awaits: Year? = none
+  var month = today.year_month(), awaited = List<Year>()
   loop {
     invariant month >= today.year_month() and state.rents.first == first
     invariant is_replay_through(state.rents, month_number(month), rules, history)
-    invariant (awaits is not none) == awaits_allowance(month_number(month), rules, today)
+    invariant are_awaited(awaited, month_number(month), rules, today)
 
     month = month.plus_months(1) else return :no_month
-    proof awaits_one_more(month, rules, today)
-    if awaits is none
-        and month.month == rules.year_starts_in
-        and rules.allowance(month.year) is none {
-      awaits = month.year
-    }
-
-    prove (awaits is not none) == awaits_allowance(month_number(month), rules, today)
+    update_awaited(edit awaited, rules, today, month)
     row = state.advance(rules, history, month)
     if row.is_frozen {
       if history.is_frozen_for_good(month, rules.repair_days) { return :frozen }
@@ -106,12 +89,12 @@ pub fn after(take state: Replay, rules: Rules, history: History, today: Date) ->
       is_open = rules.is_timely(first_day_to_serve, month)
         and not state.rents.apartment.is_too_soon(rules, month)
         and not would_be_undone(history, month, first_day_to_serve, row.base)
-      if is_open and by_notice(state, rules, today, month, awaits) is some(next) {
+      if is_open and by_notice(state, rules, today, month, awaited) is some(next) {
         prove next.serve_by >= first_day_to_serve
         return :notice(next)
       }
     } else if history.tenancies.all(tenancy => tenancy.from < month) {
-      return :lease(by_lease(state, rules, today, month, awaits))
+      return :lease(by_lease(state, rules, today, month, awaited))
     }
   }
 }
@@ -122,8 +105,30 @@ fn would_be_undone(history: History, month: YearMonth, served: Date, base: Rent)
   history.notices_for(month).any(notice => notice.served > served and notice.rent <= base)
 }
 
-fn limit_of(rent: Money, awaits: Year?) -> Limit {
-  if awaits is some(year) { :at_least(Provisional { rent, awaits: year }) } else { :exactly(rent) }
+spec fn are_awaited(years: [Year], now: Int, rules: Rules, today: Date) -> Bool {
+  (every year in years { audit.is_awaited(year, now, rules, today) }) and every year in 0..10_000 {
+    not audit.is_awaited(year, now, rules, today) or any each in years { each == year }
+  }
+}
+
+// The unknown allowances come and expire just as those in the bank do.
+fn update_awaited(edit years: List<Year>, rules: Rules, today: Date, month: YearMonth) {
+  proved require month > today.year_month()
+    and are_awaited(years, month_number(month) - 1, rules, today)
+
+  claim are_awaited(years, month_number(month), rules, today)
+
+  if month.month != rules.year_starts_in { return }
+  if rules.allowance(month.year) is none { years.push(month.year) }
+  if rules.bank_years is some(kept) { years.retain(year => year >= month.year - kept) }
+}
+
+fn limit_of(rent: Money, could_grow: Bool, awaited: [Year]) -> Limit {
+  if could_grow and awaited.first() is some(awaits) {
+    :at_least(Provisional { rent, awaits })
+  } else {
+    :exactly(rent)
+  }
 }
 
 // None if it's known that there's nothing to raise the rent with.
@@ -132,14 +137,14 @@ fn by_notice(
   rules: Rules,
   today: Date,
   month: YearMonth,
-  awaits: Year?,
+  awaited: [Year],
 ) -> ByNotice? {
   proved require state.rents.is_sound(rules, month_number(month))
     and not state.rents.apartment.is_too_soon(rules, month)
+  proved require are_awaited(awaited, month_number(month), rules, today)
 
   claim if result is some(next) {
     next.month == month
-      and (next.limit is :at_least(_)) == (awaits is not none)
       and next.serve_by.day_number() + rules.notice_days == month.first_day().day_number()
   }
 
@@ -148,36 +153,38 @@ fn by_notice(
   }
 
   proof rents.bank_is_all_saved(state.rents, rules, month_number(month))
-  base = state.rents.apartment.base
-  highest = state.rents.apartment.notice_limit(rules)
-  if highest == base and awaits is none { return none }
+  apartment = state.rents.apartment
+  could_grow = apartment.has_room_under_cap(rules, free: 0)
+  limit = limit_of(apartment.notice_limit(rules), could_grow, awaited)
+  if limit == :exactly(apartment.base) { return none }
 
   serve_by = month.first_day().plus_days(-rules.notice_days)
     else panic("there's still time to serve a notice")
-  ByNotice { month, serve_by, base, limit: limit_of(highest, awaits) }
+  ByNotice { month, serve_by, base: apartment.base, limit }
 }
 
-fn by_lease(state: Replay, rules: Rules, today: Date, month: YearMonth, awaits: Year?) -> ByLease {
+fn by_lease(
+  state: Replay,
+  rules: Rules,
+  today: Date,
+  month: YearMonth,
+  awaited: [Year],
+) -> ByLease {
   proved require state.rents.is_sound(rules, month_number(month))
+  proved require are_awaited(awaited, month_number(month), rules, today)
 
-  claim result.month == month and (result.limit is :market) == (rules.vacancy.increase is :market)
-  claim result.limit is :market
-    or (result.limit is :at_least(_)) == (rules.vacancy.keeps_bank and awaits is not none)
+  claim result.month == month
   claim audit.next_follows(:lease(result), today, rules, state.rents.first, state.rents.rulings)
 
   proof rents.bank_is_all_saved(state.rents, rules, month_number(month))
-  limit: Limit = match state.rents.apartment.lease_limit(rules, month) {
-    some(highest) => limit_of(highest, if rules.vacancy.keeps_bank { awaits } else { none })
+  apartment = state.rents.apartment
+  could_grow = apartment.may_lease_use_bank(rules, month)
+    and rules.vacancy.increase is :percent(bonus)
+    and apartment.has_room_under_cap(rules, free: bonus)
+  limit: Limit = match apartment.lease_limit(rules, month) {
+    some(highest) => limit_of(highest, could_grow, awaited)
     none => :market
   }
 
-  ByLease { month, base: state.rents.apartment.base, limit }
-}
-
-proof fn awaits_one_more(month: YearMonth, rules: Rules, today: Date) {
-  require month > today.year_month()
-
-  claim awaits_allowance(month_number(month), rules, today)
-    == (awaits_allowance(month_number(month) - 1, rules, today)
-      or (month.month == rules.year_starts_in and rules.allowance(month.year) is none))
+  ByLease { month, base: apartment.base, limit }
 }

@@ -105,7 +105,7 @@ test "the next increase would be lawful, and one cent more wouldn't be" (world: 
       expect world.may_lease(next.month, money.max_amount)
     }
     :frozen => expect world.history().violations.any(violation => violation.repaired is none)
-    :no_month => panic("these histories end long before the calendar does")
+    :no_month => expect world.rules().max_increase == 0
   }
 }
 
