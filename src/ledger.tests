@@ -1,4 +1,4 @@
-import ./history { Notice }
+import ./history { Improvement, Notice }
 import ./rents { Demand }
 import ./rules { Allowance, Vacancy }
 import ./samples { allowing, charge, day, improvement, month, notice, tenancy, violation }
@@ -180,4 +180,17 @@ test "a surcharge that's kept on is an overcharge, which a cheap month doesn't o
   ledger = replay(allowing([]), history, day("2020-06-01"))
   expect ledger.months.map(row => row.overcharge) == [0, 0, 50, 100, 0, 0]
   expect ledger.overcharge == 150
+}
+
+test "of improvements that begin together, the smallest goes first however they're listed" {
+  door = improvement("2020-02", total: 50, monthly: 50)
+  roof = improvement("2020-02", total: 100, monthly: 10)
+  history = History {
+    ..ann(),
+    improvements: each<List<Improvement>>([door, roof], [roof, door]),
+    charges: [charge("2020-03", "2020-12", 1010)],
+  }
+
+  ledger = replay(Rules { ..allowing([]), max_surcharge: 5 }, history, day("2020-12-15"))
+  expect ledger.at("2020-03").lawful == 1010 and ledger.overcharge == 0
 }
