@@ -1,4 +1,5 @@
 // The rules that compare one replay with another, tried on generated histories.
+import random
 import time { Date, YearMonth }
 import ./history { History, Notice, Tenancy }
 import ./ledger { Ledger }
@@ -34,6 +35,19 @@ test "improvements make no difference to the base rent" (world: World) {
   expect with_works.months.map(row => row.base) == without.months.map(row => row.base)
   expect with_works.rulings == without.rulings
   expect with_works.next == without.next
+}
+
+test "the order of the lists makes no difference" (world: World, seed: u32) {
+  var rules = world.rules(), history = world.history(), rng = random.new(seed)
+  rng.shuffle(edit rules.allowances)
+  rng.shuffle(edit history.tenancies)
+  rng.shuffle(edit history.improvements)
+  rng.shuffle(edit history.violations)
+  rng.shuffle(edit history.charges)
+
+  // Only notices that were served on the same day have to keep their order.
+  history.notices.sort_by(notice => -notice.served.day_number())
+  expect ledger.replay(rules, history, world.today()) == world.replay(world.history())
 }
 
 // The rules up to this month, if each allowance that isn't known yet turns out to be `unknown`.

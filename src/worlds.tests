@@ -14,7 +14,7 @@ pub type Name = ann | bo
 
 pub data Stay { tenant: Name, gap: Bool, months: MonthIndex, rent: Few }
 pub data Raise { effective: MonthIndex, days_early: Days, rent: Few, cents: Few }
-pub data Work { from: MonthIndex, total: Days, monthly: Few }
+pub data Work { name: Name, from: MonthIndex, total: Days, monthly: Few }
 pub data Fault { cited: MonthIndex, day: Few, days_open: Days? }
 pub data Bill { from: MonthIndex, more_months: Few, amount: Few }
 
@@ -111,7 +111,7 @@ pub fn World.history(self) -> History {
   })
 
   history.improvements = @works.map(work => Improvement {
-    work: "work",
+    work: work.name.name,
     from: @month_at(work.from),
     total: Money.units(work.total * 101),
     monthly: Money.units(work.monthly * 500 + 1),
