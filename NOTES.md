@@ -35,7 +35,8 @@ SPEC.md names no city's law, so these were decided here. Each changes somebody's
 - A month is frozen if a fault is overdue and unrepaired on its first day. A freeze stops a lease's
   increase too. Surcharges go on in it, but none starts or grows.
 - A surcharge needs no notice. Under the cap the oldest goes first, and the others run for longer.
-  It counts as collected when it's lawfully due, whatever was charged.
+  Of those that begin together, the first is the smallest total, then installment, then name.
+- A surcharge counts as collected when it's lawfully due, whatever was charged.
 - A vacancy that doesn't keep surcharges ends those that began before the new tenant's first month.
 - A refund is per tenancy, so a tenant who leaves and comes back may have two.
 - A month that was charged less than its lawful rent doesn't offset an overcharge. There's no

@@ -74,7 +74,8 @@ See [example/rules.json](example/rules.json). Only `allowances` is required.
 
 ## The history file
 See [example/history.json](example/history.json). Only `tenancies` is required, and the lists may be
-in any order. The first tenancy's rent is taken to be lawful.
+in any order, except that notices served on the same day are taken as they're listed. The first
+tenancy's rent is taken to be lawful.
 
 | List | Each item |
 |-|-|

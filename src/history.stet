@@ -1,4 +1,5 @@
-// What happened at one apartment. Each list may be in any order.
+// What happened at one apartment. Each list may be in any order, except that notices served on the
+// same day are taken as they're listed.
 import json { Json }
 import time { Date, YearMonth }
 import ./money { Amount, Money, Rent, max_amount }

@@ -1,7 +1,7 @@
 // A slow, plain version of the rules in README.md and NOTES.md, which calls none of the library's
 // functions. Amounts are cents, and the bank holds one token for each hundredth of a percent.
 import time { Date, YearMonth }
-import ./history { History }
+import ./history { History, Improvement }
 import ./ledger
 import ./money { Money }
 import ./outlook { ByLease, ByNotice, Limit, Outlook, Provisional }
@@ -41,6 +41,15 @@ fn days_before(day: Date, month: YearMonth) -> Int {
   month.first_day().day_number() - day.day_number()
 }
 
+// Each sort is stable, so the last one counts the most.
+fn in_turn(works: [Improvement]) -> List<Improvement> {
+  works
+    .sorted_by(work => work.work[..])
+    .sorted_by(work => work.monthly)
+    .sorted_by(work => work.total)
+    .sorted_by(work => work.from)
+}
+
 // Hands over one token at a time until the rise is covered, or changes nothing.
 fn Model.try_rent(edit self, rent: Int, free: Int, most_tokens: Int) -> Bool {
   for count in 0..=min(most_tokens, @tokens.size) {
@@ -64,7 +73,7 @@ fn Model.live(
 ) -> Month {
   now = number(month)
   cap = rules.max_increase.map(percent => percent.units) else Int.max_value()
-  works = history.improvements.sorted_by(work => work.from)
+  works = in_turn(history.improvements)
   is_frozen = history.violations.any(fault => {
     days_before(fault.cited, month) >= rules.repair_days
       and (fault.repaired.map(day => days_before(day, month) < 0) else true)
@@ -156,7 +165,7 @@ fn Model.through(rules: Rules, history: History, today: Date) -> Model {
     base: first.rent.units,
     asked: first.rent.units,
     last_raised: number(first.from),
-    owed: history.improvements.sorted_by(work => work.from).map(work => work.total.units),
+    owed: in_turn(history.improvements).map(work => work.total.units),
     paid_last: history.improvements.map(_ => 0),
     paid: history.improvements.map(_ => 0),
   }

@@ -19,7 +19,9 @@ pub fn Surcharges.new(improvements: [Improvement]) -> Surcharges {
   claim is_permutation(result.improvements(), improvements) and result.collected() == 0
   claim result.latest() == 0
 
-  oldest_first = improvements.sorted_by(improvement => improvement.from)
+  // The key has every field, so that the order of the history's list can't matter.
+  oldest_first =
+    improvements.sorted_by(each => (each.from, each.total, each.monthly, each.work[..]))
   Surcharges { accounts: oldest_first.map(improvement => Account { improvement }) }
 }
 
