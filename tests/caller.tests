@@ -1,0 +1,30 @@
+// These import the library by its name, so they see only what another project would.
+import banked_rent { Allowance, Flaw, History, Notice, Rules, Tenancy, Unanswerable }
+import json
+import time { Date, YearMonth }
+
+const today = Date { year: 2021, month: 6, day: 15 }
+
+test "a caller can build its input, and take the ledger apart" {
+  served = Date { year: 2021, month: 1, day: 10 }
+  history = History {
+    tenancies: [Tenancy { tenant: "Ann", from: YearMonth { year: 2020, month: 1 }, rent: 1000 }],
+    notices: [Notice { served, effective: YearMonth { year: 2021, month: 4 }, rent: 1100 }],
+  }
+
+  rules = Rules { allowances: [Allowance { year: 2021, percent: 2 }] }
+  ledger = banked_rent.replay(rules, history, today)
+  expect ledger.overcharge == 300 and ledger.refunds[0].tenant == "Ann"
+  expect ledger.months.last()?.lawful == 1000
+  expect ledger.rulings[0].verdict == :void(:over_limit(1020))
+  expect ledger.next is :notice(next) and next.limit == :exactly(1020)
+}
+
+test "a caller can read its input from JSON, and tell the failures apart" {
+  rules = json.decode_strict<Rules>(`{"allowances": []}`)
+  history = json.decode_strict<History>(
+    `{"tenancies": [{"tenant": "Ann", "from": "2020-01", "rent": 1000}]}`
+  )
+  expect banked_rent.replay(rules, history, today) fails Unanswerable.no_allowance(2021)
+  expect banked_rent.replay(rules, History { tenancies: [] }, today) fails Flaw.no_tenancy
+}
