@@ -90,28 +90,27 @@ or all the improvements together, may be up to 100 billion, and a percentage up 
 [NOTES.md](NOTES.md) has the finer points, and the questions on which cities differ.
 
 ## The library
-`ledger.replay` does all the work, and uses no files or clock. From a module in src/:
+`banked_rent.replay` does all the work, and uses no files or clock. Add it to your own project with
+`stet add DIR rent/banked_rent`, where DIR is this folder. [banked_rent.stet](banked_rent.stet) lists
+its types.
 
 ```stet
 import json
+import rent/banked_rent { History, Money, Rules }
 import time
-import ./history { History }
-import ./ledger
-import ./money { Money }
-import ./rules { Rules }
 
 pub fn overcharge(rules_json: Str, history_json: Str, today: time.Date) -> Money {
   rules = json.decode_strict<Rules>(rules_json)
   history = json.decode_strict<History>(history_json)
-  ledger.replay(rules, history, today).overcharge
+  banked_rent.replay(rules, history, today).overcharge
 }
 ```
 
-It fails with a `history.Flaw` if the history contradicts itself, and with a `ledger.Unanswerable`
-if an allowance is missing or `today` is before the first tenancy.
+It fails with a `Flaw` if the history contradicts itself, and with an `Unanswerable` if an allowance
+is missing or `today` is before the first tenancy.
 
 ## What's proved
-These hold of every ledger that `ledger.replay` returns. The claims are in src/ledger.stet and
+These hold of every ledger that `replay` returns. The claims are in src/ledger.stet and
 src/compounding.stet, and src/audit.stet defines most of their terms.
 
 **An invalid increase never becomes the base.**

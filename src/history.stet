@@ -96,7 +96,7 @@ pub fn History.notices_for(self, month: YearMonth) -> List<Notice> {
   @notices.filter(notice => notice.effective == month).sorted_by(notice => notice.served)
 }
 
-pub fn History.first_tenancy(self) -> read Tenancy {
+pub fn History.first_tenancy(self) -> read Tenancy fails Flaw {
   claim fails == @tenancies.is_empty()
   claim if succeeds {
     @tenancies.has(result) and every tenancy in @tenancies { result.from <= tenancy.from }
@@ -153,7 +153,7 @@ pub spec fn History.is_consistent(self) -> Bool {
     }
 }
 
-pub fn History.check(self) {
+pub fn History.check(self) fails Flaw {
   claim if succeeds { @is_consistent() and not @tenancies.is_empty() }
 
   start = @first_tenancy().from

@@ -1,4 +1,4 @@
-// The library's way in: `ledger.replay` turns rules and a history into a Ledger.
+// `ledger.replay` turns rules and a history into a Ledger. Its claims are the library's promises.
 part proofs/ledger
 
 import json { Json }
