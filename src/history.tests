@@ -107,3 +107,16 @@ test "an overlap is found wherever it is in the list" {
     charges,
   }.check() fails :charges_overlap(_)
 }
+
+test "each flaw is put in its own words" {
+  may = month("2020-05")
+  (flaw, words) = each<(Flaw, Str)>(
+    (:tenancies_overlap(may), "two tenancies cover 2020-05"),
+    (:notice_before_start(may), "the notice for 2020-05 is before the first tenancy"),
+    (:surcharge_before_start(may), "the surcharge from 2020-05 is before the first tenancy"),
+    (:improvements_too_costly, "the improvements add up to more than 100000000000.00"),
+    (:charges_overlap(may), "two charges cover 2020-05"),
+    (:charge_without_tenant(may), "there's a charge for 2020-05, but no tenant"),
+  )
+  expect "{flaw}" == words
+}
