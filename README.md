@@ -133,6 +133,9 @@ src/compounding.stet, and src/audit.stet defines most of their terms.
 - A month's surcharges are within the cap, and within the approved installments of the improvements
   that have begun. No improvement is credited with more than its approved total, and the months'
   surcharges add up to exactly what the improvements are credited with.
+- If the as-of month has a tenant, isn't frozen and is under the cap, each improvement that has begun
+  collects its whole installment, unless it's been recovered or a vacancy has ended it. One is ended
+  only if the rules say so, and a tenant has moved in since it began.
 
 **The rent doesn't go up in a freeze.** A frozen month's base is no higher than the month before's,
 and its lawful rent is no higher than in the last month that had a tenant. If the first month is
@@ -155,8 +158,8 @@ only if it begins after the as-of month, or if an allowance that it needs is mis
 ## Where the proofs stop
 These are only tested, on examples and on generated histories against a plain model or a second
 replay:
-- That an installment is collected in full when it's due, which improvement goes first under the
-  cap, and when a vacancy ends a surcharge. The proofs only bound a surcharge from above.
+- That a surcharge goes on in a freeze, that it's collected in full before the as-of month, which
+  improvement goes first under the cap, and that a vacancy does end one when the rules say so.
 - That a month's notices are ruled on in the order that they were served, and which ruling is
   whose if two of them ask for the same rent.
 - That the next increase's month is the earliest, that there's none when none is given, that a

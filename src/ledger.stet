@@ -127,6 +127,12 @@ pub fn replay(rules: Rules, history: History, today: Date) -> Ledger {
     every row in result.months { row.has_approved_surcharge(rules, history.improvements) }
   }
 
+  // Today's month leaves out no surcharge that's due, which would make it look like an overcharge.
+  claim if succeeds and result.months.last() is some(last) {
+    audit.is_collected_in_full(last, result.surcharges, rules)
+      and audit.end_only_at_vacancies(result.surcharges, month_number(last.month), rules, history)
+  }
+
   // The base rents are those of a replay without surcharges. compounding.stet goes on from here.
   claim if succeeds {
     spec first = history.first_tenancy()
@@ -182,6 +188,16 @@ pub fn replay(rules: Rules, history: History, today: Date) -> Ledger {
     invariant is_permutation(state.surcharges.improvements(), history.improvements)
     invariant every row in months { row.has_approved_surcharge(rules, history.improvements) }
     invariant months.sum(row => row.surcharge) == state.surcharges.collected()
+    invariant if months.last() is some(last) {
+      audit.is_collected_in_full(last, state.surcharges.accounts, rules)
+    }
+
+    invariant audit.end_only_at_vacancies(
+      state.surcharges.accounts,
+      month_number(first.from) + at - 1,
+      rules,
+      history,
+    )
 
     // A frozen month is held to what the state remembers, which is the last row's rent.
     invariant holds_in_freezes(months, rules, history)

@@ -70,6 +70,11 @@ pub fn Replay.advance(edit self, rules: Rules, history: History, month: YearMont
   }
 
   claim result.has_approved_surcharge(rules, @surcharges.improvements())
+  claim audit.is_collected_in_full(result, @surcharges.accounts, rules)
+  claim if audit.end_only_at_vacancies(old @surcharges.accounts, now - 1, rules, history) {
+    audit.end_only_at_vacancies(@surcharges.accounts, now, rules, history)
+  }
+
   claim @surcharges.collected() == (old self).surcharges.collected() + result.surcharge
   claim @surcharges.improvements() == (old self).surcharges.improvements()
   claim if (old @rents).is_sound(rules, now - 1) { @rents.is_sound(rules, now) }

@@ -18,6 +18,7 @@ pub type Surcharges { pub readonly accounts: List<Account> }
 pub fn Surcharges.new(improvements: [Improvement]) -> Surcharges {
   claim is_permutation(result.improvements(), improvements) and result.collected() == 0
   claim result.latest() == 0
+  claim every account in result.accounts { not account.is_written_off }
 
   // The key has every field, so that the order of the history's list can't matter.
   oldest_first =
@@ -36,6 +37,14 @@ pub spec fn Surcharges.latest(self) -> Money { @accounts.sum(account => account.
 // The approved installments of the improvements that have begun.
 pub spec fn approved_in(month: YearMonth, improvements: [Improvement]) -> Money {
   improvements.sum(improvement => if improvement.from <= month { improvement.monthly } else { 0 })
+}
+
+// It last collected a whole installment, or has nothing more to collect by this month.
+pub spec fn Account.is_paid_up(self, month: YearMonth) -> Bool {
+  @latest == @improvement.monthly
+    or @collected == @improvement.total
+    or @is_written_off
+    or month < @improvement.from
 }
 
 // What an account would collect if there were no cap. In a freeze, none starts or grows.
@@ -60,6 +69,9 @@ pub fn Surcharges.collect(edit self, month: YearMonth, cap: Money?, is_frozen: B
 
   claim if cap is some(most) { result <= most }
   claim if is_frozen { result <= (old self).latest() }
+  claim if not is_frozen and cap != result {
+    every account in @accounts { account.is_paid_up(month) }
+  }
 
   var total: Money = 0
   for edit account in @accounts {
