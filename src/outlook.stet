@@ -74,6 +74,8 @@ pub fn after(take state: Replay, rules: Rules, history: History, today: Date) ->
   loop {
     invariant month >= today.year_month() and state.rents.first == first
     invariant is_replay_through(state.rents, month_number(month), rules, history)
+
+    // `awaited` has the years whose allowances would be in the bank by now, if they were known.
     invariant are_awaited(awaited, month_number(month), rules, today)
 
     month = month.plus_months(1) else return :no_month
