@@ -11,6 +11,21 @@ SPEC.md names no city's law, so these were decided here. Each changes somebody's
 - **Does a rent cut lower the base?** Yes, so going back up is an increase like any other.
 - **What was the tenant charged?** SPEC.md lists no payments. Unless the history gives a month's
   charge, it's the rent last asked for, lawfully or not, plus the lawful surcharges.
+- **Is a renewal a vacancy?** Any new tenancy is, even with the same tenant's name and no gap. So
+  under a market rule, a renewal that's entered as a tenancy may double the rent. Enter it as a
+  notice. The alternative is to refuse such a history, though two tenants may share a name.
+- **May the next increase come before one that's already been served?** Yes. It may then be offered
+  allowances that the later ruling also shows as used, and serving it may make that notice void.
+  The alternative is to look only after the last lawful notice.
+- **Does a backdated notice reach back?** Yes. One that's served in December for the January before
+  is void if it's a rise, but is taken to have been charged since January, and a cut lowers the
+  lawful rent since then. The alternative is to start it after it was served, or to refuse it.
+- **Does a second notice for a month replace the first?** No, each is ruled on. So a lawful increase
+  that's withdrawn before it takes effect still uses its allowances and restarts the wait. The
+  alternative is to rule only on the last one served.
+- **May a landlord collect a surcharge late?** No. It counts as collected when it's lawfully due,
+  whatever was charged, so an installment that's skipped and billed after the end is an overcharge.
+  The alternative is to count only what was charged, and let the surcharge run on.
 
 ## Rules that must always hold
 1. An invalid increase never becomes the base for a later one.
@@ -36,7 +51,6 @@ SPEC.md names no city's law, so these were decided here. Each changes somebody's
   increase too. Surcharges go on in it, but none starts or grows.
 - A surcharge needs no notice. Under the cap the oldest goes first, and the others run for longer.
   Of those that begin together, the first is the smallest total, then installment, then name.
-- A surcharge counts as collected when it's lawfully due, whatever was charged.
 - A vacancy that doesn't keep surcharges ends those that began before the new tenant's first month.
 - A refund is per tenancy, so a tenant who leaves and comes back may have two.
 - A month that was charged less than its lawful rent doesn't offset an overcharge. There's no

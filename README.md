@@ -55,7 +55,7 @@ The base rent may rise by up to 50.85, to 1,745.85.
 
 `--as-of` defaults to today, in UTC. `--json` prints the whole ledger, with a row for each month.
 The exit code is 0 for a report, 1 if a file is invalid or the two can't be replayed, and 2 for a
-wrong command line or a file that can't be read.
+wrong command line, a file that can't be read or a report that can't be written.
 
 ## The rules file
 See [example/rules.json](example/rules.json). Only `allowances` is required.
@@ -70,7 +70,7 @@ See [example/rules.json](example/rules.json). Only `allowances` is required.
 | `months_between_increases` | The wait after an increase or a move-in | 12 |
 | `notice_days` | The days from serving a notice to the first of the month that it takes effect | 30 |
 | `repair_days` | The days after a citation until the rent freezes | 0 |
-| `vacancy` | A new lease's `increase`, which is `"market"` or `{"percent": 10}`, and whether the landlord `keeps_bank` and `keeps_surcharges` | 0%, and keeps both |
+| `vacancy` | A new lease's `increase`, which is `"market"` or `{"percent": 10}`, and whether the landlord `keeps_bank` and `keeps_surcharges`. Give all three or no `vacancy` | 0%, and keeps both |
 
 ## The history file
 See [example/history.json](example/history.json). Only `tenancies` is required, and the lists may be
@@ -160,11 +160,12 @@ These are only tested, on examples and on generated histories against a plain mo
 replay:
 - That a surcharge goes on in a freeze, that it's collected in full before the as-of month, which
   improvement goes first under the cap, and that a vacancy does end one when the rules say so.
-- That a month's notices are ruled on in the order that they were served, and which ruling is
-  whose if two of them ask for the same rent.
+- That a month's notices are ruled on in the order that they were served. If two of them ask for
+  the same rent, the proofs would let both be judged by the day that one was served.
 - That the next increase's month is the earliest, that there's none when none is given, that a
   later notice doesn't take it back, and that improvements don't affect it.
-- The order of the refunds, and that a history with no flaw passes its check.
+- The order of the refunds, that the order of the lists makes no difference, and that a history with
+  no flaw passes its check.
 
 Reading the files, the other flaws in a history, the report and the command are tested on examples.
 
