@@ -235,7 +235,8 @@ fn Model.next(edit self, rules: Rules, history: History, today: Date) -> Outlook
     }
   }
 
-  if is_frozen { :frozen } else { :no_month }
+  is_left_vacant = history.tenancies.all(tenancy => tenancy.through is not none)
+  if is_frozen and (is_left_vacant or rules.max_increase != 0) { :frozen } else { :no_month }
 }
 
 test "the next increase agrees with the model" (world: World) {

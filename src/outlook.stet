@@ -70,6 +70,11 @@ pub fn after(take state: Replay, rules: Rules, history: History, today: Date) ->
       and audit.next_follows(result, today, rules, first, then.rulings)
   }
 
+  // No notice can raise the rent, and there's never another lease.
+  if rules.max_increase == 0 and history.tenancies.any(tenancy => tenancy.through is none) {
+    return :no_month
+  }
+
   var month = today.year_month(), awaited = List<Year>()
   loop {
     invariant month >= today.year_month() and state.rents.first == first

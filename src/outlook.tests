@@ -125,5 +125,9 @@ test "an allowance that will have expired isn't awaited" {
 }
 
 test "if the cap allows no increase, none is promised" {
-  expect next(Rules { ..allowing([2]), max_increase: 0 }, ann(), "2021-01-15") == :no_month
+  rules = Rules { ..allowing([2]), max_increase: 0 }
+  expect next(rules, ann(), "2021-01-15") == :no_month
+  expect next(rules, History { ..ann(), violations: [violation("2021-01-10")] }, "2021-01-15")
+    == :no_month
+  expect next(rules, ann(through: "2021-06"), "2021-01-15") is :lease(_)
 }
