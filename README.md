@@ -85,6 +85,10 @@ tenancy's rent is taken to be lawful.
 | `violations` | The `fault`, the day it was `cited`, and the day it was `repaired`, if it has been |
 | `charges` | The whole `amount` that was really charged each month `from` one `through` another |
 
+Enter a renewed lease as a notice. A tenancy that begins in the month after the same tenant's ends is
+refused, since it would get the vacancy increase. Only the exact name is compared, so two people who
+share one have to be told apart, and a renewal under another spelling is taken for a new tenant.
+
 Amounts and percentages have at most two decimal places. So that totals can't overflow, an amount,
 or all the improvements together, may be up to 100 billion, and a percentage up to 1,000.
 [NOTES.md](NOTES.md) has the finer points, and the questions on which cities differ.

@@ -56,6 +56,7 @@ pub type Flaw =
   | improvements_too_costly
   | charges_overlap(YearMonth)
   | charge_without_tenant(YearMonth)
+  | renewal(YearMonth)
 
 pub Flaw is Shown {
   fn text(self) -> Text {
@@ -67,6 +68,7 @@ pub Flaw is Shown {
       :improvements_too_costly => "the improvements add up to more than {max_amount}"
       :charges_overlap(month) => "two charges cover {month}"
       :charge_without_tenant(month) => "there's a charge for {month}, but no tenant"
+      :renewal(month) => "the tenancy from {month} is a renewal, so enter it as a notice"
     }
   }
 }
@@ -184,6 +186,17 @@ pub fn History.check(self) fails Flaw {
   }
 
   @check_charges()
+  check_renewals(tenancies)
+}
+
+// As a new tenancy, a renewal would give a sitting tenant the vacancy increase.
+fn check_renewals(in_order: [Tenancy]) {
+  for at in 1..in_order.size {
+    before = in_order[at - 1]
+    after = in_order[at]
+    is_unbroken = before.through is some(last) and last.months_until(after.from) == 1
+    if is_unbroken and before.tenant == after.tenant { fail Flaw.renewal(after.from) }
+  }
 }
 
 fn History.check_charges(self) {

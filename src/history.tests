@@ -21,6 +21,28 @@ test "a history needs a tenancy, and only one at a time" {
   }.check() fails :tenancies_overlap(YearMonth { year: 2021, month: 3 })
 }
 
+test "a tenancy that follows straight on from the same tenant's is a renewal" {
+  leases = [
+    tenancy("Bo", "2019-01", 900, "2019-12"),
+    tenancy("Ann", "2020-01", 1000, "2020-12"),
+    tenancy("Ann", "2021-01", each(900, 1000, 2000)),
+  ]
+  tenancies = each([0, 1, 2], [2, 1, 0], [1, 0, 2]).map(at => leases[at])
+  expect History { tenancies }.check() fails :renewal(YearMonth { year: 2021, month: 1 })
+}
+
+test "it isn't one after a vacant month or another tenant, or if the name differs at all" {
+  ann = tenancy("Ann", "2020-01", 1000, "2020-12")
+  back = tenancy("Ann", "2021-02", 2000)
+  later = each<List<Tenancy>>(
+    [back],
+    [tenancy("Bo", "2021-01", 1000, "2021-01"), back],
+    [tenancy("ann", "2021-01", 2000)],
+    [tenancy("Ann ", "2021-01", 2000)],
+  )
+  expect History { tenancies: [ann] + later }.check() succeeds
+}
+
 test "a tenancy can't end before it begins, or be free" {
   text = each(
     `{"tenant": "Ann", "from": "2020-02", "through": "2020-01", "rent": 800}`,
@@ -117,6 +139,7 @@ test "each flaw is put in its own words" {
     (:improvements_too_costly, "the improvements add up to more than 100000000000.00"),
     (:charges_overlap(may), "two charges cover 2020-05"),
     (:charge_without_tenant(may), "there's a charge for 2020-05, but no tenant"),
+    (:renewal(may), "the tenancy from 2020-05 is a renewal, so enter it as a notice"),
   )
   expect "{flaw}" == words
 }

@@ -100,3 +100,47 @@ test "each mistake is named" with scenarios {
     )
   })
 }
+
+fn ana_twice(first_through: Str) -> Text {
+  `{"tenancies": [{"tenant": "Ana", "from": "2021-01", "rent": 2000},`
+    + `{"tenant": "Ana", "from": "2020-01", "through": "`
+    + first_through
+    + `", "rent": 1000}]}`
+}
+
+test "a renewal is refused under any vacancy rule, but a tenant may come back" with scenarios {
+  market = `
+    {
+      "allowances": [{"year": 2021, "percent": 4}, {"year": 2022, "percent": 3}],
+      "vacancy": {"increase": "market", "keeps_bank": false, "keeps_surcharges": false}
+    }
+    `
+  with_files(() => {
+    write_file("market", market)
+    write_file("renewed", ana_twice(first_through: "2020-12"))
+    for rules in ["market", "rules"] {
+      expect run_command("{rules} renewed --as-of 2021-03-15")
+        == refusal(1, "the tenancy from 2021-01 is a renewal, so enter it as a notice")
+    }
+
+    write_file("back", ana_twice(first_through: "2020-11"))
+    expect run_command("market back --as-of 2021-03-15").stdout == """
+      From     Through  Tenant        Base  Surcharge    Lawful   Charged  Over  Banked
+      2020-01  2020-11  Ana       1,000.00       0.00  1,000.00  1,000.00  0.00   0.00%
+      2020-12  2020-12  (vacant)  1,000.00       0.00      0.00      0.00  0.00   0.00%
+      2021-01  2021-03  Ana       2,000.00       0.00  2,000.00  2,000.00  0.00   0.00%
+
+      Month    By         Base     Asked  Ruling
+      2021-01  lease  1,000.00  2,000.00  lawful
+
+      Year  Allowed   Used   Lost  Banked
+      2021    4.00%  0.00%  4.00%   0.00%
+
+      Total overcharge: 0.00
+
+      Next increase: 2022-01, with notice served by 2021-12-02.
+      The base rent may rise by up to 60.00, to 2,060.00.
+
+      """
+  })
+}

@@ -88,8 +88,13 @@ fn World.tenancies(self) -> List<Tenancy> {
   for stay in @earlier_stays + [@last_stay] {
     if from >= 60 { break }
     through = from + stay.months
+
+    // A renewal is refused, so a namesake who moves straight in is told apart.
+    is_namesake = tenancies.last() is some(last)
+      and last.tenant == stay.tenant.name
+      and last.through == @month_at(from - 1)
     tenancies.push(Tenancy {
-      tenant: stay.tenant.name,
+      tenant: stay.tenant.name + if is_namesake { " Jr" } else { "" },
       from: @month_at(from),
       through: @month_at(through),
       rent: rent(stay.rent),

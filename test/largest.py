@@ -34,7 +34,7 @@ assert ledger["overcharge"] == 120_000 * (MOST - Decimal("0.01"))
 # The largest increase: every allowance is saved, through a thousand tenancies and improvements.
 saved = {
     "tenancies": [
-        {"tenant": "Ann", "from": f"{year:04}-01", "through": f"{year + 9:04}-12", "rent": MOST}
+        {"tenant": f"{year}", "from": f"{year:04}-01", "through": f"{year + 9:04}-12", "rent": MOST}
         for year in YEARS[::10]
     ],
     "improvements": [
