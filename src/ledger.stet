@@ -226,7 +226,7 @@ pub fn replay(rules: Rules, history: History, today: Date) -> Ledger {
     _ = later.advance(rules, history, month)
   }
 
-  next = outlook.after(state, rules, history, today)
+  next = outlook.after(state, later.rents.rulings, rules, history, today)
   proof if next.month_number() is some(now)
       and rents_through(rules, history, first, now) is some(then) {
     same_rulings(then, now, later.rents, month_number(last_month), rules, history)

@@ -1,7 +1,7 @@
 // A slow, plain version of the rules in README.md and NOTES.md, which calls none of the library's
 // functions. Amounts are cents, and the bank holds one token for each hundredth of a percent.
 import time { Date, YearMonth }
-import ./history { History, Improvement }
+import ./history { History, Improvement, Notice }
 import ./ledger
 import ./money { Money }
 import ./outlook { ByLease, ByNotice, Limit, Outlook, Provisional }
@@ -33,6 +33,7 @@ data Model {
   paid: List<Int>,
   months: List<Month> = [],
   debts: List<Debt> = [],
+  upheld: List<Notice> = [],  // The notices that were lawful.
 }
 
 fn number(month: YearMonth) -> Int { month.year * 12 + month.month - 1 }
@@ -124,8 +125,10 @@ fn Model.live(
       and now - @last_raised >= rules.months_between_increases
     if @asked <= @base {
       @base = @asked
+      @upheld.push(notice)
     } else if may_rise and @try_rent(@asked, 0, cap) {
       @last_raised = now
+      @upheld.push(notice)
     }
   }
 
@@ -193,6 +196,9 @@ fn Model.limit(self, rules: Rules, free: Int, has_bank: Bool, awaits: time.Year?
 
 // Lives on from the month of `today` until the rent could be raised.
 fn Model.next(edit self, rules: Rules, history: History, today: Date) -> Outlook {
+  // No notice is for a month after 2026.
+  standing = Model.through(rules, history, Date { year: 2026, month: 12, day: 1 }).upheld
+    .filter(notice => notice.served <= today)
   var unknown_years = List<time.Year>(), is_frozen = false
   for month in today.year_month().through(YearMonth { year: 2039, month: 12 })[1..] {
     is_known = rules.allowances.any(allowance => allowance.year == month.year)
@@ -202,7 +208,7 @@ fn Model.next(edit self, rules: Rules, history: History, today: Date) -> Outlook
     }
 
     is_frozen = @live(rules, history, month, is_first: false).is_frozen
-    if is_frozen { continue }
+    if is_frozen or standing.any(notice => notice.effective >= month) { continue }
 
     base = Money.units(@base)
     is_due = number(month) - @last_raised >= rules.months_between_increases
@@ -221,12 +227,16 @@ fn Model.next(edit self, rules: Rules, history: History, today: Date) -> Outlook
       tenancy.from.first_day() <= serve_by and month <= (tenancy.through else month)
     })
 
-    // The last word on the month's rent is a notice that's still to be served on its tenant.
+    // A notice that's still to be served on its tenant is in time, or has the last word on the
+    // rent.
     is_taken = history.notices.any(notice => {
-      notice.effective == month and notice.rent == base and history.tenancies.any(tenancy => {
-        tenancy.from <= month <= (tenancy.through else month)
-          and notice.served > max(today, tenancy.from.first_day())
-      })
+      notice.effective == month
+        and notice.served > today
+        and (days_before(notice.served, month) >= rules.notice_days or notice.rent == base)
+        and history.tenancies.any(tenancy => {
+          tenancy.from <= month <= (tenancy.through else month)
+            and notice.served >= tenancy.from.first_day()
+        })
     })
 
     limit = @limit(rules, 0, has_bank: true, unknown_years.first())

@@ -3,9 +3,9 @@ import time { Date, Year, YearMonth }
 import ./audit
 import ./calendar { month_number }
 import ./compounding { is_replay_through, rents_through }
-import ./history { History }
+import ./history { History, Tenancy }
 import ./money { Money, Rent }
-import ./rents
+import ./rents { Ruling }
 import ./replay { Replay }
 import ./rules { Rules }
 
@@ -56,8 +56,14 @@ pub spec fn Outlook.is_open(self, rules: Rules, history: History, today: Date) -
 }
 
 // `state` has been replayed through the month of `today`. Whatever the history says of later
-// months is taken to happen.
-pub fn after(take state: Replay, rules: Rules, history: History, today: Date) -> Outlook {
+// months is taken to happen, and `rulings` are on all of it.
+pub fn after(
+  take state: Replay,
+  rulings: [Ruling],
+  rules: Rules,
+  history: History,
+  today: Date,
+) -> Outlook {
   spec first = (old state).rents.first
   proved require today.year_month() >= first.from and history.is_consistent()
   proved require is_replay_through(state.rents, month_number(today.year_month()), rules, history)
@@ -75,6 +81,7 @@ pub fn after(take state: Replay, rules: Rules, history: History, today: Date) ->
     return :no_month
   }
 
+  settled = last_settled_month(rulings, history, today)
   var month = today.year_month(), awaited = List<Year>()
   loop {
     invariant month >= today.year_month() and state.rents.first == first
@@ -93,9 +100,10 @@ pub fn after(take state: Replay, rules: Rules, history: History, today: Date) ->
 
     if history.tenancy_in(month) is some(tenancy) {
       first_day_to_serve = max(today, tenancy.from.first_day())
-      is_open = rules.is_timely(first_day_to_serve, month)
+      is_open = month > settled
+        and rules.is_timely(first_day_to_serve, month)
         and not state.rents.apartment.is_too_soon(rules, month)
-        and not would_be_undone(history, month, first_day_to_serve, row.base)
+        and not would_be_undone(rules, history, today, tenancy, month, row.base)
       if is_open and by_notice(state, rules, today, month, awaited) is some(next) {
         prove next.serve_by >= first_day_to_serve
         return :notice(next)
@@ -106,10 +114,38 @@ pub fn after(take state: Replay, rules: Rules, history: History, today: Date) ->
   }
 }
 
-// Whether a notice that's served later would take a new one's increase back. `base` is the month's
-// base without the new one.
-fn would_be_undone(history: History, month: YearMonth, served: Date, base: Rent) -> Bool {
-  history.notices_for(month).any(notice => notice.served > served and notice.rent <= base)
+// The last month of a lawful notice that's been served, or today's month if that's later.
+fn last_settled_month(rulings: [Ruling], history: History, today: Date) -> YearMonth {
+  this_month = today.year_month()
+  pending =
+    history.notices.filter(notice => notice.served <= today and notice.effective > this_month)
+  var last = this_month
+  for month in Set.of(pending.map(notice => notice.effective)) {
+    // A month's notices are ruled on in the order that they were served.
+    ruled = rulings.filter(ruling => ruling.demand is :notice and ruling.month == month)
+    for at, notice in history.notices_for(month) {
+      if notice.served <= today and ruled[at].verdict is :lawful(_) { last = max(last, month) }
+    }
+  }
+
+  last
+}
+
+// Whether a notice that's still to be served could replace a new one, or would take its whole
+// increase back. `base` is the month's base without the new one.
+fn would_be_undone(
+  rules: Rules,
+  history: History,
+  today: Date,
+  tenancy: Tenancy,
+  month: YearMonth,
+  base: Rent,
+) -> Bool {
+  history.notices_for(month).any(notice => {
+    notice.served > today
+      and notice.binds(tenancy)
+      and (rules.is_timely(notice.served, month) or notice.rent <= base)
+  })
 }
 
 spec fn are_awaited(years: [Year], now: Int, rules: Rules, today: Date) -> Bool {

@@ -97,12 +97,63 @@ test "a void notice can be put right for its own month" {
   expect next(rules, history, "2021-10-15") == by("2021-12", "2021-11-01", 1000, :exactly(1050))
 }
 
-test "a cut uses up its month only if it's still to be served" {
-  history = History { ..ann(), notices: [notice("2021-03", 900, served: "2021-01-15")] }
+test "a cut uses up its month, whether it's been served or is still to be" {
+  served = each("2021-01-14", "2021-01-15", "2021-01-16", "2021-01-31", "2021-03-20")
+  history = History { ..ann(), notices: [notice("2021-03", 900, served)] }
   expect next(allowing([2]), history, "2021-01-15")
-    == by("2021-03", "2021-01-30", 900, :exactly(918))
-  expect next(allowing([2]), history, "2021-01-14")
     == by("2021-04", "2021-03-02", 900, :exactly(918))
+}
+
+test "it comes after a lawful notice that's been served, even one that raises nothing" {
+  (rent, expected) = each<(Rent, Outlook)>(
+    (1040, by("2022-07", "2022-06-01", 1040, :exactly(1071.20))),
+    (1000, by("2021-08", "2021-07-02", 1000, :exactly(1040))),
+    (900, by("2021-08", "2021-07-02", 900, :exactly(936))),
+  )
+  history = History { ..ann(), notices: [notice("2021-07", rent, served: "2021-01-15")] }
+  expect next(allowing([4, 3, 2]), history, "2021-01-15") == expected
+}
+
+test "of several that have been served, it comes after the last lawful one" {
+  notices = [
+    notice("2021-05", 1000, served: "2021-01-10"),
+    notice("2021-07", 1000, served: "2021-01-05"),
+    notice("2021-10", 1100, served: "2021-01-12"),
+  ]
+  history = History { ..ann(), notices: each([0, 1, 2], [2, 1, 0]).map(at => notices[at]) }
+  expect next(allowing([4]), history, "2021-01-15")
+    == by("2021-08", "2021-07-02", 1000, :exactly(1040))
+}
+
+test "it skips a month whose notice is still to be served in time, but isn't held back by one" {
+  later = notice("2021-07", 1040, served: "2021-05-01")
+  (served, expected) = each(
+    ("2021-01-15", by("2021-03", "2021-01-30", 1000, :exactly(1040))),
+    ("2021-01-16", by("2021-04", "2021-03-02", 1000, :exactly(1040))),
+    ("2021-01-30", by("2021-04", "2021-03-02", 1000, :exactly(1040))),
+    ("2021-01-31", by("2021-03", "2021-01-30", 1000, :exactly(1040))),
+  )
+  history = History { ..ann(), notices: [notice("2021-03", 1100, served), later] }
+  expect next(allowing([4, 3, 2]), history, "2021-01-15") == expected
+}
+
+test "a notice for a tenant who's still to move in takes its month only if it binds them" {
+  rules = Rules { ..allowing([2]), months_between_increases: 1, notice_days: 60 }
+  (served, expected) = each(
+    ("2021-03-31", by("2021-06", "2021-04-02", 1000, :exactly(1020))),
+    ("2021-04-01", by("2021-07", "2021-05-02", 1000, :exactly(1020))),
+  )
+  var history = History { ..ann(through: "2021-01"), notices: [notice("2021-06", 1100, served)] }
+  history.tenancies.push(tenancy("Bo", "2021-04", 1000))
+  expect next(rules, history, "2021-01-15") == expected
+}
+
+test "a later lease doesn't hold it back, even if a lapsed notice shares its month" {
+  var history = ann(through: "2021-06")
+  history.tenancies.push(tenancy("Bo", "2021-07", 1040))
+  history.notices.push(notice("2021-07", 1000, served: "2021-01-10"))
+  expect next(allowing([4]), history, "2021-01-15")
+    == by("2021-03", "2021-01-30", 1000, :exactly(1040))
 }
 
 test "a limit that's at the cap doesn't await an allowance" {

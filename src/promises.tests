@@ -5,28 +5,49 @@ import ./history { History, Notice, Tenancy }
 import ./ledger { Ledger }
 import ./money { Money, Rate }
 import ./outlook { Limit }
+import ./rents { Ruling }
 import ./rules { Allowance, Rules }
 import ./worlds { World }
 
 fn World.replay(self, history: History) -> Ledger { ledger.replay(@rules(), history, @today()) }
 
-test "void notices make no difference to any lawful rent, the bank or the next increase" (
-  world: World,
-) {
+// Each notice, with the ruling on it. The rulings on notices come in this order.
+fn ruled_notices(history: History, result: Ledger) -> List<(Notice, Ruling)> {
+  in_order = history.notices.sorted_by(notice => (notice.effective, notice.served))
+  rulings = result.rulings.filter(ruling => ruling.demand is :notice)
+  List.filled_by(in_order.size, at => (in_order[at], rulings[at]))
+}
+
+// The lawful notices that have been served, with their rulings.
+fn World.standing(self, history: History, result: Ledger) -> List<(Notice, Ruling)> {
+  ruled_notices(history, result)
+    .filter(((notice, ruling)) => notice.served <= @today() and ruling.verdict is :lawful(_))
+}
+
+// Whether a notice is still to be served on its month's tenant, in time.
+fn World.is_coming(self, history: History, notice: Notice) -> Bool {
+  notice.served > @today()
+    and history.tenancies.any(tenancy => notice.binds(tenancy))
+    and @rules().is_timely(notice.served, notice.effective)
+}
+
+test "void notices make no difference to any lawful rent or the bank" (world: World) {
   var history = world.history()
   before = world.replay(history)
-
-  // The rulings on notices come in this order.
-  in_order = history.notices.sorted_by(notice => (notice.effective, notice.served))
-  history.notices.clear()
-  for at, ruling in before.rulings.filter(each_one => each_one.demand is :notice) {
-    if ruling.verdict is :lawful(_) { history.notices.push(in_order[at]) }
-  }
-
-  after = world.replay(history)
-  expect after.months.map(row => (row.base, row.lawful, row.banked))
+  history.notices = ruled_notices(history, before)
+    .filter(((_, ruling)) => ruling.verdict is :lawful(_))
+    .map(((notice, _)) => notice)
+  expect world.replay(history).months.map(row => (row.base, row.lawful, row.banked))
     == before.months.map(row => (row.base, row.lawful, row.banked))
-  expect after.next == before.next
+}
+
+test "nor to the next increase, unless they're still to be served in time" (world: World) {
+  history = world.history()
+  before = world.replay(history)
+  notices = ruled_notices(history, before)
+    .filter(((notice, ruling)) => ruling.verdict is :lawful(_) or world.is_coming(history, notice))
+    .map(((notice, _)) => notice)
+  expect world.replay(History { ..history, notices }).next == before.next
 }
 
 test "improvements make no difference to the base rent" (world: World) {
@@ -123,6 +144,26 @@ test "the next increase would be lawful, and one cent more wouldn't be" (world: 
   }
 }
 
+test "serving it in time is lawful, and leaves each served notice's ruling as it was" (
+  world: World,
+  is_prompt: Bool,
+) {
+  var history = world.history()
+  before = world.replay(history)
+  :notice(next) = before.next else return
+  standing = world.standing(history, before)
+
+  tenancy = history.tenancy_in(next.month) else panic("that month has a tenant")
+  served = if is_prompt { max(world.today(), tenancy.from.first_day()) } else { next.serve_by }
+  rent = highest(next.limit) else panic("a notice always has a limit")
+  advised = Notice { served, effective: next.month, rent }
+  history.notices.push(advised)
+  after = ledger.replay(world.rules_through(next.month, unknown: 0), history, world.today())
+  ruled = ruled_notices(history, after)
+  expect ruled.any(((notice, ruling)) => notice == advised and ruling.verdict is :lawful(_))
+  expect standing.all(pair => ruled.has(pair))
+}
+
 test "an exact limit holds whatever the unknown allowances are, and a floor stays lawful" (
   world: World,
 ) {
@@ -171,9 +212,14 @@ test "a floor can be beaten if the allowance that it awaits is large" (world: Wo
   })
 }
 
-test "no new notice could raise the rent before the next increase" (world: World) {
+test "no new notice could raise the rent in an earlier month that the other notices leave free" (
+  world: World,
+) {
   history = world.history()
-  last = match world.replay(history).next {
+  result = world.replay(history)
+  standing = world.standing(history, result)
+  coming = history.notices.filter(notice => world.is_coming(history, notice))
+  last = match result.next {
     :notice(next) => next.month
     :lease(next) => next.month
     else => YearMonth { year: 2026, month: 12 }
@@ -188,6 +234,8 @@ test "no new notice could raise the rent before the next increase" (world: World
   ).months {
     if row.month <= world.today().year_month() or row.month >= last { continue }
     if row.tenant is none { continue }
+    if standing.any(((notice, _)) => notice.effective >= row.month) { continue }
+    if coming.any(notice => notice.effective == row.month) { continue }
     expect world.base_with_notice(row.month, row.base + 0.01) <= row.base
   }
 }

@@ -14,6 +14,7 @@ pub type Name = ann | bo
 
 pub data Stay { tenant: Name, gap: Bool, months: MonthIndex, rent: Few }
 pub data Raise { effective: MonthIndex, days_early: Days, rent: Few, cents: Few }
+pub data Pending { months_ahead: Few, days_early: Days, rent: Few }
 pub data Work { name: Name, from: MonthIndex, total: Days, monthly: Few }
 pub data Fault { cited: MonthIndex, day: Few, days_open: Days? }
 pub data Bill { from: MonthIndex, more_months: Few, amount: Few }
@@ -36,6 +37,7 @@ pub data World {
   last_stay: Stay,
   is_still_let: Bool,
   raises: List<Raise>,
+  pending: List<Pending>,  // Notices for the months in which the next increase is likeliest.
   works: List<Work>,
   faults: List<Fault>,
   bills: List<Bill>,
@@ -114,6 +116,15 @@ pub fn World.history(self) -> History {
     effective: @month_at(raise.effective),
     rent: rent(raise.rent, raise.cents),
   })
+
+  for notice in @pending {
+    effective = 60 - @months_ago + notice.months_ahead % 6
+    history.notices.push(Notice {
+      served: @day_at(effective, 10 - notice.days_early % 200),
+      effective: @month_at(effective),
+      rent: rent(notice.rent),
+    })
+  }
 
   history.improvements = @works.map(work => Improvement {
     work: work.name.name,
