@@ -9,7 +9,7 @@ import ./money { Money, Percent, Rent }
 import ./rules { Rules }
 
 // Why an increase is void. If several apply, the first one here is given.
-pub type Defect = no_tenant | frozen | short_notice | too_soon | over_limit(Money)
+pub type Defect = no_tenant | replaced | frozen | short_notice | too_soon | over_limit(Money)
 
 // A lawful rent comes with the allowances that paid for it.
 pub type Verdict = lawful(List<Draw>) | void(Defect)
@@ -82,7 +82,7 @@ pub fn Apartment.apply_notice(edit self, rules: Rules, notice: Notice, is_frozen
 
   claim bank.is_withdrawal(old @bank, @bank, result.draws())
   claim bank.is_oldest_first(old @bank, @bank, result.draws())
-  claim result is not :void(:no_tenant)
+  claim result is not :void(:no_tenant | :replaced)
   claim if rules.max_increase is some(cap) { result.draws().sum(draw => draw.percent) <= cap }
 
   // It draws no more than it needs, and a refusal gives a true reason.
@@ -153,7 +153,7 @@ pub fn Apartment.apply_lease(edit self, rules: Rules, lease: Tenancy, is_frozen:
   claim if is_frozen { @base <= old @base }
   claim @last_raised == lease.from
   claim bank.is_withdrawal(old @bank, @bank, result.draws())
-  claim result is not :void(:no_tenant)
+  claim result is not :void(:no_tenant | :replaced)
   claim if rules.max_increase is some(cap) { result.draws().sum(draw => draw.percent) <= cap }
   claim if rules.vacancy.keeps_bank { bank.is_oldest_first(old @bank, @bank, result.draws()) }
   claim if not rules.vacancy.keeps_bank { @bank.available() == 0 and result.draws().is_empty() }
@@ -173,7 +173,7 @@ pub fn Apartment.apply_lease(edit self, rules: Rules, lease: Tenancy, is_frozen:
     :void(:over_limit(limit)) => lease.rent > limit >= @base
       and rules.vacancy.increase is :percent(bonus)
       and is_highest(limit, @base, bonus + usable)
-    :void(:no_tenant | :short_notice | :too_soon) => false
+    :void(:no_tenant | :replaced | :short_notice | :too_soon) => false
     :void(:frozen) | :lawful(_) => true
   }
 

@@ -32,10 +32,10 @@ pub spec fn last_lawful_rent(first: Tenancy, rulings: [Ruling]) -> Rent {
   last_lawful_rent(first, rulings[..rulings.size - 1])
 }
 
-// A notice that wasn't served on its month's tenant has asked nobody for anything.
+// A notice that wasn't served on its month's tenant, or was replaced, has asked for nothing.
 pub spec fn last_asked_rent(first: Tenancy, rulings: [Ruling]) -> Rent {
   last = rulings.last() else return first.rent
-  if last.verdict is not :void(:no_tenant) { return last.asked }
+  if last.verdict is not :void(:no_tenant | :replaced) { return last.asked }
   last_asked_rent(first, rulings[..rulings.size - 1])
 }
 
@@ -176,7 +176,7 @@ pub spec fn is_ruled_by_limits(
       and not is_too_soon
       and free_part(ruling.demand, rules) is some(free)
       and is_highest(limit, ruling.base, free + most)
-    :void(:no_tenant | :frozen | :short_notice) => true
+    :void(:no_tenant | :replaced | :frozen | :short_notice) => true
   }
 }
 
@@ -205,7 +205,7 @@ pub spec fn is_on_notice(
   is_binding: Bool,
   is_frozen: Bool,
 ) -> Bool {
-  is_rise = is_binding and ruling.asked > ruling.base
+  is_rise = is_binding and ruling.verdict is not :void(:replaced) and ruling.asked > ruling.base
   is_late =
     notice.served.day_number() + rules.notice_days > notice.effective.first_day().day_number()
   ruling.demand is :notice
@@ -216,10 +216,10 @@ pub spec fn is_on_notice(
     and (ruling.verdict is :void(:short_notice)) == (is_rise and not is_frozen and is_late)
 }
 
-// Of those three defects, a lease can only have a freeze.
+// Of those three defects, a lease can only have a freeze. Nothing replaces it.
 pub spec fn is_on_lease(ruling: Ruling, is_frozen: Bool) -> Bool {
   ruling.demand is :lease
-    and ruling.verdict is not :void(:no_tenant | :short_notice)
+    and ruling.verdict is not :void(:no_tenant | :replaced | :short_notice)
     and (ruling.verdict is :void(:frozen)) == (ruling.asked > ruling.base and is_frozen)
 }
 

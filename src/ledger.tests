@@ -1,3 +1,4 @@
+import ./apartment { Verdict }
 import ./history { Improvement, Notice }
 import ./rents { Demand }
 import ./rules { Allowance, Vacancy }
@@ -193,4 +194,60 @@ test "of improvements that begin together, the smallest goes first however they'
 
   ledger = replay(Rules { ..allowing([]), max_surcharge: 5 }, history, day("2020-12-15"))
   expect ledger.at("2020-03").lawful == 1010 and ledger.overcharge == 0
+}
+
+fn Ledger.verdicts(self) -> List<Verdict> { @rulings.map(ruling => ruling.verdict) }
+
+fn using(percent: money.Rate) -> Verdict { :lawful([bank.Draw { year: 2021, percent }]) }
+
+test "a corrected notice replaces the earlier one, whatever either asks for" {
+  (rent, used) = each<(money.Rent, money.Rate)>((1020, 2), (1040, 4))
+  history = ann([
+    notice("2021-01", rent, served: each("2020-11-15", "2020-12-02")),
+    notice("2021-01", each(900, 1000, 1020, 1040, 1100), served: "2020-11-01"),
+  ])
+  ledger = replay(allowing([4, 3]), history, day("2021-03-15"))
+  expect ledger.verdicts() == [:void(:replaced), using(used)]
+  expect ledger.rulings.all(ruling => ruling.base == 1000)
+  expect ledger.at("2021-03").lawful == rent and ledger.at("2021-03").banked == 4 - used
+  expect ledger.overcharge == 0
+}
+
+test "of two on one day the later in the list counts, and if it's void the other stays replaced" {
+  history = ann([notice("2021-01", 1020, "2020-11-01"), notice("2021-01", 1050, "2020-11-01")])
+  ledger = replay(allowing([4]), history, day("2021-03-15"))
+  expect ledger.verdicts() == [:void(:replaced), :void(:over_limit(1040))]
+  expect ledger.at("2021-03").lawful == 1000 and ledger.overcharge == 150
+  expect ledger.next is :notice(next)
+    and next.month == month("2021-05")
+    and next.limit == :exactly(1040)
+}
+
+test "a notice that's a day late replaces nothing" {
+  (rent, verdict, overcharge) =
+    each<(money.Rent, Verdict, Money)>((1040, :void(:short_notice), 60), (1010, :lawful([]), 0))
+  history = ann([notice("2021-01", 1020, "2020-11-01"), notice("2021-01", rent, "2020-12-03")])
+  ledger = replay(allowing([4]), history, day("2021-03-15"))
+  expect ledger.verdicts() == [using(2), verdict]
+  expect ledger.at("2021-03").banked == 2 and ledger.overcharge == overcharge
+}
+
+test "a replaced notice is void for that, and not for a freeze, the wait or its size" {
+  history = History {
+    ..ann([notice("2020-06", 2000), notice("2020-06", 900), notice("2020-06", 1000)]),
+    violations: [violation(each("2020-02-01", "2020-07-01"))],
+  }
+
+  expect replay(allowing([]), history, day("2020-06-15")).verdicts()
+    == [:void(:replaced), :void(:replaced), :lawful([])]
+}
+
+test "no notice replaces a lease, and a lapsed one keeps its ruling" {
+  history = History {
+    tenancies: [tenancy("Ann", "2020-01", 1000, "2020-12"), tenancy("Bo", "2021-01", 1020)],
+    notices: [notice("2021-01", 1030, "2020-12-31"), notice("2021-01", 1040, "2021-01-01")],
+  }
+
+  expect replay(Rules { ..allowing([4]), notice_days: 0 }, history, day("2021-01-15")).verdicts()
+    == [using(2), :void(:no_tenant), :void(:too_soon)]
 }

@@ -144,3 +144,34 @@ test "a renewal is refused under any vacancy rule, but a tenant may come back" w
       """
   })
 }
+
+test "JSON tells a replaced notice from a lapsed one" with scenarios {
+  monthly = `
+    {
+      "allowances": [{"year": 2021, "percent": 4}, {"year": 2022, "percent": 3}],
+      "months_between_increases": 1
+    }
+    `
+  corrected = `
+    {
+      "tenancies": [{"tenant": "Ana", "from": "2020-11", "rent": 1000}],
+      "notices": [
+        {"served": "2020-12-02", "effective": "2021-01", "rent": 1040},
+        {"served": "2020-11-01", "effective": "2021-01", "rent": 1020},
+        {"served": "2020-10-20", "effective": "2021-01", "rent": 1010}
+      ]
+    }
+    `
+  with_files(() => {
+    write_file("monthly", monthly)
+    write_file("corrected", corrected)
+    output = json.parse(run_command("monthly corrected --as-of 2021-01-15 --json").stdout)
+    expect output.at("rulings").items().map(ruling => ruling.at("verdict").json()) == [
+      `{"void":"no_tenant"}`,
+      `{"void":"replaced"}`,
+      `{"lawful":[{"year":2021,"percent":4.00}]}`,
+    ]
+    expect output.at("next").at("notice").json()
+      == `{"month":"2022-01","serve_by":"2021-12-02","base":1040.00,"limit":{"exactly":1071.20}}`
+  })
+}

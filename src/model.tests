@@ -117,8 +117,14 @@ fn Model.live(
     }
   }
 
+  var notices = List<Notice>()
   for notice in history.notices.sorted_by(each_one => each_one.served) {
     if notice.effective != month or days_before(notice.served, tenancy.from) > 0 { continue }
+    if days_before(notice.served, month) >= rules.notice_days { notices.clear() }
+    notices.push(notice)
+  }
+
+  for notice in notices {
     @asked = notice.rent.units
     may_rise = not is_frozen
       and days_before(notice.served, month) >= rules.notice_days

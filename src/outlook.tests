@@ -1,3 +1,4 @@
+import ./history { Notice }
 import ./ledger
 import ./rules { Vacancy }
 import ./samples { allowing, day, month, notice, tenancy, violation }
@@ -135,6 +136,24 @@ test "it skips a month whose notice is still to be served in time, but isn't hel
   )
   history = History { ..ann(), notices: [notice("2021-03", 1100, served), later] }
   expect next(allowing([4, 3, 2]), history, "2021-01-15") == expected
+}
+
+test "a served notice that's replaced holds nothing back, even if the new one asks the same" {
+  (served, expected) = each(
+    ("2021-01-15", by("2022-07", "2022-06-01", 1040, :exactly(1071.20))),
+    ("2021-01-16", by("2021-03", "2021-01-30", 1000, :exactly(1040))),
+  )
+  notices: List<Notice> = [notice("2021-07", 1040, served), notice("2021-07", 1040, "2021-01-10")]
+  expect next(allowing([4, 3]), History { ..ann(), notices }, "2021-01-15") == expected
+}
+
+test "a cut that a void notice replaced doesn't lower the next increase in its month" {
+  notices: List<Notice> = [
+    notice("2021-03", 900, "2021-01-05"),
+    notice("2021-03", 1100, "2021-01-10"),
+  ]
+  expect next(allowing([4]), History { ..ann(), notices }, "2021-01-15")
+    == by("2021-03", "2021-01-30", 1000, :exactly(1040))
 }
 
 test "a notice for a tenant who's still to move in takes its month only if it binds them" {

@@ -50,6 +50,17 @@ test "nor to the next increase, unless they're still to be served in time" (worl
   expect world.replay(History { ..history, notices }).next == before.next
 }
 
+test "without its replaced notices, a history has the same ledger but for their rulings" (
+  world: World,
+) {
+  var history = world.history(), expected = world.replay(history)
+  history.notices = ruled_notices(history, expected)
+    .filter(((_, ruling)) => ruling.verdict is not :void(:replaced))
+    .map(((notice, _)) => notice)
+  expected.rulings.retain(ruling => ruling.verdict is not :void(:replaced))
+  expect world.replay(history) == expected
+}
+
 test "improvements make no difference to the base rent" (world: World) {
   with_works = world.replay(world.history())
   without = world.replay(History { ..world.history(), improvements: [] })

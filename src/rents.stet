@@ -107,7 +107,7 @@ pub spec fn adds_month(
     }
 }
 
-// Takes in one month's allowance, lease and notices.
+// Takes in one month's allowance, lease and notices, which are in the order that they were served.
 pub fn Rents.advance(
   edit self,
   rules: Rules,
@@ -139,9 +139,12 @@ pub fn Rents.advance(
     if tenancy is some(new) and new.from == month { @move_in(rules, new, is_frozen) }
   }
 
-  for notice in notices {
+  for at, notice in notices {
     is_binding = tenancy is some(current) and notice.binds(current)
-    @take_notice(rules, notice, is_binding, is_frozen)
+
+    // Only the next notice matters: it binds if this one does, and is in time if any later one is.
+    is_replaced = notices.get(at + 1) is some(next) and rules.is_timely(next.served, month)
+    @take_notice(rules, notice, is_binding, is_replaced, is_frozen)
   }
 }
 
@@ -177,7 +180,14 @@ fn Rents.move_in(edit self, rules: Rules, tenancy: Tenancy, is_frozen: Bool) {
   @rulings.push(ruling)
 }
 
-fn Rents.take_notice(edit self, rules: Rules, notice: Notice, is_binding: Bool, is_frozen: Bool) {
+fn Rents.take_notice(
+  edit self,
+  rules: Rules,
+  notice: Notice,
+  is_binding: Bool,
+  is_replaced: Bool,
+  is_frozen: Bool,
+) {
   claim @rulings.last() is some(last)
     and @rulings == old @rulings + [last]
     and audit.is_on_notice(last, notice, rules, is_binding, is_frozen)
@@ -188,13 +198,15 @@ fn Rents.take_notice(edit self, rules: Rules, notice: Notice, is_binding: Bool, 
 
   proof bank_is_all_saved(self, rules, now)
   base = @apartment.base
-  verdict = if is_binding {
-    @apartment.apply_notice(rules, notice, is_frozen)
-  } else {
+  verdict: Verdict = if not is_binding {
     :void(:no_tenant)
+  } else if is_replaced {
+    :void(:replaced)
+  } else {
+    @asked = notice.rent
+    @apartment.apply_notice(rules, notice, is_frozen)
   }
 
-  if is_binding { @asked = notice.rent }
   ruling = Ruling { month: notice.effective, demand: :notice, base, asked: notice.rent, verdict }
   prove if (old self).is_sound(rules, now) {
     audit.draws_on_savings(ruling, rules, @first, @rulings)

@@ -59,6 +59,7 @@ fn months(ledger: Ledger) -> Text {
 fn defect_text(defect: Defect) -> Text {
   match defect {
     :no_tenant => "not served on that month's tenant"
+    :replaced => "replaced by a later notice"
     :frozen => "the rent was frozen for an unrepaired fault"
     :short_notice => "too little notice"
     :too_soon => "too soon after the last increase or move-in"

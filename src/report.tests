@@ -6,6 +6,7 @@ import ./samples { allowing, charge, day, improvement, month, tenancy, violation
 test verdict_text {
   :lawful([])          => "lawful"
   :void(:no_tenant)    => "void: not served on that month's tenant"
+  :void(:replaced)     => "void: replaced by a later notice"
   :void(:frozen)       => "void: the rent was frozen for an unrepaired fault"
   :void(:short_notice) => "void: too little notice"
   :void(:too_soon)     => "void: too soon after the last increase or move-in"
