@@ -2,6 +2,7 @@
 // same day are taken as they're listed.
 import json { Json }
 import time { Date, YearMonth }
+import ./calendar { month_number }
 import ./money { Amount, Money, Rent, max_amount }
 
 // `through` is the last month of rent, and is none while the tenant is still there.
@@ -155,8 +156,27 @@ pub spec fn History.is_consistent(self) -> Bool {
     }
 }
 
+// A tenancy begins in this month, and one with the same name ended in the month before.
+pub spec fn is_renewed_in(month: YearMonth, tenancies: [Tenancy]) -> Bool {
+  any before in tenancies {
+    any after in tenancies {
+      before.tenant == after.tenant
+        and after.from == month
+        and before.through is some(last)
+        and month_number(last) + 1 == month_number(month)
+    }
+  }
+}
+
 pub fn History.check(self) fails Flaw {
   claim if succeeds { @is_consistent() and not @tenancies.is_empty() }
+
+  // A renewal is always refused, and nothing else is called one.
+  claim if succeeds {
+    every month: YearMonth { not is_renewed_in(month, @tenancies) }
+  }
+
+  claim if fails Flaw.renewal(month) { is_renewed_in(month, @tenancies) }
 
   start = @first_tenancy().from
   tenancies = @tenancies.sorted_by(tenancy => tenancy.from)
@@ -191,7 +211,23 @@ pub fn History.check(self) fails Flaw {
 
 // As a new tenancy, a renewal would give a sitting tenant the vacancy increase.
 fn check_renewals(in_order: [Tenancy]) {
+  proved require every i in 0..in_order.size {
+    every j in 0..i {
+      in_order[j].through is some(last) and last < in_order[i].from
+    }
+  }
+
+  claim if succeeds {
+    every month: YearMonth { not is_renewed_in(month, in_order) }
+  }
+
+  claim if fails Flaw.renewal(month) { is_renewed_in(month, in_order) }
+
   for at in 1..in_order.size {
+    invariant every month: YearMonth {
+      not is_renewed_in(month, in_order[..min(at, in_order.size)])
+    }
+
     before = in_order[at - 1]
     after = in_order[at]
     is_unbroken = before.through is some(last) and last.months_until(after.from) == 1

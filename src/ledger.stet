@@ -11,7 +11,7 @@ import ./audit {
 import ./bank
 import ./calendar { month_number }
 import ./compounding { have_bases_alone, is_replay_through, rents_through }
-import ./history { History, Tenancy }
+import ./history { History, Tenancy, is_renewed_in }
 import ./money { Money }
 import ./outlook { Outlook }
 import ./rents { Rents, Ruling, drawn_from, is_chain }
@@ -50,6 +50,11 @@ pub fn replay(rules: Rules, history: History, today: Date) -> Ledger {
   // A history that passes its check is replayed unless it begins later, or an allowance is missing.
   claim succeeds
     == (history.check() succeeds and is_answerable(rules, history, history.first_tenancy(), today))
+
+  // A sitting tenant never gets a new lease, and so never a vacancy increase.
+  claim if succeeds {
+    every month: YearMonth { not is_renewed_in(month, history.tenancies) }
+  }
 
   // Every cent that's charged above a month's lawful rent is counted as an overcharge.
   claim if succeeds {
