@@ -238,6 +238,56 @@ pub spec fn rulings_fit_history(rulings: [Ruling], rules: Rules, history: Histor
   }
 }
 
+// A month's notices, by the day that they were served and then by the list.
+pub spec fn in_turn(month: YearMonth, history: History) -> [Notice] {
+  history.notices.filter(notice => notice.effective == month).sorted_by(notice => notice.served)
+}
+
+pub spec fn on_notices_for(month: YearMonth, rulings: [Ruling]) -> [Ruling] {
+  rulings.filter(ruling => ruling.demand is :notice and ruling.month == month)
+}
+
+pub spec fn is_binding_in_time(notice: Notice, rules: Rules, history: History) -> Bool {
+  is_binding(notice, history)
+    and notice.served.day_number() + rules.notice_days <= notice.effective.first_day().day_number()
+}
+
+// There's a ruling on each of a month's notices, in turn. One that hasn't lapsed is replaced
+// exactly when a later one binds the tenant and is in time.
+pub spec fn are_on_notices(
+  rulings: [Ruling],
+  notices: [Notice],
+  rules: Rules,
+  history: History,
+) -> Bool {
+  rulings.size == notices.size and every at, notice in notices {
+    is_frozen = history.is_frozen(notice.effective, rules.repair_days)
+    has_successor = any later in at + 1..notices.size {
+      is_binding_in_time(notices[later], rules, history)
+    }
+
+    is_on_notice(rulings[at], notice, rules, is_binding(notice, history), is_frozen)
+      and (rulings[at].verdict is :void(:replaced))
+        == (is_binding(notice, history) and has_successor)
+  }
+}
+
+// That holds of each month through `last`, and no later month's notices are ruled on.
+pub spec fn are_ruled_in_turn(
+  rulings: [Ruling],
+  rules: Rules,
+  history: History,
+  last: Int,
+) -> Bool {
+  every month: YearMonth {
+    if month_number(month) <= last {
+      are_on_notices(on_notices_for(month, rulings), in_turn(month, history), rules, history)
+    } else {
+      on_notices_for(month, rulings).is_empty()
+    }
+  }
+}
+
 pub spec fn times_ruled(demand: Demand, month: YearMonth, rent: Rent, rulings: [Ruling]) -> Int {
   rulings.count(
     ruling => ruling.demand == demand and ruling.month == month and ruling.asked == rent

@@ -2,6 +2,7 @@
 // same day are taken as they're listed.
 import json { Json }
 import time { Date, YearMonth }
+import ./audit
 import ./calendar { month_number }
 import ./money { Amount, Money, Rent, max_amount }
 
@@ -94,6 +95,7 @@ pub fn History.charge_in(self, month: YearMonth) -> Amount? {
 pub fn History.notices_for(self, month: YearMonth) -> List<Notice> {
   claim every notice in result { notice.effective == month }
   claim is_permutation(result, @notices.filter(notice => notice.effective == month))
+  claim result == audit.in_turn(month, self)
   claim every at in 1..result.size { result[at - 1].served <= result[at].served }
 
   @notices.filter(notice => notice.effective == month).sorted_by(notice => notice.served)

@@ -4,9 +4,9 @@ part proofs/ledger
 import json { Json }
 import time { Date, YearMonth }
 import ./audit {
-  are_all_ruled, are_in_order, are_refunds, as_of, bank_follows, holds_across_vacancies,
-  holds_in_freezes, is_answerable, last_rent_due, overcharge_in, rows_follow, rulings_fit_history,
-  rulings_follow,
+  are_all_ruled, are_in_order, are_refunds, are_ruled_in_turn, as_of, bank_follows,
+  holds_across_vacancies, holds_in_freezes, is_answerable, last_rent_due, overcharge_in,
+  rows_follow, rulings_fit_history, rulings_follow,
 }
 import ./bank
 import ./calendar { month_number }
@@ -101,6 +101,12 @@ pub fn replay(rules: Rules, history: History, today: Date) -> Ledger {
       and rulings_fit_history(result.rulings, rules, history)
   }
 
+  // A month's notices are ruled on in the order that they were served, and each is replaced exactly
+  // when it hasn't lapsed and a later one binds the tenant in time.
+  claim if succeeds {
+    are_ruled_in_turn(result.rulings, rules, history, Int.max_value())
+  }
+
   // An invalid increase never becomes the base for a later one.
   claim if succeeds { is_chain(history.first_tenancy().rent, result.rulings) }
 
@@ -188,6 +194,12 @@ pub fn replay(rules: Rules, history: History, today: Date) -> Ledger {
     invariant rows_follow(months, rules, history, first, state.rents.rulings)
     invariant are_all_ruled(state.rents.rulings, history, first, month_number(first.from) + at - 1)
     invariant rulings_fit_history(state.rents.rulings, rules, history)
+    invariant are_ruled_in_turn(
+      state.rents.rulings,
+      rules,
+      history,
+      month_number(first.from) + at - 1,
+    )
     invariant rents_through(rules, history, first, month_number(first.from) + at - 1) == state.rents
     invariant have_bases_alone(months, rules, history, first)
     invariant is_permutation(state.surcharges.improvements(), history.improvements)
@@ -225,12 +237,14 @@ pub fn replay(rules: Rules, history: History, today: Date) -> Ledger {
     invariant rows_follow(months, rules, history, first, later.rents.rulings)
     invariant are_all_ruled(later.rents.rulings, history, first, month_number(this_month) + at)
     invariant rulings_fit_history(later.rents.rulings, rules, history)
+    invariant are_ruled_in_turn(later.rents.rulings, rules, history, month_number(this_month) + at)
     invariant as_of(later.rents.rulings, month_number(this_month)) == state.rents.rulings
 
     prove month_number(month) == month_number(this_month) + at + 1
     _ = later.advance(rules, history, month)
   }
 
+  proof no_notice_is_left(later.rents.rulings, rules, history, month_number(last_month))
   next = outlook.after(state, later.rents.rulings, rules, history, today)
   proof if next.month_number() is some(now)
       and rents_through(rules, history, first, now) is some(then) {

@@ -103,7 +103,10 @@ pub spec fn adds_month(
         and after[start - 1].asked == lease))
     and every at, notice in notices {
       is_binding = tenancy is some(current) and notice.binds(current)
+      is_replaced =
+        is_binding and at + 1 < notices.size and rules.is_timely(notices[at + 1].served, month)
       audit.is_on_notice(after[start + at], notice, rules, is_binding, is_frozen)
+        and (after[start + at].verdict is :void(:replaced)) == is_replaced
     }
 }
 
@@ -191,6 +194,7 @@ fn Rents.take_notice(
   claim @rulings.last() is some(last)
     and @rulings == old @rulings + [last]
     and audit.is_on_notice(last, notice, rules, is_binding, is_frozen)
+    and (last.verdict is :void(:replaced)) == (is_binding and is_replaced)
 
   spec now = month_number(notice.effective)
   claim if (old self).is_sound(rules, now) { @is_sound(rules, now) }

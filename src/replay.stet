@@ -2,7 +2,7 @@
 part proofs/replay
 
 import time { YearMonth }
-import ./audit { are_all_ruled, as_of, row_follows, rulings_fit_history }
+import ./audit { are_all_ruled, are_ruled_in_turn, as_of, row_follows, rulings_fit_history }
 import ./calendar { month_number }
 import ./compounding { rents_after, rents_through }
 import ./history { History, Improvement, Notice, Tenancy }
@@ -92,6 +92,11 @@ pub fn Replay.advance(edit self, rules: Rules, history: History, month: YearMont
     are_all_ruled(@rents.rulings, history, @rents.first, now)
   }
 
+  claim if history.is_consistent()
+      and are_ruled_in_turn(old @rents.rulings, rules, history, now - 1) {
+    are_ruled_in_turn(@rents.rulings, rules, history, now)
+  }
+
   claim rents_after(old @rents, rules, history, month) == @rents
   claim if month >= @rents.first.from
       and rents_through(rules, history, @rents.first, month_number(month) - 1) == old @rents {
@@ -110,6 +115,7 @@ pub fn Replay.advance(edit self, rules: Rules, history: History, month: YearMont
   proof if history.is_consistent() {
     month_fits_history(before, @rents.rulings, rules, history, @rents.first, month, notices)
     month_is_all_ruled(before, @rents.rulings, rules, history, @rents.first, month, notices)
+    month_is_ruled_in_turn(before, @rents.rulings, rules, history, @rents.first, month, notices)
   }
 
   is_move_in = month > @rents.first.from and tenancy?.from == month

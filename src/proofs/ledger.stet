@@ -1,4 +1,4 @@
-// Lemmas for the refunds' total, and for the rulings that the next increase follows.
+// Lemmas for the refunds' total, the rulings on notices, and those that the next increase follows.
 part of ledger
 
 proof fn overcharges_add_up(tenancies: [Tenancy], months: [Row]) {
@@ -14,6 +14,17 @@ proof fn overcharges_add_up(tenancies: [Tenancy], months: [Row]) {
     == months.sum(row => row.overcharge)
 
   if months.last() is some(last) { overcharges_add_up(tenancies, months[..months.size - 1]) }
+}
+
+proof fn no_notice_is_left(rulings: [Ruling], rules: Rules, history: History, last: Int) {
+  require are_ruled_in_turn(rulings, rules, history, last)
+  require every notice in history.notices { month_number(notice.effective) <= last }
+
+  claim are_ruled_in_turn(rulings, rules, history, Int.max_value())
+
+  prove every month: YearMonth {
+    month_number(month) <= last or audit.in_turn(month, history).is_empty()
+  }
 }
 
 // A replay through any month has the rulings that a whole one has as of that month.

@@ -99,3 +99,42 @@ proof fn month_is_counted(
   prove notices.count(notice => notice.rent == rent)
     == audit.times_asked(:notice, month, rent, history, first)
 }
+
+proof fn month_is_ruled_in_turn(
+  before: [Ruling],
+  after: [Ruling],
+  rules: Rules,
+  history: History,
+  first: Tenancy,
+  month: YearMonth,
+  notices: [Notice],
+) {
+  require adds_month_of(before, after, rules, history, first, month, notices)
+  require notices == audit.in_turn(month, history)
+
+  claim if are_ruled_in_turn(before, rules, history, month_number(month) - 1) {
+    are_ruled_in_turn(after, rules, history, month_number(month))
+  }
+
+  added = after[after.size - notices.size..]
+  prove every notice in notices { notice.effective == month }
+  prove every notice in notices {
+    audit.is_binding(notice, history)
+      == (history.tenancy_in(month) is some(current) and notice.binds(current))
+  }
+
+  prove every i in 0..notices.size {
+    every j in 0..i { notices[j].served <= notices[i].served }
+  }
+
+  prove every ruling in added { ruling.demand is :notice and ruling.month == month }
+  prove audit.are_on_notices(added, notices, rules, history)
+  leased = after[before.size..after.size - notices.size]
+  prove after == before + leased + added
+  prove audit.on_notices_for(month, leased).is_empty()
+  prove audit.on_notices_for(month, added) == added
+  prove audit.on_notices_for(month, after) == audit.on_notices_for(month, before) + added
+  prove every other: YearMonth {
+    other == month or audit.on_notices_for(other, after) == audit.on_notices_for(other, before)
+  }
+}
