@@ -424,6 +424,46 @@ pub spec fn next_follows(
   }
 }
 
+// One of the month's notices was served by `today`, and is ruled lawful.
+pub spec fn is_settled(month: YearMonth, today: Date, history: History, rulings: [Ruling]) -> Bool {
+  opaque
+
+  ruled = on_notices_for(month, rulings)
+  any at, notice in in_turn(month, history) {
+    notice.served <= today and at < ruled.size and ruled[at].verdict is :lawful(_)
+  }
+}
+
+// A new notice for this month would replace none that's lawful, and nothing could replace it.
+pub spec fn is_free(
+  month: YearMonth,
+  today: Date,
+  rules: Rules,
+  history: History,
+  rulings: [Ruling],
+) -> Bool {
+  (every ruling in on_notices_for(month, rulings) { ruling.verdict is :void(_) })
+    and every notice in history.notices {
+      notice.effective != month
+        or notice.served <= today
+        or not is_binding_in_time(notice, rules, history)
+    }
+}
+
+// The next increase comes after every lawful notice that's been served.
+pub spec fn respects_notices(
+  next: Outlook,
+  today: Date,
+  rules: Rules,
+  history: History,
+  rulings: [Ruling],
+) -> Bool {
+  now = next.month_number() else return true
+  (every month: YearMonth {
+    month_number(month) < now or not is_settled(month, today, history, rulings)
+  }) and (next is not :notice(notice) or is_free(notice.month, today, rules, history, rulings))
+}
+
 // Unless a freeze or the cap holds it back, a tenant's month has the whole installment of each
 // improvement that has begun and hasn't ended. `accounts` are as of the row's month.
 pub spec fn is_collected_in_full(row: Row, accounts: [Account], rules: Rules) -> Bool {

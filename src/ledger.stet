@@ -165,6 +165,12 @@ pub fn replay(rules: Rules, history: History, today: Date) -> Ledger {
   // There's room for the next increase in its month.
   claim if succeeds { result.next.is_open(rules, history, today) }
 
+  // It comes after every lawful notice that's been served. If it's by a notice, the month's other
+  // notices are all void, and none that binds is still to be served in time.
+  claim if succeeds {
+    audit.respects_notices(result.next, today, rules, history, result.rulings)
+  }
+
   // Its limit is, to the cent, the one that a ruling in that month would apply. It's called a floor
   // exactly when an unknown allowance could raise it.
   claim if succeeds and result.next.month_number() is some(now) {

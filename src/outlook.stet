@@ -3,7 +3,7 @@ import time { Date, Year, YearMonth }
 import ./audit
 import ./calendar { month_number }
 import ./compounding { is_replay_through, rents_through }
-import ./history { History, Tenancy }
+import ./history { History }
 import ./money { Money, Rent }
 import ./rents { Ruling }
 import ./replay { Replay }
@@ -67,8 +67,10 @@ pub fn after(
   spec first = (old state).rents.first
   proved require today.year_month() >= first.from and history.is_consistent()
   proved require is_replay_through(state.rents, month_number(today.year_month()), rules, history)
+  proved require audit.are_ruled_in_turn(rulings, rules, history, Int.max_value())
 
   claim result.is_open(rules, history, today)
+  claim audit.respects_notices(result, today, rules, history, rulings)
   claim if result.month_number() is some(now) {
     rents_through(rules, history, first, now) is some(then)
       and then.first == first
@@ -103,7 +105,7 @@ pub fn after(
       is_open = month > settled
         and rules.is_timely(first_day_to_serve, month)
         and not state.rents.apartment.is_too_soon(rules, month)
-        and not would_be_undone(rules, history, today, tenancy, month, row.base)
+        and not would_be_undone(month, rulings, rules, history, today)
       if is_open and by_notice(state, rules, today, month, awaited) is some(next) {
         prove next.serve_by >= first_day_to_serve
         return :notice(next)
@@ -116,36 +118,71 @@ pub fn after(
 
 // The last month of a lawful notice that's been served, or today's month if that's later.
 fn last_settled_month(rulings: [Ruling], history: History, today: Date) -> YearMonth {
+  claim result == today.year_month() or audit.is_settled(result, today, history, rulings)
+  claim every month: YearMonth {
+    month <= result or not audit.is_settled(month, today, history, rulings)
+  }
+
   this_month = today.year_month()
   pending =
     history.notices.filter(notice => notice.served <= today and notice.effective > this_month)
-  var last = this_month
-  for month in Set.of(pending.map(notice => notice.effective)) {
-    // A month's notices are ruled on in the order that they were served.
-    ruled = rulings.filter(ruling => ruling.demand is :notice and ruling.month == month)
-    for at, notice in history.notices_for(month) {
-      if notice.served <= today and ruled[at].verdict is :lawful(_) { last = max(last, month) }
-    }
+  months = Set.of(pending.map(notice => notice.effective)).keys()
+  prove every month: YearMonth {
+    if month > this_month and audit.is_settled(month, today, history, rulings) { months.has(month) }
+  } by {
+    prove any notice in audit.in_turn(month, history) { notice.served <= today }
+    prove any notice in history.notices { notice.effective == month and notice.served <= today }
+    prove any notice in pending { notice.effective == month }
   }
 
+  settled = months.filter(month => is_settled(month, rulings, history, today))
+  prove every month in months {
+    settled.has(month) or not audit.is_settled(month, today, history, rulings)
+  }
+
+  last = settled.max() else this_month
+  prove every month in settled { this_month < month <= last }
+  prove last >= this_month
   last
 }
 
-// Whether a notice that's still to be served could replace a new one, or would take its whole
-// increase back. `base` is the month's base without the new one.
+fn is_settled(month: YearMonth, rulings: [Ruling], history: History, today: Date) -> Bool {
+  claim result == audit.is_settled(month, today, history, rulings)
+
+  ruled = on_notices_for(month, rulings)
+  for at, notice in history.notices_for(month) {
+    if notice.served <= today and ruled[at].verdict is :lawful(_) { return true }
+  }
+
+  false
+}
+
+// Whether a notice that's still to be served could undo a new one, in a month that isn't settled.
+// One that's in time could replace it, and a late one that's lawful would take the increase back.
 fn would_be_undone(
+  month: YearMonth,
+  rulings: [Ruling],
   rules: Rules,
   history: History,
   today: Date,
-  tenancy: Tenancy,
-  month: YearMonth,
-  base: Rent,
 ) -> Bool {
-  history.notices_for(month).any(notice => {
-    notice.served > today
-      and notice.binds(tenancy)
-      and (rules.is_timely(notice.served, month) or notice.rent <= base)
-  })
+  claim if history.is_consistent() {
+    result == not audit.is_free(month, today, rules, history, rulings)
+  }
+
+  on_notices_for(month, rulings).any(ruling => ruling.verdict is :lawful(_))
+    or history.notices.any(notice => {
+      notice.effective == month
+        and notice.served > today
+        and rules.is_timely(notice.served, month)
+        and history.tenancy_in(month) is some(tenancy)
+        and notice.binds(tenancy)
+    })
+}
+
+// In the order that the notices were served.
+fn on_notices_for(month: YearMonth, rulings: [Ruling]) -> List<Ruling> {
+  rulings.filter(ruling => ruling.demand is :notice and ruling.month == month)
 }
 
 spec fn are_awaited(years: [Year], now: Int, rules: Rules, today: Date) -> Bool {
