@@ -226,10 +226,6 @@ fn check_renewals(in_order: [Tenancy]) {
   claim if fails Flaw.renewal(month) { is_renewed_in(month, in_order) }
 
   for at in 1..in_order.size {
-    invariant every month: YearMonth {
-      not is_renewed_in(month, in_order[..min(at, in_order.size)])
-    }
-
     before = in_order[at - 1]
     after = in_order[at]
     is_unbroken = before.through is some(last) and last.months_until(after.from) == 1

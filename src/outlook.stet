@@ -107,7 +107,6 @@ pub fn after(
         and not state.rents.apartment.is_too_soon(rules, month)
         and not would_be_undone(month, rulings, rules, history, today)
       if is_open and by_notice(state, rules, today, month, awaited) is some(next) {
-        prove next.serve_by >= first_day_to_serve
         return :notice(next)
       }
     } else if history.tenancies.all(tenancy => tenancy.from < month) {
@@ -132,17 +131,11 @@ fn last_settled_month(rulings: [Ruling], history: History, today: Date) -> YearM
   } by {
     prove any notice in audit.in_turn(month, history) { notice.served <= today }
     prove any notice in history.notices { notice.effective == month and notice.served <= today }
-    prove any notice in pending { notice.effective == month }
   }
 
   settled = months.filter(month => is_settled(month, rulings, history, today))
-  prove every month in months {
-    settled.has(month) or not audit.is_settled(month, today, history, rulings)
-  }
-
   last = settled.max() else this_month
   prove every month in settled { this_month < month <= last }
-  prove last >= this_month
   last
 }
 

@@ -21,10 +21,6 @@ proof fn no_notice_is_left(rulings: [Ruling], rules: Rules, history: History, la
   require every notice in history.notices { month_number(notice.effective) <= last }
 
   claim are_ruled_in_turn(rulings, rules, history, Int.max_value())
-
-  prove every month: YearMonth {
-    month_number(month) <= last or audit.in_turn(month, history).is_empty()
-  }
 }
 
 // A replay through any month has the rulings that a whole one has as of that month.

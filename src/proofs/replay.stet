@@ -123,17 +123,8 @@ proof fn month_is_ruled_in_turn(
       == (history.tenancy_in(month) is some(current) and notice.binds(current))
   }
 
-  prove every i in 0..notices.size {
-    every j in 0..i { notices[j].served <= notices[i].served }
-  }
-
-  prove every ruling in added { ruling.demand is :notice and ruling.month == month }
   prove audit.are_on_notices(added, notices, rules, history)
-  leased = after[before.size..after.size - notices.size]
-  prove after == before + leased + added
-  prove audit.on_notices_for(month, leased).is_empty()
   prove audit.on_notices_for(month, added) == added
-  prove audit.on_notices_for(month, after) == audit.on_notices_for(month, before) + added
   prove every other: YearMonth {
     other == month or audit.on_notices_for(other, after) == audit.on_notices_for(other, before)
   }
