@@ -105,8 +105,9 @@ pub fn after(
       is_open = month > settled
         and rules.is_timely(first_day_to_serve, month)
         and not state.rents.apartment.is_too_soon(rules, month)
-        and not would_be_undone(month, rulings, rules, history, today)
-      if is_open and by_notice(state, rules, today, month, awaited) is some(next) {
+      if is_open
+          and by_notice(state, rules, today, month, awaited) is some(next)
+          and not would_be_undone(month, rulings, rules, history, today) {
         return :notice(next)
       }
     } else if history.tenancies.all(tenancy => tenancy.from < month) {

@@ -45,3 +45,13 @@ saved = {
 report = replay(rules, saved, "--as-of", "9999-06-30")
 assert report.count("recovered") == 1000
 assert f"by up to {MOST * 10 * 9999:,}.00" in report
+
+# The most to look past: a notice is served for every year, and the last is corrected 20,000 times.
+effective = [f"{year:04}-01" for year in YEARS[1:]] + ["9999-01"] * 20_000
+served = {
+    "tenancies": [{"tenant": "Ann", "from": "0000-01", "rent": MOST}],
+    "notices": [{"served": "0000-01-01", "effective": month, "rent": MOST} for month in effective],
+}
+report = replay(rules, served, "--as-of", "0000-06-30")
+assert report.count("void: replaced by a later notice") == 20_000
+assert "Next increase: 9999-02" in report
