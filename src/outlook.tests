@@ -147,6 +147,15 @@ test "a served notice that's replaced holds nothing back, even if the new one as
   expect next(allowing([4, 3]), History { ..ann(), notices }, "2021-01-15") == expected
 }
 
+test "what a replaced or late notice asked for is still saved for the next increase" {
+  notices = each<List<Notice>>(
+    [notice("2021-01", 1040, "2020-11-01"), notice("2021-01", 1020, "2020-11-15")],
+    [notice("2021-01", 1020, "2020-11-01"), notice("2021-01", 1040, "2020-12-03")],
+  )
+  expect next(allowing([4, 3, 2]), History { ..ann(), notices }, "2021-03-15")
+    == by("2022-01", "2021-12-02", 1020, :exactly(1071))
+}
+
 test "a cut that a void notice replaced doesn't lower the next increase in its month" {
   notices: List<Notice> = [
     notice("2021-03", 900, "2021-01-05"),
