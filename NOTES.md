@@ -1,5 +1,11 @@
 # Notes
 
+## Open questions
+- **Should a served notice hold back the next increase while its correction is still to be served?**
+  It doesn't, since it's ruled replaced and not lawful. With 4% saved, and a July notice that's been
+  served and will be corrected tomorrow, the 4% is offered for March. If the correction is then never
+  served, that advice has made the first notice void. The alternative is to wait until after July.
+
 ## Rules that must always hold
 1. An invalid increase never becomes the base for a later one.
 2. Each saved allowance is used at most once.

@@ -85,6 +85,9 @@ tenancy's rent is taken to be lawful.
 | `violations` | The `fault`, the day it was `cited`, and the day it was `repaired`, if it has been |
 | `charges` | The whole `amount` that was really charged each month `from` one `through` another |
 
+A notice that's served in time on its month's tenant replaces the earlier ones for that month, which
+are ruled `void: replaced by a later notice`, or in JSON `{"void":"replaced"}`.
+
 Enter a renewed lease as a notice. A tenancy that begins in the month after the same tenant's ends is
 refused, since it would get the vacancy increase. Only the exact name is compared, so two people who
 share one have to be told apart, and a renewal under another spelling is taken for a new tenant.
@@ -110,21 +113,26 @@ pub fn overcharge(rules_json: Str, history_json: Str, today: time.Date) -> Money
 }
 ```
 
-It fails with a `Flaw` if the history contradicts itself, and with an `Unanswerable` if an allowance
-is missing or `today` is before the first tenancy.
+It fails with a `Flaw` if the history contradicts itself or has a renewal as a tenancy, and with an
+`Unanswerable` if an allowance is missing or `today` is before the first tenancy.
 
 ## What's proved
-These hold of every ledger that `replay` returns. The claims are in src/ledger.stet and
-src/compounding.stet, and src/audit.stet defines most of their terms.
+These hold of every ledger that `replay` returns. The claims are in src/ledger.stet,
+src/compounding.stet and src/history.stet, and src/audit.stet defines most of their terms.
 
 **An invalid increase never becomes the base.**
 - Every month has a row, whose base is the last rent that was ruled lawful as of that month, or else
   the first rent. Each notice and lease is measured from the last lawful rent before it.
-- Each notice, and each lease after the first, gets one ruling. The rulings are in order of month.
-- A notice is lawful exactly when it binds its month's tenant, and either doesn't raise the rent, or
-  is outside a freeze, in time, after the wait, and within the bank and the cap.
+- Each notice, and each lease after the first, gets one ruling. The rulings are in order of month,
+  and a month's notices are taken by the day served, and then by the list.
+- A notice is lawful exactly when it binds its month's tenant, isn't replaced, and either doesn't
+  raise the rent, or is outside a freeze, in time, after the wait, and within the bank and the cap.
 - A lease that raises the rent is lawful exactly when it's outside a freeze, and within the vacancy
   increase plus what it may use of the bank. A void ruling names the first defect.
+
+**A replaced notice counts for nothing.** A notice is ruled replaced exactly when it hasn't lapsed,
+and a later one for its month binds the tenant and is in time. A lease never is. A replaced notice
+doesn't set the base, draw on the bank, restart the wait or count as the rent last asked for.
 
 **Each saved allowance is used at most once.**
 - A year's allowance is saved from the month that the year begins, if that's after the first month,
@@ -156,18 +164,24 @@ notice the wait is over and there's time to serve that month's tenant. Its limit
 ruling in that month would apply. It's called a floor exactly when an unknown allowance could raise
 it, and the year that it awaits is one that could.
 
-A history with overlapping tenancies or charges is refused. One that passes its check is refused
-only if it begins after the as-of month, or if an allowance that it needs is missing.
+**The next increase leaves served notices standing.** It comes after the month of every notice that
+was served by the as-of day and is ruled lawful. If it's by a notice, the month's other notices are
+all void, and none that binds the tenant is still to be served in time.
+
+A history with overlapping tenancies or charges, or with a renewal as a tenancy, is refused, and
+nothing else is called a renewal. One that passes its check is refused only if it begins after the
+as-of month, or if an allowance that it needs is missing.
 
 ## Where the proofs stop
 These are only tested, on examples and on generated histories against a plain model or a second
 replay:
 - That a surcharge goes on in a freeze, that it's collected in full before the as-of month, which
   improvement goes first under the cap, and that a vacancy does end one when the rules say so.
-- That a month's notices are ruled on in the order that they were served. If two of them ask for
-  the same rent, the proofs would let both be judged by the day that one was served.
-- That the next increase's month is the earliest, that there's none when none is given, that a
-  later notice doesn't take it back, and that improvements don't affect it.
+- That the next increase's month is the earliest, that there's none when none is given, and that
+  improvements don't affect it.
+- That adding the next increase to the history gives a lawful ruling, and changes none on a lawful
+  notice that's been served. Likewise, that deleting a replaced notice changes only its own ruling.
+  What's proved above is about one ledger, and these compare two.
 - The order of the refunds, that the order of the lists makes no difference, and that a history with
   no flaw passes its check.
 
