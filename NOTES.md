@@ -3,8 +3,9 @@
 ## Open questions
 - **Should a served notice hold back the next increase while its correction is still to be served?**
   It doesn't, since it's ruled replaced and not lawful. With 4% saved, and a July notice that's been
-  served and will be corrected tomorrow, the 4% is offered for March. If the correction is then never
-  served, that advice has made the first notice void. The alternative is to wait until after July.
+  served and will be corrected tomorrow, the 4% is offered for March. If the correction is then
+  never served, that advice has made the first notice void. The alternative is to wait until after
+  July.
 
 ## Rules that must always hold
 1. An invalid increase never becomes the base for a later one.
@@ -36,7 +37,8 @@
   for its month, whatever either asks for, and is ruled on as if they had never been served. They
   stay replaced even if it's void. A late notice replaces nothing, and no notice replaces a lease.
 - A replaced notice is void for that reason before any other, but a lapsed one keeps its ruling. It
-  doesn't change the base, use an allowance or restart the wait, and isn't taken to have been charged.
+  doesn't change the base, use an allowance or restart the wait, and isn't taken to have been
+  charged.
 - Unless `charges` gives a month's charge, it's the rent last asked for, lawfully or not, plus the
   lawful surcharges.
 - A backdated notice reaches back. One that's served in December for the January before is void if
@@ -59,9 +61,9 @@
 - The rules have to give every rent year up to the as-of month, and up to the last notice or lease.
 - Notices and leases after the as-of month are ruled on, but aren't in its totals.
 - The next increase is in the first month after the as-of month in which a new notice could raise
-  the rent, or, if the apartment is left vacant first, in which a lease could begin outside a freeze.
-  It takes the history's later events to happen. If an allowance that the rules don't give yet could
-  raise its limit, what the bank alone allows is given as a floor.
+  the rent, or, if the apartment is left vacant first, in which a lease could begin outside a
+  freeze. It takes the history's later events to happen. If an allowance that the rules don't give
+  yet could raise its limit, what the bank alone allows is given as a floor.
 - The next increase comes after the month of every notice that was served by the as-of day and is
   ruled lawful, whether or not it raises the rent. It skips a month for which a binding notice is
   still to be served in time, or a late one that would take the whole increase back. A void notice

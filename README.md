@@ -88,9 +88,9 @@ tenancy's rent is taken to be lawful.
 A notice that's served in time on its month's tenant replaces the earlier ones for that month, which
 are ruled `void: replaced by a later notice`, or in JSON `{"void":"replaced"}`.
 
-Enter a renewed lease as a notice. A tenancy that begins in the month after the same tenant's ends is
-refused, since it would get the vacancy increase. Only the exact name is compared, so two people who
-share one have to be told apart, and a renewal under another spelling is taken for a new tenant.
+Enter a renewed lease as a notice. A tenancy that begins in the month after the same tenant's ends
+is refused, since it would get the vacancy increase. Only the exact name is compared, so two people
+who share one have to be told apart, and a renewal under another spelling is taken for a new tenant.
 
 Amounts and percentages have at most two decimal places. So that totals can't overflow, an amount,
 or all the improvements together, may be up to 100 billion, and a percentage up to 1,000.
@@ -145,9 +145,9 @@ doesn't set the base, draw on the bank, restart the wait or count as the rent la
 - A month's surcharges are within the cap, and within the approved installments of the improvements
   that have begun. No improvement is credited with more than its approved total, and the months'
   surcharges add up to exactly what the improvements are credited with.
-- If the as-of month has a tenant, isn't frozen and is under the cap, each improvement that has begun
-  collects its whole installment, unless it's been recovered or a vacancy has ended it. One is ended
-  only if the rules say so, and a tenant has moved in since it began.
+- If the as-of month has a tenant, isn't frozen and is under the cap, each improvement that has
+  begun collects its whole installment, unless it's been recovered or a vacancy has ended it. One is
+  ended only if the rules say so, and a tenant has moved in since it began.
 
 **The rent doesn't go up in a freeze.** A frozen month's base is no higher than the month before's,
 and its lawful rent is no higher than in the last month that had a tenant. If the first month is
