@@ -1,11 +1,7 @@
 # Notes
 
 ## Open questions
-- **Should a served notice hold back the next increase while its correction is still to be served?**
-  It doesn't, since it's ruled replaced and not lawful. With 4% saved, and a July notice that's been
-  served and will be corrected tomorrow, the 4% is offered for March. If the correction is then
-  never served, that advice has made the first notice void. The alternative is to wait until after
-  July.
+None.
 
 ## Rules that must always hold
 1. An invalid increase never becomes the base for a later one.
@@ -18,6 +14,14 @@
 7. Serving it on its tenant by its deadline changes the ruling on no lawful notice that's already
    been served.
 8. A notice that was replaced never affects my rent, my overcharge or the saved allowances.
+9. Each cent that I was overcharged is owed, repaid or expired, and only one of those. Each cent
+   repaid counts once, for its own tenancy. So Over + Interest + Penalty + Credit = Expired +
+   Repaid + Owed.
+10. If the landlord repays exactly what I'm told I'm owed, on the as-of day, I'm then owed nothing
+    and have no new credit.
+11. No time limit, interest, penalty, complaint or repayment changes a lawful rent, a ruling, the
+    bank, the total overcharge or the next increase. An invalid increase that's too old to claim for
+    still never becomes the base.
 
 ## Other rules
 - Rent is by whole months. Nothing is due in a vacant month, but allowances are still saved.
@@ -56,8 +60,26 @@
   Of those that begin together, the first is the smallest total, then installment, then name.
 - A vacancy that doesn't keep surcharges ends those that began before the new tenant's first month.
 - A refund is per tenancy, so a tenant who leaves and comes back may have two.
-- A month that was charged less than its lawful rent doesn't offset an overcharge. There's no
-  interest, penalty or time limit on a refund.
+- A month that was charged less than its lawful rent doesn't offset an overcharge.
+- Each tenancy has its own account, which runs through the as-of day, also after a move-out or a
+  complaint. A month's first day brings interest, then expiry, then that month's overcharge. After
+  those, on any day, a complaint comes before repayments.
+- Interest is simple. On each later first of a month, a month's unpaid overcharge earns a twelfth of
+  `interest`. Each month's interest is added up exactly, and only its running total is rounded down
+  to the cent. Nothing else earns interest.
+- A month that's more than `look_back_months` back expires, and its unpaid interest is dropped. Once
+  a complaint is filed, nothing more expires.
+- A willful complaint's penalty is `penalty` percent, rounded down to the cent, of the unexpired
+  overcharge that's unpaid when it's filed and the whole overcharge of each later month, even one
+  that a credit pays at once.
+- A repayment pays the unexpired months, oldest first, and each one's interest before its
+  overcharge. Then it pays the penalty, and then expired overcharges. The rest is a credit, which
+  pays that tenancy's later debts as they arise, and never another tenancy's.
+- File by is the last day on which a complaint would still reach the oldest unpaid month that hasn't
+  expired. There's none without such a month, without a limit, once a complaint is filed, or if that
+  day would be after the year 9999.
+- A complaint or a repayment that's dated after the as-of day isn't counted. One that's dated before
+  its tenancy's first month is a flaw, whatever the as-of day.
 - The rules have to give every rent year up to the as-of month, and up to the last notice or lease.
 - Notices and leases after the as-of month are ruled on, but aren't in its totals.
 - The next increase is in the first month after the as-of month in which a new notice could raise
@@ -69,6 +91,8 @@
   still to be served in time, or a late one that would take the whole increase back. A void notice
   that's been served doesn't use up its month. A later lease, or a notice that's still to be served
   for a later month, doesn't hold it back.
+- Nor does a served notice whose correction is still to come hold the next increase back, since
+  later events are taken to happen.
 - A history is refused if tenancies or charges overlap, if a vacant month has a charge, or if a
   notice or a surcharge takes effect before the first tenancy. So is a file with an unknown field.
 - A renewal isn't a vacancy, and has to be entered as a notice. Under any vacancy rule, a history is
