@@ -5,6 +5,7 @@ pub module
 import time { Date }
 import ./src/apartment
 import ./src/bank
+import ./src/claims
 import ./src/history as past
 import ./src/ledger
 import ./src/money
@@ -39,6 +40,7 @@ pub type Months = city.Months
 // An apartment's history.
 pub type History = past.History
 pub type Tenancy = past.Tenancy
+pub type Repayment = past.Repayment
 pub type Notice = past.Notice
 pub type Improvement = past.Improvement
 pub type Violation = past.Violation
@@ -55,6 +57,9 @@ pub type Draw = bank.Draw
 pub type Entry = bank.Entry
 pub type Account = surcharges.Account
 pub type Refund = ledger.Refund
+pub type Owed = claims.Owed
+pub type Claim = claims.Claim
+pub type Unpaid = claims.Unpaid
 pub type Outlook = outlook.Outlook
 pub type ByNotice = outlook.ByNotice
 pub type ByLease = outlook.ByLease

@@ -6,9 +6,17 @@ import ./audit
 import ./calendar { month_number }
 import ./money { Amount, Money, Rent, max_amount }
 
+// Money that the landlord has given back.
+pub data Repayment is Json { paid: Date, amount: Amount }
+
 // `through` is the last month of rent, and is none while the tenant is still there.
-pub data Tenancy is Json { tenant: Text, from: YearMonth, through: YearMonth? = none, rent: Rent }
-  where through is not some(last) or from <= last, "must not end before it begins"
+pub data Tenancy is Json {
+  tenant: Text,
+  from: YearMonth,
+  through: YearMonth? = none,
+  rent: Rent,
+  repayments: List<Repayment> = [],
+} where through is not some(last) or from <= last, "must not end before it begins"
 
 pub fn Tenancy.covers(self, month: YearMonth) -> Bool {
   claim result == (@from <= month <= (@through else month))
@@ -58,6 +66,7 @@ pub type Flaw =
   | improvements_too_costly
   | charges_overlap(YearMonth)
   | charge_without_tenant(YearMonth)
+  | repayment_before_move_in(Date)
   | renewal(YearMonth)
 
 pub Flaw is Shown {
@@ -70,6 +79,7 @@ pub Flaw is Shown {
       :improvements_too_costly => "the improvements add up to more than {max_amount}"
       :charges_overlap(month) => "two charges cover {month}"
       :charge_without_tenant(month) => "there's a charge for {month}, but no tenant"
+      :repayment_before_move_in(day) => "the repayment on {day} is before its tenancy begins"
       :renewal(month) => "the tenancy from {month} is a renewal, so enter it as a notice"
     }
   }
@@ -208,7 +218,14 @@ pub fn History.check(self) fails Flaw {
   }
 
   @check_charges()
+  for tenancy in tenancies { tenancy.check_days() }
   check_renewals(tenancies)
+}
+
+fn Tenancy.check_days(self) {
+  for repayment in @repayments {
+    if repayment.paid.year_month() < @from { fail Flaw.repayment_before_move_in(repayment.paid) }
+  }
 }
 
 // As a new tenancy, a renewal would give a sitting tenant the vacancy increase.

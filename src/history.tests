@@ -1,4 +1,4 @@
-import ./samples { charge, improvement, month, notice, tenancy, violation }
+import ./samples { charge, day, improvement, month, notice, repayment, tenancy, violation }
 
 test "tenancies may be listed in any order, with gaps between them" {
   history = History {
@@ -130,6 +130,20 @@ test "an overlap is found wherever it is in the list" {
   }.check() fails :charges_overlap(_)
 }
 
+test "a repayment can't be before its own tenancy's first month, but may be after its last" {
+  ann = tenancy("Ann", "2021-01", 800, "2021-03")
+  var bo = tenancy("Bo", "2021-04", 800, "2021-05")
+  bo.repayments = [repayment("2030-01-01", 5), repayment("2021-04-01", 5)]
+  History { tenancies: [ann, bo] }.check()
+
+  bo.repayments.push(repayment("2021-03-31", 5))
+  expect History { tenancies: [ann, bo] }.check() fails :repayment_before_move_in(Date {
+    year: 2021,
+    month: 3,
+    day: 31,
+  })
+}
+
 test "each flaw is put in its own words" {
   may = month("2020-05")
   (flaw, words) = each<(Flaw, Str)>(
@@ -139,6 +153,10 @@ test "each flaw is put in its own words" {
     (:improvements_too_costly, "the improvements add up to more than 100000000000.00"),
     (:charges_overlap(may), "two charges cover 2020-05"),
     (:charge_without_tenant(may), "there's a charge for 2020-05, but no tenant"),
+    (
+      :repayment_before_move_in(day("2020-05-31")),
+      "the repayment on 2020-05-31 is before its tenancy begins",
+    ),
     (:renewal(may), "the tenancy from 2020-05 is a renewal, so enter it as a notice"),
   )
   expect "{flaw}" == words

@@ -10,9 +10,10 @@ import ./audit {
 }
 import ./bank
 import ./calendar { month_number }
+import ./claims { Owed }
 import ./compounding { have_bases_alone, is_replay_through, rents_through }
 import ./history { History, Tenancy, is_renewed_in }
-import ./money { Money }
+import ./money { Money, max_claim }
 import ./outlook { Outlook }
 import ./rents { Rents, Ruling, drawn_from, is_chain }
 import ./replay { Replay, Row }
@@ -31,16 +32,18 @@ pub data Ledger is Json {
   surcharges: List<surcharges.Account>,
   refunds: List<Refund>,
   overcharge: Money,
+  owed: Owed? = none,  // Only if the rules have `claims`, or there's a complaint or a repayment.
   next: Outlook,
 }
 
-pub type Unanswerable = before_start(YearMonth) | no_allowance(Int)
+pub type Unanswerable = before_start(YearMonth) | no_allowance(Int) | claim_too_large
 
 pub Unanswerable is Shown {
   fn text(self) -> Text {
     match self {
       :before_start(start) => "the history doesn't begin until {start}"
       :no_allowance(year) => "the rules give no allowance for {year} (write 0 if there was none)"
+      :claim_too_large => "a claim, or the total owed, comes to more than {max_claim}"
     }
   }
 }
@@ -257,6 +260,7 @@ pub fn replay(rules: Rules, history: History, today: Date) -> Ledger {
     same_rulings(then, now, later.rents, month_number(last_month), rules, history)
   }
 
+  owed = if claims.are_asked_for(history) { claims.owed(history, months, today) } else { none }
   Ledger {
     months,
     rulings: later.rents.rulings,
@@ -264,6 +268,7 @@ pub fn replay(rules: Rules, history: History, today: Date) -> Ledger {
     surcharges: state.surcharges.accounts,
     refunds: refunds(history, months),
     overcharge: months.sum(row => row.overcharge),
+    owed,
     next,
   }
 }

@@ -10,6 +10,10 @@ pub type Amount = Money where 0 <= it <= max_amount
 pub type Rent = Money where 0.01 <= it <= max_amount
 pub type Rate = Percent where 0 <= it <= 1000
 
+// Interest, penalties and repayments can pass 64 bits, so a claim that's larger than this is
+// refused.
+pub const max_claim: Money = 90_000_000_000_000_000
+
 // A percentage of a rent, rounded down to the cent.
 pub fn share_of(rent: Rent, percent: Percent) -> Money {
   require percent >= 0

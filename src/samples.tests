@@ -1,6 +1,6 @@
 // Short ways to write the tests' values.
 import time { Date, YearMonth }
-import ./history { Charge, Improvement, Notice, Tenancy, Violation }
+import ./history { Charge, Improvement, Notice, Repayment, Tenancy, Violation }
 import ./money { Amount, Rate, Rent }
 import ./rules { Allowance, Rules }
 
@@ -36,3 +36,5 @@ pub fn improvement(from: Str, total: Amount, monthly: Rent) -> Improvement {
 pub fn charge(from: Str, through: Str, amount: Amount) -> Charge {
   Charge { from: month(from), through: month(through), amount }
 }
+
+pub fn repayment(paid: Str, amount: Amount) -> Repayment { Repayment { paid: day(paid), amount } }

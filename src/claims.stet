@@ -1,0 +1,87 @@
+// What each tenancy can really claim. This reads the months' overcharges, and changes no rent.
+import time { Date, YearMonth }
+import ./account { Account, Cents }
+import ./history { History, Tenancy }
+import ./ledger { Unanswerable }
+import ./money { Amount, Money, max_claim }
+import ./replay { Row }
+
+// What's still owed for a month.
+pub data Unpaid { month: YearMonth, overcharge: Money }
+
+pub data Claim {
+  tenant: Text,
+  from: YearMonth,
+  overcharge: Money,
+  repaid: Money,
+  credit: Money,
+  owed: Money,
+  unpaid: List<Unpaid>,
+}
+
+// A claim for each tenancy with an overcharge or something repaid, in order of move-in.
+pub data Owed { claims: List<Claim>, total: Money }
+
+pub fn are_asked_for(history: History) -> Bool {
+  history.tenancies.any(tenancy => not tenancy.repayments.is_empty())
+}
+
+pub fn owed(history: History, months: [Row], today: Date) -> Owed {
+  var claims = List<Claim>(), total: Money = 0
+  for tenancy in history.tenancies.sorted_by(tenancy => tenancy.from) {
+    stated = claim_of(tenancy, account_of(tenancy, months, today))
+    if stated.owed > max_claim - total { fail Unanswerable.claim_too_large }
+    total += stated.owed
+    if stated.overcharge > 0 or stated.repaid > 0 { claims.push(stated) }
+  }
+
+  Owed { claims, total }
+}
+
+type Change = overcharge(Money) | repayment(Amount)
+
+data Event { day: Date, change: Change }
+
+// What has happened to a tenancy's account by `today`, in order.
+fn events(tenancy: Tenancy, months: [Row], today: Date) -> List<Event> {
+  overcharges = months
+    .filter(row => tenancy.covers(row.month) and row.overcharge > 0)
+    .map(row => Event { day: row.month.first_day(), change: :overcharge(row.overcharge) })
+  repayments = tenancy.repayments.map(repayment => Event {
+    day: repayment.paid,
+    change: :repayment(repayment.amount),
+  })
+
+  // The sort is stable, so this is the order within a day.
+  (overcharges + repayments).filter(event => event.day <= today).sorted_by(event => event.day)
+}
+
+fn account_of(tenancy: Tenancy, months: [Row], today: Date) -> Account {
+  var account = Account.new()
+  for event in events(tenancy, months, today) {
+    match event.change {
+      :overcharge(amount) => account.charge(event.day.year_month(), amount.units)
+      :repayment(amount) => account.repay(amount.units)
+    }
+  }
+
+  account
+}
+
+fn claim_of(tenancy: Tenancy, account: Account) -> Claim {
+  // No figure in a claim is more than this sum.
+  if account.overcharge + account.credit > max_claim.units { fail Unanswerable.claim_too_large }
+
+  Claim {
+    tenant: tenancy.tenant,
+    from: tenancy.from,
+    overcharge: as_money(account.overcharge),
+    repaid: as_money(account.repaid),
+    credit: as_money(account.credit),
+    owed: as_money(account.owed()),
+    unpaid: account.unpaid()
+      .map(debt => Unpaid { month: debt.month, overcharge: as_money(debt.overcharge) }),
+  }
+}
+
+fn as_money(cents: Cents) -> Money { Money.units(Int(cents)) }
