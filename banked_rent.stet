@@ -34,6 +34,7 @@ pub type Allowance = city.Allowance
 pub type Allowances = city.Allowances
 pub type Vacancy = city.Vacancy
 pub type VacancyIncrease = city.VacancyIncrease
+pub type ClaimRules = city.ClaimRules
 pub type Count = city.Count
 pub type Months = city.Months
 

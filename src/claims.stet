@@ -5,14 +5,16 @@ import ./history { History, Tenancy }
 import ./ledger { Unanswerable }
 import ./money { Amount, Money, max_claim }
 import ./replay { Row }
+import ./rules { ClaimRules, Rules }
 
 // What's still owed for a month.
-pub data Unpaid { month: YearMonth, overcharge: Money }
+pub data Unpaid { month: YearMonth, overcharge: Money, interest: Money }
 
 pub data Claim {
   tenant: Text,
   from: YearMonth,
   overcharge: Money,
+  interest: Money,  // What's been paid, and what's still owed.
   repaid: Money,
   credit: Money,
   owed: Money,
@@ -22,14 +24,14 @@ pub data Claim {
 // A claim for each tenancy with an overcharge or something repaid, in order of move-in.
 pub data Owed { claims: List<Claim>, total: Money }
 
-pub fn are_asked_for(history: History) -> Bool {
-  history.tenancies.any(tenancy => not tenancy.repayments.is_empty())
+pub fn are_asked_for(rules: Rules, history: History) -> Bool {
+  rules.claims is not none or history.tenancies.any(tenancy => not tenancy.repayments.is_empty())
 }
 
-pub fn owed(history: History, months: [Row], today: Date) -> Owed {
+pub fn owed(rules: ClaimRules, history: History, months: [Row], today: Date) -> Owed {
   var claims = List<Claim>(), total: Money = 0
   for tenancy in history.tenancies.sorted_by(tenancy => tenancy.from) {
-    stated = claim_of(tenancy, account_of(tenancy, months, today))
+    stated = claim_of(tenancy, account_of(rules, tenancy, months, today))
     if stated.owed > max_claim - total { fail Unanswerable.claim_too_large }
     total += stated.owed
     if stated.overcharge > 0 or stated.repaid > 0 { claims.push(stated) }
@@ -56,31 +58,39 @@ fn events(tenancy: Tenancy, months: [Row], today: Date) -> List<Event> {
   (overcharges + repayments).filter(event => event.day <= today).sorted_by(event => event.day)
 }
 
-fn account_of(tenancy: Tenancy, months: [Row], today: Date) -> Account {
-  var account = Account.new()
+fn account_of(rules: ClaimRules, tenancy: Tenancy, months: [Row], today: Date) -> Account {
+  var account = Account.new(rules, tenancy.from)
   for event in events(tenancy, months, today) {
+    account.advance(event.day.year_month())
     match event.change {
-      :overcharge(amount) => account.charge(event.day.year_month(), amount.units)
+      :overcharge(amount) => account.charge(amount.units)
       :repayment(amount) => account.repay(amount.units)
     }
   }
 
+  account.advance(today.year_month())
   account
 }
 
 fn claim_of(tenancy: Tenancy, account: Account) -> Claim {
   // No figure in a claim is more than this sum.
-  if account.overcharge + account.credit > max_claim.units { fail Unanswerable.claim_too_large }
+  if account.overcharge + account.interest() + account.credit > max_claim.units {
+    fail Unanswerable.claim_too_large
+  }
 
   Claim {
     tenant: tenancy.tenant,
     from: tenancy.from,
     overcharge: as_money(account.overcharge),
+    interest: as_money(account.interest()),
     repaid: as_money(account.repaid),
     credit: as_money(account.credit),
     owed: as_money(account.owed()),
-    unpaid: account.unpaid()
-      .map(debt => Unpaid { month: debt.month, overcharge: as_money(debt.overcharge) }),
+    unpaid: account.unpaid().map(debt => Unpaid {
+      month: debt.month,
+      overcharge: as_money(debt.overcharge),
+      interest: as_money(account.interest_on(debt)),
+    }),
   }
 }
 

@@ -9,12 +9,18 @@ fn ana(repayments: List<Repayment> = []) -> Tenancy {
 // She's overcharged 100.00 in each of these months.
 fn over(from: Str, through: Str) -> Charge { charge(from, through, 1100) }
 
-fn owed_on(today: Str, history: History) -> Owed {
-  ledger.replay(allowing([0, 0, 0, 0]), history, day(today)).owed else panic("it's asked for")
+fn owed_on(today: Str, history: History, claims: ClaimRules = ClaimRules {}) -> Owed {
+  ledger.replay(Rules { ..allowing([0, 0, 0, 0]), claims }, history, day(today)).owed
+    else panic("it's asked for")
 }
 
-fn claim_on(today: Str, tenant: Tenancy, charges: List<Charge>) -> Claim {
-  owed_on(today, History { tenancies: [tenant], charges }).claims[0]
+fn claim_on(
+  today: Str,
+  tenant: Tenancy,
+  charges: List<Charge>,
+  claims: ClaimRules = ClaimRules {},
+) -> Claim {
+  owed_on(today, History { tenancies: [tenant], charges }, claims).claims[0]
 }
 
 test "a repayment pays the oldest months first" {
@@ -53,4 +59,27 @@ test "a tenancy has a claim only if it was overcharged or something was repaid" 
 test "nothing is worked out unless it's asked for" {
   history = History { tenancies: [ana()], charges: [over("2021-01", "2021-03")] }
   expect ledger.replay(allowing([]), history, day("2021-07-01")).owed is none
+}
+
+test "interest runs on after a move-out, and each month's is rounded down once" {
+  tenant = Tenancy { ..ana(), through: month("2021-04") }
+  charges: List<Charge> = [charge("2021-02", "2021-04", 1055)]
+  result = claim_on("2021-09-15", tenant, charges, ClaimRules { interest: 9 })
+  expect result.unpaid.map(each_one => each_one.interest) == [2.88, 2.47, 2.06]
+  expect result.interest == 7.41 and result.owed == 172.41
+}
+
+test "a month's interest is paid before its overcharge, and earns none itself" {
+  tenant = ana([repayment("2021-04-01", 2)])
+  result = claim_on("2021-06-01", tenant, [over("2021-01", "2021-01")], ClaimRules { interest: 12 })
+  expect result.unpaid == [Unpaid { month: month("2021-01"), overcharge: 100, interest: 3 }]
+  expect result.interest == 5
+}
+
+test "a part of a cent isn't lost when the whole cents are paid" {
+  // Each month earns 0.4125.
+  tenant = ana([repayment("2021-04-10", 1.23)])
+  charges: List<Charge> = [charge("2021-01", "2021-01", 1055)]
+  result = claim_on("2021-05-01", tenant, charges, ClaimRules { interest: 9 })
+  expect result.interest == 1.65 and result.owed == 55.42
 }

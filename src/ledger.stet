@@ -17,7 +17,7 @@ import ./money { Money, max_claim }
 import ./outlook { Outlook }
 import ./rents { Rents, Ruling, drawn_from, is_chain }
 import ./replay { Replay, Row }
-import ./rules { Rules }
+import ./rules { ClaimRules, Rules }
 import ./surcharges
 
 // What one tenancy was overcharged in all.
@@ -260,7 +260,12 @@ pub fn replay(rules: Rules, history: History, today: Date) -> Ledger {
     same_rulings(then, now, later.rents, month_number(last_month), rules, history)
   }
 
-  owed = if claims.are_asked_for(history) { claims.owed(history, months, today) } else { none }
+  owed = if claims.are_asked_for(rules, history) {
+    claims.owed(rules.claims else ClaimRules {}, history, months, today)
+  } else {
+    none
+  }
+
   Ledger {
     months,
     rulings: later.rents.rulings,

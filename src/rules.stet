@@ -20,6 +20,11 @@ pub type VacancyIncrease = market | percent(Rate)
 
 pub data Vacancy is Json { increase: VacancyIncrease, keeps_bank: Bool, keeps_surcharges: Bool }
 
+// What a tribunal allows a tenant to claim.
+pub data ClaimRules is Json {
+  interest: Rate = 0,  // For a year.
+}
+
 pub data Rules is Json {
   allowances: Allowances,
   year_starts_in: time.Month = 1,
@@ -30,6 +35,7 @@ pub data Rules is Json {
   notice_days: Count = 30,
   repair_days: Count = 0,  // How long a landlord has to repair a fault before the rent freezes.
   vacancy: Vacancy = Vacancy { increase: :percent(0), keeps_bank: true, keeps_surcharges: true },
+  claims: ClaimRules? = none,
 }
 
 pub fn Rules.rent_year(self, month: YearMonth) -> Int {
