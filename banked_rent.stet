@@ -41,6 +41,7 @@ pub type Months = city.Months
 // An apartment's history.
 pub type History = past.History
 pub type Tenancy = past.Tenancy
+pub type Complaint = past.Complaint
 pub type Repayment = past.Repayment
 pub type Notice = past.Notice
 pub type Improvement = past.Improvement

@@ -1,5 +1,6 @@
 // One tenancy's running account of what it was overcharged and what's been repaid.
-import time { YearMonth }
+import time { Date, YearMonth }
+import ./history { Complaint }
 import ./money { Rate }
 import ./rules { ClaimRules }
 
@@ -26,9 +27,11 @@ pub type Account {
   rules: ClaimRules,
   now: YearMonth,
   debts: List<Debt> = [],
-  oldest: Size = 0,  // The debts before this one are closed.
+  oldest: Size = 0,  // The debts before this one are paid or expired.
+  complaint: Complaint? = none,
   interest_paid: Cents = 0,
   pub readonly overcharge: Cents = 0,
+  pub readonly expired: Cents = 0,  // Only what's unpaid.
   pub readonly repaid: Cents = 0,
   pub readonly credit: Cents = 0,
 }
@@ -49,14 +52,31 @@ pub fn Account.interest(self) -> Cents {
 
 pub fn Account.owed(self) -> Cents { @unpaid().sum(debt => debt.overcharge + @interest_on(debt)) }
 
+// It's none too if the limit doesn't run out before the calendar does.
+pub fn Account.file_by(self) -> Date? {
+  if @complaint is not none { return none }
+  oldest = try @unpaid().first()
+  oldest.month.plus_months(try @rules.look_back_months)?.last_day()
+}
+
 // Goes on to the first day of this month, unless that's been reached.
-pub fn Account.advance(edit self, month: YearMonth) { @now = month }
+pub fn Account.advance(edit self, month: YearMonth) {
+  @now = month
+  if @complaint is not none { return }
+  look_back = @rules.look_back_months else return
+  while @oldest < @debts.size and @debts[@oldest].month.months_until(month) > look_back {
+    @expired += @debts[@oldest].overcharge
+    @oldest += 1
+  }
+}
 
 pub fn Account.charge(edit self, overcharge: Cents) {
   @overcharge += overcharge
   @debts.push(Debt { month: @now, overcharge, since: @now })
   @spend_credit()
 }
+
+pub fn Account.file(edit self, complaint: Complaint) { @complaint = complaint }
 
 pub fn Account.repay(edit self, amount: Cents) {
   @repaid += amount
@@ -75,6 +95,8 @@ fn Account.spend_credit(edit self) {
     debt.overcharge -= draw(edit @credit, debt.overcharge)
     if debt.overcharge == 0 { @oldest += 1 }
   }
+
+  @expired -= draw(edit @credit, @expired)
 }
 
 // Takes as much of what's due as the credit covers.

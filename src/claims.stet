@@ -1,13 +1,13 @@
 // What each tenancy can really claim. This reads the months' overcharges, and changes no rent.
 import time { Date, YearMonth }
 import ./account { Account, Cents }
-import ./history { History, Tenancy }
+import ./history { Complaint, History, Tenancy }
 import ./ledger { Unanswerable }
 import ./money { Amount, Money, max_claim }
 import ./replay { Row }
 import ./rules { ClaimRules, Rules }
 
-// What's still owed for a month.
+// What's still owed for a month that hasn't expired.
 pub data Unpaid { month: YearMonth, overcharge: Money, interest: Money }
 
 pub data Claim {
@@ -15,9 +15,11 @@ pub data Claim {
   from: YearMonth,
   overcharge: Money,
   interest: Money,  // What's been paid, and what's still owed.
+  expired: Money,   // The expired overcharge that's unpaid.
   repaid: Money,
   credit: Money,
   owed: Money,
+  file_by: Date?,
   unpaid: List<Unpaid>,
 }
 
@@ -25,7 +27,9 @@ pub data Claim {
 pub data Owed { claims: List<Claim>, total: Money }
 
 pub fn are_asked_for(rules: Rules, history: History) -> Bool {
-  rules.claims is not none or history.tenancies.any(tenancy => not tenancy.repayments.is_empty())
+  rules.claims is not none or history.tenancies.any(tenancy => {
+    tenancy.complaint is not none or not tenancy.repayments.is_empty()
+  })
 }
 
 pub fn owed(rules: ClaimRules, history: History, months: [Row], today: Date) -> Owed {
@@ -40,7 +44,7 @@ pub fn owed(rules: ClaimRules, history: History, months: [Row], today: Date) -> 
   Owed { claims, total }
 }
 
-type Change = overcharge(Money) | repayment(Amount)
+type Change = overcharge(Money) | complaint(Complaint) | repayment(Amount)
 
 data Event { day: Date, change: Change }
 
@@ -49,13 +53,20 @@ fn events(tenancy: Tenancy, months: [Row], today: Date) -> List<Event> {
   overcharges = months
     .filter(row => tenancy.covers(row.month) and row.overcharge > 0)
     .map(row => Event { day: row.month.first_day(), change: :overcharge(row.overcharge) })
+  complaints: List<Event> = match tenancy.complaint {
+    some(complaint) => [Event { day: complaint.filed, change: :complaint(complaint) }]
+    none => []
+  }
+
   repayments = tenancy.repayments.map(repayment => Event {
     day: repayment.paid,
     change: :repayment(repayment.amount),
   })
 
   // The sort is stable, so this is the order within a day.
-  (overcharges + repayments).filter(event => event.day <= today).sorted_by(event => event.day)
+  (overcharges + complaints + repayments)
+    .filter(event => event.day <= today)
+    .sorted_by(event => event.day)
 }
 
 fn account_of(rules: ClaimRules, tenancy: Tenancy, months: [Row], today: Date) -> Account {
@@ -64,6 +75,7 @@ fn account_of(rules: ClaimRules, tenancy: Tenancy, months: [Row], today: Date) -
     account.advance(event.day.year_month())
     match event.change {
       :overcharge(amount) => account.charge(amount.units)
+      :complaint(complaint) => account.file(complaint)
       :repayment(amount) => account.repay(amount.units)
     }
   }
@@ -83,9 +95,11 @@ fn claim_of(tenancy: Tenancy, account: Account) -> Claim {
     from: tenancy.from,
     overcharge: as_money(account.overcharge),
     interest: as_money(account.interest()),
+    expired: as_money(account.expired),
     repaid: as_money(account.repaid),
     credit: as_money(account.credit),
     owed: as_money(account.owed()),
+    file_by: account.file_by(),
     unpaid: account.unpaid().map(debt => Unpaid {
       month: debt.month,
       overcharge: as_money(debt.overcharge),

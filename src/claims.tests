@@ -83,3 +83,50 @@ test "a part of a cent isn't lost when the whole cents are paid" {
   result = claim_on("2021-05-01", tenant, charges, ClaimRules { interest: 9 })
   expect result.interest == 1.65 and result.owed == 55.42
 }
+
+const three_months = ClaimRules { look_back_months: 3, interest: 12 }
+
+test "a month can be claimed through its last day to file, and then expires with its interest" {
+  charges: List<Charge> = [over("2021-01", "2021-02")]
+  before = claim_on("2021-04-30", ana(), charges, three_months)
+  expect (before.expired, before.interest, before.owed) == (0, 5, 205)
+  expect before.file_by == day("2021-04-30")
+
+  after = claim_on("2021-05-01", ana(), charges, three_months)
+  expect (after.expired, after.interest, after.owed) == (100, 3, 103)
+  expect after.file_by == day("2021-05-31")
+
+  expect claim_on("2021-06-01", ana(), charges, three_months).file_by is none
+}
+
+test "with a look-back of 0, only the current month can be claimed" {
+  rules = ClaimRules { look_back_months: 0 }
+  result = claim_on("2021-02-01", ana(), [over("2021-01", "2021-02")], rules)
+  expect result.expired == 100 and result.owed == 100 and result.file_by == day("2021-02-28")
+}
+
+test "a limit that outlasts the calendar gives no day to file by" {
+  rules = ClaimRules { look_back_months: each(120_000, Int.max_value()) }
+  result = claim_on("2021-02-01", ana(), [over("2021-01", "2021-02")], rules)
+  expect result.owed == 200 and result.file_by is none
+}
+
+test "nothing expires after a complaint, but one on the first comes after that day's expiry" {
+  (filed, expired) = each<(Str, Money)>(("2021-04-30", 0), ("2021-05-01", 100))
+  tenant = Tenancy { ..ana(), complaint: Complaint { filed: day(filed) } }
+  result = claim_on("2024-01-01", tenant, [over("2021-01", "2021-02")], three_months)
+  expect result.expired == expired and result.file_by is none
+}
+
+test "a complaint that's still to be filed stops nothing" {
+  tenant = Tenancy { ..ana(), complaint: Complaint { filed: day("2021-05-02") } }
+  charges: List<Charge> = [over("2021-01", "2021-02")]
+  expect claim_on("2021-05-01", tenant, charges, three_months)
+    == claim_on("2021-05-01", ana(), charges, three_months)
+}
+
+test "an expired month is repaid last, and the interest that was paid on it still counts" {
+  tenant = ana([repayment("2021-05-10", 133), repayment("2021-03-10", 2)])
+  result = claim_on("2021-05-10", tenant, [over("2021-01", "2021-02")], three_months)
+  expect (result.interest, result.expired, result.credit, result.owed) == (5, 70, 0, 0)
+}

@@ -6,6 +6,8 @@ import ./audit
 import ./calendar { month_number }
 import ./money { Amount, Money, Rent, max_amount }
 
+pub data Complaint is Json { filed: Date }
+
 // Money that the landlord has given back.
 pub data Repayment is Json { paid: Date, amount: Amount }
 
@@ -15,6 +17,7 @@ pub data Tenancy is Json {
   from: YearMonth,
   through: YearMonth? = none,
   rent: Rent,
+  complaint: Complaint? = none,
   repayments: List<Repayment> = [],
 } where through is not some(last) or from <= last, "must not end before it begins"
 
@@ -66,6 +69,7 @@ pub type Flaw =
   | improvements_too_costly
   | charges_overlap(YearMonth)
   | charge_without_tenant(YearMonth)
+  | complaint_before_move_in(Date)
   | repayment_before_move_in(Date)
   | renewal(YearMonth)
 
@@ -79,6 +83,7 @@ pub Flaw is Shown {
       :improvements_too_costly => "the improvements add up to more than {max_amount}"
       :charges_overlap(month) => "two charges cover {month}"
       :charge_without_tenant(month) => "there's a charge for {month}, but no tenant"
+      :complaint_before_move_in(day) => "the complaint on {day} is before its tenancy begins"
       :repayment_before_move_in(day) => "the repayment on {day} is before its tenancy begins"
       :renewal(month) => "the tenancy from {month} is a renewal, so enter it as a notice"
     }
@@ -223,6 +228,10 @@ pub fn History.check(self) fails Flaw {
 }
 
 fn Tenancy.check_days(self) {
+  if @complaint is some(complaint) and complaint.filed.year_month() < @from {
+    fail Flaw.complaint_before_move_in(complaint.filed)
+  }
+
   for repayment in @repayments {
     if repayment.paid.year_month() < @from { fail Flaw.repayment_before_move_in(repayment.paid) }
   }

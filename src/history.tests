@@ -144,6 +144,19 @@ test "a repayment can't be before its own tenancy's first month, but may be afte
   })
 }
 
+test "nor can a complaint" {
+  var ann = tenancy("Ann", "2021-04", 800, "2021-05")
+  ann.complaint = Complaint { filed: day(each("2021-04-01", "2030-01-01")) }
+  History { tenancies: [ann] }.check()
+
+  ann.complaint = Complaint { filed: day("2021-03-31") }
+  expect History { tenancies: [ann] }.check() fails :complaint_before_move_in(Date {
+    year: 2021,
+    month: 3,
+    day: 31,
+  })
+}
+
 test "each flaw is put in its own words" {
   may = month("2020-05")
   (flaw, words) = each<(Flaw, Str)>(
@@ -153,6 +166,10 @@ test "each flaw is put in its own words" {
     (:improvements_too_costly, "the improvements add up to more than 100000000000.00"),
     (:charges_overlap(may), "two charges cover 2020-05"),
     (:charge_without_tenant(may), "there's a charge for 2020-05, but no tenant"),
+    (
+      :complaint_before_move_in(day("2020-05-31")),
+      "the complaint on 2020-05-31 is before its tenancy begins",
+    ),
     (
       :repayment_before_move_in(day("2020-05-31")),
       "the repayment on 2020-05-31 is before its tenancy begins",

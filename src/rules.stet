@@ -22,7 +22,8 @@ pub data Vacancy is Json { increase: VacancyIncrease, keeps_bank: Bool, keeps_su
 
 // What a tribunal allows a tenant to claim.
 pub data ClaimRules is Json {
-  interest: Rate = 0,  // For a year.
+  look_back_months: Count? = none,  // None means that nothing expires.
+  interest: Rate = 0,               // For a year.
 }
 
 pub data Rules is Json {
