@@ -30,6 +30,8 @@ pub type Account {
   oldest: Size = 0,  // The debts before this one are paid or expired.
   complaint: Complaint? = none,
   interest_paid: Cents = 0,
+  willful: Cents = 0,  // The overcharge that the penalty is a share of.
+  penalty_paid: Cents = 0,
   pub readonly overcharge: Cents = 0,
   pub readonly expired: Cents = 0,  // Only what's unpaid.
   pub readonly repaid: Cents = 0,
@@ -50,7 +52,12 @@ pub fn Account.interest(self) -> Cents {
   @interest_paid + @unpaid().sum(debt => @interest_on(debt))
 }
 
-pub fn Account.owed(self) -> Cents { @unpaid().sum(debt => debt.overcharge + @interest_on(debt)) }
+// What's been paid, and what's still owed.
+pub fn Account.penalty(self) -> Cents { @willful * @rules.penalty.units / 10_000 }
+
+pub fn Account.owed(self) -> Cents {
+  @unpaid().sum(debt => debt.overcharge + @interest_on(debt)) + @penalty() - @penalty_paid
+}
 
 // It's none too if the limit doesn't run out before the calendar does.
 pub fn Account.file_by(self) -> Date? {
@@ -72,11 +79,15 @@ pub fn Account.advance(edit self, month: YearMonth) {
 
 pub fn Account.charge(edit self, overcharge: Cents) {
   @overcharge += overcharge
+  if @complaint is some(complaint) and complaint.is_willful { @willful += overcharge }
   @debts.push(Debt { month: @now, overcharge, since: @now })
   @spend_credit()
 }
 
-pub fn Account.file(edit self, complaint: Complaint) { @complaint = complaint }
+pub fn Account.file(edit self, complaint: Complaint) {
+  @complaint = complaint
+  if complaint.is_willful { @willful += @unpaid().sum(debt => debt.overcharge) }
+}
 
 pub fn Account.repay(edit self, amount: Cents) {
   @repaid += amount
@@ -96,6 +107,8 @@ fn Account.spend_credit(edit self) {
     if debt.overcharge == 0 { @oldest += 1 }
   }
 
+  penalty_due = @penalty() - @penalty_paid
+  @penalty_paid += draw(edit @credit, penalty_due)
   @expired -= draw(edit @credit, @expired)
 }
 

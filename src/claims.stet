@@ -14,8 +14,9 @@ pub data Claim {
   tenant: Text,
   from: YearMonth,
   overcharge: Money,
-  interest: Money,  // What's been paid, and what's still owed.
-  expired: Money,   // The expired overcharge that's unpaid.
+  interest: Money,  // This and the penalty count what's paid and what's still owed.
+  penalty: Money,
+  expired: Money,  // The expired overcharge that's unpaid.
   repaid: Money,
   credit: Money,
   owed: Money,
@@ -86,7 +87,8 @@ fn account_of(rules: ClaimRules, tenancy: Tenancy, months: [Row], today: Date) -
 
 fn claim_of(tenancy: Tenancy, account: Account) -> Claim {
   // No figure in a claim is more than this sum.
-  if account.overcharge + account.interest() + account.credit > max_claim.units {
+  if account.overcharge + account.interest() + account.penalty() + account.credit
+      > max_claim.units {
     fail Unanswerable.claim_too_large
   }
 
@@ -95,6 +97,7 @@ fn claim_of(tenancy: Tenancy, account: Account) -> Claim {
     from: tenancy.from,
     overcharge: as_money(account.overcharge),
     interest: as_money(account.interest()),
+    penalty: as_money(account.penalty()),
     expired: as_money(account.expired),
     repaid: as_money(account.repaid),
     credit: as_money(account.credit),

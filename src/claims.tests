@@ -130,3 +130,43 @@ test "an expired month is repaid last, and the interest that was paid on it stil
   result = claim_on("2021-05-10", tenant, [over("2021-01", "2021-02")], three_months)
   expect (result.interest, result.expired, result.credit, result.owed) == (5, 70, 0, 0)
 }
+
+fn willful(filed: Str, repayments: List<Repayment> = []) -> Tenancy {
+  Tenancy { ..ana(repayments), complaint: Complaint { filed: day(filed), is_willful: true } }
+}
+
+const treble = ClaimRules { look_back_months: 3, penalty: 200 }
+
+test "only a willful complaint that's been filed brings a penalty" {
+  tenant = each(willful("2021-03-11"), Tenancy {
+    ..ana(),
+    complaint: Complaint { filed: day("2021-03-10") },
+  })
+
+  expect claim_on("2021-03-10", tenant, [over("2021-01", "2021-02")], treble).penalty == 0
+}
+
+test "a repayment lowers the penalty only if it comes before the day of the complaint" {
+  (paid, penalty) = each<(Str, Money)>(("2021-03-09", 300), ("2021-03-10", 400))
+  tenant = willful("2021-03-10", [repayment(paid, 50)])
+  expect claim_on("2021-03-10", tenant, [over("2021-01", "2021-02")], treble).penalty == penalty
+}
+
+test "a credit pays a later month and then its penalty, which is on the whole overcharge" {
+  // February's is paid before the complaint is filed that day, so only March has a penalty.
+  tenant = willful("2021-02-01", [repayment("2021-01-15", 250)])
+  result = claim_on("2021-03-01", tenant, [over("2021-02", "2021-03")], treble)
+  expect (result.penalty, result.credit, result.owed) == (200, 0, 150) and result.unpaid.is_empty()
+}
+
+test "the penalty leaves out expired months, and is repaid before them" {
+  tenant = willful("2021-05-01", [repayment("2021-06-01", 310)])
+  result = claim_on("2021-06-01", tenant, [over("2021-01", "2021-02")], treble)
+  expect (result.penalty, result.expired, result.owed) == (200, 90, 0)
+}
+
+test "the penalty is rounded down once, on the sum" {
+  charges: List<Charge> = [charge("2021-01", "2021-03", 1000.01)]
+  result = claim_on("2021-03-01", willful("2021-01-01"), charges, ClaimRules { penalty: 50 })
+  expect result.penalty == 0.01
+}

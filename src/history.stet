@@ -6,7 +6,7 @@ import ./audit
 import ./calendar { month_number }
 import ./money { Amount, Money, Rent, max_amount }
 
-pub data Complaint is Json { filed: Date }
+pub data Complaint is Json { filed: Date, is_willful: Bool = false }
 
 // Money that the landlord has given back.
 pub data Repayment is Json { paid: Date, amount: Amount }

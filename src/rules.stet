@@ -24,6 +24,7 @@ pub data Vacancy is Json { increase: VacancyIncrease, keeps_bank: Bool, keeps_su
 pub data ClaimRules is Json {
   look_back_months: Count? = none,  // None means that nothing expires.
   interest: Rate = 0,               // For a year.
+  penalty: Rate = 0,                // On top of a willful overcharge, so 200 makes treble damages.
 }
 
 pub data Rules is Json {

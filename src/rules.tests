@@ -27,7 +27,11 @@ test "the defaults are those that README.md gives" {
     notice_days: 30,
     repair_days: 0,
     vacancy: Vacancy { increase: :percent(0), keeps_bank: true, keeps_surcharges: true },
+    claims: none,
   }
+
+  expect json.decode_strict<Rules>(`{"allowances": [], "claims": {}}`).claims
+    == ClaimRules { look_back_months: none, interest: 0, penalty: 0 }
 }
 
 test "rules that have no one meaning are refused" {
@@ -36,6 +40,10 @@ test "rules that have no one meaning are refused" {
     `{"allowances": [{"year": 2021, "percent": -1}]}`,
     `{"allowances": [{"year": 2021, "percent": 1.005}]}`,
     `{"allowances": [], "months_between_increases": 0}`,
+    `{"allowances": [], "claims": {"look_back_months": -1}}`,
+    `{"allowances": [], "claims": {"interest": -1}}`,
+    `{"allowances": [], "claims": {"penalty": -1}}`,
+    `{"allowances": [], "claims": {"look_back": 48}}`,
   )
   expect json.decode_strict<Rules>(text) fails json.Error { .. }
 }
