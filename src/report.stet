@@ -1,6 +1,7 @@
 // A ledger as text, for an adviser to read.
 import unicode
 import ./apartment { Defect, Verdict }
+import ./claims { Owed }
 import ./ledger { Ledger }
 import ./money { Money, Percent }
 import ./outlook { Limit, Outlook }
@@ -124,13 +125,40 @@ fn improvements(ledger: Ledger) -> Text {
   )
 }
 
-fn overcharge(ledger: Ledger) -> Text {
-  refunds = section(
-    ["Owed to", "Moved in", "Amount"],
-    [:left, :left, :right],
-    ledger.refunds.map(refund => [refund.tenant, "{refund.from}", amount(refund.amount)]),
+fn refunds(ledger: Ledger) -> Text {
+  section(["Owed to", "Moved in", "Amount"], [:left, :left, :right], ledger.refunds.map(refund => [
+    refund.tenant,
+    "{refund.from}",
+    amount(refund.amount),
+  ]))
+}
+
+fn claims_table(owed: Owed) -> Text {
+  section(
+    [
+      "Owed to", "Moved in", "Over", "Interest", "Penalty", "Expired", "Repaid", "Credit", "Owed",
+      "File by",
+    ],
+    [:left, :left, :right, :right, :right, :right, :right, :right, :right],
+    owed.claims.map(stated => [
+      stated.tenant,
+      "{stated.from}",
+      amount(stated.overcharge),
+      amount(stated.interest),
+      amount(stated.penalty),
+      amount(stated.expired),
+      amount(stated.repaid),
+      amount(stated.credit),
+      amount(stated.owed),
+      stated.file_by.map(day => "{day}") else "",
+    ]),
   )
-  refunds + "Total overcharge: {amount(ledger.overcharge)}\n"
+}
+
+fn overcharge(ledger: Ledger) -> Text {
+  total = "Total overcharge: {amount(ledger.overcharge)}\n"
+  owed = ledger.owed else return refunds(ledger) + total
+  claims_table(owed) + total + "Total owed: {amount(owed.total)}\n"
 }
 
 fn limit_text(base: Money, limit: Limit) -> Text {

@@ -1,5 +1,8 @@
 // These import the library by its name, so they see only what another project would.
-import banked_rent { Allowance, Flaw, History, Notice, Rules, Tenancy, Unanswerable }
+import banked_rent {
+  Allowance, Charge, ClaimRules, Complaint, Flaw, History, Notice, Repayment, Rules, Tenancy,
+  Unanswerable, Unpaid,
+}
 import json
 import time { Date, YearMonth }
 
@@ -27,4 +30,19 @@ test "a caller can read its input from JSON, and tell the failures apart" {
   )
   expect banked_rent.replay(rules, history, today) fails Unanswerable.no_allowance(2021)
   expect banked_rent.replay(rules, History { tenancies: [] }, today) fails Flaw.no_tenancy
+}
+
+test "a caller can ask what's owed" {
+  from = YearMonth { year: 2021, month: 5 }
+  complaint = Complaint { filed: today, is_willful: true }
+  repayments: List<Repayment> = [Repayment { paid: today, amount: 30 }]
+  history = History {
+    tenancies: [Tenancy { tenant: "Ann", from, rent: 1000, complaint, repayments }],
+    charges: [Charge { from, through: from, amount: 1100 }],
+  }
+
+  rules = Rules { allowances: [], claims: ClaimRules { interest: 12, penalty: 200 } }
+  owed = banked_rent.replay(rules, history, today).owed else panic("the rules have claims")
+  expect owed.total == 271
+  expect owed.claims[0].unpaid == [Unpaid { month: from, overcharge: 71, interest: 0 }]
 }
