@@ -1,12 +1,13 @@
 // A slow, plain version of the rules in README.md and NOTES.md, which calls none of the library's
 // functions. Amounts are cents, and the bank holds one token for each hundredth of a percent.
 import time { Date, YearMonth }
-import ./history { History, Improvement, Notice }
+import ./claims { Claim, Unpaid }
+import ./history { History, Improvement, Notice, Tenancy }
 import ./ledger
 import ./money { Money }
 import ./outlook { ByLease, ByNotice, Limit, Outlook, Provisional }
-import ./rules { Rules }
-import ./worlds { World }
+import ./rules { ClaimRules, Rules }
+import ./worlds { Dispute, World }
 
 data Month {
   month: YearMonth,
@@ -292,4 +293,113 @@ test "every month and every total agrees with the model" (world: World) {
 
   expect actual.bank.sum(entry => entry.granted.units)
     == model.tokens.size + model.spent.size + model.lost.size
+}
+
+// One overcharged month. `earned` is all of its interest, in 120,000ths of a cent.
+data Arrear {
+  month: YearMonth,
+  unpaid: Int,
+  earned: Int = 0,
+  interest_paid: Int = 0,
+  is_expired: Bool = false,
+}
+
+fn Arrear.interest_due(self) -> Int {
+  if @is_expired { 0 } else { @earned / 120_000 - @interest_paid }
+}
+
+fn pay(edit purse: Int, due: Int) -> Int {
+  paid = if due < purse { due } else { purse }
+  purse -= paid
+  paid
+}
+
+// Lives through every day of a tenancy's account.
+fn daily_claim(rules: ClaimRules, tenancy: Tenancy, months: [Month], today: Date) -> Claim {
+  var arrears = List<Arrear>(), is_filed = false, is_willful = false
+  var over = 0, repaid = 0, purse = 0, punished = 0, penalty = 0, penalty_paid = 0
+  for day in tenancy.from.first_day().through(today) {
+    now = day.year_month()
+    if day.day == 1 {
+      for edit arrear in arrears {
+        arrear.earned += arrear.unpaid * rules.interest.units
+        is_old = rules.look_back_months is some(most) and number(now) - number(arrear.month) > most
+        if is_old and not is_filed { arrear.is_expired = true }
+      }
+
+      row = months[number(now) - number(months[0].month)]
+      if now <= (tenancy.through else now) and row.charged > row.lawful {
+        arrears.push(Arrear { month: now, unpaid: row.charged - row.lawful })
+        over += row.charged - row.lawful
+        if is_willful { punished += row.charged - row.lawful }
+
+        // If there's a credit then there's no older debt.
+        edit newest = arrears[arrears.size - 1]
+        newest.unpaid -= pay(edit purse, newest.unpaid)
+      }
+    }
+
+    if tenancy.complaint is some(complaint) and complaint.filed == day {
+      is_filed = true
+      is_willful = complaint.is_willful
+      if is_willful {
+        punished = arrears.sum(one => if one.is_expired { 0 } else { one.unpaid })
+      }
+    }
+
+    penalty = punished * rules.penalty.units / 10_000
+    paid_today = tenancy.repayments.sum(one => if one.paid == day { one.amount.units } else { 0 })
+    repaid += paid_today
+    purse += paid_today
+    if purse == 0 { continue }
+    for edit arrear in arrears {
+      if arrear.is_expired { continue }
+      arrear.interest_paid += pay(edit purse, arrear.interest_due())
+      arrear.unpaid -= pay(edit purse, arrear.unpaid)
+    }
+
+    penalty_paid += pay(edit purse, penalty - penalty_paid)
+    for edit arrear in arrears {
+      if arrear.is_expired { arrear.unpaid -= pay(edit purse, arrear.unpaid) }
+    }
+  }
+
+  open = arrears.filter(one => not one.is_expired and one.unpaid + one.interest_due() > 0)
+  var file_by: Date? = none
+  if rules.look_back_months is some(most) and open.first() is some(oldest) and not is_filed {
+    too_late = number(oldest.month) + most + 1
+    first = Date { year: too_late / 12, month: too_late % 12 + 1, day: 1 }
+    file_by = Date.from_day_number(first.day_number() - 1)
+  }
+
+  Claim {
+    tenant: tenancy.tenant,
+    from: tenancy.from,
+    overcharge: Money.units(over),
+    interest: Money.units(arrears.sum(one => one.interest_paid + one.interest_due())),
+    penalty: Money.units(penalty),
+    expired: Money.units(arrears.sum(one => if one.is_expired { one.unpaid } else { 0 })),
+    repaid: Money.units(repaid),
+    credit: Money.units(purse),
+    owed: Money.units(open.sum(one => one.unpaid + one.interest_due()) + penalty - penalty_paid),
+    file_by,
+    unpaid: open.map(one => Unpaid {
+      month: one.month,
+      overcharge: Money.units(one.unpaid),
+      interest: Money.units(one.interest_due()),
+    }),
+  }
+}
+
+test "every claim agrees with the model" (dispute: Dispute) {
+  (rules, history, today) = (dispute.rules(), dispute.history(), dispute.today())
+  months = Model.through(rules, history, today).months
+  expected = history.tenancies
+    .filter(tenancy => tenancy.from.first_day() <= today)
+    .sorted_by(tenancy => tenancy.from)
+    .map(tenancy => daily_claim(rules.claims else panic("it has them"), tenancy, months, today))
+    .filter(one => one.overcharge > 0 or one.repaid > 0)
+  actual = ledger.replay(rules, history, today).owed else panic("the rules have claims")
+  expect actual.claims == expected
+  expect actual.total == expected.sum(one => one.owed)
 }

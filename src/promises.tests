@@ -1,13 +1,14 @@
 // The rules that compare one replay with another, tried on generated histories.
 import random
 import time { Date, YearMonth }
-import ./history { History, Notice, Tenancy }
+import ./claims { Claim, Owed }
+import ./history { History, Notice, Repayment, Tenancy }
 import ./ledger { Ledger }
 import ./money { Money, Rate }
 import ./outlook { Limit }
 import ./rents { Ruling }
 import ./rules { Allowance, Rules }
-import ./worlds { World }
+import ./worlds { Dispute, World }
 
 fn World.replay(self, history: History) -> Ledger { ledger.replay(@rules(), history, @today()) }
 
@@ -249,4 +250,47 @@ test "no new notice could raise the rent in an earlier month that the other noti
     if coming.any(notice => notice.effective == row.month) { continue }
     expect world.base_with_notice(row.month, row.base + 0.01) <= row.base
   }
+}
+
+fn Dispute.owed(self, history: History) -> Owed {
+  ledger.replay(@rules(), history, @today()).owed else panic("the rules have claims")
+}
+
+test "claims, complaints and repayments change nothing else in the ledger" (dispute: Dispute) {
+  history = dispute.history()
+  without = History { ..history, tenancies: dispute.world.history().tenancies }
+  expect Ledger { ..ledger.replay(dispute.rules(), history, dispute.today()), owed: none }
+    == ledger.replay(dispute.world.rules(), without, dispute.today())
+}
+
+test "repaying exactly what's owed leaves nothing owed, and changes no other claim" (
+  dispute: Dispute,
+  pick: u8,
+  place: u8,
+) {
+  var history = dispute.history(), expected = dispute.owed(history)
+  if expected.claims.is_empty() { return }
+  edit settled = expected.claims[pick % expected.claims.size]
+  edit tenancy = history.tenancies.first_where(one => one.from == settled.from)
+    else panic("a claim is a tenancy's")
+  repayment = Repayment { paid: dispute.today(), amount: settled.owed }
+  tenancy.repayments.insert(place % (tenancy.repayments.size + 1), repayment)
+
+  settled = Claim {
+    ..settled,
+    repaid: settled.repaid + settled.owed,
+    owed: 0,
+    file_by: none,
+    unpaid: [],
+  }
+
+  expected.total -= repayment.amount
+  expect dispute.owed(history) == expected
+}
+
+test "the order of the repayments makes no difference" (dispute: Dispute, seed: u32) {
+  var history = dispute.history(), rng = random.new(seed)
+  rng.shuffle(edit history.tenancies)
+  for edit tenancy in history.tenancies { rng.shuffle(edit tenancy.repayments) }
+  expect dispute.owed(history) == dispute.owed(dispute.history())
 }

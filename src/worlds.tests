@@ -1,9 +1,9 @@
 // Generated rules and histories. They're kept to a few years and to rents that are close together,
 // so that events collide, and lawful and void increases are both common.
 import time { Date, YearMonth }
-import ./history { Charge, History, Improvement, Notice, Tenancy, Violation }
+import ./history { Charge, Complaint, History, Improvement, Notice, Repayment, Tenancy, Violation }
 import ./money { Money, Percent, Rate, Rent }
-import ./rules { Allowance, Rules, Vacancy }
+import ./rules { Allowance, ClaimRules, Rules, Vacancy }
 
 pub type MonthIndex = Int where 0 <= it < 60
 pub type Days = Int where 0 <= it <= 400
@@ -148,6 +148,75 @@ pub fn World.history(self) -> History {
 
     if is_free {
       history.charges.push(Charge { from, through, amount: rent(bill.amount) })
+    }
+  }
+
+  history
+}
+
+// With few days, a complaint, a repayment and the as-of day often share one, or fall on a first.
+pub table DayOfMonth | number: Int {
+  first              | 1
+  middle             | 15
+  next               | 16
+}
+
+// `stay` picks a tenancy, and `months_in` counts from its first month.
+pub data When { stay: Few, months_in: MonthIndex, day: DayOfMonth }
+pub data Filing { when: When, is_willful: Bool }
+pub data Payment { when: When, amount: Days }
+
+// A world in which the tenants claim what they're owed.
+pub data Dispute {
+  world: World,
+  look_back: Few?,
+  interest: Few,
+  penalty: Few,
+  excess: Days,
+  filings: List<Filing>,
+  payments: List<Payment>,
+  day: DayOfMonth,
+}
+
+pub fn Dispute.today(self) -> Date { @world.today().with_day(@day.number) }
+
+pub fn Dispute.rules(self) -> Rules {
+  claims = ClaimRules {
+    look_back_months: @look_back,
+    interest: Percent.units(@interest * 175),
+    penalty: Percent.units(@penalty * 2525),
+  }
+
+  Rules { ..@world.rules(), claims }
+}
+
+fn When.day_in(self, tenancy: Tenancy) -> Date {
+  month = tenancy.from.plus_months(@months_in % 24) else panic("that's near 2020")
+  month.first_day().with_day(@day.number)
+}
+
+pub fn Dispute.history(self) -> History {
+  var history = @world.history()
+  count = history.tenancies.size
+  for filing in @filings {
+    edit tenancy = history.tenancies[filing.when.stay % count]
+    filed = filing.when.day_in(tenancy)
+    tenancy.complaint = Complaint { filed, is_willful: filing.is_willful }
+  }
+
+  for payment in @payments {
+    edit tenancy = history.tenancies[payment.when.stay % count]
+    paid = payment.when.day_in(tenancy)
+    tenancy.repayments.push(Repayment { paid, amount: Money.units(payment.amount * 137) })
+  }
+
+  // Most months that have no bill get one, so that overcharges are common.
+  for at in 0..60 {
+    month = @world.month_at(at)
+    is_free = history.tenancy_in(month) is not none and history.charge_in(month) is none
+    if is_free and at % 7 < 5 {
+      amount = Money.units(105_000 + @excess * 31)
+      history.charges.push(Charge { from: month, through: month, amount })
     }
   }
 
