@@ -170,3 +170,44 @@ test "the penalty is rounded down once, on the sum" {
   result = claim_on("2021-03-01", willful("2021-01-01"), charges, ClaimRules { penalty: 50 })
   expect result.penalty == 0.01
 }
+
+// Each of these months is overcharged by 90 billion.
+fn huge_rows(count: Int) -> List<Row> {
+  List.filled_by(count, at => Row {
+    month: month("2021-01").plus_months(at) else panic("that's within the calendar"),
+    tenant: "Ana",
+    is_frozen: false,
+    base: 1000,
+    surcharge: 0,
+    lawful: 1000,
+    charged: 90_000_001_000,
+    overcharge: 90_000_000_000,
+    banked: 0,
+  })
+}
+
+// With this penalty, each such month comes to 990 billion, so 90,909 of them fit.
+const tenfold = ClaimRules { penalty: 1000 }
+
+test "a claim may come to the limit, but not to a cent more" {
+  var rows = huge_rows(90_910)
+  rows[rows.size - 1].overcharge = 8_181_818_181.81
+  tenant = willful("2021-01-01")
+  today = day("9999-12-31")
+  expect owed(tenfold, History { tenancies: [tenant] }, rows, today).total == max_claim - 0.09
+
+  // Once that's all repaid, a credit adds to the claim's size.
+  var repaid = copy tenant
+  repaid.repayments = List.filled(900_000, repayment("9999-12-31", money.max_amount))
+  expect owed(tenfold, History { tenancies: [repaid] }, rows, today).claims[0].credit == 0.09
+  repaid.repayments.push(repayment("9999-12-31", 0.01))
+  expect owed(tenfold, History { tenancies: [repaid] }, rows, today) fails :claim_too_large
+}
+
+test "claims that each fit are refused if the total owed doesn't" {
+  first = Tenancy { ..willful("2021-01-01"), through: month("5999-12") }
+  second = Tenancy { ..willful("6000-01-01"), tenant: "Ben", from: month("6000-01") }
+  history = History { tenancies: [first, second] }
+  expect owed(tenfold, history, huge_rows(90_909), day("9999-12-31")).claims.size == 2
+  expect owed(tenfold, history, huge_rows(90_910), day("9999-12-31")) fails :claim_too_large
+}

@@ -14,7 +14,7 @@ def replay(rules, history, *options):
         with open(name, "w") as file:
             json.dump(value, file)
     command = [os.environ["PROGRAM"], "rules.json", "history.json", *options]
-    return subprocess.run(command, check=True, stdout=subprocess.PIPE, text=True).stdout
+    return subprocess.run(command, check=True, capture_output=True, text=True).stdout
 
 
 rules = {"allowances": [{"year": year, "percent": 1000} for year in YEARS]}
@@ -30,6 +30,47 @@ frozen = {
 ledger = json.loads(replay(rules, frozen, "--as-of", "9999-12-31", "--json"), parse_float=Decimal)
 assert len(ledger["months"]) == 120_000
 assert ledger["overcharge"] == 120_000 * (MOST - Decimal("0.01"))
+
+
+
+def claim(claims, history, as_of="9999-12-31"):
+    output = replay({**rules, "claims": claims}, history, "--as-of", as_of, "--json")
+    return json.loads(output, parse_float=Decimal)["owed"]["claims"][0]
+
+
+def is_too_large(claims, history):
+    try:
+        claim(claims, history)
+    except subprocess.CalledProcessError as error:
+        return error.returncode == 1 and "more than 90000000000000000.00" in error.stderr
+    return False
+
+
+# The longest account: every month is unpaid and earns interest, and has a small repayment.
+months = [f"{year:04}-{month:02}" for year in YEARS for month in range(1, 13)]
+longest = {
+    "tenancies": [
+        {
+            "tenant": "Ann",
+            "from": "0000-01",
+            "rent": 1000,
+            "complaint": {"filed": "0000-01-01", "is_willful": True},
+            "repayments": [{"paid": f"{month}-15", "amount": 0.01} for month in reversed(months)],
+        }
+    ],
+    "charges": [{"from": "0000-01", "through": "9999-12", "amount": 1100}],
+}
+owed = claim({"interest": 12, "penalty": 200}, longest)
+assert len(owed["unpaid"]) == 120_000 and owed["repaid"] == 1200
+assert owed["penalty"] == 2 * owed["overcharge"] == 24_000_000
+assert owed["unpaid"][1]["interest"] == 119_998
+
+# The largest claim: interest that's far beyond 64 bits is refused, unless it has been dropped.
+history = {**longest, "charges": [{"from": "0000-01", "through": "9999-12", "amount": MOST}]}
+assert is_too_large({"interest": 1000, "penalty": 1000}, history)
+history["tenancies"] = frozen["tenancies"]
+owed = claim({"interest": 1000, "look_back_months": 0}, history)
+assert owed["owed"] == MOST - Decimal("0.01") and owed["file_by"] == "9999-12-31"
 
 # The largest increase: every allowance is saved, through a thousand tenancies and improvements.
 saved = {
