@@ -56,6 +56,12 @@ test "a tenancy has a claim only if it was overcharged or something was repaid" 
   expect result.claims.size == count and result.total == 0
 }
 
+test "a tenancy that begins after the as-of day has no claim yet" {
+  first = Tenancy { ..ana(), through: month("2021-07") }
+  later = Tenancy { ..tenancy("Ben", "2021-08", 1000), repayments: [repayment("2021-08-01", 5)] }
+  expect owed_on("2021-07-31", History { tenancies: [first, later] }).claims.is_empty()
+}
+
 test "nothing is worked out unless it's asked for" {
   history = History { tenancies: [ana()], charges: [over("2021-01", "2021-03")] }
   expect ledger.replay(allowing([]), history, day("2021-07-01")).owed is none

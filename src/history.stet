@@ -116,6 +116,13 @@ pub fn History.notices_for(self, month: YearMonth) -> List<Notice> {
   @notices.filter(notice => notice.effective == month).sorted_by(notice => notice.served)
 }
 
+pub fn History.by_move_in(self) -> List<Tenancy> {
+  claim is_permutation(result, @tenancies)
+  claim every at in 1..result.size { result[at - 1].from <= result[at].from }
+
+  @tenancies.sorted_by(tenancy => tenancy.from)
+}
+
 pub fn History.first_tenancy(self) -> read Tenancy fails Flaw {
   claim fails == @tenancies.is_empty()
   claim if succeeds {
@@ -187,6 +194,9 @@ pub spec fn is_renewed_in(month: YearMonth, tenancies: [Tenancy]) -> Bool {
 
 pub fn History.check(self) fails Flaw {
   claim if succeeds { @is_consistent() and not @tenancies.is_empty() }
+  claim if succeeds {
+    every tenancy in @tenancies { tenancy.has_possible_days() }
+  }
 
   // A renewal is always refused, and nothing else is called one.
   claim if succeeds {
@@ -223,11 +233,24 @@ pub fn History.check(self) fails Flaw {
   }
 
   @check_charges()
-  for tenancy in tenancies { tenancy.check_days() }
+  for at, tenancy in tenancies {
+    invariant every i in 0..at { tenancies[i].has_possible_days() }
+
+    tenancy.check_days()
+  }
+
   check_renewals(tenancies)
 }
 
+// Neither its complaint nor a repayment is before its first month.
+pub spec fn Tenancy.has_possible_days(self) -> Bool {
+  (@complaint is not some(complaint) or @from <= complaint.filed.year_month())
+    and every repayment in @repayments { @from <= repayment.paid.year_month() }
+}
+
 fn Tenancy.check_days(self) {
+  claim succeeds == @has_possible_days()
+
   if @complaint is some(complaint) and complaint.filed.year_month() < @from {
     fail Flaw.complaint_before_move_in(complaint.filed)
   }

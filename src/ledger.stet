@@ -50,9 +50,11 @@ pub Unanswerable is Shown {
 
 // Works out the rent from the first tenancy's first month through the month of `today`.
 pub fn replay(rules: Rules, history: History, today: Date) -> Ledger {
-  // A history that passes its check is replayed unless it begins later, or an allowance is missing.
-  claim succeeds
+  // A history that passes its check is replayed unless it begins later, or an allowance is missing,
+  // or a claim is too large.
+  claim (succeeds or fails Unanswerable.claim_too_large)
     == (history.check() succeeds and is_answerable(rules, history, history.first_tenancy(), today))
+  claim if fails Unanswerable.claim_too_large { claims.are_asked_for(rules, history) }
 
   // A sitting tenant never gets a new lease, and so never a vacancy increase.
   claim if succeeds {
@@ -75,6 +77,15 @@ pub fn replay(rules: Rules, history: History, today: Date) -> Ledger {
   claim if succeeds {
     are_refunds(result.refunds, history, result.months)
       and result.refunds.sum(refund => refund.amount) == result.overcharge
+  }
+
+  // Each tenancy's claim counts each cent of its own overcharges and repayments once.
+  claim if succeeds {
+    match result.owed {
+      some(owed) => claims.are_asked_for(rules, history)
+        and audit.are_claims(owed, rules.claims else ClaimRules {}, history, result.months, today)
+      none => not claims.are_asked_for(rules, history)
+    }
   }
 
   // Every month has a row.
@@ -281,6 +292,7 @@ pub fn replay(rules: Rules, history: History, today: Date) -> Ledger {
 // Today's month, or that of the last notice or lease if it's later.
 fn last_month_to_rule_on(rules: Rules, history: History, first: Tenancy, today: Date) -> YearMonth {
   claim succeeds == is_answerable(rules, history, first, today)
+  claim never (fails Unanswerable.claim_too_large)
   claim if succeeds {
     (every notice in history.notices { notice.effective <= result })
       and every tenancy in history.tenancies { tenancy.from <= result }
