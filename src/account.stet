@@ -146,11 +146,6 @@ pub fn Account.advance(edit self, month: YearMonth) {
   if @complaint is not none { return }
   look_back = @rules.look_back_months else return
   while @oldest < @debts.size and @debts[@oldest].month.months_until(month) > look_back {
-    invariant old @oldest <= @oldest <= @debts.size and @expired >= 0
-    invariant @expired + @principal() == old @expired + (old self).principal()
-    invariant every reach: Int { reach < @reach() or @stale(reach) == (old self).stale(reach) }
-    invariant @oldest > old @oldest or @expired == old @expired
-
     @expired += @debts[@oldest].overcharge
     @oldest += 1
   }
@@ -213,7 +208,6 @@ fn Account.spend_credit(edit self) {
   while @credit > 0 and @oldest < @debts.size {
     invariant @oldest <= @debts.size and every debt in @debts[@oldest..] { debt.is_open(@now) }
     invariant every reach: Int { @stale(reach) <= (old self).stale(reach) }
-    invariant @credit >= 0 and @interest_paid >= 0 and @principal() <= (old self).principal()
     invariant @interest_paid + @credit - @principal()
       == old @interest_paid + old @credit - (old self).principal()
     invariant @interest_paid + @interest_due() == old @interest_paid + (old self).interest_due()

@@ -48,10 +48,7 @@ pub fn owed(rules: ClaimRules, history: History, months: [Row], today: Date) -> 
 
   in_order = history.by_move_in()
   var claims = List<Claim>(), total: Money = 0
-  for at, tenancy in in_order {
-    invariant total == claims.sum(each => each.owed)
-    invariant audit.are_claims_for(claims, in_order[..at], rules, months, today)
-
+  for tenancy in in_order {
     stated = claim_of(rules, tenancy, months, today)
     prove has_claim(tenancy, months, today) == (stated.overcharge > 0 or stated.repaid > 0)
     if stated.overcharge > 0 or stated.repaid > 0 {

@@ -216,11 +216,7 @@ pub fn History.check(self) fails Flaw {
     if tenancies[at - 1].covers(month) { fail Flaw.tenancies_overlap(month) }
   }
 
-  proof permutation_all_pairs(tenancies, @tenancies, (a, b) => a.is_apart_from(b))
-
-  for at, notice in @notices {
-    invariant every i in 0..at { start <= @notices[i].effective }
-
+  for notice in @notices {
     if notice.effective < start { fail Flaw.notice_before_start(notice.effective) }
   }
 

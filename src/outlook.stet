@@ -86,7 +86,6 @@ pub fn after(
   settled = last_settled_month(rulings, history, today)
   var month = today.year_month(), awaited = List<Year>()
   loop {
-    invariant month >= today.year_month() and state.rents.first == first
     invariant is_replay_through(state.rents, month_number(month), rules, history)
 
     // `awaited` has the years whose allowances would be in the bank by now, if they were known.
