@@ -91,8 +91,8 @@ None.
   still to be served in time, or a late one that would take the whole increase back. A void notice
   that's been served doesn't use up its month. A later lease, or a notice that's still to be served
   for a later month, doesn't hold it back.
-- Nor does a served notice whose correction is still to come hold the next increase back, since
-  later events are taken to happen.
+- A served notice whose correction is still to come doesn't hold back the next increase, since later
+  events are taken to happen.
 - A history is refused if tenancies or charges overlap, if a vacant month has a charge, or if a
   notice or a surcharge takes effect before the first tenancy. So is a file with an unknown field.
 - A renewal isn't a vacancy, and has to be entered as a notice. Under any vacancy rule, a history is

@@ -1,8 +1,8 @@
 # Banked Rent Increases
 
 A library, with a small command, that replays a regulated apartment's history into its lawful rent.
-It gives every month's rent, a ruling on each notice and lease, what each tenant was overcharged,
-and the largest increase that could come next.
+It gives every month's rent, a ruling on each notice and lease, what each tenant was overcharged
+and can claim, and the largest increase that could come next.
 
     stet build
     tmp/main example/rules.json example/history.json --as-of 2026-06-15
@@ -71,6 +71,7 @@ See [example/rules.json](example/rules.json). Only `allowances` is required.
 | `notice_days` | The days from serving a notice to the first of the month that it takes effect | 30 |
 | `repair_days` | The days after a citation until the rent freezes | 0 |
 | `vacancy` | A new lease's `increase`, which is `"market"` or `{"percent": 10}`, and whether the landlord `keeps_bank` and `keeps_surcharges`. Give all three or no `vacancy` | 0%, and keeps both |
+| `claims` | Any of `look_back_months` (how far back a complaint reaches), `interest` (percent a year) and `penalty` (percent, so 200 makes treble damages) | no limit, 0% and 0% |
 
 ## The history file
 See [example/history.json](example/history.json). Only `tenancies` is required, and the lists may be
@@ -79,7 +80,7 @@ tenancy's rent is taken to be lawful.
 
 | List | Each item |
 |-|-|
-| `tenancies` | The `tenant`, the months `from` and (if it has an end) `through`, and the starting base `rent` |
+| `tenancies` | The `tenant`, the months `from` and (if it has an end) `through`, and the starting base `rent`. It may have a `complaint` (the day `filed`, and `is_willful`, by default false) and `repayments` (each the day `paid` and an `amount`) |
 | `notices` | The day it was `served`, the month it's `effective`, and the new base `rent` without surcharges |
 | `improvements` | The `work`, the month `from` which it may be charged, its approved `total` and its `monthly` installment |
 | `violations` | The `fault`, the day it was `cited`, and the day it was `repaired`, if it has been |
@@ -95,6 +96,25 @@ who share one have to be told apart, and a renewal under another spelling is tak
 Amounts and percentages have at most two decimal places. So that totals can't overflow, an amount,
 or all the improvements together, may be up to 100 billion, and a percentage up to 1,000.
 [NOTES.md](NOTES.md) has the finer points, and the questions on which cities differ.
+
+## What a tenant can claim
+If the rules have `claims`, or any tenancy has a complaint or a repayment, a wider table replaces
+"Owed to". It has a row for each tenancy with an overcharge or something repaid.
+
+    Owed to  Moved in    Over  Interest  Penalty  Expired  Repaid  Credit   Owed  File by
+    Ana      2021-01   165.00      3.76     0.00     0.00   80.00    0.00  88.76  2022-02-28
+    Total overcharge: 165.00
+    Total owed: 88.76
+
+Interest and Penalty count what's paid and what's still owed. Expired is the unpaid overcharge
+that's too old to claim for. Credit is what was repaid beyond every debt, and doesn't reduce the
+total. File by is the last day on which a complaint would reach the oldest month that's still owed.
+NOTES.md says how each is worked out. The JSON and the library's ledger then have `owed`, which also
+lists each claim's `unpaid` months that haven't expired. `file_by` is left out if there's none.
+
+A claim is refused as too large (exit 1) if its Over, Interest, Penalty and Credit add up to more
+than 90 quadrillion (90,000,000,000,000,000.00), or if the total owed does. A repayment is an amount
+like any other, so enter one of more than 100 billion as several.
 
 ## The library
 `banked_rent.replay` does all the work, and uses no files or clock. Add it to your own project with
@@ -114,11 +134,13 @@ pub fn overcharge(rules_json: Str, history_json: Str, today: time.Date) -> Money
 ```
 
 It fails with a `Flaw` if the history contradicts itself or has a renewal as a tenancy, and with an
-`Unanswerable` if an allowance is missing or `today` is before the first tenancy.
+`Unanswerable` if an allowance is missing, `today` is before the first tenancy or a claim is too
+large.
 
 ## What's proved
 These hold of every ledger that `replay` returns. The claims are in src/ledger.stet,
-src/compounding.stet and src/history.stet, and src/audit.stet defines most of their terms.
+src/compounding.stet, src/history.stet and src/account.stet, and src/audit.stet defines most of
+their terms.
 
 **An invalid increase never becomes the base.**
 - Every month has a row, whose base is the last rent that was ruled lawful as of that month, or else
@@ -156,8 +178,22 @@ frozen, its lawful rent is no higher than the first rent.
 **Every cent above the lawful rent is an overcharge.**
 - A month's tenant is the history's. Its charge is the one that the history lists, or else the rent
   last asked for plus the lawful surcharges. Nothing is due or charged in a vacant month.
-- The total overcharge is the sum of what each month's charge is above its lawful rent. Each tenancy
-  is owed that of its own months, and the refunds add up to the total.
+- The total overcharge is the sum of what each month's charge is above its lawful rent. Each
+  tenancy's refund is that of its own months, and the refunds add up to the total.
+
+**Each cent of a claim is counted once.**
+- There's one claim for each tenancy with an overcharge or something repaid, in order of move-in.
+  Over is that of its own months, and Repaid is the sum of its own repayments up to the as-of day.
+- Over + Interest + Penalty + Credit = Expired + Repaid + Owed, and none of them is negative. Owed
+  is the listed months' overcharge and interest, and at most the penalty besides. There's no credit
+  while anything is owed or expired, and the total is the sum of what each claim is owed.
+- No listed month is beyond the look-back, from the complaint or else the as-of month. No more has
+  expired than the months beyond it were overcharged. File by is the last day that reaches every
+  listed month, and is missing only for the reasons in NOTES.md.
+- There's no penalty unless a willful complaint has been filed, and it's never more than `penalty`
+  percent of Over.
+- In a tenancy's account, a repayment lowers what's owed cent for cent until nothing is, and one
+  that's no more than what's owed makes no credit.
 
 **The next increase is lawful, to the cent.** If one is given, its month isn't frozen, and for a
 notice the wait is over and there's time to serve that month's tenant. Its limit is the one that a
@@ -169,8 +205,9 @@ was served by the as-of day and is ruled lawful. If it's by a notice, the month'
 all void, and none that binds the tenant is still to be served in time.
 
 A history with overlapping tenancies or charges, or with a renewal as a tenancy, is refused, and
-nothing else is called a renewal. One that passes its check is refused only if it begins after the
-as-of month, or if an allowance that it needs is missing.
+nothing else is called a renewal. So is one with a complaint or a repayment before its tenancy. One
+that passes its check is refused only if it begins after the as-of month, if an allowance that it
+needs is missing, or, where the wider table is called for, as too large.
 
 ## Where the proofs stop
 These are only tested, on examples and on generated histories against a plain model or a second
@@ -182,10 +219,15 @@ replay:
 - That adding the next increase to the history gives a lawful ruling, and changes none on a lawful
   notice that's been served. Likewise, that deleting a replaced notice changes only its own ruling.
   What's proved above is about one ledger, and these compare two.
+- The exact interest and penalty, the order of a day's events, and which debt a repayment pays.
+- That adding a repayment of what's owed to the history leaves nothing owed and no new credit, and
+  that `claims`, complaints and repayments change nothing in the ledger but `owed`. These compare
+  two ledgers too.
 - The order of the refunds, that the order of the lists makes no difference, and that a history with
   no flaw passes its check.
 
-Reading the files, the other flaws in a history, the report and the command are tested on examples.
+Reading the files, the other flaws in a history, when the wider table is called for, which claims
+are too large, the report and the command are tested on examples.
 
 The proofs are about calls that return. Overflow, and that a year is granted only once, are checked
 at run time. test/largest.py replays all 10,000 years of the calendar with the largest amounts.
