@@ -1,7 +1,13 @@
 # Notes
 
 ## Open questions
-None.
+- May the rent go back up when one fault is repaired while another still freezes it? The ticket on
+  reductions says that it goes back up after the repair, but rule 4 says that it never goes up in a
+  freeze, and the ticket doesn't name that rule. So rule 4 is kept. If 100.00 comes off 1,000.00 for
+  no heat, and the heat is repaired while a leak still freezes the rent, it stays at 900.00 until
+  the freeze ends, and what's charged above that is an overcharge. That also goes for a new tenant
+  who moves in during a freeze, even one that began after the last tenant left. If the rent should
+  go back up at once, rule 4 has to be about the rent before reductions.
 
 ## Rules that must always hold
 1. An invalid increase never becomes the base for a later one.
@@ -22,6 +28,10 @@ None.
 11. No time limit, interest, penalty, complaint or repayment changes a lawful rent, a ruling, the
     bank, the total overcharge or the next increase. An invalid increase that's too old to claim for
     still never becomes the base.
+12. In a month with a tenant, Lawful is Base + Surcharge - Reduction, and is never less than
+    Surcharge.
+13. I get a fault's reduction in every month of my tenancy that it freezes, up to the base rent.
+14. A reduction never changes the base rent, a ruling, the bank, a surcharge or the next increase.
 
 ## Other rules
 - Rent is by whole months. Nothing is due in a vacant month, but allowances are still saved.
@@ -44,7 +54,7 @@ None.
   doesn't change the base, use an allowance or restart the wait, and isn't taken to have been
   charged.
 - Unless `charges` gives a month's charge, it's the rent last asked for, lawfully or not, plus the
-  lawful surcharges.
+  lawful surcharges. The landlord is taken to have ignored any reduction.
 - A backdated notice reaches back. One that's served in December for the January before is void if
   it's a rise, but is taken to have been charged since January, unless `charges` says otherwise. A
   cut lowers the lawful rent since then.
@@ -54,6 +64,12 @@ None.
   increase too. Surcharges go on in it, but none starts or grows.
 - An increase that falls in a freeze isn't revived by the repair, so the landlord has to serve a new
   notice. Allowances are still saved during the freeze.
+- A fault's reduction comes off each month that the fault freezes, whoever the tenant is. A vacant
+  month has none. Several add up, to at most that month's base rent. Surcharges are still due, and
+  their cap is a share of the whole base rent.
+- After the repair the rent goes back up, without a notice or an allowance. But a frozen month's
+  lawful rent is never above that of the last month that had a tenant, so just enough more comes off
+  to hold it there, and is shown as part of its reduction.
 - A surcharge can't be collected late. It counts as collected when it's lawfully due, whatever was
   charged, so an installment that's skipped and billed after the end is an overcharge.
 - A surcharge needs no notice. Under the cap the oldest goes first, and the others run for longer.
