@@ -39,8 +39,13 @@ pub fn Notice.binds(self, tenancy: Tenancy) -> Bool {
 // Work whose cost the landlord may recover, up to the approved `total`, from the month `from` on.
 pub data Improvement is Json { work: Text, from: YearMonth, total: Amount, monthly: Rent }
 
-pub data Violation is Json { fault: Text, cited: Date, repaired: Date? = none }
-  where repaired is not some(day) or cited <= day, "must not be repaired before it's cited"
+// `reduction` is what the tribunal takes off the rent of each month that the fault freezes.
+pub data Violation is Json {
+  fault: Text,
+  cited: Date,
+  repaired: Date? = none,
+  reduction: Amount = 0,
+} where repaired is not some(day) or cited <= day, "must not be repaired before it's cited"
 
 // Rent falls due on the first of the month, so that's the day that counts.
 fn Violation.freezes(self, month: YearMonth, repair_days: Int) -> Bool {
@@ -139,6 +144,18 @@ pub fn History.is_frozen(self, month: YearMonth, repair_days: Int) -> Bool {
   }
 
   @violations.any(violation => violation.freezes(month, repair_days))
+}
+
+// The reductions of the faults that freeze this month, which add up to at most its base rent.
+pub fn History.reduction_in(self, month: YearMonth, repair_days: Int, base: Rent) -> Money {
+  var total: Money = 0
+  for violation in @violations {
+    if violation.reduction > 0 and violation.freezes(month, repair_days) {
+      total = min(total + violation.reduction, base)
+    }
+  }
+
+  total
 }
 
 // Whether the history leaves this month and every later one frozen.

@@ -84,6 +84,15 @@ test "a fault can't be repaired before it's cited" {
   expect json.decode<Violation>(text) fails json.Error { .. }
 }
 
+test "a reduction has the limits of any other amount, and defaults to 0" {
+  fault = `{"fault": "leak", "cited": "2021-01-02"`
+  expect json.decode<Violation>(fault + "}").reduction == 0
+  expect json.decode<Violation>(fault + `, "reduction": 100000000000}`).reduction == max_amount
+
+  amount = each("-0.01", "0.001", "100000000000.01")
+  expect json.decode<Violation>(fault + `, "reduction": ` + amount + "}") fails json.Error { .. }
+}
+
 test "a surcharge can't begin before the history does, or be too large to add up" {
   var history = History { tenancies: [tenancy("Ann", "2020-01", 800)] }
   history.improvements = [improvement("2019-12", total: 100, monthly: 10)]

@@ -145,6 +145,30 @@ test "a change of tenant doesn't get around a freeze" {
   expect replay(rules, history, day("2020-06-01")).at("2020-06").lawful == 1000
 }
 
+test "a reduction comes off each month that its fault freezes, whoever the tenant is" {
+  history = History {
+    tenancies: [tenancy("Ann", "2020-01", 1000, "2020-03"), tenancy("Bo", "2020-05", 1000)],
+    violations: [violation("2020-01-20", "2020-06-01", reduction: 100)],
+  }
+
+  ledger = replay(Rules { ..allowing([]), repair_days: 30 }, history, day("2020-06-01"))
+  expect ledger.months.map(row => row.reduction) == [none, none, 100, none, 100, none]
+  expect ledger.months.map(row => row.lawful) == [1000, 1000, 900, 0, 900, 1000]
+  expect ledger.refunds.map(refund => refund.amount) == [100, 100]
+}
+
+test "reductions add up to at most the base rent, and the whole surcharge is still due" {
+  history = History {
+    ..ann([notice("2020-04", 800)]),
+    improvements: [improvement("2020-01", total: 600, monthly: 60)],
+    violations: [violation("2020-03-01", reduction: 600), violation("2020-02-01", reduction: 500)],
+  }
+
+  ledger = replay(Rules { ..allowing([]), max_surcharge: 5 }, history, day("2020-04-01"))
+  expect ledger.months.map(row => row.reduction) == [none, 500, 1000, 800]
+  expect ledger.months.map(row => row.lawful) == [1050, 550, 50, 40]
+}
+
 test "an increase is worked out on the base alone, and doesn't grow a surcharge" {
   history = History {
     ..ann([notice("2021-01", 1022), notice("2021-02", 1020)]),

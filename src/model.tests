@@ -15,6 +15,7 @@ data Month {
   is_frozen: Bool,
   base: Int,
   surcharge: Int = 0,
+  reduction: Int? = none,
   lawful: Int = 0,
   charged: Int = 0,
   tokens: Int,
@@ -76,10 +77,12 @@ fn Model.live(
   now = number(month)
   cap = rules.max_increase.map(percent => percent.units) else Int.max_value()
   works = in_turn(history.improvements)
-  is_frozen = history.violations.any(fault => {
+  faults = history.violations.filter(fault => {
     days_before(fault.cited, month) >= rules.repair_days
       and (fault.repaired.map(day => days_before(day, month) < 0) else true)
   })
+
+  is_frozen = not faults.is_empty()
 
   if month.month == rules.year_starts_in and not is_first {
     for allowance in rules.allowances {
@@ -150,7 +153,7 @@ fn Model.live(
   }
 
   surcharge = @paid_last.sum()
-  lawful = @base + surcharge
+  lawful = max(@base - faults.sum(fault => fault.reduction.units), 0) + surcharge
   var charged = @asked + surcharge
   for charge in history.charges {
     if charge.from <= month <= charge.through { charged = charge.amount.units }
@@ -163,6 +166,7 @@ fn Model.live(
     is_frozen,
     base: @base,
     surcharge,
+    reduction: if lawful == @base + surcharge { none } else { @base + surcharge - lawful },
     lawful,
     charged,
     tokens: @tokens.size,
@@ -271,6 +275,7 @@ test "every month and every total agrees with the model" (world: World) {
     is_frozen: row.is_frozen,
     base: row.base.units,
     surcharge: row.surcharge.units,
+    reduction: row.reduction?.units,
     lawful: row.lawful.units,
     charged: row.charged.units,
     tokens: row.banked.units,

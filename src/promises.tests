@@ -2,7 +2,7 @@
 import random
 import time { Date, YearMonth }
 import ./claims { Claim, Owed }
-import ./history { History, Notice, Repayment, Tenancy }
+import ./history { History, Notice, Repayment, Tenancy, Violation }
 import ./ledger { Ledger }
 import ./money { Money, Rate }
 import ./outlook { Limit }
@@ -68,6 +68,20 @@ test "improvements make no difference to the base rent" (world: World) {
   expect with_works.months.map(row => row.base) == without.months.map(row => row.base)
   expect with_works.rulings == without.rulings
   expect with_works.next == without.next
+}
+
+test "reductions change no base rent, ruling, bank, surcharge, charge or next increase" (
+  world: World,
+) {
+  history = world.history()
+  violations = history.violations.map(violation => Violation { ..violation, reduction: 0 })
+  reduced = world.replay(history)
+  without = world.replay(History { ..history, violations })
+  expect reduced.months.map(row => (row.base, row.surcharge, row.charged, row.banked))
+    == without.months.map(row => (row.base, row.surcharge, row.charged, row.banked))
+  expect reduced.rulings == without.rulings and reduced.bank == without.bank
+  expect reduced.surcharges == without.surcharges and reduced.next == without.next
+  expect without.months.all(row => row.reduction is none)
 }
 
 test "the order of the lists makes no difference" (world: World, seed: u32) {

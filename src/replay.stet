@@ -18,6 +18,7 @@ pub data Row {
   is_frozen: Bool,
   base: Rent,
   surcharge: Money,
+  reduction: Money? = none,  // What came off for faults, if anything did.
   lawful: Money,
   charged: Money,
   overcharge: Money,
@@ -124,11 +125,15 @@ pub fn Replay.advance(edit self, rules: Rules, history: History, month: YearMont
   proof rents.bank_is_all_saved(@rents, rules, now)
   prove if @rents.is_sound(rules, now) { as_of(@rents.rulings, now) == @rents.rulings }
   base = @rents.apartment.base
-  var surcharge: Money = 0, lawful: Money = 0, charged: Money = 0
+  var surcharge: Money = 0, reduction: Money = 0, lawful: Money = 0, charged: Money = 0
   if tenancy is not none {
     cap = rules.max_surcharge.map(percent => money.share_of(base, percent))
     surcharge = @surcharges.collect(month, cap, is_frozen)
-    lawful = base + surcharge
+    if is_frozen {
+      reduction = history.reduction_in(month, rules.repair_days, base)
+    }
+
+    lawful = base + surcharge - reduction
     charged = history.charge_in(month) else (@rents.asked + surcharge)
   }
 
@@ -138,6 +143,7 @@ pub fn Replay.advance(edit self, rules: Rules, history: History, month: YearMont
     is_frozen,
     base,
     surcharge,
+    reduction: if reduction > 0 { reduction } else { none },
     lawful,
     charged,
     overcharge: max(charged - lawful, 0),

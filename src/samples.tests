@@ -25,8 +25,13 @@ pub fn notice(effective: Str, rent: Rent, served: Str? = none) -> Notice {
   Notice { served: served.map(text => day(text)) else in_time, effective: month(effective), rent }
 }
 
-pub fn violation(cited: Str, repaired: Str? = none) -> Violation {
-  Violation { fault: "no heat", cited: day(cited), repaired: repaired.map(text => day(text)) }
+pub fn violation(cited: Str, repaired: Str? = none, reduction: Amount = 0) -> Violation {
+  Violation {
+    fault: "no heat",
+    cited: day(cited),
+    repaired: repaired.map(text => day(text)),
+    reduction,
+  }
 }
 
 pub fn improvement(from: Str, total: Amount, monthly: Rent) -> Improvement {

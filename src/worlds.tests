@@ -16,7 +16,7 @@ pub data Stay { tenant: Name, gap: Bool, months: MonthIndex, rent: Few }
 pub data Raise { effective: MonthIndex, days_early: Days, rent: Few, cents: Few }
 pub data Pending { months_ahead: Few, days_early: Days, rent: Few }
 pub data Work { name: Name, from: MonthIndex, total: Days, monthly: Few }
-pub data Fault { cited: MonthIndex, day: Few, days_open: Days? }
+pub data Fault { cited: MonthIndex, day: Few, days_open: Days?, reduction: Few }
 pub data Bill { from: MonthIndex, more_months: Few, amount: Few }
 
 pub data World {
@@ -137,6 +137,8 @@ pub fn World.history(self) -> History {
     fault: "fault",
     cited: @day_at(fault.cited, fault.day),
     repaired: fault.days_open.map(days => @day_at(fault.cited, fault.day + days)),
+    // The largest is a whole rent.
+    reduction: Money.units(fault.reduction * fault.reduction * 751),
   })
 
   for bill in @bills {
