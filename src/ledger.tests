@@ -169,6 +169,48 @@ test "reductions add up to at most the base rent, and the whole surcharge is sti
   expect ledger.months.map(row => row.lawful) == [1050, 550, 50, 40]
 }
 
+test "a repair doesn't put the rent back up while another fault freezes it" {
+  history = History {
+    ..ann(),
+    violations: [
+      violation("2020-02-01", "2020-02-20", reduction: 100),
+      violation(each("2020-02-01", "2020-03-01"), "2020-04-20"),
+      violation("2020-03-01", "2020-04-20", reduction: each(0, 30)),
+      violation("2020-06-01", reduction: 20),
+    ],
+  }
+
+  ledger = replay(allowing([]), history, day("2020-06-01"))
+  expect ledger.months.map(row => row.lawful) == [1000, 900, 900, 900, 1000, 980]
+  expect ledger.months.map(row => row.reduction) == [none, 100, 100, 100, none, 20]
+  expect ledger.overcharge == 320
+}
+
+test "no more comes off after that repair than it takes to hold the rent" {
+  history = History {
+    ..ann([notice("2020-05", 900)]),
+    improvements: [improvement("2020-01", total: 150, monthly: 50)],
+    violations: [violation("2020-02-01", "2020-02-20", reduction: 100), violation("2020-02-01")],
+  }
+
+  ledger = replay(allowing([]), history, day("2020-05-01"))
+  expect ledger.months.map(row => row.lawful) == [1050, 950, 950, 950, 900]
+  expect ledger.months.map(row => row.reduction) == [none, 100, 100, 50, none]
+}
+
+test "a tenant who moves in during a freeze owes no more than the last one did" {
+  history = History {
+    tenancies: [tenancy("Ann", "2020-01", 1000, "2020-01"), tenancy("Bo", "2020-03", 1000)],
+    violations: [
+      violation("2020-01-01", "2020-01-20", reduction: 100),
+      violation(each("2020-01-01", "2020-03-01"), "2020-03-20"),
+    ],
+  }
+
+  expect replay(allowing([]), history, day("2020-04-01")).months.map(row => row.lawful)
+    == [900, 0, 900, 1000]
+}
+
 test "an increase is worked out on the base alone, and doesn't grow a surcharge" {
   history = History {
     ..ann([notice("2021-01", 1022), notice("2021-02", 1020)]),

@@ -153,7 +153,11 @@ fn Model.live(
   }
 
   surcharge = @paid_last.sum()
-  lawful = max(@base - faults.sum(fault => fault.reduction.units), 0) + surcharge
+  var lawful = max(@base - faults.sum(fault => fault.reduction.units), 0) + surcharge
+  if is_frozen and @months.last_where(earlier => earlier.tenant is not none) is some(last) {
+    lawful = min(lawful, last.lawful)
+  }
+
   var charged = @asked + surcharge
   for charge in history.charges {
     if charge.from <= month <= charge.through { charged = charge.amount.units }

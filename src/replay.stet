@@ -44,10 +44,14 @@ pub spec fn Row.has_approved_surcharge(self, rules: Rules, improvements: [Improv
       or @surcharge.units * 10_000 <= @base.units * cap.units)
 }
 
-pub type Replay { pub readonly rents: Rents, pub readonly surcharges: Surcharges }
+pub type Replay {
+  pub readonly rents: Rents,
+  pub readonly surcharges: Surcharges,
+  pub readonly last_due: Money,  // The lawful rent of the last month that had a tenant.
+}
 
 pub fn Replay.new(first: Tenancy, improvements: [Improvement]) -> Replay {
-  Replay { rents: Rents.new(first), surcharges: Surcharges.new(improvements) }
+  Replay { rents: Rents.new(first), surcharges: Surcharges.new(improvements), last_due: first.rent }
 }
 
 // Call this for each month in turn, from the first tenancy's first.
@@ -130,10 +134,13 @@ pub fn Replay.advance(edit self, rules: Rules, history: History, month: YearMont
     cap = rules.max_surcharge.map(percent => money.share_of(base, percent))
     surcharge = @surcharges.collect(month, cap, is_frozen)
     if is_frozen {
-      reduction = history.reduction_in(month, rules.repair_days, base)
+      // The rent can't go up in a freeze, even once the fault that reduced it has been repaired.
+      ordered = history.reduction_in(month, rules.repair_days, base)
+      reduction = max(ordered, base + surcharge - @last_due)
     }
 
     lawful = base + surcharge - reduction
+    @last_due = lawful
     charged = history.charge_in(month) else (@rents.asked + surcharge)
   }
 
