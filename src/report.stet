@@ -30,11 +30,10 @@ fn section(headings: List<Text>, alignments: [unicode.Align], rows: List<List<Te
   if rows.is_empty() { "" } else { unicode.format_table([headings] + rows, alignments) }
 }
 
-fn month_cells(row: Row) -> List<Text> {
-  [
-    row.tenant else "(vacant)",
-    amount(row.base),
-    amount(row.surcharge),
+fn month_cells(row: Row, shows_reduction: Bool) -> List<Text> {
+  var cells: List<Text> = [row.tenant else "(vacant)", amount(row.base), amount(row.surcharge)]
+  if shows_reduction { cells.push(amount(row.reduction else 0)) }
+  cells + [
     amount(row.lawful),
     amount(row.charged),
     amount(row.overcharge),
@@ -45,14 +44,23 @@ fn month_cells(row: Row) -> List<Text> {
 
 // A run of months that are alike shares one line.
 fn months(ledger: Ledger) -> Text {
+  shows_reduction = ledger.months.any(row => row.reduction is not none)
   var lines = List<List<Text>>()
-  for run in ledger.months.chunks_by(row => month_cells(row)) {
-    lines.push(["{run[0].month}", "{run[run.size - 1].month}"] + month_cells(run[0]))
+  for run in ledger.months.chunks_by(row => month_cells(row, shows_reduction)) {
+    cells = month_cells(run[0], shows_reduction)
+    lines.push(["{run[0].month}", "{run[run.size - 1].month}"] + cells)
+  }
+
+  var headings: List<Text> = ["From", "Through", "Tenant", "Base", "Surcharge"]
+  var alignments: List<unicode.Align> = [:left, :left, :left, :right, :right]
+  if shows_reduction {
+    headings.push("Reduction")
+    alignments.push(:right)
   }
 
   section(
-    ["From", "Through", "Tenant", "Base", "Surcharge", "Lawful", "Charged", "Over", "Banked", ""],
-    [:left, :left, :left, :right, :right, :right, :right, :right, :right],
+    headings + ["Lawful", "Charged", "Over", "Banked", ""],
+    alignments + [:right, :right, :right, :right],
     lines,
   )
 }

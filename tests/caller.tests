@@ -1,7 +1,7 @@
 // These import the library by its name, so they see only what another project would.
 import banked_rent {
   Allowance, Charge, ClaimRules, Complaint, Flaw, History, Notice, Repayment, Rules, Tenancy,
-  Unanswerable, Unpaid,
+  Unanswerable, Unpaid, Violation,
 }
 import json
 import time { Date, YearMonth }
@@ -45,4 +45,14 @@ test "a caller can ask what's owed" {
   owed = banked_rent.replay(rules, history, today).owed else panic("the rules have claims")
   expect owed.total == 271
   expect owed.claims[0].unpaid == [Unpaid { month: from, overcharge: 71, interest: 0 }]
+}
+
+test "a caller can give a fault's reduction, and see what came off" {
+  history = History {
+    tenancies: [Tenancy { tenant: "Ann", from: YearMonth { year: 2021, month: 5 }, rent: 1000 }],
+    violations: [Violation { fault: "no heat", cited: today.with_day(1), reduction: 100 }],
+  }
+
+  ledger = banked_rent.replay(Rules { allowances: [] }, history, today)
+  expect ledger.months.map(row => (row.reduction, row.lawful)) == [(none, 1000), (100, 900)]
 }
