@@ -96,3 +96,19 @@ served = {
 report = replay(rules, served, "--as-of", "0000-06-30")
 assert report.count("void: replaced by a later notice") == 20_000
 assert "Next increase: 9999-02" in report
+
+# The largest reductions: a thousand faults each take off the whole rent, and the last is repaired
+# long before the calendar ends, but another still freezes it.
+fault = {"fault": "no heat", "cited": "0000-01-01", "reduction": MOST}
+reduced = {
+    "tenancies": [{"tenant": "Ann", "from": "0000-01", "rent": MOST}],
+    "violations": [{**fault, "repaired": f"{year:04}-01-01"} for year in YEARS[:5000:5]]
+    + frozen["violations"],
+}
+ledger = json.loads(replay(rules, reduced, "--as-of", "9999-12-31", "--json"), parse_float=Decimal)
+assert all(month["reduction"] == MOST and month["lawful"] == 0 for month in ledger["months"])
+assert ledger["overcharge"] == 120_000 * MOST
+
+# A million of them would add up to more than 64 bits.
+report = replay(rules, {**reduced, "violations": [fault] * 1_000_000}, "--as-of", "0000-12-31")
+assert f"Total overcharge: {12 * MOST:,}.00" in report
