@@ -5,7 +5,7 @@ import ./apartment { is_highest, is_within }
 import ./bank
 import ./calendar { month_number }
 import ./claims { Claim, Owed }
-import ./history { Complaint, History, Notice, Tenancy }
+import ./history { Complaint, History, Notice, Tenancy, Violation }
 import ./ledger { Refund }
 import ./money { Money, Percent, Rent }
 import ./outlook { Limit, Outlook }
@@ -517,6 +517,47 @@ pub spec fn holds_across_vacancies(
     row.is_frozen == history.is_frozen(row.month, rules.repair_days)
       and (not row.is_frozen or row.lawful <= last_rent_due(first, months[..at]))
   }
+}
+
+// The fault is overdue and unrepaired on the month's first day.
+pub spec fn is_frozen_by(violation: Violation, month: YearMonth, repair_days: Int) -> Bool {
+  violation.cited.day_number() + repair_days <= month.first_day().day_number()
+    and not (violation.repaired is some(repaired) and repaired <= month.first_day())
+}
+
+// The reductions of all the faults that freeze a month.
+pub spec fn ordered_off(month: YearMonth, repair_days: Int, violations: [Violation]) -> Money {
+  violations.sum(fault => if is_frozen_by(fault, month, repair_days) { fault.reduction } else { 0 })
+}
+
+// A tenant's month has its faults' reductions, up to the base rent. It has more only in a freeze,
+// where that holds the rent at the last one that was due.
+pub spec fn is_reduced(row: Row, rules: Rules, history: History, last_due: Money) -> Bool {
+  if row.tenant is none { return row.reduction is none }
+  ordered = min(ordered_off(row.month, rules.repair_days, history.violations), row.base)
+  taken = row.reduction else 0
+  row.reduction != 0
+    and (taken == ordered or (taken > ordered and row.is_frozen and row.lawful == last_due))
+}
+
+pub spec fn are_reduced(months: [Row], rules: Rules, history: History, first: Tenancy) -> Bool {
+  every at, row in months {
+    is_reduced(row, rules, history, last_rent_due(first, months[..at]))
+  }
+}
+
+// A tenant gets the reduction of each fault that freezes the month, up to the base rent, and still
+// owes the surcharges.
+pub spec fn has_each_reduction(row: Row, rules: Rules, history: History) -> Bool {
+  row.lawful >= row.surcharge and every fault in history.violations {
+    if row.tenant is not none and is_frozen_by(fault, row.month, rules.repair_days) {
+      row.lawful <= max(row.base - fault.reduction, 0) + row.surcharge
+    }
+  }
+}
+
+pub spec fn has_no_reductions(history: History) -> Bool {
+  every fault in history.violations { fault.reduction == 0 }
 }
 
 pub spec fn overcharge_in(tenancy: Tenancy, months: [Row]) -> Money {

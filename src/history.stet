@@ -148,8 +148,12 @@ pub fn History.is_frozen(self, month: YearMonth, repair_days: Int) -> Bool {
 
 // The reductions of the faults that freeze this month, which add up to at most its base rent.
 pub fn History.reduction_in(self, month: YearMonth, repair_days: Int, base: Rent) -> Money {
+  claim result == min(audit.ordered_off(month, repair_days, @violations), base)
+
   var total: Money = 0
-  for violation in @violations {
+  for at, violation in @violations {
+    invariant total == min(audit.ordered_off(month, repair_days, @violations[..at]), base)
+
     if violation.reduction > 0 and violation.freezes(month, repair_days) {
       total = min(total + violation.reduction, base)
     }

@@ -66,7 +66,8 @@ pub fn replay(rules: Rules, history: History, today: Date) -> Ledger {
     result.overcharge == result.months.sum(row => max(row.charged - row.lawful, 0))
   }
 
-  // Each row has its month's tenant, whose lawful rent is the base and the surcharges.
+  // Each row has its month's tenant, whose lawful rent is the base and the surcharges, less any
+  // reduction.
   claim if succeeds {
     every row in result.months {
       row.is_let_as_in(history) and row.overcharge == max(row.charged - row.lawful, 0)
@@ -176,6 +177,22 @@ pub fn replay(rules: Rules, history: History, today: Date) -> Ledger {
     holds_across_vacancies(result.months, rules, history, history.first_tenancy())
   }
 
+  // What comes off a tenant's month is its faults' reductions, up to the base rent, or else just
+  // enough to keep the rent from going up in a freeze.
+  claim if succeeds {
+    audit.are_reduced(result.months, rules, history, history.first_tenancy())
+  }
+
+  // No tenant misses a fault's reduction, and no reduction eats into a surcharge.
+  claim if succeeds {
+    every row in result.months { audit.has_each_reduction(row, rules, history) }
+  }
+
+  // Nothing comes off unless some fault has a reduction.
+  claim if succeeds and audit.has_no_reductions(history) {
+    every row in result.months { row.reduction is none }
+  }
+
   // There's room for the next increase in its month.
   claim if succeeds { result.next.is_open(rules, history, today) }
 
@@ -239,10 +256,16 @@ pub fn replay(rules: Rules, history: History, today: Date) -> Ledger {
     // A frozen month is held to what the state remembers, which is the last row's rent.
     invariant holds_in_freezes(months, rules, history)
     invariant holds_across_vacancies(months, rules, history, first)
-    invariant last_rent_due(first, months) == state.rents.apartment.base + state.surcharges.latest()
+    invariant last_rent_due(first, months) == state.last_due
     invariant if months.last() is some(last) {
       last.base == state.rents.apartment.base
-        and (last.tenant is none or last.lawful == last.base + state.surcharges.latest())
+        and (last.tenant is none or last.lawful == state.last_due)
+    }
+
+    invariant audit.are_reduced(months, rules, history, first)
+    invariant every row in months { audit.has_each_reduction(row, rules, history) }
+    invariant if audit.has_no_reductions(history) {
+      state.is_unreduced() and every row in months { row.reduction is none }
     }
 
     prove month_number(month) == month_number(first.from) + at

@@ -28,7 +28,7 @@ pub data Row {
 // The row names the tenant of its month, and a vacant month has nothing due or charged.
 pub spec fn Row.is_let_as_in(self, history: History) -> Bool {
   match @tenant {
-    some(name) => @lawful == @base + @surcharge
+    some(name) => @lawful == @base + @surcharge - (@reduction else 0)
       and any tenancy in history.tenancies { tenancy.covers(@month) and tenancy.tenant == name }
     none => @lawful == 0
       and @surcharge == 0
@@ -49,9 +49,14 @@ pub type Replay {
   pub readonly surcharges: Surcharges,
   pub readonly last_due: Money,  // The lawful rent of the last month that had a tenant.
 }
+  claim @surcharges.latest() <= @last_due
 
 pub fn Replay.new(first: Tenancy, improvements: [Improvement]) -> Replay {
   Replay { rents: Rents.new(first), surcharges: Surcharges.new(improvements), last_due: first.rent }
+}
+
+pub spec fn Replay.is_unreduced(self) -> Bool {
+  @last_due == @rents.apartment.base + @surcharges.latest()
 }
 
 // Call this for each month in turn, from the first tenancy's first.
@@ -66,12 +71,18 @@ pub fn Replay.advance(edit self, rules: Rules, history: History, month: YearMont
   claim if result.tenant is none {
     result.lawful == 0 and result.surcharge == 0
   } else {
-    result.lawful == result.base + result.surcharge and result.surcharge == @surcharges.latest()
+    result.lawful == @last_due and result.surcharge == @surcharges.latest()
+  }
+
+  claim if result.is_frozen { result.lawful <= old @last_due }
+  claim audit.is_reduced(result, rules, history, old @last_due)
+  claim audit.has_each_reduction(result, rules, history)
+  claim if audit.has_no_reductions(history) and (old self).is_unreduced() {
+    result.reduction is none and @is_unreduced()
   }
 
   claim if result.tenant is none {
-    result.base == old @rents.apartment.base
-      and @surcharges.latest() == (old self).surcharges.latest()
+    result.base == old @rents.apartment.base and @last_due == old @last_due
   }
 
   claim result.has_approved_surcharge(rules, @surcharges.improvements())
