@@ -1,7 +1,7 @@
-// Proves that a surcharge never compounds into the base rent.
+// Proves that a surcharge never compounds into the base rent, and that no reduction changes it.
 //
 // `ledger.replay` claims to agree with `rents_through`, a replay that collects no surcharge, and
-// that in turn is shown to ignore the history's improvements and charges.
+// that in turn is shown to ignore the history's improvements, charges and reductions.
 import time { Date, YearMonth }
 import ./audit
 import ./calendar { month_number }
@@ -24,6 +24,26 @@ pub proof fn surcharges_never_affect_the_base(rules: Rules, a: History, b: Histo
 
 spec fn differ_only_in_surcharges(a: History, b: History) -> Bool {
   a.tenancies == b.tenancies and a.notices == b.notices and a.violations == b.violations
+}
+
+// So it is whatever the faults' reductions are.
+pub proof fn reductions_never_affect_the_base(rules: Rules, a: History, b: History, today: Date) {
+  require have_same_rents_and_faults(a, b)
+
+  claim if ledger.replay(rules, a, today) returns x and ledger.replay(rules, b, today) returns y {
+    x.months.map(row => row.base) == y.months.map(row => row.base)
+      and x.rulings == y.rulings
+      and x.bank == y.bank
+  }
+}
+
+spec fn have_same_rents_and_faults(a: History, b: History) -> Bool {
+  a.tenancies == b.tenancies
+    and a.notices == b.notices
+    and a.violations.size == b.violations.size
+    and every at, fault in a.violations {
+      fault.cited == b.violations[at].cited and fault.repaired == b.violations[at].repaired
+    }
 }
 
 // Only proofs call this, since a claim can't call a method that edits. To them, it's none if it
@@ -85,7 +105,7 @@ pub proof fn rulings_stay(
 }
 
 proof fn rents_agree(rules: Rules, a: History, b: History, first: Tenancy, last: Int) {
-  require differ_only_in_surcharges(a, b)
+  require have_same_rents_and_faults(a, b)
   decreases last + 1
 
   about rents_through(rules, a, first, last), rents_through(rules, b, first, last)
