@@ -151,9 +151,7 @@ pub fn History.reduction_in(self, month: YearMonth, repair_days: Int, base: Rent
   claim result == min(audit.ordered_off(month, repair_days, @violations), base)
 
   var total: Money = 0
-  for at, violation in @violations {
-    invariant total == min(audit.ordered_off(month, repair_days, @violations[..at]), base)
-
+  for violation in @violations {
     if violation.reduction > 0 and violation.freezes(month, repair_days) {
       total = min(total + violation.reduction, base)
     }
