@@ -83,7 +83,7 @@ tenancy's rent is taken to be lawful.
 | `tenancies` | The `tenant`, the months `from` and (if it has an end) `through`, and the starting base `rent`. It may have a `complaint` (the day `filed`, and `is_willful`, by default false) and `repayments` (each the day `paid` and an `amount`) |
 | `notices` | The day it was `served`, the month it's `effective`, and the new base `rent` without surcharges |
 | `improvements` | The `work`, the month `from` which it may be charged, its approved `total` and its `monthly` installment |
-| `violations` | The `fault`, the day it was `cited`, and the day it was `repaired`, if it has been |
+| `violations` | The `fault`, the day it was `cited`, and the day it was `repaired`, if it has been. It may have a `reduction`, an amount a month, by default 0 |
 | `charges` | The whole `amount` that was really charged each month `from` one `through` another |
 
 A notice that's served in time on its month's tenant replaces the earlier ones for that month, which
@@ -96,6 +96,22 @@ who share one have to be told apart, and a renewal under another spelling is tak
 Amounts and percentages have at most two decimal places. So that totals can't overflow, an amount,
 or all the improvements together, may be up to 100 billion, and a percentage up to 1,000.
 [NOTES.md](NOTES.md) has the finer points, and the questions on which cities differ.
+
+## Reductions for faults
+A fault's `reduction` comes off the lawful rent of each month that it freezes, whoever the tenant
+is. Several add up, to at most the base rent, and surcharges are still due. Unless `charges` says
+otherwise, the landlord is taken to have ignored it, which makes an overcharge like any other.
+
+    From     Through  Tenant      Base  Surcharge  Reduction    Lawful   Charged    Over  Banked
+    2021-04  2021-06  Ana     1,000.00       0.00     100.00    900.00  1,000.00  100.00   2.00%  frozen
+    2021-07  2021-07  Ana     1,000.00       0.00       0.00  1,000.00  1,000.00    0.00   2.00%
+
+After the repair the rent goes back up, without a notice or an allowance. But it never goes up in a
+freeze. So while another fault freezes it, it's held at the last rent that was due, and Reduction
+shows all that came off to hold it there.
+
+The column is there only if some month has a reduction. In the JSON and the library's rows, such a
+month has `reduction`, and the others have none.
 
 ## What a tenant can claim
 If the rules have `claims`, or any tenancy has a complaint or a repayment, a wider table replaces
@@ -175,6 +191,13 @@ doesn't set the base, draw on the bank, restart the wait or count as the rent la
 and its lawful rent is no higher than in the last month that had a tenant. If the first month is
 frozen, its lawful rent is no higher than the first rent.
 
+**A tenant gets each fault's reduction.**
+- In a month with a tenant, Lawful is Base + Surcharge - Reduction, and is never less than
+  Surcharge. A vacant month has no reduction, and nor does any month if no fault has one.
+- What comes off is the sum of the reductions of the faults that freeze the month, up to the base
+  rent. It's more only in a freeze, and then just enough to keep the rent from going up.
+- With any other reductions, every base rent, ruling and the bank would be the same.
+
 **Every cent above the lawful rent is an overcharge.**
 - A month's tenant is the history's. Its charge is the one that the history lists, or else the rent
   last asked for plus the lawful surcharges. Nothing is due or charged in a vacant month.
@@ -219,6 +242,7 @@ replay:
 - That adding the next increase to the history gives a lawful ruling, and changes none on a lawful
   notice that's been served. Likewise, that deleting a replaced notice changes only its own ruling.
   What's proved above is about one ledger, and these compare two.
+- That a reduction changes no surcharge, and doesn't affect the next increase.
 - The exact interest and penalty, the order of a day's events, and which debt a repayment pays.
 - That adding a repayment of what's owed to the history leaves nothing owed and no new credit, and
   that `claims`, complaints and repayments change nothing in the ledger but `owed`. These compare
