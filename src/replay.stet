@@ -82,7 +82,9 @@ pub fn Replay.advance(edit self, rules: Rules, history: History, month: YearMont
   }
 
   claim if result.tenant is none {
-    result.base == old @rents.apartment.base and @last_due == old @last_due
+    result.base == old @rents.apartment.base
+      and @surcharges.latest() == (old self).surcharges.latest()
+      and @last_due == old @last_due
   }
 
   claim result.has_approved_surcharge(rules, @surcharges.improvements())
