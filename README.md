@@ -156,7 +156,8 @@ large.
 ## What's proved
 These hold of every ledger that `replay` returns. The claims are in src/ledger.stet,
 src/compounding.stet, src/history.stet and src/account.stet, and src/audit.stet defines most of
-their terms.
+their terms. A notice *binds* a tenant who had moved in by the month that it was served, and is
+there when it takes effect. Any other notice *lapses*. The *wait* is `months_between_increases`.
 
 **An invalid increase never becomes the base.**
 - Every month has a row, whose base is the last rent that was ruled lawful as of that month, or else
@@ -180,9 +181,10 @@ doesn't set the base, draw on the bank, restart the wait or count as the rent la
 
 **A surcharge never compounds, or collects more than its total.**
 - With any other improvements and charges, every base rent, ruling and the bank would be the same.
-- A month's surcharges are within the cap, and within the approved installments of the improvements
-  that have begun. No improvement is credited with more than its approved total, and the months'
-  surcharges add up to exactly what the improvements are credited with.
+- A month's surcharges add up to no more than the cap, or than the approved installments of the
+  improvements that have begun.
+- No improvement collects more than its approved total, and the months' surcharges add up to exactly
+  what was collected. That counts what was lawfully due, whatever the landlord really charged.
 - If the as-of month has a tenant, isn't frozen and is under the cap, each improvement that has
   begun collects its whole installment, unless it's been recovered or a vacancy has ended it. One is
   ended only if the rules say so, and a tenant has moved in since it began.
@@ -195,60 +197,66 @@ frozen, its lawful rent is no higher than the first rent.
 - In a month with a tenant, Lawful is Base + Surcharge - Reduction, and is never less than
   Surcharge. A vacant month has no reduction, and nor does any month if no fault has one.
 - What comes off is the sum of the reductions of the faults that freeze the month, up to the base
-  rent. It's more only in a freeze, and then just enough to keep the rent from going up.
+  rent. It's more only in a freeze, and then just enough to hold the rent at the last one that was
+  due. That may be an earlier tenant's, reduced for a fault that was repaired long ago.
 - With any other reductions, every base rent, ruling and the bank would be the same.
 
 **Every cent above the lawful rent is an overcharge.**
-- A month's tenant is the history's. Its charge is the one that the history lists, or else the rent
-  last asked for plus the lawful surcharges. Nothing is due or charged in a vacant month.
+- Each month has the tenant and the charge that the history lists. If it lists no charge, that's
+  taken to be the rent last asked for plus the lawful surcharges. A lapsed notice asks for nothing.
+  Nothing is due or charged in a vacant month.
 - The total overcharge is the sum of what each month's charge is above its lawful rent. Each
   tenancy's refund is that of its own months, and the refunds add up to the total.
 
-**Each cent of a claim is counted once.**
+**Each cent of a claim is counted once.** Its figures are proved to balance, but the amount owed and
+the day to file by also depend on work that's only tested (see below).
 - There's one claim for each tenancy with an overcharge or something repaid, in order of move-in.
   Over is that of its own months, and Repaid is the sum of its own repayments up to the as-of day.
 - Over + Interest + Penalty + Credit = Expired + Repaid + Owed, and none of them is negative. Owed
-  is the listed months' overcharge and interest, and at most the penalty besides. There's no credit
-  while anything is owed or expired, and the total is the sum of what each claim is owed.
-- No listed month is beyond the look-back, from the complaint or else the as-of month. No more has
-  expired than the months beyond it were overcharged. File by is the last day that reaches every
-  listed month, and is missing only for the reasons in NOTES.md.
+  is the overcharge and interest of the months that it lists as `unpaid`, plus at most the penalty.
+- There's no credit while anything is owed or expired. Total owed is the sum of each claim's Owed.
+- No unpaid month is older than the look-back, counted from the complaint or else the as-of month.
+  Expired is at most the overcharge of the months that are older.
+- File by is the last day on which a complaint would reach every unpaid month, and is missing only
+  for the reasons in NOTES.md.
 - There's no penalty unless a willful complaint has been filed, and it's never more than `penalty`
   percent of Over.
-- In a tenancy's account, a repayment lowers what's owed cent for cent until nothing is, and one
-  that's no more than what's owed makes no credit.
+- The step that takes in a repayment lowers what's owed cent for cent until nothing is. It makes no
+  credit unless the repayment is more than what's owed.
 
-**The next increase is lawful, to the cent.** If one is given, its month isn't frozen, and for a
-notice the wait is over and there's time to serve that month's tenant. Its limit is the one that a
-ruling in that month would apply. It's called a floor exactly when an unknown allowance could raise
-it, and the year that it awaits is one that could.
+**The next increase, if one is given, has the right limit to the cent.**
+- Its month isn't frozen. For a notice, the wait is over and there's time to serve the tenant.
+- Its limit is the one that a ruling in that month would apply. It's marked as one that may grow
+  exactly when an allowance that isn't known yet could raise it, and it names such a year.
+- It comes after the month of every lawful notice that was served by the as-of day.
+- If it's by a notice, the month's other notices are all void so far, and none that's still to be
+  served could replace it. But one that's served late could still take part of the increase back.
 
-**The next increase leaves served notices standing.** It comes after the month of every notice that
-was served by the as-of day and is ruled lawful. If it's by a notice, the month's other notices are
-all void, and none that binds the tenant is still to be served in time.
-
-A history with overlapping tenancies or charges, or with a renewal as a tenancy, is refused, and
-nothing else is called a renewal. So is one with a complaint or a repayment before its tenancy. One
-that passes its check is refused only if it begins after the as-of month, if an allowance that it
-needs is missing, or, where the wider table is called for, as too large.
+**Some mistakes in a history are always refused.**
+- They are overlapping tenancies or charges, a complaint or a repayment before its tenancy, and a
+  renewal that's entered as a tenancy under the same name. Nothing else is called a renewal.
+- If no flaw is found, a history is refused only if it begins after the as-of month, an allowance
+  that it needs is missing, or a claim is too large.
 
 ## Where the proofs stop
 These are only tested, on examples and on generated histories against a plain model or a second
 replay:
-- That a surcharge goes on in a freeze, that it's collected in full before the as-of month, which
-  improvement goes first under the cap, and that a vacancy does end one when the rules say so.
+- That a surcharge goes on in a freeze, that months before the as-of month get their whole
+  installments, which improvement goes first under the cap, and that a vacancy does end a surcharge
+  when the rules say so.
 - That the next increase's month is the earliest, that there's none when none is given, and that
   improvements don't affect it.
 - That adding the next increase to the history gives a lawful ruling, and changes none on a lawful
   notice that's been served. Likewise, that deleting a replaced notice changes only its own ruling.
-  What's proved above is about one ledger, and these compare two.
 - That a reduction changes no surcharge, and doesn't affect the next increase.
-- The exact interest and penalty, the order of a day's events, and which debt a repayment pays.
+- The amount of interest (it's only proved not to be negative), the exact penalty, the order of a
+  day's events, and which debt a repayment pays.
+- Which months a claim lists as unpaid, and how much for each. Expired, Owed and File by depend on
+  that.
 - That adding a repayment of what's owed to the history leaves nothing owed and no new credit, and
-  that `claims`, complaints and repayments change nothing in the ledger but `owed`. These compare
-  two ledgers too.
-- The order of the refunds, that the order of the lists makes no difference, and that a history with
-  no flaw passes its check.
+  that `claims`, complaints and repayments change nothing in the ledger but `owed`.
+- The order of the refunds, that the order of the lists makes no difference, and that no flaw is
+  found in a sound history.
 
 Reading the files, the other flaws in a history, when the wider table is called for, which claims
 are too large, the report and the command are tested on examples.
