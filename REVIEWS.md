@@ -58,3 +58,55 @@ README.md or NOTES.md allows each of these, but it could hurt a user. The rent i
    twice, and a fault that's listed twice takes its reduction off twice.
 7. **Should a surcharge that was never billed count as collected?** If two installments of 100 are
    billed two months late, the improvement is "recovered" and the same 200.00 is an overcharge.
+
+## 2027-01-09, second review, at d25dcdc
+
+**I found no new bug.** The one above is still there: Ben is still told that he's owed 3,600.00.
+
+### What I tried
+The first review compared the program with a model. I compared it with its own answers to changed
+input, on 10,000 random histories, and all of these held:
+- A later as-of day changes no earlier month and no ruling, and the text's tables of months and
+  claims agree with the JSON.
+- A complaint on the File by day reaches the oldest unpaid month, and one a day later doesn't.
+- Deleting a replaced notice changes nothing outside the rulings.
+- The next increase by notice is lawful whether it's served on the first day or the last, and
+  changes no lawful notice that's been served. No earlier month that NOTES.md leaves open would take
+  even a cent (I looked up to 40 months ahead). Giving the missing allowances never lowers a floor.
+
+I also tried:
+- The two earlier tickets' words against the code, and README.md's first report.
+- Numbers with exponents, quotes or 100,000 digits, a byte order mark, UTF-16, Latin-1, a million
+  nested lists, fields of the wrong type, near misses for `vacancy` and for dates, and names that
+  imitate the report. Each was read rightly or refused.
+- The year 9999 as a way to write "no end", and rules that never allow an increase.
+- Saving rules, a history and a ledger as JSON and reading them back, from another project.
+
+### More for the owner to decide
+README.md or NOTES.md allows each of these, but it could hurt a user. Ana pays 1,000.00 from
+2020-06, each year allows 2%, and the other rules are the defaults unless they're given.
+
+8. **Should the next increase warn that it would void a lease that's in the history?** With a 10%
+   vacancy increase and a kept bank, Ana leaves after 2022-01, and Ben's lease for 1,140 from
+   2022-02 is lawful. The report as of 2021-03-15 offers 1,020.00 from 2021-06. Serving that makes
+   Ben's lease void, and an overcharge of 120.00 a month. The ticket only says that a later lease
+   doesn't hold the increase back.
+9. **Should a notice bind a tenant who had left before it was served?** Ana leaves after 2021-04,
+   and Ben comes in 2021-09. A notice for 1,500 is served on 2022-01-10, with its month mistyped as
+   2020-09. It's void for "too little notice", and Ana is told that she's owed 4,000.00.
+10. **Should a report be refused because a notice is for a year whose allowance isn't out yet?** With
+    allowances through 2021, the report as of 2021-11-15 offers 1,020.00 from 2022-01. Once that
+    notice is entered there's no report at all (exit 1), though the bank alone covers it.
+11. **Should the next increase say whom to serve, and from when?** If Ana leaves after 2021-04 and
+    Ben comes in 2021-09, the report as of 2021-03-15 says only "2022-09, with notice served by
+    2022-08-02". A notice that's served that day lapses, as would any before 2021-09-01.
+12. **Should the next increase warn that a void notice would become a cut?** One for 1,010 from
+    2021-09 has been served, and is void since that month alone is frozen. The report as of
+    2021-03-15 offers 1,020.00 from 2021-06. Serving it spends the whole 2%, and the old notice then
+    lawfully cuts the rent to 1,010.00.
+13. **Should a three-day fault void a lease's increase for good?** Under a market rule, Ben's lease
+    for 1,500 begins in 2021-09. A leak is cited on 2021-08-30 and repaired on 2021-09-02. His base
+    stays at 1,000.00, and by 2024-08 he's owed 18,000.00.
+
+Question 2 has another form, which an adviser couldn't see even in the file: "José" with a composed
+accent, followed at once by "José" with a combining one, is a new tenant, and 2,000 is ruled lawful.
