@@ -741,3 +741,108 @@ test "a negative reduction is refused" with scenarios {
       == refusal(1, `in the history: "violations[0].reduction": must be 0 to 100000000000`)
   })
 }
+
+const rules_through_2024 = `
+  {
+    "allowances": [
+      {"year": 2021, "percent": 2}, {"year": 2022, "percent": 2},
+      {"year": 2023, "percent": 2}, {"year": 2024, "percent": 2}
+    ]
+  }
+  `
+
+test "a reduction ends with its own repair, while another fault still freezes the rent"
+    with scenarios {
+  history = `
+    {
+      "tenancies": [{"tenant": "Ana", "from": "2020-06", "rent": 1000}],
+      "notices": [{"served": "2021-12-01", "effective": "2022-06", "rent": 1020}],
+      "improvements": [{"work": "roof", "from": "2021-09", "total": 600, "monthly": 50}],
+      "violations": [
+        {"fault": "no heat", "cited": "2021-01-10", "repaired": "2021-02-10", "reduction": 300},
+        {"fault": "leak", "cited": "2021-01-10"}
+      ]
+    }
+    `
+  expected = """
+    From     Through  Tenant      Base  Surcharge  Reduction    Lawful   Charged    Over  Banked
+    2020-06  2020-12  Ana     1,000.00       0.00       0.00  1,000.00  1,000.00    0.00   0.00%
+    2021-01  2021-01  Ana     1,000.00       0.00       0.00  1,000.00  1,000.00    0.00   2.00%
+    2021-02  2021-02  Ana     1,000.00       0.00     300.00    700.00  1,000.00  300.00   2.00%  frozen
+    2021-03  2021-12  Ana     1,000.00       0.00       0.00  1,000.00  1,000.00    0.00   2.00%  frozen
+    2022-01  2022-05  Ana     1,000.00       0.00       0.00  1,000.00  1,000.00    0.00   4.00%  frozen
+    2022-06  2022-12  Ana     1,000.00       0.00       0.00  1,000.00  1,020.00   20.00   4.00%  frozen
+    2023-01  2023-01  Ana     1,000.00       0.00       0.00  1,000.00  1,020.00   20.00   6.00%  frozen
+
+    Month    By          Base     Asked  Ruling
+    2022-06  notice  1,000.00  1,020.00  void: the rent was frozen for an unrepaired fault
+
+    Year  Allowed   Used   Lost  Banked
+    2021    2.00%  0.00%  0.00%   2.00%
+    2022    2.00%  0.00%  0.00%   2.00%
+    2023    2.00%  0.00%  0.00%   2.00%
+
+    Improvement  From     Approved  Collected  Status
+    roof         2021-09    600.00       0.00  600.00 to go
+
+    Owed to  Moved in  Amount
+    Ana      2020-06   460.00
+    Total overcharge: 460.00
+
+    Next increase: none until the faults are repaired.
+
+    """
+  with_files(() => {
+    expect run_on(rules_through_2024, history, "--as-of 2023-01-15")
+      == CommandResult { stdout: expected }
+  })
+}
+
+test "a repaired fault's reduction doesn't come back for a later tenant" with scenarios {
+  history = `
+    {
+      "tenancies": [
+        {"tenant": "Ana", "from": "2020-06", "through": "2021-03", "rent": 1000},
+        {"tenant": "Ben", "from": "2023-06", "rent": 1000}
+      ],
+      "violations": [
+        {"fault": "no heat", "cited": "2021-02-10", "repaired": "2021-04-10", "reduction": 300},
+        {"fault": "leak", "cited": "2023-05-20", "repaired": "2024-05-20"}
+      ]
+    }
+    `
+  expected = """
+    From     Through  Tenant        Base  Surcharge  Reduction    Lawful   Charged    Over  Banked
+    2020-06  2020-12  Ana       1,000.00       0.00       0.00  1,000.00  1,000.00    0.00   0.00%
+    2021-01  2021-02  Ana       1,000.00       0.00       0.00  1,000.00  1,000.00    0.00   2.00%
+    2021-03  2021-03  Ana       1,000.00       0.00     300.00    700.00  1,000.00  300.00   2.00%  frozen
+    2021-04  2021-04  (vacant)  1,000.00       0.00       0.00      0.00      0.00    0.00   2.00%  frozen
+    2021-05  2021-12  (vacant)  1,000.00       0.00       0.00      0.00      0.00    0.00   2.00%
+    2022-01  2022-12  (vacant)  1,000.00       0.00       0.00      0.00      0.00    0.00   4.00%
+    2023-01  2023-05  (vacant)  1,000.00       0.00       0.00      0.00      0.00    0.00   6.00%
+    2023-06  2023-12  Ben       1,000.00       0.00       0.00  1,000.00  1,000.00    0.00   6.00%  frozen
+    2024-01  2024-05  Ben       1,000.00       0.00       0.00  1,000.00  1,000.00    0.00   8.00%  frozen
+    2024-06  2024-07  Ben       1,000.00       0.00       0.00  1,000.00  1,000.00    0.00   8.00%
+
+    Month    By         Base     Asked  Ruling
+    2023-06  lease  1,000.00  1,000.00  lawful
+
+    Year  Allowed   Used   Lost  Banked
+    2021    2.00%  0.00%  0.00%   2.00%
+    2022    2.00%  0.00%  0.00%   2.00%
+    2023    2.00%  0.00%  0.00%   2.00%
+    2024    2.00%  0.00%  0.00%   2.00%
+
+    Owed to  Moved in  Amount
+    Ana      2020-06   300.00
+    Total overcharge: 300.00
+
+    Next increase: 2024-09, with notice served by 2024-08-02.
+    The base rent may rise by up to 80.00, to 1,080.00.
+
+    """
+  with_files(() => {
+    expect run_on(rules_through_2024, history, "--as-of 2024-07-15")
+      == CommandResult { stdout: expected }
+  })
+}
