@@ -530,20 +530,11 @@ pub spec fn ordered_off(month: YearMonth, repair_days: Int, violations: [Violati
   violations.sum(fault => if is_frozen_by(fault, month, repair_days) { fault.reduction } else { 0 })
 }
 
-// A tenant's month has its faults' reductions, up to the base rent. It has more only in a freeze,
-// where that holds the rent at the last one that was due.
-pub spec fn is_reduced(row: Row, rules: Rules, history: History, last_due: Money) -> Bool {
+// A tenant's month has exactly its own faults' reductions, up to the base rent.
+pub spec fn is_reduced(row: Row, rules: Rules, history: History) -> Bool {
   if row.tenant is none { return row.reduction is none }
   ordered = min(ordered_off(row.month, rules.repair_days, history.violations), row.base)
-  taken = row.reduction else 0
-  row.reduction != 0
-    and (taken == ordered or (taken > ordered and row.is_frozen and row.lawful == last_due))
-}
-
-pub spec fn are_reduced(months: [Row], rules: Rules, history: History, first: Tenancy) -> Bool {
-  every at, row in months {
-    is_reduced(row, rules, history, last_rent_due(first, months[..at]))
-  }
+  row.reduction != 0 and (row.reduction else 0) == ordered
 }
 
 // A tenant gets the reduction of each fault that freezes the month, up to the base rent, and still

@@ -177,10 +177,9 @@ pub fn replay(rules: Rules, history: History, today: Date) -> Ledger {
     holds_across_vacancies(result.months, rules, history, history.first_tenancy())
   }
 
-  // What comes off a tenant's month is its faults' reductions, up to the base rent, or else just
-  // enough to keep the rent from going up in a freeze.
+  // What comes off a tenant's month is its faults' reductions, up to the base rent, and no more.
   claim if succeeds {
-    audit.are_reduced(result.months, rules, history, history.first_tenancy())
+    every row in result.months { audit.is_reduced(row, rules, history) }
   }
 
   // No tenant misses a fault's reduction, and no reduction eats into a surcharge.
@@ -262,7 +261,7 @@ pub fn replay(rules: Rules, history: History, today: Date) -> Ledger {
         and (last.tenant is none or last.lawful == state.last_due)
     }
 
-    invariant audit.are_reduced(months, rules, history, first)
+    invariant every row in months { audit.is_reduced(row, rules, history) }
     invariant every row in months { audit.has_each_reduction(row, rules, history) }
     invariant if audit.has_no_reductions(history) {
       state.is_unreduced() and every row in months { row.reduction is none }

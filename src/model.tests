@@ -153,11 +153,7 @@ fn Model.live(
   }
 
   surcharge = @paid_last.sum()
-  var lawful = max(@base - faults.sum(fault => fault.reduction.units), 0) + surcharge
-  if is_frozen and @months.last_where(earlier => earlier.tenant is not none) is some(last) {
-    lawful = min(lawful, last.lawful)
-  }
-
+  lawful = max(@base - faults.sum(fault => fault.reduction.units), 0) + surcharge
   var charged = @asked + surcharge
   for charge in history.charges {
     if charge.from <= month <= charge.through { charged = charge.amount.units }

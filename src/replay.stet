@@ -75,7 +75,7 @@ pub fn Replay.advance(edit self, rules: Rules, history: History, month: YearMont
   }
 
   claim if result.is_frozen { result.lawful <= old @last_due }
-  claim audit.is_reduced(result, rules, history, old @last_due)
+  claim audit.is_reduced(result, rules, history)
   claim audit.has_each_reduction(result, rules, history)
   claim if audit.has_no_reductions(history) and (old self).is_unreduced() {
     result.reduction is none and @is_unreduced()
