@@ -1,19 +1,14 @@
 # Notes
 
 ## Open questions
-- May the rent go back up when one fault is repaired while another still freezes it? The ticket on
-  reductions says that it goes back up after the repair, but rule 4 says that it never goes up in a
-  freeze, and the ticket doesn't name that rule. So rule 4 is kept. If 100.00 comes off 1,000.00 for
-  no heat, and the heat is repaired while a leak still freezes the rent, it stays at 900.00 until
-  the freeze ends, and what's charged above that is an overcharge. That also goes for a new tenant
-  who moves in during a freeze, even one that began after the last tenant left. If the rent should
-  go back up at once, rule 4 has to be about the rent before reductions.
+None.
 
 ## Rules that must always hold
 1. An invalid increase never becomes the base for a later one.
 2. Each saved allowance is used at most once.
 3. A temporary surcharge never compounds, and never collects a cent more than its approved total.
-4. My rent doesn't go up while it's frozen for an unrepaired fault.
+4. My rent before reductions doesn't go up while it's frozen for an unrepaired fault. A frozen
+   month's Base + Surcharge is never above that of the last month that had a tenant.
 5. Every cent that I'm charged above a month's lawful rent is counted as an overcharge.
 6. The next increase that I'm told of would be lawful, and one cent more wouldn't be, also in a
    month that already has notices.
@@ -31,6 +26,7 @@
 12. In a month with a tenant, Lawful is Base + Surcharge - Reduction, and is never less than
     Surcharge.
 13. I get a fault's reduction in every month of my tenancy that it freezes, up to the base rent.
+    Only what's ordered for a month's own faults comes off my rent.
 14. A reduction never changes the base rent, a ruling, the bank, a surcharge or the next increase.
 
 ## Other rules
@@ -67,9 +63,8 @@
 - A fault's reduction comes off each month that the fault freezes, whoever the tenant is. A vacant
   month has none. Several add up, to at most that month's base rent. Surcharges are still due, and
   their cap is a share of the whole base rent.
-- After the repair the rent goes back up, without a notice or an allowance. But a frozen month's
-  lawful rent is never above that of the last month that had a tenant, so just enough more comes off
-  to hold it there, and is shown as part of its reduction.
+- Each reduction ends with its own fault's repair, even while another fault freezes the rent. The
+  rent then goes back up, without a notice or an allowance.
 - A surcharge can't be collected late. It counts as collected when it's lawfully due, whatever was
   charged, so an installment that's skipped and billed after the end is an overcharge.
 - A surcharge needs no notice. Under the cap the oldest goes first, and the others run for longer.

@@ -106,9 +106,8 @@ otherwise, the landlord is taken to have ignored it, which makes an overcharge l
     2021-04  2021-06  Ana     1,000.00       0.00     100.00    900.00  1,000.00  100.00   2.00%  frozen
     2021-07  2021-07  Ana     1,000.00       0.00       0.00  1,000.00  1,000.00    0.00   2.00%
 
-After the repair the rent goes back up, without a notice or an allowance. But it never goes up in a
-freeze. So while another fault freezes it, it's held at the last rent that was due, and Reduction
-shows all that came off to hold it there.
+Each reduction ends with its own repair, even while another fault freezes the rent. The rent then
+goes back up, without a notice or an allowance.
 
 The column is there only if some month has a reduction. In the JSON and the library's rows, such a
 month has `reduction`, and the others have none.
@@ -189,16 +188,15 @@ doesn't set the base, draw on the bank, restart the wait or count as the rent la
   begun collects its whole installment, unless it's been recovered or a vacancy has ended it. One is
   ended only if the rules say so, and a tenant has moved in since it began.
 
-**The rent doesn't go up in a freeze.** A frozen month's base is no higher than the month before's,
-and its lawful rent is no higher than in the last month that had a tenant. If the first month is
-frozen, its lawful rent is no higher than the first rent.
+**The rent before reductions doesn't go up in a freeze.** A frozen month's base is no higher than
+the month before's, and its Base + Surcharge is no higher than in the last month that had a tenant.
+If the first month is frozen, that sum is no higher than the first rent.
 
-**A tenant gets each fault's reduction.**
+**A tenant gets each fault's reduction, and no more.**
 - In a month with a tenant, Lawful is Base + Surcharge - Reduction, and is never less than
   Surcharge. A vacant month has no reduction, and nor does any month if no fault has one.
-- What comes off is the sum of the reductions of the faults that freeze the month, up to the base
-  rent. It's more only in a freeze, and then just enough to hold the rent at the last one that was
-  due. That may be an earlier tenant's, reduced for a fault that was repaired long ago.
+- What comes off is exactly the sum of the reductions of the faults that freeze the month, up to the
+  base rent.
 - With any other reductions, every base rent, ruling and the bank would be the same.
 
 **Every cent above the lawful rent is an overcharge.**

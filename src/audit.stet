@@ -492,19 +492,23 @@ pub spec fn end_only_at_vacancies(
   }
 }
 
+pub spec fn before_reductions(row: Row) -> Money { row.base + row.surcharge }
+
 pub spec fn holds_in_freezes(months: [Row], rules: Rules, history: History) -> Bool {
   every at in 1..months.size {
     if history.is_frozen(months[at].month, rules.repair_days) {
       months[at].base <= months[at - 1].base
-        and (months[at - 1].tenant is none or months[at].lawful <= months[at - 1].lawful)
+        and (months[at - 1].tenant is none
+          or before_reductions(months[at]) <= before_reductions(months[at - 1]))
     }
   }
 }
 
-// The lawful rent of the last month that had a tenant.
-pub spec fn last_rent_due(first: Tenancy, months: [Row]) -> Money {
+// The rent before reductions of the last month that had a tenant.
+pub spec fn last_full_rent(first: Tenancy, months: [Row]) -> Money {
   last = months.last() else return first.rent
-  if last.tenant is none { last_rent_due(first, months[..months.size - 1]) } else { last.lawful }
+  if last.tenant is not none { return before_reductions(last) }
+  last_full_rent(first, months[..months.size - 1])
 }
 
 pub spec fn holds_across_vacancies(
@@ -515,7 +519,7 @@ pub spec fn holds_across_vacancies(
 ) -> Bool {
   every at, row in months {
     row.is_frozen == history.is_frozen(row.month, rules.repair_days)
-      and (not row.is_frozen or row.lawful <= last_rent_due(first, months[..at]))
+      and (not row.is_frozen or before_reductions(row) <= last_full_rent(first, months[..at]))
   }
 }
 

@@ -5,7 +5,7 @@ import json { Json }
 import time { Date, YearMonth }
 import ./audit {
   are_all_ruled, are_in_order, are_refunds, are_ruled_in_turn, as_of, bank_follows,
-  holds_across_vacancies, holds_in_freezes, is_answerable, last_rent_due, overcharge_in,
+  holds_across_vacancies, holds_in_freezes, is_answerable, last_full_rent, overcharge_in,
   rows_follow, rulings_fit_history, rulings_follow,
 }
 import ./bank
@@ -169,7 +169,7 @@ pub fn replay(rules: Rules, history: History, today: Date) -> Ledger {
       and rents_through(rules, history, first, last)?.rulings == result.rulings
   }
 
-  // The rent never goes up in a freeze.
+  // The rent before reductions never goes up in a freeze.
   claim if succeeds { holds_in_freezes(result.months, rules, history) }
 
   // Nor does it when the freeze spans a vacancy, or begins with the history.
@@ -255,17 +255,15 @@ pub fn replay(rules: Rules, history: History, today: Date) -> Ledger {
     // A frozen month is held to what the state remembers, which is the last row's rent.
     invariant holds_in_freezes(months, rules, history)
     invariant holds_across_vacancies(months, rules, history, first)
-    invariant last_rent_due(first, months) == state.last_due
+    invariant last_full_rent(first, months)
+      == state.rents.apartment.base + state.surcharges.latest()
     invariant if months.last() is some(last) {
       last.base == state.rents.apartment.base
-        and (last.tenant is none or last.lawful == state.last_due)
+        and (last.tenant is none or last.surcharge == state.surcharges.latest())
     }
 
     invariant every row in months { audit.is_reduced(row, rules, history) }
     invariant every row in months { audit.has_each_reduction(row, rules, history) }
-    invariant if audit.has_no_reductions(history) {
-      state.is_unreduced() and every row in months { row.reduction is none }
-    }
 
     prove month_number(month) == month_number(first.from) + at
     months.push(state.advance(rules, history, month))

@@ -169,24 +169,25 @@ test "reductions add up to at most the base rent, and the whole surcharge is sti
   expect ledger.months.map(row => row.lawful) == [1050, 550, 50, 40]
 }
 
-test "a repair doesn't put the rent back up while another fault freezes it" {
+test "a repair puts the rent back up, even while another fault freezes it" {
+  (other, overcharge) = each<(money.Amount, Money)>((0, 120), (30, 180))
   history = History {
     ..ann(),
     violations: [
       violation("2020-02-01", "2020-02-20", reduction: 100),
       violation(each("2020-02-01", "2020-03-01"), "2020-04-20"),
-      violation("2020-03-01", "2020-04-20", reduction: each(0, 30)),
+      violation("2020-03-01", "2020-04-20", reduction: other),
       violation("2020-06-01", reduction: 20),
     ],
   }
 
   ledger = replay(allowing([]), history, day("2020-06-01"))
-  expect ledger.months.map(row => row.lawful) == [1000, 900, 900, 900, 1000, 980]
-  expect ledger.months.map(row => row.reduction) == [none, 100, 100, 100, none, 20]
-  expect ledger.overcharge == 320
+  expect ledger.months.map(row => row.lawful) == [1000, 900, 1000 - other, 1000 - other, 1000, 980]
+  expect ledger.months.map(row => row.reduction else 0) == [0, 100, other, other, 0, 20]
+  expect ledger.overcharge == overcharge
 }
 
-test "no more comes off after that repair than it takes to hold the rent" {
+test "after that repair, the surcharge and a cut still count in full" {
   history = History {
     ..ann([notice("2020-05", 900)]),
     improvements: [improvement("2020-01", total: 150, monthly: 50)],
@@ -194,11 +195,11 @@ test "no more comes off after that repair than it takes to hold the rent" {
   }
 
   ledger = replay(allowing([]), history, day("2020-05-01"))
-  expect ledger.months.map(row => row.lawful) == [1050, 950, 950, 950, 900]
-  expect ledger.months.map(row => row.reduction) == [none, 100, 100, 50, none]
+  expect ledger.months.map(row => row.lawful) == [1050, 950, 1050, 1000, 900]
+  expect ledger.months.map(row => row.reduction) == [none, 100, none, none, none]
 }
 
-test "a tenant who moves in during a freeze owes no more than the last one did" {
+test "a tenant who moves in during a freeze doesn't get a repaired fault's reduction" {
   history = History {
     tenancies: [tenancy("Ann", "2020-01", 1000, "2020-01"), tenancy("Bo", "2020-03", 1000)],
     violations: [
@@ -208,7 +209,7 @@ test "a tenant who moves in during a freeze owes no more than the last one did" 
   }
 
   expect replay(allowing([]), history, day("2020-04-01")).months.map(row => row.lawful)
-    == [900, 0, 900, 1000]
+    == [900, 0, 1000, 1000]
 }
 
 test "an increase is worked out on the base alone, and doesn't grow a surcharge" {

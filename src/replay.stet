@@ -44,19 +44,10 @@ pub spec fn Row.has_approved_surcharge(self, rules: Rules, improvements: [Improv
       or @surcharge.units * 10_000 <= @base.units * cap.units)
 }
 
-pub type Replay {
-  pub readonly rents: Rents,
-  pub readonly surcharges: Surcharges,
-  pub readonly last_due: Money,  // The lawful rent of the last month that had a tenant.
-}
-  claim @surcharges.latest() <= @last_due
+pub type Replay { pub readonly rents: Rents, pub readonly surcharges: Surcharges }
 
 pub fn Replay.new(first: Tenancy, improvements: [Improvement]) -> Replay {
-  Replay { rents: Rents.new(first), surcharges: Surcharges.new(improvements), last_due: first.rent }
-}
-
-pub spec fn Replay.is_unreduced(self) -> Bool {
-  @last_due == @rents.apartment.base + @surcharges.latest()
+  Replay { rents: Rents.new(first), surcharges: Surcharges.new(improvements) }
 }
 
 // Call this for each month in turn, from the first tenancy's first.
@@ -71,20 +62,14 @@ pub fn Replay.advance(edit self, rules: Rules, history: History, month: YearMont
   claim if result.tenant is none {
     result.lawful == 0 and result.surcharge == 0
   } else {
-    result.lawful == @last_due and result.surcharge == @surcharges.latest()
+    result.surcharge == @surcharges.latest()
   }
 
-  claim if result.is_frozen { result.lawful <= old @last_due }
   claim audit.is_reduced(result, rules, history)
   claim audit.has_each_reduction(result, rules, history)
-  claim if audit.has_no_reductions(history) and (old self).is_unreduced() {
-    result.reduction is none and @is_unreduced()
-  }
-
   claim if result.tenant is none {
     result.base == old @rents.apartment.base
       and @surcharges.latest() == (old self).surcharges.latest()
-      and @last_due == old @last_due
   }
 
   claim result.has_approved_surcharge(rules, @surcharges.improvements())
@@ -147,13 +132,10 @@ pub fn Replay.advance(edit self, rules: Rules, history: History, month: YearMont
     cap = rules.max_surcharge.map(percent => money.share_of(base, percent))
     surcharge = @surcharges.collect(month, cap, is_frozen)
     if is_frozen {
-      // The rent can't go up in a freeze, even once the fault that reduced it has been repaired.
-      ordered = history.reduction_in(month, rules.repair_days, base)
-      reduction = max(ordered, base + surcharge - @last_due)
+      reduction = history.reduction_in(month, rules.repair_days, base)
     }
 
     lawful = base + surcharge - reduction
-    @last_due = lawful
     charged = history.charge_in(month) else (@rents.asked + surcharge)
   }
 

@@ -106,8 +106,10 @@ reduced = {
     + frozen["violations"],
 }
 ledger = json.loads(replay(rules, reduced, "--as-of", "9999-12-31", "--json"), parse_float=Decimal)
-assert all(month["reduction"] == MOST and month["lawful"] == 0 for month in ledger["months"])
-assert ledger["overcharge"] == 120_000 * MOST
+before, after = ledger["months"][: 4995 * 12], ledger["months"][4995 * 12 :]
+assert all(month["reduction"] == MOST and month["lawful"] == 0 for month in before)
+assert all(month["is_frozen"] and month["lawful"] == MOST for month in after)
+assert ledger["overcharge"] == 4995 * 12 * MOST
 
 # A million of them would add up to more than 64 bits.
 report = replay(rules, {**reduced, "violations": [fault] * 1_000_000}, "--as-of", "0000-12-31")
