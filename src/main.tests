@@ -846,3 +846,36 @@ test "a repaired fault's reduction doesn't come back for a later tenant" with sc
       == CommandResult { stdout: expected }
   })
 }
+
+test "an improvement that's listed twice is refused" with scenarios {
+  history = `
+    {
+      "tenancies": [{"tenant": "Ana", "from": "2020-06", "rent": 1000}],
+      "improvements": [
+        {"work": "roof", "from": "2021-01", "total": 200, "monthly": 100},
+        {"work": "roof", "from": "2021-01", "total": 200, "monthly": 100}
+      ]
+    }
+    `
+  with_files(() => {
+    expect run_on(rules_through_2024, history, "--as-of 2021-07-15")
+      == refusal(1, `the improvement "roof" from 2021-01 is listed twice`)
+  })
+}
+
+test "so is a fault that's listed twice, even if only one of the two is repaired" with scenarios {
+  history = `
+    {
+      "tenancies": [{"tenant": "Ana", "from": "2020-06", "rent": 1000}],
+      "violations": [
+        {"fault": "leak", "cited": "2021-04-10", "reduction": 100},
+        {"fault": "no heat", "cited": "2021-04-10"},
+        {"fault": "leak", "cited": "2021-04-10", "repaired": "2021-06-10", "reduction": 100}
+      ]
+    }
+    `
+  with_files(() => {
+    expect run_on(rules_through_2024, history, "--as-of 2021-07-15")
+      == refusal(1, `the fault "leak" cited on 2021-04-10 is listed twice`)
+  })
+}
