@@ -211,11 +211,28 @@ pub spec fn is_renewed_in(month: YearMonth, tenancies: [Tenancy]) -> Bool {
   }
 }
 
+// An improvement is known by its work and first month, and a violation by its fault and citation.
+pub spec fn History.lists_each_once(self) -> Bool {
+  (every i in 0..@improvements.size {
+    every j in 0..i {
+      @improvements[i].work != @improvements[j].work
+        or @improvements[i].from != @improvements[j].from
+    }
+  })
+    and every i in 0..@violations.size {
+      every j in 0..i {
+        @violations[i].fault != @violations[j].fault or @violations[i].cited != @violations[j].cited
+      }
+    }
+}
+
 pub fn History.check(self) fails Flaw {
   claim if succeeds { @is_consistent() and not @tenancies.is_empty() }
   claim if succeeds {
     every tenancy in @tenancies { tenancy.has_possible_days() }
   }
+
+  claim if succeeds { @lists_each_once() }
 
   // A renewal is always refused, and nothing else is called one.
   claim if succeeds {

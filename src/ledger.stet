@@ -61,6 +61,9 @@ pub fn replay(rules: Rules, history: History, today: Date) -> Ledger {
     every month: YearMonth { not is_renewed_in(month, history.tenancies) }
   }
 
+  // No improvement or fault is counted twice.
+  claim if succeeds { history.lists_each_once() }
+
   // Every cent that's charged above a month's lawful rent is counted as an overcharge.
   claim if succeeds {
     result.overcharge == result.months.sum(row => max(row.charged - row.lawful, 0))
