@@ -93,6 +93,10 @@ Enter a renewed lease as a notice. A tenancy that begins in the month after the 
 is refused, since it would get the vacancy increase. Only the exact name is compared, so two people
 who share one have to be told apart, and a renewal under another spelling is taken for a new tenant.
 
+A history is also refused if two improvements have the same `work` and `from`, or two violations the
+same `fault` and `cited`, whatever their other fields. Here too only exact names are compared, so an
+item that's listed again as "Roof" or "roof " counts twice.
+
 Amounts and percentages have at most two decimal places. So that totals can't overflow, an amount,
 or all the improvements together, may be up to 100 billion, and a percentage up to 1,000.
 [NOTES.md](NOTES.md) has the finer points, and the questions on which cities differ.
@@ -233,6 +237,8 @@ the day to file by also depend on work that's only tested (see below).
 **Some mistakes in a history are always refused.**
 - They are overlapping tenancies or charges, a complaint or a repayment before its tenancy, and a
   renewal that's entered as a tenancy under the same name. Nothing else is called a renewal.
+- So is an improvement or a violation that's listed twice under the same name and date. No other
+  history is refused for that.
 - If no flaw is found, a history is refused only if it begins after the as-of month, an allowance
   that it needs is missing, or a claim is too large.
 

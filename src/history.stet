@@ -76,6 +76,8 @@ pub type Flaw =
   | charge_without_tenant(YearMonth)
   | complaint_before_move_in(Date)
   | repayment_before_move_in(Date)
+  | improvement_twice(Text, YearMonth)
+  | violation_twice(Text, Date)
   | renewal(YearMonth)
 
 pub Flaw is Shown {
@@ -90,6 +92,8 @@ pub Flaw is Shown {
       :charge_without_tenant(month) => "there's a charge for {month}, but no tenant"
       :complaint_before_move_in(day) => "the complaint on {day} is before its tenancy begins"
       :repayment_before_move_in(day) => "the repayment on {day} is before its tenancy begins"
+      :improvement_twice(work, from) => "the improvement \"{work}\" from {from} is listed twice"
+      :violation_twice(fault, cited) => "the fault \"{fault}\" cited on {cited} is listed twice"
       :renewal(month) => "the tenancy from {month} is a renewal, so enter it as a notice"
     }
   }
@@ -232,14 +236,18 @@ pub fn History.check(self) fails Flaw {
     every tenancy in @tenancies { tenancy.has_possible_days() }
   }
 
-  claim if succeeds { @lists_each_once() }
-
   // A renewal is always refused, and nothing else is called one.
   claim if succeeds {
     every month: YearMonth { not is_renewed_in(month, @tenancies) }
   }
 
   claim if fails Flaw.renewal(month) { is_renewed_in(month, @tenancies) }
+
+  // So is an item that's listed twice, and nothing else is called that.
+  claim if succeeds { @lists_each_once() }
+  claim if fails Flaw.improvement_twice(_, _) or fails Flaw.violation_twice(_, _) {
+    not @lists_each_once()
+  }
 
   start = @first_tenancy().from
   tenancies = @tenancies.sorted_by(tenancy => tenancy.from)
@@ -254,6 +262,10 @@ pub fn History.check(self) fails Flaw {
 
   for notice in @notices {
     if notice.effective < start { fail Flaw.notice_before_start(notice.effective) }
+  }
+
+  prove every notice in @notices {
+    any tenancy in @tenancies { tenancy.from <= notice.effective }
   }
 
   var cost: Money = 0
@@ -271,7 +283,24 @@ pub fn History.check(self) fails Flaw {
     tenancy.check_days()
   }
 
+  @check_repeats()
   check_renewals(tenancies)
+}
+
+fn History.check_repeats(self) {
+  claim succeeds == @lists_each_once()
+
+  var works = Set<(Text, YearMonth)>()
+  for each in @improvements {
+    if not works.put((each.work, each.from)) { fail Flaw.improvement_twice(each.work, each.from) }
+  }
+
+  var faults = Set<(Text, Date)>()
+  for each in @violations {
+    if not faults.put((each.fault, each.cited)) {
+      fail Flaw.violation_twice(each.fault, each.cited)
+    }
+  }
 }
 
 // Neither its complaint nor a repayment is before its first month.

@@ -104,6 +104,43 @@ test "a surcharge can't begin before the history does, or be too large to add up
   expect history.check() fails :improvements_too_costly
 }
 
+test "an improvement is listed twice if its work and month repeat, whatever else differs" {
+  var history = History { tenancies: [tenancy("Ann", "2020-01", 800)] }
+  history.improvements = [
+    improvement("2020-02", total: 100, monthly: 10),
+    improvement("2020-03", total: 100, monthly: 10),
+    improvement("2020-02", total: 100, monthly: 10, work: each("door", "Roof", "roof ")),
+  ]
+  history.check()
+
+  repeat = improvement("2020-02", total: each(0, 100), monthly: each(5, 10))
+  history.improvements.insert(each(0..4), repeat)
+  expect history.check() fails :improvement_twice("roof", YearMonth { year: 2020, month: 2 })
+}
+
+test "so is a violation, if its fault and day repeat" {
+  var history = History { tenancies: [tenancy("Ann", "2020-01", 800)] }
+  history.violations = [
+    violation("2020-02-10"),
+    violation("2020-02-11"),
+    violation("2020-02-10", fault: each("leak", "No heat", "no heat ")),
+  ]
+  history.check()
+
+  repeat = violation("2020-02-10", each<Str?>(none, "2020-03-01"), reduction: each(0, 100))
+  history.violations.insert(each(0..4), repeat)
+  expect history.check() fails :violation_twice("no heat", Date { year: 2020, month: 2, day: 10 })
+}
+
+test "either is named before a renewal" {
+  history = History {
+    tenancies: [tenancy("Ann", "2020-01", 800, "2020-12"), tenancy("Ann", "2021-01", 800)],
+    violations: [violation("2020-02-10"), violation("2020-02-10")],
+  }
+
+  expect history.check() fails :violation_twice(_, _)
+}
+
 test "a month has at most one charge, and only if it has a tenant" {
   var history = History { tenancies: [tenancy("Ann", "2020-01", 800, "2020-12")] }
   history.charges = [charge("2020-06", "2020-12", 810), charge("2020-01", "2020-05", 800)]

@@ -175,8 +175,8 @@ test "a repair puts the rent back up, even while another fault freezes it" {
     ..ann(),
     violations: [
       violation("2020-02-01", "2020-02-20", reduction: 100),
-      violation(each("2020-02-01", "2020-03-01"), "2020-04-20"),
-      violation("2020-03-01", "2020-04-20", reduction: other),
+      violation(each("2020-02-01", "2020-03-01"), "2020-04-20", fault: "leak"),
+      violation("2020-03-01", "2020-04-20", reduction: other, fault: "mold"),
       violation("2020-06-01", reduction: 20),
     ],
   }
@@ -191,7 +191,10 @@ test "after that repair, the surcharge and a cut still count in full" {
   history = History {
     ..ann([notice("2020-05", 900)]),
     improvements: [improvement("2020-01", total: 150, monthly: 50)],
-    violations: [violation("2020-02-01", "2020-02-20", reduction: 100), violation("2020-02-01")],
+    violations: [
+      violation("2020-02-01", "2020-02-20", reduction: 100),
+      violation("2020-02-01", fault: "leak"),
+    ],
   }
 
   ledger = replay(allowing([]), history, day("2020-05-01"))
@@ -204,7 +207,7 @@ test "a tenant who moves in during a freeze doesn't get a repaired fault's reduc
     tenancies: [tenancy("Ann", "2020-01", 1000, "2020-01"), tenancy("Bo", "2020-03", 1000)],
     violations: [
       violation("2020-01-01", "2020-01-20", reduction: 100),
-      violation(each("2020-01-01", "2020-03-01"), "2020-03-20"),
+      violation(each("2020-01-01", "2020-03-01"), "2020-03-20", fault: "leak"),
     ],
   }
 
@@ -251,7 +254,7 @@ test "a surcharge that's kept on is an overcharge, which a cheap month doesn't o
 }
 
 test "of improvements that begin together, the smallest goes first however they're listed" {
-  door = improvement("2020-02", total: 50, monthly: 50)
+  door = improvement("2020-02", total: 50, monthly: 50, work: "door")
   roof = improvement("2020-02", total: 100, monthly: 10)
   history = History {
     ..ann(),

@@ -25,17 +25,17 @@ pub fn notice(effective: Str, rent: Rent, served: Str? = none) -> Notice {
   Notice { served: served.map(text => day(text)) else in_time, effective: month(effective), rent }
 }
 
-pub fn violation(cited: Str, repaired: Str? = none, reduction: Amount = 0) -> Violation {
-  Violation {
-    fault: "no heat",
-    cited: day(cited),
-    repaired: repaired.map(text => day(text)),
-    reduction,
-  }
+pub fn violation(
+  cited: Str,
+  repaired: Str? = none,
+  reduction: Amount = 0,
+  fault: Str = "no heat",
+) -> Violation {
+  Violation { fault, cited: day(cited), repaired: repaired.map(text => day(text)), reduction }
 }
 
-pub fn improvement(from: Str, total: Amount, monthly: Rent) -> Improvement {
-  Improvement { work: "roof", from: month(from), total, monthly }
+pub fn improvement(from: Str, total: Amount, monthly: Rent, work: Str = "roof") -> Improvement {
+  Improvement { work, from: month(from), total, monthly }
 }
 
 pub fn charge(from: Str, through: Str, amount: Amount) -> Charge {

@@ -126,20 +126,27 @@ pub fn World.history(self) -> History {
     })
   }
 
-  history.improvements = @works.map(work => Improvement {
-    work: work.name.name,
-    from: @month_at(work.from),
-    total: Money.units(work.total * 101),
-    monthly: Money.units(work.monthly * 500 + 1),
-  })
+  // An item that's listed twice is refused, so one that would be gets a name of its own.
+  for at, work in @works {
+    is_repeat = @works[..at].any(other => other.name == work.name and other.from == work.from)
+    history.improvements.push(Improvement {
+      work: work.name.name + if is_repeat { " {at}" } else { "" },
+      from: @month_at(work.from),
+      total: Money.units(work.total * 101),
+      monthly: Money.units(work.monthly * 500 + 1),
+    })
+  }
 
-  history.violations = @faults.map(fault => Violation {
-    fault: "fault",
-    cited: @day_at(fault.cited, fault.day),
-    repaired: fault.days_open.map(days => @day_at(fault.cited, fault.day + days)),
-    // The largest is a whole rent.
-    reduction: Money.units(fault.reduction * fault.reduction * 751),
-  })
+  for at, fault in @faults {
+    is_repeat = @faults[..at].any(other => other.cited == fault.cited and other.day == fault.day)
+    history.violations.push(Violation {
+      fault: if is_repeat { "fault {at}" } else { "fault" },
+      cited: @day_at(fault.cited, fault.day),
+      repaired: fault.days_open.map(days => @day_at(fault.cited, fault.day + days)),
+      // The largest is a whole rent.
+      reduction: Money.units(fault.reduction * fault.reduction * 751),
+    })
+  }
 
   for bill in @bills {
     from = @month_at(bill.from)

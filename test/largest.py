@@ -99,10 +99,10 @@ assert "Next increase: 9999-02" in report
 
 # The largest reductions: a thousand faults each take off the whole rent, and the last is repaired
 # long before the calendar ends, but another still freezes it.
-fault = {"fault": "no heat", "cited": "0000-01-01", "reduction": MOST}
+faults = [{"fault": f"{n}", "cited": "0000-01-01", "reduction": MOST} for n in range(1_000_000)]
 reduced = {
     "tenancies": [{"tenant": "Ann", "from": "0000-01", "rent": MOST}],
-    "violations": [{**fault, "repaired": f"{year:04}-01-01"} for year in YEARS[:5000:5]]
+    "violations": [{**faults[year], "repaired": f"{year:04}-01-01"} for year in YEARS[:5000:5]]
     + frozen["violations"],
 }
 ledger = json.loads(replay(rules, reduced, "--as-of", "9999-12-31", "--json"), parse_float=Decimal)
@@ -112,5 +112,5 @@ assert all(month["is_frozen"] and month["lawful"] == MOST for month in after)
 assert ledger["overcharge"] == 4995 * 12 * MOST
 
 # A million of them would add up to more than 64 bits.
-report = replay(rules, {**reduced, "violations": [fault] * 1_000_000}, "--as-of", "0000-12-31")
+report = replay(rules, {**reduced, "violations": faults}, "--as-of", "0000-12-31")
 assert f"Total overcharge: {12 * MOST:,}.00" in report
