@@ -224,9 +224,10 @@ pub spec fn is_on_lease(ruling: Ruling, is_frozen: Bool) -> Bool {
     and (ruling.verdict is :void(:frozen)) == (ruling.asked > ruling.base and is_frozen)
 }
 
+// The same tenancy has the month in which it's served and the one in which it takes effect.
 pub spec fn is_binding(notice: Notice, history: History) -> Bool {
   any tenancy in history.tenancies {
-    tenancy.from <= notice.served.year_month() and tenancy.covers(notice.effective)
+    tenancy.covers(notice.served.year_month()) and tenancy.covers(notice.effective)
   }
 }
 

@@ -124,6 +124,7 @@ fn Model.live(
   var notices = List<Notice>()
   for notice in history.notices.sorted_by(each_one => each_one.served) {
     if notice.effective != month or days_before(notice.served, tenancy.from) > 0 { continue }
+    if tenancy.through is some(last) and notice.served > last.last_day() { continue }
     if days_before(notice.served, month) >= rules.notice_days { notices.clear() }
     notices.push(notice)
   }
@@ -246,7 +247,9 @@ fn Model.next(edit self, rules: Rules, history: History, today: Date) -> Outlook
         and (days_before(notice.served, month) >= rules.notice_days or notice.rent == base)
         and history.tenancies.any(tenancy => {
           tenancy.from <= month <= (tenancy.through else month)
-            and notice.served >= tenancy.from.first_day()
+            and tenancy.from.first_day()
+              <= notice.served
+              <= (tenancy.through?.last_day() else notice.served)
         })
     })
 

@@ -7,8 +7,9 @@ import ./ledger { Ledger }
 import ./money { Money, Rate }
 import ./outlook { Limit }
 import ./rents { Ruling }
+import ./replay { Row }
 import ./rules { Allowance, Rules }
-import ./worlds { Dispute, World }
+import ./worlds { Days, Dispute, Few, MonthIndex, World }
 
 fn World.replay(self, history: History) -> Ledger { ledger.replay(@rules(), history, @today()) }
 
@@ -307,4 +308,35 @@ test "the order of the repayments makes no difference" (dispute: Dispute, seed: 
   rng.shuffle(edit history.tenancies)
   for edit tenancy in history.tenancies { rng.shuffle(edit tenancy.repayments) }
   expect dispute.owed(history) == dispute.owed(dispute.history())
+}
+
+// The rows and the claim of one tenancy.
+fn Dispute.share_of(self, tenancy: Tenancy, history: History) -> (List<Row>, List<Claim>) {
+  result = ledger.replay(@rules(), history, @today())
+  owed = result.owed else panic("the rules have claims")
+  (
+    result.months.filter(row => tenancy.covers(row.month)),
+    owed.claims.filter(stated => stated.from == tenancy.from),
+  )
+}
+
+test "a notice that's served after I've left never changes my rent or what I'm owed" (
+  drawn: Dispute,
+  effective: MonthIndex,
+  days_later: Days,
+  rent: Few,
+) {
+  dispute = Dispute { ..drawn, world: World { ..drawn.world, knows_later_years: true } }
+  history = dispute.history()
+  for mine in history.tenancies {
+    last = mine.through else continue
+    late = Notice {
+      served: last.last_day().plus_days(1 + days_later) else panic("that's near 2020"),
+      effective: dispute.world.month_at(effective),
+      rent: worlds.rent(rent),
+    }
+
+    expect dispute.share_of(mine, History { ..history, notices: history.notices + [late] })
+      == dispute.share_of(mine, history)
+  }
 }

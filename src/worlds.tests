@@ -15,6 +15,7 @@ pub type Name = ann | bo
 pub data Stay { tenant: Name, gap: Bool, months: MonthIndex, rent: Few }
 pub data Raise { effective: MonthIndex, days_early: Days, rent: Few, cents: Few }
 pub data Pending { months_ahead: Few, days_early: Days, rent: Few }
+pub data Backdated { effective: MonthIndex, days_late: Days, rent: Few }
 pub data Work { name: Name, from: MonthIndex, total: Days, monthly: Few }
 pub data Fault { cited: MonthIndex, day: Few, days_open: Days?, reduction: Few }
 pub data Bill { from: MonthIndex, more_months: Few, amount: Few }
@@ -38,13 +39,14 @@ pub data World {
   is_still_let: Bool,
   raises: List<Raise>,
   pending: List<Pending>,  // Notices for the months in which the next increase is likeliest.
+  backdated: List<Backdated>,
   works: List<Work>,
   faults: List<Fault>,
   bills: List<Bill>,
   months_ago: MonthIndex,
 }
 
-fn World.month_at(self, index: Int) -> YearMonth {
+pub fn World.month_at(self, index: Int) -> YearMonth {
   YearMonth { year: 2020, month: @starts_in }.plus_months(index) else panic("that's near 2020")
 }
 
@@ -54,7 +56,7 @@ fn World.day_at(self, index: Int, days_later: Int) -> Date {
 
 fn rate(steps: Few) -> Rate { Percent.units(steps * 75) }
 
-fn rent(steps: Few, cents: Few = 0) -> Rent { Money.units(100_000 + steps * 750 + cents) }
+pub fn rent(steps: Few, cents: Few = 0) -> Rent { Money.units(100_000 + steps * 750 + cents) }
 
 pub fn World.today(self) -> Date { @day_at(59 - @months_ago, 14) }
 
@@ -122,6 +124,14 @@ pub fn World.history(self) -> History {
     history.notices.push(Notice {
       served: @day_at(effective, 10 - notice.days_early % 200),
       effective: @month_at(effective),
+      rent: rent(notice.rent),
+    })
+  }
+
+  for notice in @backdated {
+    history.notices.push(Notice {
+      served: @day_at(notice.effective, notice.days_late),
+      effective: @month_at(notice.effective),
       rent: rent(notice.rent),
     })
   }
