@@ -28,6 +28,7 @@ None.
 13. I get a fault's reduction in every month of my tenancy that it freezes, up to the base rent.
     Only what's ordered for a month's own faults comes off my rent.
 14. A reduction never changes the base rent, a ruling, the bank, a surcharge or the next increase.
+15. A notice that's served after I've left never changes my rent or what I'm owed.
 
 ## Other rules
 - Rent is by whole months. Nothing is due in a vacant month, but allowances are still saved.
@@ -41,8 +42,9 @@ None.
 - An increase uses the oldest allowances first. It's rounded up to 0.01%, and the rest stays saved.
 - A notice that doesn't raise the lawful base needs no notice period, and doesn't restart the wait.
   A cut lowers the base, so going back up is an increase like any other.
-- A notice lapses if its month is vacant, or if it was served before the month that the tenant
-  moved in. It's then not taken to have been charged. Any other notice binds its month's tenant.
+- A notice lapses, whatever it asks for, if its month is vacant, or if it was served before the
+  first month or after the last month of the tenancy that it's for. It's then not taken to have been
+  charged. Any other notice binds its month's tenant.
 - A binding notice that's served in time (`notice_days` ahead or more) replaces every earlier notice
   for its month, whatever either asks for, and is ruled on as if they had never been served. They
   stay replaced even if it's void. A late notice replaces nothing, and no notice replaces a lease.
@@ -51,9 +53,9 @@ None.
   charged.
 - Unless `charges` gives a month's charge, it's the rent last asked for, lawfully or not, plus the
   lawful surcharges. The landlord is taken to have ignored any reduction.
-- A backdated notice reaches back. One that's served in December for the January before is void if
-  it's a rise, but is taken to have been charged since January, unless `charges` says otherwise. A
-  cut lowers the lawful rent since then.
+- A backdated notice reaches back, if its tenancy hasn't ended. One that's served in December for
+  the January before is void if it's a rise, but is taken to have been charged since January, unless
+  `charges` says otherwise. A cut lowers the lawful rent since then.
 - A lease uses the vacancy increase first, and then a bank that's kept, if the wait is over. If its
   rent is void the old base stays, and the vacancy rules on the bank and surcharges still apply.
 - A month is frozen if a fault is overdue and unrepaired on its first day. A freeze stops a lease's

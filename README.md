@@ -159,8 +159,8 @@ large.
 ## What's proved
 These hold of every ledger that `replay` returns. The claims are in src/ledger.stet,
 src/compounding.stet, src/history.stet and src/account.stet, and src/audit.stet defines most of
-their terms. A notice *binds* a tenant who had moved in by the month that it was served, and is
-there when it takes effect. Any other notice *lapses*. The *wait* is `months_between_increases`.
+their terms. A notice *binds* a tenant if it's both served and takes effect in months of their
+tenancy. Any other notice *lapses*. The *wait* is `months_between_increases`.
 
 **An invalid increase never becomes the base.**
 - Every month has a row, whose base is the last rent that was ruled lawful as of that month, or else
@@ -252,6 +252,8 @@ replay:
   improvements don't affect it.
 - That adding the next increase to the history gives a lawful ruling, and changes none on a lawful
   notice that's been served. Likewise, that deleting a replaced notice changes only its own ruling.
+- That adding a notice that's served after a tenant has left changes none of their months, nor their
+  claim. It's proved that one for their tenancy lapses, and so sets no base and asks for nothing.
 - That a reduction changes no surcharge, and doesn't affect the next increase.
 - The amount of interest (it's only proved not to be negative), the exact penalty, the order of a
   day's events, and which debt a repayment pays.

@@ -30,10 +30,10 @@ pub fn Tenancy.covers(self, month: YearMonth) -> Bool {
 // `rent` is the new base rent that the landlord asks for, without any surcharge.
 pub data Notice is Json { served: Date, effective: YearMonth, rent: Rent }
 
-// A notice only binds a tenant who had moved in when it was served, and is there when it takes
+// A notice only binds a tenant who is there both in the month that it's served and when it takes
 // effect.
 pub fn Notice.binds(self, tenancy: Tenancy) -> Bool {
-  tenancy.from <= @served.year_month() and tenancy.covers(@effective)
+  tenancy.covers(@served.year_month()) and tenancy.covers(@effective)
 }
 
 // Work whose cost the landlord may recover, up to the approved `total`, from the month `from` on.

@@ -88,6 +88,22 @@ test "a notice lapses when its tenant leaves" {
   expect ledger.at("2022-06").charged == 1000
 }
 
+test "it binds if it's served by the tenant's last day, and lapses later, even if they're back" {
+  (served, verdict, lawful) = each<(Str, Verdict, Money)>(
+    ("2020-04-30", :lawful([]), 900),
+    ("2020-05-01", :void(:no_tenant), 1000),
+    ("2020-06-01", :void(:no_tenant), 1000),
+  )
+  history = History {
+    tenancies: [tenancy("Ann", "2020-01", 1000, "2020-04"), tenancy("Ann", "2020-06", 900)],
+    notices: [notice("2020-03", 900, served)],
+  }
+
+  ledger = replay(allowing([]), history, day("2020-06-01"))
+  expect ledger.rulings[0].verdict == verdict
+  expect ledger.at("2020-04").lawful == lawful and ledger.at("2020-04").charged == lawful
+}
+
 test "a market rent that's set as a year begins doesn't get that year's allowance too" {
   rules = Rules { ..allowing([2, 3]), vacancy: decontrol }
   history = History {

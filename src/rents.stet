@@ -145,7 +145,7 @@ pub fn Rents.advance(
   for at, notice in notices {
     is_binding = tenancy is some(current) and notice.binds(current)
 
-    // Only the next notice matters: it binds if this one does, and is in time if any later one is.
+    // Only the next notice matters: it's in time if any later one is, and then binds if this does.
     is_replaced = notices.get(at + 1) is some(next) and rules.is_timely(next.served, month)
     @take_notice(rules, notice, is_binding, is_replaced, is_frozen)
   }
