@@ -363,12 +363,13 @@ pub spec fn rows_follow(
 }
 
 // The rules don't give this year's allowance, which begins after today's month and would be there
-// to use in the month `now`.
-pub spec fn is_awaited(year: Int, now: Int, rules: Rules, today: Date) -> Bool {
+// to use in the month `now`, after these rulings.
+pub spec fn is_awaited(year: Int, now: Int, rules: Rules, today: Date, rulings: [Ruling]) -> Bool {
   0 <= year < 10_000
     and month_number(today.year_month()) < start_of(year, rules) <= now
     and rules.allowance(year) is none
     and not has_expired(year, now, rules)
+    and not was_lost_at_vacancy(year, rules, rulings)
 }
 
 // The cap would let a fuller bank pay for a cent more than this rent.
@@ -395,12 +396,12 @@ spec fn is_limit(
       and is_highest(rent, base, free + most)
       and not (may_draw
         and is_below_cap(rent, base, free, rules)
-        and any year: Int { is_awaited(year, now, rules, today) })
+        and any year: Int { is_awaited(year, now, rules, today, rulings) })
     :at_least(known) => free_part(demand, rules) is some(free)
       and is_highest(known.rent, base, free + most)
       and may_draw
       and is_below_cap(known.rent, base, free, rules)
-      and is_awaited(known.awaits, now, rules, today)
+      and is_awaited(known.awaits, now, rules, today, rulings)
     :market => free_part(demand, rules) is none
   }
 }
@@ -578,8 +579,37 @@ pub spec fn are_refunds(refunds: [Refund], history: History, months: [Row]) -> B
     }
 }
 
+// The number of today's month, or that of the last notice or lease if it's later.
+pub spec fn last_month_ruled(history: History, today: Date) -> Int {
+  month_number(max(today.year_month(), history.last_demand() else today.year_month()))
+}
+
+// The year begins after today's month, and is later than every year that the rules give.
+pub spec fn is_still_to_come(year: Int, rules: Rules, today: Date) -> Bool {
+  month_number(today.year_month()) < start_of(year, rules)
+    and every allowance in rules.allowances { allowance.year < year }
+}
+
+// A rent is void for its size, in or after a year whose allowance is still to come.
+pub spec fn needs_later_allowance(rulings: [Ruling], rules: Rules, today: Date) -> Bool {
+  any ruling in rulings {
+    ruling.verdict is :void(:over_limit(_)) and any year: Int {
+      is_still_to_come(year, rules, today) and start_of(year, rules) <= month_number(ruling.month)
+    }
+  }
+}
+
+// Of the years that begin after the history's first month, it's the first that the rules lack.
+pub spec fn is_first_missing(year: Int, rules: Rules, first: Tenancy) -> Bool {
+  month_number(first.from) < start_of(year, rules)
+    and rules.allowance(year) is none
+    and every earlier in 0..year {
+      start_of(earlier, rules) <= month_number(first.from) or rules.allowance(earlier) is not none
+    }
+}
+
 // The history has begun, and the rules give each year that begins after its first month and by
-// today, a notice or a lease.
+// today, a notice or a lease, unless it's still to come.
 pub spec fn is_answerable(rules: Rules, history: History, first: Tenancy, today: Date) -> Bool {
   opaque
 
@@ -588,7 +618,10 @@ pub spec fn is_answerable(rules: Rules, history: History, first: Tenancy, today:
     is_reached = start <= month_number(today.year_month())
       or (any notice in history.notices { start <= month_number(notice.effective) })
       or any tenancy in history.tenancies { start <= month_number(tenancy.from) }
-    start <= month_number(first.from) or not is_reached or rules.allowance(year) is not none
+    start <= month_number(first.from)
+      or not is_reached
+      or rules.allowance(year) is not none
+      or is_still_to_come(year, rules, today)
   }
 }
 

@@ -5,8 +5,8 @@ import json { Json }
 import time { Date, YearMonth }
 import ./audit {
   are_all_ruled, are_in_order, are_refunds, are_ruled_in_turn, as_of, bank_follows,
-  holds_across_vacancies, holds_in_freezes, is_answerable, last_full_rent, overcharge_in,
-  rows_follow, rulings_fit_history, rulings_follow,
+  holds_across_vacancies, holds_in_freezes, is_answerable, last_full_rent, last_month_ruled,
+  needs_later_allowance, overcharge_in, rows_follow, rulings_fit_history, rulings_follow,
 }
 import ./bank
 import ./calendar { month_number }
@@ -50,11 +50,22 @@ pub Unanswerable is Shown {
 
 // Works out the rent from the first tenancy's first month through the month of `today`.
 pub fn replay(rules: Rules, history: History, today: Date) -> Ledger {
-  // A history that passes its check is replayed unless it begins later, or an allowance is missing,
-  // or a claim is too large.
+  // A history that passes its check is replayed unless it begins later, or an allowance that it
+  // needs is missing, or a claim is too large.
   claim (succeeds or fails Unanswerable.claim_too_large)
-    == (history.check() succeeds and is_answerable(rules, history, history.first_tenancy(), today))
+    == (history.check() succeeds
+      and is_answerable(rules, history, history.first_tenancy(), today)
+      and rents_through(rules, history, history.first_tenancy(), last_month_ruled(history, today))
+        is some(whole)
+      and not needs_later_allowance(whole.rulings, rules, today))
+  claim if fails Unanswerable.no_allowance(year) {
+    audit.is_first_missing(year, rules, history.first_tenancy())
+  }
+
   claim if fails Unanswerable.claim_too_large { claims.are_asked_for(rules, history) }
+
+  // No rent is shown as too high if an allowance that's still to come could have paid for it.
+  claim if succeeds { not needs_later_allowance(result.rulings, rules, today) }
 
   // A sitting tenant never gets a new lease, and so never a vacancy increase.
   claim if succeeds {
@@ -166,7 +177,7 @@ pub fn replay(rules: Rules, history: History, today: Date) -> Ledger {
   claim if succeeds {
     spec first = history.first_tenancy()
     spec now = month_number(today.year_month())
-    spec last = max(now, month_number(history.last_demand() else first.from))
+    spec last = last_month_ruled(history, today)
     have_bases_alone(result.months, rules, history, first)
       and rents_through(rules, history, first, now)?.apartment.bank.entries == result.bank
       and rents_through(rules, history, first, last)?.rulings == result.rulings

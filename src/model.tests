@@ -3,11 +3,11 @@
 import time { Date, YearMonth }
 import ./claims { Claim, Unpaid }
 import ./history { History, Improvement, Notice, Tenancy }
-import ./ledger
+import ./ledger { Unanswerable }
 import ./money { Money }
 import ./outlook { ByLease, ByNotice, Limit, Outlook, Provisional }
 import ./rules { ClaimRules, Rules }
-import ./worlds { Dispute, World }
+import ./worlds { Dispute, Few, World }
 
 data Month {
   month: YearMonth,
@@ -35,7 +35,8 @@ data Model {
   paid: List<Int>,
   months: List<Month> = [],
   debts: List<Debt> = [],
-  upheld: List<Notice> = [],  // The notices that were lawful.
+  upheld: List<Notice> = [],        // The notices that were lawful.
+  excessive: List<YearMonth> = [],  // The months of the rents that were void for their size.
 }
 
 fn number(month: YearMonth) -> Int { month.year * 12 + month.month - 1 }
@@ -109,7 +110,8 @@ fn Model.live(
     if is_frozen {
       @base = min(@base, @asked)
     } else if rules.vacancy.increase is :percent(bonus) {
-      _ = @try_rent(@asked, bonus.units, if rules.vacancy.keeps_bank and is_due { cap } else { 0 })
+      most_tokens = if rules.vacancy.keeps_bank and is_due { cap } else { 0 }
+      if not @try_rent(@asked, bonus.units, most_tokens) { @excessive.push(month) }
     } else {
       @base = @asked
     }
@@ -140,6 +142,8 @@ fn Model.live(
     } else if may_rise and @try_rent(@asked, 0, cap) {
       @last_raised = now
       @upheld.push(notice)
+    } else if may_rise {
+      @excessive.push(month)
     }
   }
 
@@ -219,6 +223,9 @@ fn Model.next(edit self, rules: Rules, history: History, today: Date) -> Outlook
       unknown_years.retain(year => year + (rules.bank_years else 9999) >= month.year)
     }
 
+    is_move_in = history.tenancies.any(tenancy => tenancy.from == month)
+    if is_move_in and not rules.vacancy.keeps_bank { unknown_years.clear() }
+
     is_frozen = @live(rules, history, month, is_first: false).is_frozen
     if is_frozen or standing.any(notice => notice.effective >= month) { continue }
 
@@ -267,6 +274,46 @@ test "the next increase agrees with the model" (world: World) {
   var model = Model.through(world.rules(), world.history(), world.today())
   expect ledger.replay(world.rules(), world.history(), world.today()).next
     == model.next(world.rules(), world.history(), world.today())
+}
+
+// The year that a report would be refused for.
+fn missing_year(rules: Rules, history: History, today: Date) -> Int? {
+  model = Model.through(rules, history, Date { year: 2026, month: 12, day: 1 })
+  demands =
+    history.notices.map(notice => notice.effective) + history.tenancies.map(lease => lease.from)
+  for year in 2020..=2026 {
+    start = YearMonth { year, month: rules.year_starts_in }
+    if start <= model.months[0].month or rules.allowances.any(given => given.year == year) {
+      continue
+    }
+
+    if start <= today.year_month() { return year }
+
+    can_wait = rules.allowances.all(given => given.year < year)
+    if (if can_wait { model.excessive } else { demands }).any(month => month >= start) {
+      return year
+    }
+  }
+
+  none
+}
+
+test "the model agrees on which missing allowance, if any, holds up the report" (
+  world: World,
+  years_ahead: Few,
+  skipped: Few,
+) {
+  (history, today) = (world.history(), world.today())
+  var rules = World { ..world, known: :all_years }.rules()
+  last = today.year + years_ahead % 4 - 1
+  rules.allowances.retain(given => given.year <= last and given.year != 2026 - skipped)
+  if missing_year(rules, history, today) is some(year) {
+    expect ledger.replay(rules, history, today) fails Unanswerable.no_allowance(named)
+      and named == year
+  } else {
+    var model = Model.through(rules, history, today)
+    expect ledger.replay(rules, history, today).next == model.next(rules, history, today)
+  }
 }
 
 test "every month and every total agrees with the model" (world: World) {

@@ -179,9 +179,10 @@ fn on_notices_for(month: YearMonth, rulings: [Ruling]) -> List<Ruling> {
 }
 
 spec fn are_awaited(years: [Year], now: Int, rules: Rules, today: Date) -> Bool {
-  (every year in years { audit.is_awaited(year, now, rules, today) }) and every year in 0..10_000 {
-    not audit.is_awaited(year, now, rules, today) or any each in years { each == year }
-  }
+  (every year in years { audit.is_awaited(year, now, rules, today, []) })
+    and every year in 0..10_000 {
+      not audit.is_awaited(year, now, rules, today, []) or any each in years { each == year }
+    }
 }
 
 // The unknown allowances come and expire just as those in the bank do.

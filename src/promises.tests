@@ -98,14 +98,27 @@ test "the order of the lists makes no difference" (world: World, seed: u32) {
   expect ledger.replay(rules, history, world.today()) == world.replay(world.history())
 }
 
-// The rules up to this month, if each allowance that isn't known yet turns out to be `unknown`.
+// The rules up to this month and for the whole history, if each allowance that isn't known yet
+// turns out to be `unknown`.
 fn World.rules_through(self, month: YearMonth, unknown: Rate) -> Rules {
   var rules = @rules()
-  for year in 2020..=month.year {
+  for year in 2020..=max(month.year, 2026) {
     if rules.allowance(year) is none { rules.allowances.push(Allowance { year, percent: unknown }) }
   }
 
   rules
+}
+
+test "no ruling changes once later years' allowances are given" (drawn: World, later: List<Few>) {
+  world = World { ..drawn, known: :begun }
+  var rules = world.rules()
+  before = ledger.replay(rules, world.history(), world.today())
+  next_year = (rules.allowances.last()?.year else 2019) + 1
+  for at, steps in later.first_items(7) {
+    rules.allowances.push(Allowance { year: next_year + at, percent: Rate.units(steps * 75) })
+  }
+
+  expect ledger.replay(rules, world.history(), world.today()).rulings == before.rulings
 }
 
 // Whether one more notice or lease would lawfully raise the rent in its month.
@@ -326,7 +339,7 @@ test "a notice that's served after I've left never changes my rent or what I'm o
   days_later: Days,
   rent: Few,
 ) {
-  dispute = Dispute { ..drawn, world: World { ..drawn.world, knows_later_years: true } }
+  dispute = Dispute { ..drawn, world: World { ..drawn.world, known: :all_years } }
   history = dispute.history()
   for mine in history.tenancies {
     last = mine.through else continue

@@ -2,6 +2,7 @@
 // so that events collide, and lawful and void increases are both common.
 import time { Date, YearMonth }
 import ./history { Charge, Complaint, History, Improvement, Notice, Repayment, Tenancy, Violation }
+import ./ledger { Unanswerable }
 import ./money { Money, Percent, Rate, Rent }
 import ./rules { Allowance, ClaimRules, Rules, Vacancy }
 
@@ -20,10 +21,14 @@ pub data Work { name: Name, from: MonthIndex, total: Days, monthly: Few }
 pub data Fault { cited: MonthIndex, day: Few, days_open: Days?, reduction: Few }
 pub data Bill { from: MonthIndex, more_months: Few, amount: Few }
 
+// The rules give the years that have begun (unless that gets the report refused), those that a
+// notice or a lease reaches too, or all seven.
+pub type Known = begun | reached | all_years
+
 pub data World {
   starts_in: time.Month,  // The first move-in is in this month of 2020.
   allowances: [Few; 7],
-  knows_later_years: Bool,  // Otherwise the rules stop at the last year that the history needs.
+  known: Known,
   year_starts_in: time.Month,
   bank_years: Few?,
   max_increase: Few?,
@@ -61,11 +66,26 @@ pub fn rent(steps: Few, cents: Few = 0) -> Rent { Money.units(100_000 + steps * 
 pub fn World.today(self) -> Date { @day_at(59 - @months_ago, 14) }
 
 pub fn World.rules(self) -> Rules {
-  last_month = max(@today().year_month(), @history().last_demand() else panic("there's a lease"))
+  (history, today) = (@history(), @today())
+  reached = max(today.year_month(), history.last_demand() else panic("there's a lease"))
+  match @known {
+    :begun => {
+      rules = @rules_known_in(today.year_month())
+      _ = ledger.replay(rules, history, today) catch Unanswerable.no_allowance(_) {
+        return @rules_known_in(reached)
+      }
+
+      rules
+    }
+    :reached => @rules_known_in(reached)
+    :all_years => @rules_known_in(YearMonth { year: 2026, month: 12 })
+  }
+}
+
+fn World.rules_known_in(self, month: YearMonth) -> Rules {
   var allowances = List<Allowance>()
   for at, steps in @allowances {
-    is_needed = YearMonth { year: 2020 + at, month: @year_starts_in } <= last_month
-    if is_needed or @knows_later_years {
+    if YearMonth { year: 2020 + at, month: @year_starts_in } <= month {
       allowances.push(Allowance { year: 2020 + at, percent: rate(steps) })
     }
   }
