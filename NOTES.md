@@ -29,6 +29,7 @@ None.
     Only what's ordered for a month's own faults comes off my rent.
 14. A reduction never changes the base rent, a ruling, the bank, a surcharge or the next increase.
 15. A notice that's served after I've left never changes my rent or what I'm owed.
+16. No ruling that I'm shown changes once later years' allowances are given.
 
 ## Other rules
 - Rent is by whole months. Nothing is due in a vacant month, but allowances are still saved.
@@ -94,11 +95,16 @@ None.
 - A complaint or a repayment that's dated after the as-of day isn't counted. One that's dated before
   its tenancy's first month is a flaw, whatever the as-of day.
 - The rules have to give every rent year up to the as-of month, and up to the last notice or lease.
+  But a year needs no allowance yet if it begins after the as-of month and is later than every year
+  that the rules give. Notices and leases from its start on are ruled on with what's already saved.
+- If one of those would be void for being over its limit, the report is refused, naming the first
+  missing year. That's so even if no allowance could help, as when it's over the cap.
 - Notices and leases after the as-of month are ruled on, but aren't in its totals.
 - The next increase is in the first month after the as-of month in which a new notice could raise
   the rent, or, if the apartment is left vacant first, in which a lease could begin outside a
   freeze. It takes the history's later events to happen. If an allowance that the rules don't give
-  yet could raise its limit, what the bank alone allows is given as a floor.
+  yet could raise its limit, what the bank alone allows is given as a floor, even if that's a rise
+  of 0.00. An allowance that will have expired, or been lost at a new lease, isn't awaited.
 - The next increase comes after the month of every notice that was served by the as-of day and is
   ruled lawful, whether or not it raises the rent. It skips a month for which a binding notice is
   still to be served in time, or a late one that would take the whole increase back. A void notice

@@ -73,6 +73,11 @@ See [example/rules.json](example/rules.json). Only `allowances` is required.
 | `vacancy` | A new lease's `increase`, which is `"market"` or `{"percent": 10}`, and whether the landlord `keeps_bank` and `keeps_surcharges`. Give all three or no `vacancy` | 0%, and keeps both |
 | `claims` | Any of `look_back_months` (how far back a complaint reaches), `interest` (percent a year) and `penalty` (percent, so 200 makes treble damages) | no limit, 0% and 0% |
 
+The rules have to give each rent year that has begun since the history's first month. They may stop
+there, and a notice or a lease for a later year is then ruled on with what's already saved. If it
+would be over its limit, the report is refused until the first missing year is given. A year that
+the rules skip is needed as soon as a notice or a lease reaches it.
+
 ## The history file
 See [example/history.json](example/history.json). Only `tenancies` is required, and the lists may be
 in any order, except that notices served on the same day are taken as they're listed. The first
@@ -153,8 +158,8 @@ pub fn overcharge(rules_json: Str, history_json: Str, today: time.Date) -> Money
 ```
 
 It fails with a `Flaw` if the history contradicts itself or has a renewal as a tenancy, and with an
-`Unanswerable` if an allowance is missing, `today` is before the first tenancy or a claim is too
-large.
+`Unanswerable` if an allowance that it needs is missing, `today` is before the first tenancy or a
+claim is too large.
 
 ## What's proved
 These hold of every ledger that `replay` returns. The claims are in src/ledger.stet,
@@ -229,7 +234,8 @@ the day to file by also depend on work that's only tested (see below).
 **The next increase, if one is given, has the right limit to the cent.**
 - Its month isn't frozen. For a notice, the wait is over and there's time to serve the tenant.
 - Its limit is the one that a ruling in that month would apply. It's marked as one that may grow
-  exactly when an allowance that isn't known yet could raise it, and it names such a year.
+  exactly when an allowance that isn't known yet could raise it, and it names such a year. One that
+  will have expired, or been lost at a new lease, doesn't count.
 - It comes after the month of every lawful notice that was served by the as-of day.
 - If it's by a notice, the month's other notices are all void so far, and none that's still to be
   served could replace it. But one that's served late could still take part of the increase back.
@@ -241,6 +247,13 @@ the day to file by also depend on work that's only tested (see below).
   history is refused for that.
 - If no flaw is found, a history is refused only if it begins after the as-of month, an allowance
   that it needs is missing, or a claim is too large.
+
+**A missing allowance holds up the report exactly when it's needed.** A year is *still to come* if
+it begins after the as-of month and is later than every year that the rules give.
+- Any other year is needed if it begins after the first month, and the as-of month, a notice or a
+  lease reaches it. One that's still to come is needed only if a rent from its start on would be
+  void for being over its limit, so no such ruling is ever shown.
+- The refusal names the first year that's missing, of those that begin after the first month.
 
 ## Where the proofs stop
 These are only tested, on examples and on generated histories against a plain model or a second
@@ -254,6 +267,7 @@ replay:
   notice that's been served. Likewise, that deleting a replaced notice changes only its own ruling.
 - That adding a notice that's served after a tenant has left changes none of their months, nor their
   claim. It's proved that one for their tenancy lapses, and so sets no base and asks for nothing.
+- That no ruling changes once later years' allowances are given.
 - That a reduction changes no surcharge, and doesn't affect the next increase.
 - The amount of interest (it's only proved not to be negative), the exact penalty, the order of a
   day's events, and which debt a repayment pays.

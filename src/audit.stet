@@ -363,13 +363,15 @@ pub spec fn rows_follow(
 }
 
 // The rules don't give this year's allowance, which begins after today's month and would be there
-// to use in the month `now`, after these rulings.
-pub spec fn is_awaited(year: Int, now: Int, rules: Rules, today: Date, rulings: [Ruling]) -> Bool {
+// to use in the month `now`: it wouldn't have expired, and no new lease would have lost it.
+pub spec fn is_awaited(year: Int, now: Int, rules: Rules, history: History, today: Date) -> Bool {
   0 <= year < 10_000
     and month_number(today.year_month()) < start_of(year, rules) <= now
     and rules.allowance(year) is none
     and not has_expired(year, now, rules)
-    and not was_lost_at_vacancy(year, rules, rulings)
+    and (rules.vacancy.keeps_bank or every tenancy in history.tenancies {
+      not (start_of(year, rules) <= month_number(tenancy.from) <= now)
+    })
 }
 
 // The cap would let a fuller bank pay for a cent more than this rent.
@@ -386,6 +388,7 @@ spec fn is_limit(
   now: Int,
   today: Date,
   rules: Rules,
+  history: History,
   first: Tenancy,
   rulings: [Ruling],
 ) -> Bool {
@@ -396,12 +399,12 @@ spec fn is_limit(
       and is_highest(rent, base, free + most)
       and not (may_draw
         and is_below_cap(rent, base, free, rules)
-        and any year: Int { is_awaited(year, now, rules, today, rulings) })
+        and any year: Int { is_awaited(year, now, rules, history, today) })
     :at_least(known) => free_part(demand, rules) is some(free)
       and is_highest(known.rent, base, free + most)
       and may_draw
       and is_below_cap(known.rent, base, free, rules)
-      and is_awaited(known.awaits, now, rules, today, rulings)
+      and is_awaited(known.awaits, now, rules, history, today)
     :market => free_part(demand, rules) is none
   }
 }
@@ -412,6 +415,7 @@ pub spec fn next_follows(
   next: Outlook,
   today: Date,
   rules: Rules,
+  history: History,
   first: Tenancy,
   rulings: [Ruling],
 ) -> Bool {
@@ -421,8 +425,9 @@ pub spec fn next_follows(
   match next {
     :notice(notice) => has_waited(now, rules, first, rulings)
       and (notice.limit is not :exactly(rent) or rent > notice.base)
-      and is_limit(notice.limit, notice.base, :notice, now, today, rules, first, rulings)
-    :lease(lease) => is_limit(lease.limit, lease.base, :lease, now, today, rules, first, rulings)
+      and is_limit(notice.limit, notice.base, :notice, now, today, rules, history, first, rulings)
+    :lease(lease) =>
+      is_limit(lease.limit, lease.base, :lease, now, today, rules, history, first, rulings)
     :frozen | :no_month => true
   }
 }

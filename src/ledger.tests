@@ -124,7 +124,7 @@ test "a missing allowance is never guessed" {
   expect replay(allowing([2]), ann(), day("2022-01-01")) fails Unanswerable.no_allowance(2022)
   expect replay(
     allowing([2]),
-    ann([notice("2022-01", 1010)]),
+    ann([notice("2022-01", 1020.01)]),
     day("2021-11-01"),
   ) fails Unanswerable.no_allowance(2022)
   expect replay(
@@ -132,6 +132,53 @@ test "a missing allowance is never guessed" {
     ann(),
     day("2021-01-01"),
   ) fails Unanswerable.no_allowance(2020)
+}
+
+test "a year that's still to come needs no allowance, and what's saved pays for a rent in it" {
+  effective = each("2022-01", "2025-06")
+  ledger = replay(allowing([2]), ann([notice(effective, 1010)]), day("2021-11-01"))
+  expect ledger.verdicts() == [using(1)]
+}
+
+test "nor does a notice in it that's void for anything but its size" {
+  history = History {
+    ..ann([
+      notice("2022-01", 2000, served: "2021-10-01"),
+      notice("2022-01", 1020),
+      notice("2022-02", 2000),
+      notice("2023-01", 2000, served: "2022-12-31"),
+      notice("2023-06", 2000),
+    ]),
+    violations: [violation("2023-05-10")],
+  }
+
+  expect replay(allowing([2]), history, day("2021-11-15")).verdicts()
+    == [:void(:replaced), using(2), :void(:too_soon), :void(:short_notice), :void(:frozen)]
+}
+
+test "a rent in it that's over its limit names the first missing year, even if it's over the cap" {
+  rules = Rules { ..allowing([2, 0]), max_increase: each<money.Rate?>(none, 2) }
+  by_lease = History {
+    tenancies: [tenancy("Ann", "2020-01", 1000, "2024-12"), tenancy("Bo", "2025-01", 1020.01)],
+  }
+
+  history = each(ann([notice("2025-01", 1020.01)]), by_lease)
+  expect replay(rules, history, day("2021-11-15")) fails Unanswerable.no_allowance(2023)
+}
+
+test "one that's over its limit before that year begins is just void" {
+  history = ann([notice("2021-12", 1020.01), notice("2022-01", 1020)])
+  expect replay(allowing([2]), history, day("2021-11-15")).verdicts()
+    == [:void(:over_limit(1020)), using(2)]
+}
+
+test "a year that the rules skip is still needed, once a notice reaches it" {
+  var rules = allowing([2, 2, 2])
+  rules.allowances.retain(allowance => allowance.year != 2022)
+  expect replay(rules, ann([notice("2021-12", 1000)]), day("2021-11-15")) succeeds
+
+  history = ann([notice(each("2022-01", "2024-01"), 1000)])
+  expect replay(rules, history, day("2021-11-15")) fails Unanswerable.no_allowance(2022)
 }
 
 test "there's no ledger before the first tenancy" {

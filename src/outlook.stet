@@ -75,7 +75,7 @@ pub fn after(
     rents_through(rules, history, first, now) is some(then)
       and then.first == first
       and is_replay_through(then, now, rules, history)
-      and audit.next_follows(result, today, rules, first, then.rulings)
+      and audit.next_follows(result, today, rules, history, first, then.rulings)
   }
 
   // No notice can raise the rent, and there's never another lease.
@@ -89,10 +89,10 @@ pub fn after(
     invariant is_replay_through(state.rents, month_number(month), rules, history)
 
     // `awaited` has the years whose allowances would be in the bank by now, if they were known.
-    invariant are_awaited(awaited, month_number(month), rules, today)
+    invariant are_awaited(awaited, month_number(month), rules, history, today)
 
     month = month.plus_months(1) else return :no_month
-    update_awaited(edit awaited, rules, today, month)
+    update_awaited(edit awaited, rules, history, today, month)
     row = state.advance(rules, history, month)
     if row.is_frozen {
       if history.is_frozen_for_good(month, rules.repair_days) { return :frozen }
@@ -105,12 +105,12 @@ pub fn after(
         and rules.is_timely(first_day_to_serve, month)
         and not state.rents.apartment.is_too_soon(rules, month)
       if is_open
-          and by_notice(state, rules, today, month, awaited) is some(next)
+          and by_notice(state, rules, history, today, month, awaited) is some(next)
           and not would_be_undone(month, rulings, rules, history, today) {
         return :notice(next)
       }
     } else if history.tenancies.all(tenancy => tenancy.from < month) {
-      return :lease(by_lease(state, rules, today, month, awaited))
+      return :lease(by_lease(state, rules, history, today, month, awaited))
     }
   }
 }
@@ -178,23 +178,34 @@ fn on_notices_for(month: YearMonth, rulings: [Ruling]) -> List<Ruling> {
   rulings.filter(ruling => ruling.demand is :notice and ruling.month == month)
 }
 
-spec fn are_awaited(years: [Year], now: Int, rules: Rules, today: Date) -> Bool {
-  (every year in years { audit.is_awaited(year, now, rules, today, []) })
+spec fn are_awaited(years: [Year], now: Int, rules: Rules, history: History, today: Date) -> Bool {
+  (every year in years { audit.is_awaited(year, now, rules, history, today) })
     and every year in 0..10_000 {
-      not audit.is_awaited(year, now, rules, today, []) or any each in years { each == year }
+      not audit.is_awaited(year, now, rules, history, today) or any each in years { each == year }
     }
 }
 
-// The unknown allowances come and expire just as those in the bank do.
-fn update_awaited(edit years: List<Year>, rules: Rules, today: Date, month: YearMonth) {
+// The unknown allowances come, expire and are lost just as those in the bank are.
+fn update_awaited(
+  edit years: List<Year>,
+  rules: Rules,
+  history: History,
+  today: Date,
+  month: YearMonth,
+) {
   proved require month > today.year_month()
-    and are_awaited(years, month_number(month) - 1, rules, today)
+    and are_awaited(years, month_number(month) - 1, rules, history, today)
 
-  claim are_awaited(years, month_number(month), rules, today)
+  claim are_awaited(years, month_number(month), rules, history, today)
 
-  if month.month != rules.year_starts_in { return }
-  if rules.allowance(month.year) is none { years.push(month.year) }
-  if rules.bank_years is some(kept) { years.retain(year => year >= month.year - kept) }
+  if month.month == rules.year_starts_in {
+    if rules.allowance(month.year) is none { years.push(month.year) }
+    if rules.bank_years is some(kept) { years.retain(year => year >= month.year - kept) }
+  }
+
+  if not rules.vacancy.keeps_bank and history.tenancies.any(tenancy => tenancy.from == month) {
+    years.clear()
+  }
 }
 
 fn limit_of(rent: Money, could_grow: Bool, awaited: [Year]) -> Limit {
@@ -209,13 +220,14 @@ fn limit_of(rent: Money, could_grow: Bool, awaited: [Year]) -> Limit {
 fn by_notice(
   state: Replay,
   rules: Rules,
+  history: History,
   today: Date,
   month: YearMonth,
   awaited: [Year],
 ) -> ByNotice? {
   proved require state.rents.is_sound(rules, month_number(month))
     and not state.rents.apartment.is_too_soon(rules, month)
-  proved require are_awaited(awaited, month_number(month), rules, today)
+  proved require are_awaited(awaited, month_number(month), rules, history, today)
 
   claim if result is some(next) {
     next.month == month
@@ -223,7 +235,7 @@ fn by_notice(
   }
 
   claim if result is some(next) {
-    audit.next_follows(:notice(next), today, rules, state.rents.first, state.rents.rulings)
+    audit.next_follows(:notice(next), today, rules, history, state.rents.first, state.rents.rulings)
   }
 
   proof rents.bank_is_all_saved(state.rents, rules, month_number(month))
@@ -240,15 +252,23 @@ fn by_notice(
 fn by_lease(
   state: Replay,
   rules: Rules,
+  history: History,
   today: Date,
   month: YearMonth,
   awaited: [Year],
 ) -> ByLease {
   proved require state.rents.is_sound(rules, month_number(month))
-  proved require are_awaited(awaited, month_number(month), rules, today)
+  proved require are_awaited(awaited, month_number(month), rules, history, today)
 
   claim result.month == month
-  claim audit.next_follows(:lease(result), today, rules, state.rents.first, state.rents.rulings)
+  claim audit.next_follows(
+    :lease(result),
+    today,
+    rules,
+    history,
+    state.rents.first,
+    state.rents.rulings,
+  )
 
   proof rents.bank_is_all_saved(state.rents, rules, month_number(month))
   apartment = state.rents.apartment

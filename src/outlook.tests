@@ -210,3 +210,12 @@ test "if the cap allows no increase, none is promised" {
     == :no_month
   expect next(rules, ann(through: "2021-06"), "2021-01-15") is :lease(_)
 }
+
+test "an allowance that a lease will have lost isn't awaited, even one for the lease's own month" {
+  var rules = Rules { ..allowing([2]), months_between_increases: 1 }
+  rules.vacancy = Vacancy { increase: :percent(0), keeps_bank: false, keeps_surcharges: true }
+  var history = ann(through: "2021-12")
+  history.tenancies.push(tenancy("Bo", each("2022-01", "2022-06"), 1000))
+  expect next(rules, history, "2021-12-15")
+    == by("2023-01", "2022-12-02", 1000, :at_least(Provisional { rent: 1000, awaits: 2023 }))
+}

@@ -204,6 +204,21 @@ test "serving it in time is lawful, and leaves each served notice's ruling as it
   expect standing.all(pair => ruled.has(pair))
 }
 
+test "entering it as a notice gives a report, with no more allowances than before" (drawn: World) {
+  world = World { ..drawn, known: :begun }
+  var history = world.history()
+  :notice(next) = world.replay(history).next else return
+
+  // A later rent may have counted on the same savings.
+  if history.last_demand() is some(last) and last > next.month { return }
+
+  rent = highest(next.limit) else panic("a notice always has a limit")
+  advised = Notice { served: next.serve_by, effective: next.month, rent }
+  history.notices.push(advised)
+  expect ruled_notices(history, world.replay(history))
+    .any(((notice, ruling)) => notice == advised and ruling.verdict is :lawful(_))
+}
+
 test "an exact limit holds whatever the unknown allowances are, and a floor stays lawful" (
   world: World,
 ) {

@@ -114,3 +114,8 @@ assert ledger["overcharge"] == 4995 * 12 * MOST
 # A million of them would add up to more than 64 bits.
 report = replay(rules, {**reduced, "violations": faults}, "--as-of", "0000-12-31")
 assert f"Total overcharge: {12 * MOST:,}.00" in report
+
+# The longest wait: no allowance is known yet, and there's a notice for every year.
+yearly = {**served, "notices": served["notices"][:9999]}
+report = replay({"allowances": []}, yearly, "--as-of", "0000-06-30")
+assert report.count("  lawful\n") == 9999 and "once the allowance for 1 is known" in report
