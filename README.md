@@ -163,9 +163,9 @@ claim is too large.
 
 ## What's proved
 These hold of every ledger that `replay` returns. The claims are in src/ledger.stet,
-src/compounding.stet, src/history.stet and src/account.stet, and src/audit.stet defines most of
-their terms. A notice *binds* a tenant if it's both served and takes effect in months of their
-tenancy. Any other notice *lapses*. The *wait* is `months_between_increases`.
+src/compounding.stet, src/foresight.stet, src/history.stet and src/account.stet, and src/audit.stet
+defines most of their terms. A notice *binds* a tenant if it's both served and takes effect in
+months of their tenancy. Any other notice *lapses*. The *wait* is `months_between_increases`.
 
 **An invalid increase never becomes the base.**
 - Every month has a row, whose base is the last rent that was ruled lawful as of that month, or else
@@ -254,6 +254,8 @@ it begins after the as-of month and is later than every year that the rules give
   lease reaches it. One that's still to come is needed only if a rent from its start on would be
   void for being over its limit, so no such ruling is ever shown.
 - The refusal names the first year that's missing, of those that begin after the first month.
+- Once years that were still to come are given, each ruling that was shown still draws the right
+  amounts, and is still right about the wait and the limit.
 
 ## Where the proofs stop
 These are only tested, on examples and on generated histories against a plain model or a second
@@ -267,7 +269,7 @@ replay:
   notice that's been served. Likewise, that deleting a replaced notice changes only its own ruling.
 - That adding a notice that's served after a tenant has left changes none of their months, nor their
   claim. It's proved that one for their tenancy lapses, and so sets no base and asks for nothing.
-- That no ruling changes once later years' allowances are given.
+- That a second replay, with later years' allowances given, makes exactly the same rulings.
 - That a reduction changes no surcharge, and doesn't affect the next increase.
 - The amount of interest (it's only proved not to be negative), the exact penalty, the order of a
   day's events, and which debt a repayment pays.
