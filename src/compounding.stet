@@ -20,6 +20,13 @@ pub proof fn surcharges_never_affect_the_base(rules: Rules, a: History, b: Histo
       and x.rulings == y.rulings
       and x.bank == y.bank
   }
+
+  // Both have the same months, so their bases can be compared row by row.
+  if ledger.replay(rules, a, today) returns x and ledger.replay(rules, b, today) returns y {
+    prove x.months.map(row => row.month) == y.months.map(row => row.month)
+    prove every at, row in x.months { row.month == y.months[at].month }
+    prove every at, row in x.months { row.base == y.months[at].base }
+  }
 }
 
 spec fn differ_only_in_surcharges(a: History, b: History) -> Bool {
@@ -34,6 +41,13 @@ pub proof fn reductions_never_affect_the_base(rules: Rules, a: History, b: Histo
     x.months.map(row => row.base) == y.months.map(row => row.base)
       and x.rulings == y.rulings
       and x.bank == y.bank
+  }
+
+  // Both have the same months, so their bases can be compared row by row.
+  if ledger.replay(rules, a, today) returns x and ledger.replay(rules, b, today) returns y {
+    prove x.months.map(row => row.month) == y.months.map(row => row.month)
+    prove every at, row in x.months { row.month == y.months[at].month }
+    prove every at, row in x.months { row.base == y.months[at].base }
   }
 }
 
