@@ -114,8 +114,8 @@ None.
   events are taken to happen.
 - A history is refused if tenancies or charges overlap, if a vacant month has a charge, or if a
   notice or a surcharge takes effect before the first tenancy. So is a file with an unknown field.
-- A history that lists an improvement or a violation twice is refused, and the message gives its name
-  and its month or day. Any other flaw but a renewal is named first.
+- A history that lists an improvement or a violation twice is refused, and the message gives its
+  name and its month or day. Any other flaw but a renewal is named first.
 - A renewal isn't a vacancy, and has to be entered as a notice. Under any vacancy rule, a history is
   refused if a tenancy begins in the month after one with exactly the same name ends. Any other flaw
   is named first. A tenant who comes back after a vacant month has a new tenancy.
