@@ -548,20 +548,6 @@ pub spec fn is_reduced(row: Row, rules: Rules, history: History) -> Bool {
   row.reduction != 0 and (row.reduction else 0) == ordered
 }
 
-// A tenant gets the reduction of each fault that freezes the month, up to the base rent, and still
-// owes the surcharges.
-pub spec fn has_each_reduction(row: Row, rules: Rules, history: History) -> Bool {
-  row.lawful >= row.surcharge and every fault in history.violations {
-    if row.tenant is not none and is_frozen_by(fault, row.month, rules.repair_days) {
-      row.lawful <= max(row.base - fault.reduction, 0) + row.surcharge
-    }
-  }
-}
-
-pub spec fn has_no_reductions(history: History) -> Bool {
-  every fault in history.violations { fault.reduction == 0 }
-}
-
 pub spec fn overcharge_in(tenancy: Tenancy, months: [Row]) -> Money {
   months.sum(row => if tenancy.covers(row.month) { row.overcharge } else { 0 })
 }

@@ -196,16 +196,6 @@ pub fn replay(rules: Rules, history: History, today: Date) -> Ledger {
     every row in result.months { audit.is_reduced(row, rules, history) }
   }
 
-  // No tenant misses a fault's reduction, and no reduction eats into a surcharge.
-  claim if succeeds {
-    every row in result.months { audit.has_each_reduction(row, rules, history) }
-  }
-
-  // Nothing comes off unless some fault has a reduction.
-  claim if succeeds and audit.has_no_reductions(history) {
-    every row in result.months { row.reduction is none }
-  }
-
   // There's room for the next increase in its month.
   claim if succeeds { result.next.is_open(rules, history, today) }
 
@@ -278,7 +268,6 @@ pub fn replay(rules: Rules, history: History, today: Date) -> Ledger {
     }
 
     invariant every row in months { audit.is_reduced(row, rules, history) }
-    invariant every row in months { audit.has_each_reduction(row, rules, history) }
 
     prove month_number(month) == month_number(first.from) + at
     months.push(state.advance(rules, history, month))

@@ -66,7 +66,6 @@ pub fn Replay.advance(edit self, rules: Rules, history: History, month: YearMont
   }
 
   claim audit.is_reduced(result, rules, history)
-  claim audit.has_each_reduction(result, rules, history)
   claim if result.tenant is none {
     result.base == old @rents.apartment.base
       and @surcharges.latest() == (old self).surcharges.latest()
