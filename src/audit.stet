@@ -501,12 +501,11 @@ pub spec fn end_only_at_vacancies(
 
 pub spec fn before_reductions(row: Row) -> Money { row.base + row.surcharge }
 
-pub spec fn holds_in_freezes(months: [Row], rules: Rules, history: History) -> Bool {
+// A frozen month's base is no higher than the month before's.
+pub spec fn base_holds_in_freezes(months: [Row], rules: Rules, history: History) -> Bool {
   every at in 1..months.size {
     if history.is_frozen(months[at].month, rules.repair_days) {
       months[at].base <= months[at - 1].base
-        and (months[at - 1].tenant is none
-          or before_reductions(months[at]) <= before_reductions(months[at - 1]))
     }
   }
 }
@@ -518,7 +517,9 @@ pub spec fn last_full_rent(first: Tenancy, months: [Row]) -> Money {
   last_full_rent(first, months[..months.size - 1])
 }
 
-pub spec fn holds_across_vacancies(
+// The rows say which months are frozen, and in those the rent before reductions is no higher than
+// in the last month that had a tenant, or else than the first rent.
+pub spec fn full_rent_holds_in_freezes(
   months: [Row],
   rules: Rules,
   history: History,

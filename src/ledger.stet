@@ -5,8 +5,9 @@ import json { Json }
 import time { Date, YearMonth }
 import ./audit {
   are_all_ruled, are_in_order, are_refunds, are_ruled_in_turn, as_of, bank_follows,
-  holds_across_vacancies, holds_in_freezes, is_answerable, last_full_rent, last_month_ruled,
-  needs_later_allowance, overcharge_in, rows_follow, rulings_fit_history, rulings_follow,
+  full_rent_holds_in_freezes, base_holds_in_freezes, is_answerable, last_full_rent,
+  last_month_ruled, needs_later_allowance, overcharge_in, rows_follow, rulings_fit_history,
+  rulings_follow,
 }
 import ./bank
 import ./calendar { month_number }
@@ -183,12 +184,12 @@ pub fn replay(rules: Rules, history: History, today: Date) -> Ledger {
       and rents_through(rules, history, first, last)?.rulings == result.rulings
   }
 
-  // The rent before reductions never goes up in a freeze.
-  claim if succeeds { holds_in_freezes(result.months, rules, history) }
+  // The base never goes up in a freeze.
+  claim if succeeds { base_holds_in_freezes(result.months, rules, history) }
 
-  // Nor does it when the freeze spans a vacancy, or begins with the history.
+  // Nor does the rent before reductions, even if the freeze spans a vacancy or begins the history.
   claim if succeeds {
-    holds_across_vacancies(result.months, rules, history, history.first_tenancy())
+    full_rent_holds_in_freezes(result.months, rules, history, history.first_tenancy())
   }
 
   // What comes off a tenant's month is its faults' reductions, up to the base rent, and no more.
@@ -258,8 +259,8 @@ pub fn replay(rules: Rules, history: History, today: Date) -> Ledger {
     )
 
     // A frozen month is held to what the state remembers, which is the last row's rent.
-    invariant holds_in_freezes(months, rules, history)
-    invariant holds_across_vacancies(months, rules, history, first)
+    invariant base_holds_in_freezes(months, rules, history)
+    invariant full_rent_holds_in_freezes(months, rules, history, first)
     invariant last_full_rent(first, months)
       == state.rents.apartment.base + state.surcharges.latest()
     invariant if months.last() is some(last) {
