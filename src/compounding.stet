@@ -11,30 +11,14 @@ import ./rents { Rents }
 import ./replay { Row }
 import ./rules { Rules }
 
-// Whatever the improvements and the charges are, every base rent, ruling and allowance is the same.
-pub proof fn surcharges_never_affect_the_base(rules: Rules, a: History, b: History, today: Date) {
-  require differ_only_in_surcharges(a, b)
-
-  claim if ledger.replay(rules, a, today) returns x and ledger.replay(rules, b, today) returns y {
-    x.months.map(row => row.base) == y.months.map(row => row.base)
-      and x.rulings == y.rulings
-      and x.bank == y.bank
-  }
-
-  // Both have the same months, so their bases can be compared row by row.
-  if ledger.replay(rules, a, today) returns x and ledger.replay(rules, b, today) returns y {
-    prove x.months.map(row => row.month) == y.months.map(row => row.month)
-    prove every at, row in x.months { row.month == y.months[at].month }
-    prove every at, row in x.months { row.base == y.months[at].base }
-  }
-}
-
-spec fn differ_only_in_surcharges(a: History, b: History) -> Bool {
-  a.tenancies == b.tenancies and a.notices == b.notices and a.violations == b.violations
-}
-
-// So it is whatever the faults' reductions are.
-pub proof fn reductions_never_affect_the_base(rules: Rules, a: History, b: History, today: Date) {
+// Whatever the improvements, the charges and the faults' reductions are, every base rent, ruling
+// and allowance is the same.
+pub proof fn surcharges_and_reductions_never_affect_the_base(
+  rules: Rules,
+  a: History,
+  b: History,
+  today: Date,
+) {
   require have_same_rents_and_faults(a, b)
 
   claim if ledger.replay(rules, a, today) returns x and ledger.replay(rules, b, today) returns y {
