@@ -1,6 +1,6 @@
 // What each tenancy can really claim. This reads the months' overcharges, and changes no rent.
 import time { Date, YearMonth }
-import ./account { Account, Cents }
+import ./balance { Balance, Cents }
 import ./audit { complaint_by, has_claim, is_balanced, is_claim_for, overcharge_in, repaid_by }
 import ./calendar { month_number }
 import ./history { Complaint, History, Tenancy }
@@ -77,7 +77,7 @@ spec fn Event.repaid(self) -> Money {
   if @change is :repayment(amount) { amount } else { 0 }
 }
 
-// What has happened to a tenancy's account by `today`, in order.
+// What has happened to a tenancy's balance by `today`, in order.
 fn events(tenancy: Tenancy, months: [Row], today: Date) -> List<Event> {
   proved require are_due(months, today) and tenancy.has_possible_days()
 
@@ -143,7 +143,7 @@ fn events(tenancy: Tenancy, months: [Row], today: Date) -> List<Event> {
   (overcharges + complaints + repayments).sorted_by(event => event.day)
 }
 
-fn account_of(rules: ClaimRules, tenancy: Tenancy, months: [Row], today: Date) -> Account {
+fn balance_of(rules: ClaimRules, tenancy: Tenancy, months: [Row], today: Date) -> Balance {
   proved require are_due(months, today) and tenancy.has_possible_days()
 
   claim result.overcharge == overcharge_in(tenancy, months).units
@@ -156,41 +156,41 @@ fn account_of(rules: ClaimRules, tenancy: Tenancy, months: [Row], today: Date) -
   in_order = events(tenancy, months, today)
 
   // A tenancy that's still to begin has no events.
-  var account = Account.new(rules, min(tenancy.from, today.year_month()))
+  var balance = Balance.new(rules, min(tenancy.from, today.year_month()))
   for at, event in in_order {
-    invariant account.overcharge == in_order[..at].sum(each => each.overcharge()).units
-    invariant account.repaid == in_order[..at].sum(each => each.repaid()).units
-    invariant account.complaint
+    invariant balance.overcharge == in_order[..at].sum(each => each.overcharge()).units
+    invariant balance.repaid == in_order[..at].sum(each => each.repaid()).units
+    invariant balance.complaint
       == if in_order[..at].count(each => each.change is :complaint(_)) > 0 {
         complaint_by(today, tenancy)
       } else {
         none
       }
 
-    invariant account.stale(reach)
+    invariant balance.stale(reach)
       <= in_order[..at].sum(each => each.overcharge_before(reach)).units
-    invariant account.now <= today.year_month()
-      and (at == in_order.size or account.now <= in_order[at].day.year_month())
-    invariant account.rules == rules and account.is_applied()
+    invariant balance.now <= today.year_month()
+      and (at == in_order.size or balance.now <= in_order[at].day.year_month())
+    invariant balance.rules == rules and balance.is_applied()
 
-    spec before = account.stale(reach)
+    spec before = balance.stale(reach)
     prove in_order[..at + 1].count(each => each.change is :complaint(_)) <= 1
-    account.advance(event.day.year_month())
-    prove if account.complaint is none and complaint_by(today, tenancy) is not none {
+    balance.advance(event.day.year_month())
+    prove if balance.complaint is none and complaint_by(today, tenancy) is not none {
       any later in in_order[at..] { later.change is :complaint(_) }
     }
 
-    prove account.reach() <= reach
-    prove account.stale(reach) == before
+    prove balance.reach() <= reach
+    prove balance.stale(reach) == before
     match event.change {
-      :overcharge(amount) => account.charge(amount.units)
-      :complaint(complaint) => account.file(complaint)
-      :repayment(amount) => account.repay(amount.units)
+      :overcharge(amount) => balance.charge(amount.units)
+      :complaint(complaint) => balance.file(complaint)
+      :repayment(amount) => balance.repay(amount.units)
     }
   }
 
-  account.advance(today.year_month())
-  account
+  balance.advance(today.year_month())
+  balance
 }
 
 fn claim_of(rules: ClaimRules, tenancy: Tenancy, months: [Row], today: Date) -> Claim {
@@ -200,10 +200,10 @@ fn claim_of(rules: ClaimRules, tenancy: Tenancy, months: [Row], today: Date) -> 
     is_balanced(result) and is_claim_for(result, tenancy, rules, months, today)
   }
 
-  account = account_of(rules, tenancy, months, today)
+  balance = balance_of(rules, tenancy, months, today)
 
   // No figure in a claim is more than this sum.
-  if account.overcharge + account.interest() + account.penalty() + account.credit
+  if balance.overcharge + balance.interest() + balance.penalty() + balance.credit
       > max_claim.units {
     fail Unanswerable.claim_too_large
   }
@@ -211,18 +211,18 @@ fn claim_of(rules: ClaimRules, tenancy: Tenancy, months: [Row], today: Date) -> 
   Claim {
     tenant: tenancy.tenant,
     from: tenancy.from,
-    overcharge: as_money(account.overcharge),
-    interest: as_money(account.interest()),
-    penalty: as_money(account.penalty()),
-    expired: as_money(account.expired),
-    repaid: as_money(account.repaid),
-    credit: as_money(account.credit),
-    owed: as_money(account.owed()),
-    file_by: account.file_by(),
-    unpaid: account.unpaid().map(debt => Unpaid {
+    overcharge: as_money(balance.overcharge),
+    interest: as_money(balance.interest()),
+    penalty: as_money(balance.penalty()),
+    expired: as_money(balance.expired),
+    repaid: as_money(balance.repaid),
+    credit: as_money(balance.credit),
+    owed: as_money(balance.owed()),
+    file_by: balance.file_by(),
+    unpaid: balance.unpaid().map(debt => Unpaid {
       month: debt.month,
       overcharge: as_money(debt.overcharge),
-      interest: as_money(account.interest_on(debt)),
+      interest: as_money(balance.interest_on(debt)),
     }),
   }
 }

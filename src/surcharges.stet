@@ -3,6 +3,7 @@ import time { YearMonth }
 import ./history { Improvement }
 import ./money { Amount, Money }
 
+// How much of one improvement's cost has been recovered.
 pub data Account {
   improvement: Improvement,
   collected: Amount = 0,

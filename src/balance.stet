@@ -1,4 +1,4 @@
-// One tenancy's running account of what it was overcharged and what's been repaid.
+// One tenancy's running balance of what it was overcharged and what's been repaid.
 import time { Date, YearMonth }
 import ./audit
 import ./calendar { month_number }
@@ -6,7 +6,7 @@ import ./history { Complaint }
 import ./money { Rate }
 import ./rules { ClaimRules }
 
-// An account can outgrow Money, so it's kept in these, and its size is checked at the end.
+// A balance can outgrow Money, so it's kept in these, and its size is checked at the end.
 pub type Cents = i128
 
 // A month at 0.01% a year earns one of these on a cent, so interest in them is exact.
@@ -37,7 +37,7 @@ fn Debt.accrued_by(self, now: YearMonth, rate: Rate) -> i128 {
   @accrued + @overcharge * rate.units * @since.months_until(now)
 }
 
-pub type Account {
+pub type Balance {
   pub readonly rules: ClaimRules,
   pub readonly now: YearMonth,
   debts: List<Debt> = [],
@@ -65,10 +65,10 @@ pub type Account {
     and 0 <= @penalty_paid * 10_000 <= @willful * @rules.penalty.units
   claim @willful == 0 or (@complaint is some(complaint) and complaint.is_willful)
 
-pub spec fn Account.reach(self) -> Int { audit.reach(@rules, @complaint, @now) }
+pub spec fn Balance.reach(self) -> Int { audit.reach(@rules, @complaint, @now) }
 
 // What has expired, or would if the reach were this month.
-pub spec fn Account.stale(self, reach: Int) -> Int {
+pub spec fn Balance.stale(self, reach: Int) -> Int {
   @expired + @debts[@oldest..].sum(debt => if month_number(debt.month) < reach {
     debt.overcharge
   } else {
@@ -77,29 +77,29 @@ pub spec fn Account.stale(self, reach: Int) -> Int {
 }
 
 // The unpaid overcharge that hasn't expired.
-pub spec fn Account.principal(self) -> Int { @debts[@oldest..].sum(debt => debt.overcharge) }
+pub spec fn Balance.principal(self) -> Int { @debts[@oldest..].sum(debt => debt.overcharge) }
 
-pub spec fn Account.interest_due(self) -> Int {
+pub spec fn Balance.interest_due(self) -> Int {
   @debts[@oldest..].sum(debt => debt.interest(@now, @rules.interest))
 }
 
-pub spec fn Account.penalty_due(self) -> Int {
+pub spec fn Balance.penalty_due(self) -> Int {
   @willful * @rules.penalty.units / 10_000 - @penalty_paid
 }
 
-pub spec fn Account.due(self) -> Int { @principal() + @interest_due() + @penalty_due() }
+pub spec fn Balance.due(self) -> Int { @principal() + @interest_due() + @penalty_due() }
 
 // There's no credit while there's anything that it could pay.
-pub spec fn Account.is_applied(self) -> Bool {
+pub spec fn Balance.is_applied(self) -> Bool {
   @credit == 0 or (@oldest == @debts.size and @penalty_due() == 0 and @expired == 0)
 }
 
-pub fn Account.new(rules: ClaimRules, from: YearMonth) -> Account { Account { rules, now: from } }
+pub fn Balance.new(rules: ClaimRules, from: YearMonth) -> Balance { Balance { rules, now: from } }
 
 // The months that can still be claimed for, oldest first.
-pub fn Account.unpaid(self) -> [Debt] { @debts[@oldest..] }
+pub fn Balance.unpaid(self) -> [Debt] { @debts[@oldest..] }
 
-pub fn Account.interest_on(self, debt: Debt) -> Cents {
+pub fn Balance.interest_on(self, debt: Debt) -> Cents {
   claim result == debt.interest(@now, @rules.interest)
   claim if debt.is_open(@now) { result >= 0 }
 
@@ -107,34 +107,34 @@ pub fn Account.interest_on(self, debt: Debt) -> Cents {
 }
 
 // What's been paid, and what's still owed.
-pub fn Account.interest(self) -> Cents {
+pub fn Balance.interest(self) -> Cents {
   claim result == @interest_paid + @interest_due() and @interest_due() >= 0
 
   @interest_paid + @unpaid().sum(debt => @interest_on(debt))
 }
 
 // What's been paid, and what's still owed.
-pub fn Account.penalty(self) -> Cents {
+pub fn Balance.penalty(self) -> Cents {
   claim result * 10_000 <= @overcharge * @rules.penalty.units
 
   @willful * @rules.penalty.units / 10_000
 }
 
-pub fn Account.owed(self) -> Cents {
+pub fn Balance.owed(self) -> Cents {
   claim result == @due()
 
   @unpaid().sum(debt => debt.overcharge + @interest_on(debt)) + @penalty() - @penalty_paid
 }
 
 // It's none too if the limit doesn't run out before the calendar does.
-pub fn Account.file_by(self) -> Date? {
+pub fn Balance.file_by(self) -> Date? {
   if @complaint is not none { return none }
   oldest = try @unpaid().first()
   oldest.month.plus_months(try @rules.look_back_months)?.last_day()
 }
 
 // Goes on to the first day of this month, unless that's been reached.
-pub fn Account.advance(edit self, month: YearMonth) {
+pub fn Balance.advance(edit self, month: YearMonth) {
   proved require month >= @now
 
   claim @now == month and @rules == old @rules and @complaint == old @complaint
@@ -151,7 +151,7 @@ pub fn Account.advance(edit self, month: YearMonth) {
   }
 }
 
-pub fn Account.charge(edit self, overcharge: Cents) {
+pub fn Balance.charge(edit self, overcharge: Cents) {
   proved require overcharge > 0
 
   claim @now == old @now and @rules == old @rules and @complaint == old @complaint
@@ -167,7 +167,7 @@ pub fn Account.charge(edit self, overcharge: Cents) {
   @spend_credit()
 }
 
-pub fn Account.file(edit self, complaint: Complaint) {
+pub fn Balance.file(edit self, complaint: Complaint) {
   proved require @complaint is none and complaint.filed.year_month() == @now
 
   claim @now == old @now and @rules == old @rules and @complaint == complaint
@@ -179,7 +179,7 @@ pub fn Account.file(edit self, complaint: Complaint) {
   if complaint.is_willful { @willful += @unpaid().sum(debt => debt.overcharge) }
 }
 
-pub fn Account.repay(edit self, amount: Cents) {
+pub fn Balance.repay(edit self, amount: Cents) {
   proved require amount >= 0
 
   claim @now == old @now and @rules == old @rules and @complaint == old @complaint
@@ -197,7 +197,7 @@ pub fn Account.repay(edit self, amount: Cents) {
   @spend_credit()
 }
 
-fn Account.spend_credit(edit self) {
+fn Balance.spend_credit(edit self) {
   claim @now == old @now and @rules == old @rules and @complaint == old @complaint
   claim @overcharge == old @overcharge and @repaid == old @repaid and @is_applied()
   claim every reach: Int { @stale(reach) <= (old self).stale(reach) }
