@@ -9,9 +9,9 @@ import ./src/claims
 import ./src/history as past
 import ./src/ledger
 import ./src/money
+import ./src/monthly
 import ./src/outlook
 import ./src/rents
-import ./src/replay as monthly
 import ./src/rules as city
 import ./src/surcharges
 

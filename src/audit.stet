@@ -8,9 +8,9 @@ import ./claims { Claim, Owed }
 import ./history { Complaint, History, Notice, Tenancy, Violation }
 import ./ledger { Refund }
 import ./money { Money, Percent, Rent }
+import ./monthly { Row }
 import ./outlook { Limit, Outlook }
 import ./rents { Demand, Ruling, drawn_from }
-import ./replay { Row }
 import ./rules { ClaimRules, Rules }
 import ./surcharges { Account }
 

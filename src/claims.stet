@@ -1,12 +1,12 @@
 // What each tenancy can really claim. This reads the months' overcharges, and changes no rent.
 import time { Date, YearMonth }
-import ./balance { Balance, Cents }
 import ./audit { complaint_by, has_claim, is_balanced, is_claim_for, overcharge_in, repaid_by }
+import ./balance { Balance, Cents }
 import ./calendar { month_number }
 import ./history { Complaint, History, Tenancy }
 import ./ledger { Unanswerable }
 import ./money { Amount, Money, max_claim }
-import ./replay { Row }
+import ./monthly { Row }
 import ./rules { ClaimRules, Rules }
 
 // What's still owed for a month that hasn't expired.

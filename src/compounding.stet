@@ -7,8 +7,8 @@ import ./audit
 import ./calendar { month_number }
 import ./history { History, Tenancy }
 import ./ledger { Ledger }
+import ./monthly { Row }
 import ./rents { Rents }
-import ./replay { Row }
 import ./rules { Rules }
 
 // Whatever the improvements, the charges and the faults' reductions are, every base rent, ruling

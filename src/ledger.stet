@@ -15,9 +15,9 @@ import ./claims { Owed }
 import ./compounding { have_bases_alone, is_replay_through, rents_through }
 import ./history { History, Tenancy, is_renewed_in }
 import ./money { Money, max_claim }
+import ./monthly { Replay, Row }
 import ./outlook { Outlook }
 import ./rents { Rents, Ruling, drawn_from, is_chain }
-import ./replay { Replay, Row }
 import ./rules { ClaimRules, Rules }
 import ./surcharges
 

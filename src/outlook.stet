@@ -5,8 +5,8 @@ import ./calendar { month_number }
 import ./compounding { is_replay_through, rents_through }
 import ./history { History }
 import ./money { Money, Rent }
+import ./monthly { Replay }
 import ./rents { Ruling }
-import ./replay { Replay }
 import ./rules { Rules }
 
 pub type Outlook =

@@ -5,9 +5,9 @@ import ./claims { Claim, Owed }
 import ./history { History, Notice, Repayment, Tenancy, Violation }
 import ./ledger { Ledger }
 import ./money { Money, Rate }
+import ./monthly { Row }
 import ./outlook { Limit }
 import ./rents { Ruling }
-import ./replay { Row }
 import ./rules { Allowance, Rules }
 import ./worlds { Days, Dispute, Few, MonthIndex, World }
 

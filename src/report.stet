@@ -4,8 +4,8 @@ import ./apartment { Defect, Verdict }
 import ./claims { Owed }
 import ./ledger { Ledger }
 import ./money { Money, Percent }
+import ./monthly { Row }
 import ./outlook { Limit, Outlook }
-import ./replay { Row }
 import ./surcharges { Account }
 
 pub fn text(ledger: Ledger) -> Text {

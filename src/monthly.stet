@@ -1,5 +1,5 @@
 // Goes through a history one month at a time.
-part proofs/replay
+part proofs/monthly
 
 import time { YearMonth }
 import ./audit { are_all_ruled, are_ruled_in_turn, as_of, row_follows, rulings_fit_history }

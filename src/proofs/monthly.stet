@@ -1,5 +1,5 @@
 // Lemmas that go from what Rents.advance was given for a month to what the history holds.
-part of replay
+part of monthly
 
 spec fn adds_month_of(
   before: [Ruling],
