@@ -12,11 +12,11 @@ import ./audit {
 import ./bank
 import ./calendar { month_number }
 import ./claims { Owed }
-import ./compounding { have_bases_alone, is_replay_through, rents_through }
 import ./history { History, Tenancy, is_renewed_in }
 import ./money { Money, max_claim }
 import ./monthly { Replay, Row }
 import ./outlook { Outlook }
+import ./proofs/base_rents { have_bases_alone, is_replay_through, rents_through }
 import ./rents { Rents, Ruling, drawn_from, is_chain }
 import ./rules { ClaimRules, Rules }
 import ./surcharges
@@ -174,7 +174,7 @@ pub fn replay(rules: Rules, history: History, today: Date) -> Ledger {
       and audit.end_only_at_vacancies(result.surcharges, month_number(last.month), rules, history)
   }
 
-  // The base rents are those of a replay without surcharges. compounding.stet goes on from here.
+  // The base rents are those of a replay without surcharges, as proofs/independence.stet needs.
   claim if succeeds {
     spec first = history.first_tenancy()
     spec now = month_number(today.year_month())

@@ -4,9 +4,9 @@ part proofs/monthly
 import time { YearMonth }
 import ./audit { are_all_ruled, are_ruled_in_turn, as_of, row_follows, rulings_fit_history }
 import ./calendar { month_number }
-import ./compounding { rents_after, rents_through }
 import ./history { History, Improvement, Notice, Tenancy }
 import ./money { Money, Percent, Rent }
+import ./proofs/base_rents { rents_after, rents_through }
 import ./rents { Demand, Rents, Ruling }
 import ./rules { Rules }
 import ./surcharges { Surcharges }

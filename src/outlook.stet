@@ -2,10 +2,10 @@
 import time { Date, Year, YearMonth }
 import ./audit
 import ./calendar { month_number }
-import ./compounding { is_replay_through, rents_through }
 import ./history { History }
 import ./money { Money, Rent }
 import ./monthly { Replay }
+import ./proofs/base_rents { is_replay_through, rents_through }
 import ./rents { Ruling }
 import ./rules { Rules }
 

@@ -40,7 +40,7 @@ proof fn same_rulings(
 
   claim as_of(whole.rulings, now) == part.rulings
 
-  compounding.rulings_stay(rules, history, part.first, min(now, last), max(now, last))
+  base_rents.rulings_stay(rules, history, part.first, min(now, last), max(now, last))
   prove every ruling in part.rulings { month_number(ruling.month) <= last } by {
     prove audit.times_ruled(ruling.demand, ruling.month, ruling.asked, part.rulings) > 0
   }

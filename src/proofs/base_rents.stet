@@ -1,48 +1,13 @@
-// Proves that a surcharge never compounds into the base rent, and that no reduction changes it.
-//
-// `ledger.replay` claims to agree with `rents_through`, a replay that collects no surcharge, and
-// that in turn is shown to ignore the history's improvements, charges and reductions.
-import time { Date, YearMonth }
-import ./audit
-import ./calendar { month_number }
-import ./history { History, Tenancy }
-import ./ledger { Ledger }
-import ./monthly { Row }
-import ./rents { Rents }
-import ./rules { Rules }
-
-// Whatever the improvements, the charges and the faults' reductions are, every base rent, ruling
-// and allowance is the same.
-pub proof fn surcharges_and_reductions_never_affect_the_base(
-  rules: Rules,
-  a: History,
-  b: History,
-  today: Date,
-) {
-  require have_same_rents_and_faults(a, b)
-
-  claim if ledger.replay(rules, a, today) returns x and ledger.replay(rules, b, today) returns y {
-    x.months.map(row => row.base) == y.months.map(row => row.base)
-      and x.rulings == y.rulings
-      and x.bank == y.bank
-  }
-
-  // Both have the same months, so their bases can be compared row by row.
-  if ledger.replay(rules, a, today) returns x and ledger.replay(rules, b, today) returns y {
-    prove x.months.map(row => row.month) == y.months.map(row => row.month)
-    prove every at, row in x.months { row.month == y.months[at].month }
-    prove every at, row in x.months { row.base == y.months[at].base }
-  }
-}
-
-spec fn have_same_rents_and_faults(a: History, b: History) -> Bool {
-  a.tenancies == b.tenancies
-    and a.notices == b.notices
-    and a.violations.size == b.violations.size
-    and every at, fault in a.violations {
-      fault.cited == b.violations[at].cited and fault.repaired == b.violations[at].repaired
-    }
-}
+// `rents_through` replays the base rents alone, with no surcharges, reductions or charges. Only
+// proofs use it, to speak of the rulings and the bank in any month. `ledger.replay` claims to agree
+// with it, and the claims on the next increase and on missing allowances rest on it.
+import time { YearMonth }
+import ../audit
+import ../calendar { month_number }
+import ../history { History, Tenancy }
+import ../monthly { Row }
+import ../rents { Rents }
+import ../rules { Rules }
 
 // Only proofs call this, since a claim can't call a method that edits. To them, it's none if it
 // would panic.
@@ -102,7 +67,17 @@ pub proof fn rulings_stay(
   if earlier < later { rulings_stay(rules, history, first, earlier, later - 1) }
 }
 
-proof fn rents_agree(rules: Rules, a: History, b: History, first: Tenancy, last: Int) {
+pub spec fn have_same_rents_and_faults(a: History, b: History) -> Bool {
+  a.tenancies == b.tenancies
+    and a.notices == b.notices
+    and a.violations.size == b.violations.size
+    and every at, fault in a.violations {
+      fault.cited == b.violations[at].cited and fault.repaired == b.violations[at].repaired
+    }
+}
+
+// Nothing else in a history makes any difference to the base rents.
+pub proof fn rents_agree(rules: Rules, a: History, b: History, first: Tenancy, last: Int) {
   require have_same_rents_and_faults(a, b)
   decreases last + 1
 

@@ -1,11 +1,11 @@
 // Proves that the allowances which are still to come can't upset a ruling that's been shown.
 import time { Date }
-import ./audit { is_still_to_come, ruling_follows, rulings_follow, saved }
-import ./calendar { month_number }
-import ./history { History, Tenancy }
-import ./ledger
-import ./rents { Ruling }
-import ./rules { Rules }
+import ../audit { is_still_to_come, ruling_follows, rulings_follow, saved }
+import ../calendar { month_number }
+import ../history { History, Tenancy }
+import ../ledger
+import ../rents { Ruling }
+import ../rules { Rules }
 
 // Once later years are given, each ruling still has the right draws, wait and limit.
 pub proof fn rulings_stand(rules: Rules, later: Rules, history: History, today: Date) {
