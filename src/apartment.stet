@@ -9,7 +9,13 @@ import ./money { Money, Percent, Rent }
 import ./rules { Rules }
 
 // Why an increase is void. If several apply, the first one here is given.
-pub type Defect = no_tenant | replaced | frozen | short_notice | too_soon | over_limit(Money)
+pub type Defect =
+  | no_tenant          // The notice has lapsed: it wasn't served on the tenant of its month.
+  | replaced           // A later notice for the same month was served in time.
+  | frozen             // A fault is overdue and unrepaired.
+  | short_notice       // It was served less than `notice_days` ahead.
+  | too_soon           // The wait since the last increase or move-in isn't over.
+  | over_limit(Money)  // This is the highest rent that was allowed.
 
 // A lawful rent comes with the allowances that paid for it.
 pub type Verdict = lawful(List<Draw>) | void(Defect)
