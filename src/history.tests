@@ -203,6 +203,45 @@ test "nor can a complaint" {
   })
 }
 
+test "of several flaws, the one that's named is the first in the order of NOTES.md" {
+  var ann = tenancy("Ann", "2020-01", 800, "2020-12")
+  ann.complaint = Complaint { filed: day("2019-12-31") }
+  ann.repayments = [repayment("2019-12-31", 5)]
+  roof = improvement("2020-01", total: 100, monthly: 10)
+  var history = History {
+    tenancies: [ann, tenancy("Ann", "2021-01", 800), tenancy("Bo", "2022-01", 800)],
+    notices: [notice("2019-12", 810)],
+    improvements: [roof, roof, improvement("2019-12", total: 100, monthly: 10)],
+    violations: [violation("2020-02-10"), violation("2020-02-10")],
+    charges: [charge("2020-01", "2020-03", 800), charge("2020-03", "2020-04", 810)],
+  }
+
+  // Mending each flaw shows the next.
+  expect history.check() fails :tenancies_overlap(_)
+  history.tenancies.truncate(2)
+  expect history.check() fails :notice_before_start(_)
+  history.notices.clear()
+  expect history.check() fails :surcharge_before_start(_)
+  history.improvements[2] = improvement("2020-02", total: max_amount, monthly: 10)
+  expect history.check() fails :improvements_too_costly
+  history.improvements.truncate(2)
+  expect history.check() fails :charges_overlap(_)
+  history.charges = [charge("2019-12", "2020-01", 800)]
+  expect history.check() fails :charge_without_tenant(_)
+  history.charges.clear()
+  expect history.check() fails :complaint_before_move_in(_)
+  history.tenancies[0].complaint = none
+  expect history.check() fails :repayment_before_move_in(_)
+  history.tenancies[0].repayments.clear()
+  expect history.check() fails :improvement_twice(_, _)
+  history.improvements.truncate(1)
+  expect history.check() fails :violation_twice(_, _)
+  history.violations.truncate(1)
+  expect history.check() fails :renewal(_)
+  history.tenancies[1].tenant = "Bo"
+  expect history.check() succeeds
+}
+
 test "each flaw is put in its own words" {
   may = month("2020-05")
   (flaw, words) = each<(Flaw, Str)>(
