@@ -230,6 +230,13 @@ pub spec fn History.lists_each_once(self) -> Bool {
     }
 }
 
+// Neither its complaint nor a repayment is before its first month.
+pub spec fn Tenancy.has_possible_days(self) -> Bool {
+  (@complaint is not some(complaint) or @from <= complaint.filed.year_month())
+    and every repayment in @repayments { @from <= repayment.paid.year_month() }
+}
+
+// Refuses a history that contradicts itself, or has a renewal as a tenancy.
 pub fn History.check(self) fails Flaw {
   claim if succeeds { @is_consistent() and not @tenancies.is_empty() }
   claim if succeeds {
@@ -250,85 +257,126 @@ pub fn History.check(self) fails Flaw {
   }
 
   start = @first_tenancy().from
-  tenancies = @tenancies.sorted_by(tenancy => tenancy.from)
-  for at in 1..tenancies.size {
-    invariant every i in 0..min(at, tenancies.size) {
-      every j in 0..i { tenancies[i].is_apart_from(tenancies[j]) }
-    }
+  in_order = @by_move_in()
 
-    month = tenancies[at].from
-    if tenancies[at - 1].covers(month) { fail Flaw.tenancies_overlap(month) }
+  // A user is only told of the first flaw, so this order is a rule, which NOTES.md gives.
+  check_overlaps(in_order)
+  check_notices(self, start)
+  check_improvements(self, start)
+  check_charges(self)
+  check_complaints_and_repayments(in_order)
+  check_repeats(self)
+  check_renewals(in_order)
+
+  prove every i in 0..in_order.size {
+    every j in 0..i { in_order[i].is_apart_from(in_order[j]) }
   }
+}
 
-  for notice in @notices {
+// Each tenancy ends before the later ones begin.
+spec fn are_one_after_another(tenancies: [Tenancy]) -> Bool {
+  every i in 0..tenancies.size {
+    every j in 0..i {
+      tenancies[j].through is some(last) and last < tenancies[i].from
+    }
+  }
+}
+
+fn check_overlaps(in_order: [Tenancy]) {
+  proved require every at in 1..in_order.size { in_order[at - 1].from <= in_order[at].from }
+
+  claim succeeds or fails Flaw.tenancies_overlap(_)
+  claim if succeeds { are_one_after_another(in_order) }
+
+  for at in 1..in_order.size {
+    invariant are_one_after_another(in_order[..min(at, in_order.size)])
+
+    month = in_order[at].from
+    if in_order[at - 1].covers(month) { fail Flaw.tenancies_overlap(month) }
+  }
+}
+
+fn check_notices(history: History, start: YearMonth) {
+  claim succeeds or fails Flaw.notice_before_start(_)
+  claim succeeds == every notice in history.notices { start <= notice.effective }
+
+  for notice in history.notices {
     if notice.effective < start { fail Flaw.notice_before_start(notice.effective) }
   }
+}
 
-  prove every notice in @notices {
-    any tenancy in @tenancies { tenancy.from <= notice.effective }
-  }
+fn check_improvements(history: History, start: YearMonth) {
+  claim succeeds or fails Flaw.surcharge_before_start(_) or fails Flaw.improvements_too_costly
 
   var cost: Money = 0
-  for improvement in @improvements {
+  for improvement in history.improvements {
     // Earlier tenants would have paid an unknown part of it, which would be collected twice.
     if improvement.from < start { fail Flaw.surcharge_before_start(improvement.from) }
     cost += improvement.total
     if cost > max_amount { fail Flaw.improvements_too_costly }
   }
-
-  @check_charges()
-  for at, tenancy in tenancies {
-    invariant every i in 0..at { tenancies[i].has_possible_days() }
-
-    tenancy.check_days()
-  }
-
-  @check_repeats()
-  check_renewals(tenancies)
 }
 
-fn History.check_repeats(self) {
-  claim succeeds == @lists_each_once()
+fn check_charges(history: History) {
+  claim succeeds or fails Flaw.charges_overlap(_) or fails Flaw.charge_without_tenant(_)
+  claim if succeeds {
+    every i in 0..history.charges.size {
+      every j in 0..i { history.charges[i].is_apart_from(history.charges[j]) }
+    }
+  }
+
+  charges = history.charges.sorted_by(charge => charge.from)
+  for at, charge in charges {
+    invariant every i in 0..at {
+      every j in 0..i { charges[i].is_apart_from(charges[j]) }
+    }
+
+    if at > 0 and charges[at - 1].through >= charge.from { fail Flaw.charges_overlap(charge.from) }
+    for month in charge.from.through(charge.through) {
+      if history.tenancy_in(month) is none { fail Flaw.charge_without_tenant(month) }
+    }
+  }
+}
+
+fn check_complaints_and_repayments(in_order: [Tenancy]) {
+  claim succeeds or fails Flaw.complaint_before_move_in(_) or fails Flaw.repayment_before_move_in(_)
+  claim succeeds == every tenancy in in_order { tenancy.has_possible_days() }
+
+  for tenancy in in_order {
+    if tenancy.complaint is some(complaint) and complaint.filed.year_month() < tenancy.from {
+      fail Flaw.complaint_before_move_in(complaint.filed)
+    }
+
+    for repayment in tenancy.repayments {
+      if repayment.paid.year_month() < tenancy.from {
+        fail Flaw.repayment_before_move_in(repayment.paid)
+      }
+    }
+  }
+}
+
+fn check_repeats(history: History) {
+  claim succeeds or fails Flaw.improvement_twice(_, _) or fails Flaw.violation_twice(_, _)
+  claim succeeds == history.lists_each_once()
 
   var works = Set<(Text, YearMonth)>()
-  for each in @improvements {
+  for each in history.improvements {
     if not works.put((each.work, each.from)) { fail Flaw.improvement_twice(each.work, each.from) }
   }
 
   var faults = Set<(Text, Date)>()
-  for each in @violations {
+  for each in history.violations {
     if not faults.put((each.fault, each.cited)) {
       fail Flaw.violation_twice(each.fault, each.cited)
     }
   }
 }
 
-// Neither its complaint nor a repayment is before its first month.
-pub spec fn Tenancy.has_possible_days(self) -> Bool {
-  (@complaint is not some(complaint) or @from <= complaint.filed.year_month())
-    and every repayment in @repayments { @from <= repayment.paid.year_month() }
-}
-
-fn Tenancy.check_days(self) {
-  claim succeeds == @has_possible_days()
-
-  if @complaint is some(complaint) and complaint.filed.year_month() < @from {
-    fail Flaw.complaint_before_move_in(complaint.filed)
-  }
-
-  for repayment in @repayments {
-    if repayment.paid.year_month() < @from { fail Flaw.repayment_before_move_in(repayment.paid) }
-  }
-}
-
 // As a new tenancy, a renewal would give a sitting tenant the vacancy increase.
 fn check_renewals(in_order: [Tenancy]) {
-  proved require every i in 0..in_order.size {
-    every j in 0..i {
-      in_order[j].through is some(last) and last < in_order[i].from
-    }
-  }
+  proved require are_one_after_another(in_order)
 
+  claim succeeds or fails Flaw.renewal(_)
   claim if succeeds {
     every month: YearMonth { not is_renewed_in(month, in_order) }
   }
@@ -340,25 +388,5 @@ fn check_renewals(in_order: [Tenancy]) {
     after = in_order[at]
     is_unbroken = before.through is some(last) and last.months_until(after.from) == 1
     if is_unbroken and before.tenant == after.tenant { fail Flaw.renewal(after.from) }
-  }
-}
-
-fn History.check_charges(self) {
-  claim if succeeds {
-    every i in 0..@charges.size {
-      every j in 0..i { @charges[i].is_apart_from(@charges[j]) }
-    }
-  }
-
-  charges = @charges.sorted_by(charge => charge.from)
-  for at, charge in charges {
-    invariant every i in 0..at {
-      every j in 0..i { charges[i].is_apart_from(charges[j]) }
-    }
-
-    if at > 0 and charges[at - 1].through >= charge.from { fail Flaw.charges_overlap(charge.from) }
-    for month in charge.from.through(charge.through) {
-      if @tenancy_in(month) is none { fail Flaw.charge_without_tenant(month) }
-    }
   }
 }

@@ -400,7 +400,7 @@ fn refunds(history: History, months: [Row]) -> List<Refund> {
   claim are_refunds(result, history, months)
   claim result.sum(refund => refund.amount) == months.sum(row => row.overcharge)
 
-  in_order = history.tenancies.sorted_by(tenancy => tenancy.from)
+  in_order = history.by_move_in()
   owed = in_order.map(tenancy => Refund {
     tenant: tenancy.tenant,
     from: tenancy.from,
