@@ -163,7 +163,7 @@ claim is too large.
 
 ## What's proved
 These hold of every ledger that `replay` returns. The claims are in src/ledger.stet,
-src/proofs, src/history.stet and src/balance.stet, and src/audit.stet
+src/proofs, src/history.stet and src/balance.stet, and src/audit
 defines most of their terms. A notice *binds* a tenant if it's both served and takes effect in
 months of their tenancy. Any other notice *lapses*. The *wait* is `months_between_increases`.
 
