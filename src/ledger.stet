@@ -13,6 +13,7 @@ import ./bank
 import ./calendar { month_number }
 import ./claims { Owed }
 import ./history { History, Tenancy, is_renewed_in }
+import ./missing_years
 import ./money { Money, max_claim }
 import ./monthly { Replay, Row }
 import ./outlook { Outlook }
@@ -222,7 +223,9 @@ pub fn replay(rules: Rules, history: History, today: Date) -> Ledger {
   history.check()
   first = history.first_tenancy()
   this_month = today.year_month()
-  last_month = last_month_to_rule_on(rules, history, first, today)
+  if this_month < first.from { fail Unanswerable.before_start(first.from) }
+  last_month = max(this_month, history.last_demand() else this_month)
+  missing_years.check_years_reached(rules, first, last_month, today)
 
   var state = Replay.new(first, history.improvements), months = List<Row>()
   for at, month in calendar.months(first.from, this_month) {
@@ -289,7 +292,7 @@ pub fn replay(rules: Rules, history: History, today: Date) -> Ledger {
     _ = later.advance(rules, history, month)
   }
 
-  check_limits_are_known(later.rents.rulings, rules, today)
+  missing_years.check_years_to_come(later.rents.rulings, rules, today)
 
   proof no_notice_is_left(later.rents.rulings, rules, history, month_number(last_month))
   next = outlook.after(state, later.rents.rulings, rules, history, today)
@@ -313,80 +316,6 @@ pub fn replay(rules: Rules, history: History, today: Date) -> Ledger {
     overcharge: months.sum(row => row.overcharge),
     owed,
     next,
-  }
-}
-
-// Today's month, or that of the last notice or lease if it's later.
-fn last_month_to_rule_on(rules: Rules, history: History, first: Tenancy, today: Date) -> YearMonth {
-  claim succeeds == is_answerable(rules, history, first, today)
-  claim never (fails Unanswerable.claim_too_large)
-  claim if fails Unanswerable.no_allowance(year) { audit.is_first_missing(year, rules, first) }
-  claim if succeeds {
-    (every notice in history.notices { notice.effective <= result })
-      and every tenancy in history.tenancies { tenancy.from <= result }
-  }
-
-  claim if succeeds {
-    every year in 0..10_000 {
-      not (month_number(first.from) < audit.start_of(year, rules) <= month_number(result))
-        or rules.allowance(year) is not none
-        or audit.is_still_to_come(year, rules, today)
-    }
-  }
-
-  claim if succeeds {
-    first.from <= today.year_month()
-      and result == max(today.year_month(), history.last_demand() else today.year_month())
-  }
-
-  this_month = today.year_month()
-  if this_month < first.from { fail Unanswerable.before_start(first.from) }
-  last_month = max(this_month, history.last_demand() else this_month)
-  check_allowances(rules, first.from, last_month, today)
-  last_month
-}
-
-// This rent year and the later ones need no allowance yet.
-fn first_year_to_come(rules: Rules, today: Date) -> Int {
-  claim every year: Int {
-    audit.is_still_to_come(year, rules, today) == (year >= result)
-  }
-
-  this_year = rules.rent_year(today.year_month())
-  last_given = rules.allowances.map(allowance => allowance.year).max() else this_year
-  max(this_year, last_given) + 1
-}
-
-// Taking a missing year for 0 would make a lawful increase look like an overcharge.
-fn check_allowances(rules: Rules, first: YearMonth, last: YearMonth, today: Date) {
-  claim succeeds == every year in 0..10_000 {
-    not (month_number(first) < audit.start_of(year, rules) <= month_number(last))
-      or rules.allowance(year) is not none
-      or audit.is_still_to_come(year, rules, today)
-  }
-
-  last_needed = min(rules.rent_year(last), first_year_to_come(rules, today) - 1)
-  for year in rules.rent_year(first) + 1..=last_needed {
-    if rules.allowance(year) is none { fail Unanswerable.no_allowance(year) }
-  }
-}
-
-// The oldest allowances are used first, so one that's still to come could only change a ruling that
-// a rent is over its limit.
-fn check_limits_are_known(rulings: [Ruling], rules: Rules, today: Date) {
-  claim fails == needs_later_allowance(rulings, rules, today)
-  claim never (fails Unanswerable.claim_too_large)
-  claim if fails Unanswerable.no_allowance(missing) {
-    audit.is_still_to_come(missing, rules, today)
-      and not audit.is_still_to_come(missing - 1, rules, today)
-      and any ruling in rulings { audit.start_of(missing, rules) <= month_number(ruling.month) }
-  }
-
-  year = first_year_to_come(rules, today)
-  for ruling in rulings {
-    if ruling.verdict is :void(:over_limit(_)) and rules.rent_year(ruling.month) >= year {
-      fail Unanswerable.no_allowance(year)
-    }
   }
 }
 
