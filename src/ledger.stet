@@ -227,80 +227,10 @@ pub fn replay(rules: Rules, history: History, today: Date) -> Ledger {
   last_month = max(this_month, history.last_demand() else this_month)
   missing_years.check_years_reached(rules, first, last_month, today)
 
-  var state = Replay.new(first, history.improvements), months = List<Row>()
-  for at, month in calendar.months(first.from, this_month) {
-    invariant every row in months {
-      row.is_let_as_in(history) and row.overcharge == max(row.charged - row.lawful, 0)
-    }
-
-    invariant state.rents.is_sound(rules, month_number(first.from) + at - 1)
-      and state.rents.first == first
-    invariant every row in months { month_number(row.month) < month_number(first.from) + at }
-    invariant rows_follow(months, rules, history, first, state.rents.rulings)
-    invariant are_all_ruled(state.rents.rulings, history, first, month_number(first.from) + at - 1)
-    invariant rulings_fit_history(state.rents.rulings, rules, history)
-    invariant are_ruled_in_turn(
-      state.rents.rulings,
-      rules,
-      history,
-      month_number(first.from) + at - 1,
-    )
-    invariant rents_through(rules, history, first, month_number(first.from) + at - 1) == state.rents
-    invariant have_bases_alone(months, rules, history, first)
-    invariant is_permutation(state.surcharges.improvements(), history.improvements)
-    invariant every row in months { row.has_approved_surcharge(rules, history.improvements) }
-    invariant months.sum(row => row.surcharge) == state.surcharges.collected()
-    invariant if months.last() is some(last) {
-      audit.is_collected_in_full(last, state.surcharges.accounts, rules)
-    }
-
-    invariant audit.end_only_at_vacancies(
-      state.surcharges.accounts,
-      month_number(first.from) + at - 1,
-      rules,
-      history,
-    )
-
-    // A frozen month is held to what the state remembers, which is the last row's rent.
-    invariant base_holds_in_freezes(months, rules, history)
-    invariant full_rent_holds_in_freezes(months, rules, history, first)
-    invariant last_full_rent(first, months)
-      == state.rents.apartment.base + state.surcharges.latest()
-    invariant if months.last() is some(last) {
-      last.base == state.rents.apartment.base
-        and (last.tenant is none or last.surcharge == state.surcharges.latest())
-    }
-
-    invariant every row in months { audit.is_reduced(row, rules, history) }
-
-    prove month_number(month) == month_number(first.from) + at
-    months.push(state.advance(rules, history, month))
-  }
-
-  var later = copy state
-  for at, month in calendar.months(this_month, last_month)[1..] {
-    invariant rents_through(rules, history, first, month_number(this_month) + at) == later.rents
-    invariant later.rents.is_sound(rules, month_number(this_month) + at)
-      and later.rents.first == first
-    invariant rows_follow(months, rules, history, first, later.rents.rulings)
-    invariant are_all_ruled(later.rents.rulings, history, first, month_number(this_month) + at)
-    invariant rulings_fit_history(later.rents.rulings, rules, history)
-    invariant are_ruled_in_turn(later.rents.rulings, rules, history, month_number(this_month) + at)
-    invariant as_of(later.rents.rulings, month_number(this_month)) == state.rents.rulings
-
-    prove month_number(month) == month_number(this_month) + at + 1
-    _ = later.advance(rules, history, month)
-  }
-
-  missing_years.check_years_to_come(later.rents.rulings, rules, today)
-
-  proof no_notice_is_left(later.rents.rulings, rules, history, month_number(last_month))
-  next = outlook.after(state, later.rents.rulings, rules, history, today)
-  proof if next.month_number() is some(now)
-      and rents_through(rules, history, first, now) is some(then) {
-    same_rulings(then, now, later.rents, month_number(last_month), rules, history)
-  }
-
+  (state, months) = replay_months(rules, history, first, this_month)
+  rulings = rule_on_later_months(state, rules, history, this_month, last_month)
+  missing_years.check_years_to_come(rulings, rules, today)
+  next = outlook.after(state, rulings, rules, history, today)
   owed = if claims.are_asked_for(rules, history) {
     claims.owed(rules.claims else ClaimRules {}, history, months, today)
   } else {
@@ -309,7 +239,7 @@ pub fn replay(rules: Rules, history: History, today: Date) -> Ledger {
 
   Ledger {
     months,
-    rulings: later.rents.rulings,
+    rulings,
     bank: state.rents.apartment.bank.entries,
     surcharges: state.surcharges.accounts,
     refunds: refunds(history, months),
@@ -317,6 +247,75 @@ pub fn replay(rules: Rules, history: History, today: Date) -> Ledger {
     owed,
     next,
   }
+}
+
+// A row for each month from the first through `last`, and the state that they leave.
+fn replay_months(
+  rules: Rules,
+  history: History,
+  first: Tenancy,
+  last: YearMonth,
+) -> (Replay, List<Row>) {
+  proved require history.is_consistent() and first.from <= last
+  proved require every tenancy in history.tenancies { first.from <= tenancy.from }
+
+  spec reached = result.0
+  spec rows = result.1
+  claim reached.rents.first == first
+  claim is_ruled_through(reached.rents, month_number(last), rules, history)
+  claim are_rows_through(rows, reached, month_number(last), rules, history)
+  claim rows.map(row => row.month) == calendar.months(first.from, last)
+
+  var state = Replay.new(first, history.improvements), months = List<Row>()
+  for at, month in calendar.months(first.from, last) {
+    spec done = month_number(first.from) + at - 1
+
+    invariant state.rents.first == first and is_ruled_through(state.rents, done, rules, history)
+    invariant are_rows_through(months, state, done, rules, history)
+
+    prove month_number(month) == done + 1
+    months.push(state.advance(rules, history, month))
+  }
+
+  (state, months)
+}
+
+// All the rulings: those of a replay that has reached the month `now`, and then those on the later
+// notices and leases, of which none is after `last`.
+fn rule_on_later_months(
+  state: Replay,
+  rules: Rules,
+  history: History,
+  now: YearMonth,
+  last: YearMonth,
+) -> List<Ruling> {
+  spec first = state.rents.first
+  proved require history.is_consistent() and first.from <= now <= last
+  proved require is_ruled_through(state.rents, month_number(now), rules, history)
+  proved require every notice in history.notices { notice.effective <= last }
+  proved require every tenancy in history.tenancies { tenancy.from <= last }
+
+  claim rents_through(rules, history, first, month_number(last)) is some(whole)
+    and whole.rulings == result
+    and whole.first == first
+    and is_ruled_through(whole, month_number(last), rules, history)
+  claim are_ruled_in_turn(result, rules, history, Int.max_value())
+  claim have_same_start(result, state.rents.rulings, month_number(now))
+  claim agree_with_each_month(result, rules, history, first)
+
+  var later = copy state
+  for at, month in calendar.months(now, last)[1..] {
+    invariant later.rents.first == first
+    invariant is_ruled_through(later.rents, month_number(now) + at, rules, history)
+    invariant have_same_start(later.rents.rulings, state.rents.rulings, month_number(now))
+
+    prove month_number(month) == month_number(now) + at + 1
+    _ = later.advance(rules, history, month)
+  }
+
+  proof no_notice_is_left(later.rents.rulings, rules, history, month_number(last))
+  proof each_month_agrees(later.rents, month_number(last), rules, history)
+  later.rents.rulings
 }
 
 fn refunds(history: History, months: [Row]) -> List<Refund> {
