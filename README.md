@@ -162,7 +162,7 @@ It fails with a `Flaw` if the history contradicts itself or has a renewal as a t
 claim is too large.
 
 ## What's proved
-These hold of every ledger that `replay` returns. The claims are in src/ledger.stet,
+These hold of every ledger that `replay` returns. The claims are in src/promises.stet,
 src/proofs, src/history.stet and src/balance.stet, and src/audit
 defines most of their terms. A notice *binds* a tenant if it's both served and takes effect in
 months of their tenancy. Any other notice *lapses*. The *wait* is `months_between_increases`.

@@ -1,24 +1,24 @@
-// `ledger.replay` turns rules and a history into a Ledger. Its claims are the library's promises.
+// `ledger.replay` turns rules and a history into a Ledger. Its claims are the library's promises,
+// which promises.stet spells out.
 part proofs/ledger
 
 import json { Json }
 import time { Date, YearMonth }
 import ./audit {
-  are_all_ruled, are_in_order, are_refunds, are_ruled_in_turn, as_of, bank_follows,
-  full_rent_holds_in_freezes, base_holds_in_freezes, is_answerable, last_full_rent,
-  last_month_ruled, needs_later_allowance, overcharge_in, rows_follow, rulings_fit_history,
-  rulings_follow,
+  are_refunds, are_ruled_in_turn, as_of, base_holds_in_freezes, full_rent_holds_in_freezes,
+  last_full_rent, overcharge_in, rows_follow, rulings_fit_history,
 }
 import ./bank
 import ./calendar { month_number }
 import ./claims { Owed }
-import ./history { History, Tenancy, is_renewed_in }
+import ./history { History, Tenancy }
 import ./missing_years
 import ./money { Money, max_claim }
 import ./monthly { Replay, Row }
 import ./outlook { Outlook }
+import ./promises
 import ./proofs/base_rents { have_bases_alone, is_replay_through, rents_through }
-import ./rents { Rents, Ruling, drawn_from, is_chain }
+import ./rents { Rents, Ruling }
 import ./rules { ClaimRules, Rules }
 import ./surcharges
 
@@ -52,172 +52,30 @@ pub Unanswerable is Shown {
 
 // Works out the rent from the first tenancy's first month through the month of `today`.
 pub fn replay(rules: Rules, history: History, today: Date) -> Ledger {
+  spec earliest = history.first_tenancy()
+
   // A history that passes its check is replayed unless it begins later, or an allowance that it
   // needs is missing, or a claim is too large.
   claim (succeeds or fails Unanswerable.claim_too_large)
-    == (history.check() succeeds
-      and is_answerable(rules, history, history.first_tenancy(), today)
-      and rents_through(rules, history, history.first_tenancy(), last_month_ruled(history, today))
-        is some(whole)
-      and not needs_later_allowance(whole.rulings, rules, today))
-  claim if fails Unanswerable.no_allowance(year) {
-    audit.is_first_missing(year, rules, history.first_tenancy())
-  }
-
+    == (history.check() succeeds and promises.can_report(rules, history, earliest, today))
+  claim if fails Unanswerable.no_allowance(year) { audit.is_first_missing(year, rules, earliest) }
   claim if fails Unanswerable.claim_too_large { claims.are_asked_for(rules, history) }
 
-  // No rent is shown as too high if an allowance that's still to come could have paid for it.
-  claim if succeeds { not needs_later_allowance(result.rulings, rules, today) }
-
-  // A sitting tenant never gets a new lease, and so never a vacancy increase.
+  // What's promised of every ledger, by subject.
+  claim if succeeds { promises.on_history(history) }
+  claim if succeeds { promises.on_rulings(result, rules, history, earliest, today) }
+  claim if succeeds { promises.on_bank(result, rules, earliest, today) }
+  claim if succeeds { promises.on_months(result, rules, history, earliest, today) }
+  claim if succeeds { promises.on_surcharges(result, rules, history) }
   claim if succeeds {
-    every month: YearMonth { not is_renewed_in(month, history.tenancies) }
+    promises.on_base_rents(result, rules, history, earliest, today)
   }
 
-  // No improvement or fault is counted twice.
-  claim if succeeds { history.lists_each_once() }
-
-  // Every cent that's charged above a month's lawful rent is counted as an overcharge.
+  claim if succeeds { promises.on_faults(result, rules, history, earliest) }
+  claim if succeeds { promises.on_overcharges(result, history) }
+  claim if succeeds { promises.on_claims(result, rules, history, today) }
   claim if succeeds {
-    result.overcharge == result.months.sum(row => max(row.charged - row.lawful, 0))
-  }
-
-  // Each row has its month's tenant, whose lawful rent is the base and the surcharges, less any
-  // reduction.
-  claim if succeeds {
-    every row in result.months {
-      row.is_let_as_in(history) and row.overcharge == max(row.charged - row.lawful, 0)
-    }
-  }
-
-  // Each tenancy is owed the overcharges of its own months, and no cent is owed twice or to nobody.
-  claim if succeeds {
-    are_refunds(result.refunds, history, result.months)
-      and result.refunds.sum(refund => refund.amount) == result.overcharge
-  }
-
-  // Each tenancy's claim counts each cent of its own overcharges and repayments once.
-  claim if succeeds {
-    match result.owed {
-      some(owed) => claims.are_asked_for(rules, history)
-        and audit.are_claims(owed, rules.claims else ClaimRules {}, history, result.months, today)
-      none => not claims.are_asked_for(rules, history)
-    }
-  }
-
-  // Every month has a row.
-  claim if succeeds {
-    result.months.map(row => row.month)
-      == calendar.months(history.first_tenancy().from, today.year_month())
-  }
-
-  // A month's base is the last rent that was ruled lawful as of that month. Its charge is the one
-  // that the history lists, or else the rent last asked for as of that month, and the surcharges.
-  // What it shows as banked is what's saved of every year's allowance.
-  claim if succeeds {
-    are_in_order(result.rulings)
-      and rows_follow(result.months, rules, history, history.first_tenancy(), result.rulings)
-  }
-
-  // The bank has each allowance from the month that its year begins, until it's used or lost.
-  claim if succeeds {
-    spec now = month_number(today.year_month())
-    bank_follows(result.bank, now, rules, history.first_tenancy(), as_of(result.rulings, now))
-  }
-
-  // Each notice and later lease is ruled on once, however far off it is. It's void for a lapse, a
-  // freeze or short notice exactly when the history makes it so.
-  claim if succeeds {
-    are_all_ruled(result.rulings, history, history.first_tenancy(), Int.max_value())
-      and rulings_fit_history(result.rulings, rules, history)
-  }
-
-  // A month's notices are ruled on in the order that they were served, and each is replaced exactly
-  // when it hasn't lapsed and a later one binds the tenant in time.
-  claim if succeeds {
-    are_ruled_in_turn(result.rulings, rules, history, Int.max_value())
-  }
-
-  // An invalid increase never becomes the base for a later one.
-  claim if succeeds { is_chain(history.first_tenancy().rent, result.rulings) }
-
-  // Every lawful increase is paid for, and no year's allowance pays for more than it's worth.
-  claim if succeeds {
-    (every ruling in result.rulings { ruling.is_paid_for(rules) }) and every year: Int {
-      drawn_from(result.rulings, year) <= (rules.allowance(year) else 0)
-    }
-  }
-
-  // No draw is on a year that hasn't begun, has expired or was lost, or is above the cap. A rise is
-  // void for the wait or for its size exactly when the earlier rulings make it so.
-  claim if succeeds {
-    rulings_follow(result.rulings, rules, history.first_tenancy())
-  }
-
-  // What the months collect is what the improvements are credited with, and none gets too much.
-  claim if succeeds {
-    result.months.sum(row => row.surcharge) == result.surcharges.sum(account => account.collected)
-      and is_permutation(
-        result.surcharges.map(account => account.improvement),
-        history.improvements,
-      )
-      and every account in result.surcharges { account.collected <= account.improvement.total }
-  }
-
-  // A surcharge never grows past its approved installment, starts early or goes over the cap.
-  claim if succeeds {
-    every row in result.months { row.has_approved_surcharge(rules, history.improvements) }
-  }
-
-  // Today's month leaves out no surcharge that's due, which would make it look like an overcharge.
-  claim if succeeds and result.months.last() is some(last) {
-    audit.is_collected_in_full(last, result.surcharges, rules)
-      and audit.end_only_at_vacancies(result.surcharges, month_number(last.month), rules, history)
-  }
-
-  // The base rents are those of a replay without surcharges, as proofs/independence.stet needs.
-  claim if succeeds {
-    spec first = history.first_tenancy()
-    spec now = month_number(today.year_month())
-    spec last = last_month_ruled(history, today)
-    have_bases_alone(result.months, rules, history, first)
-      and rents_through(rules, history, first, now)?.apartment.bank.entries == result.bank
-      and rents_through(rules, history, first, last)?.rulings == result.rulings
-  }
-
-  // The base never goes up in a freeze.
-  claim if succeeds { base_holds_in_freezes(result.months, rules, history) }
-
-  // Nor does the rent before reductions, even if the freeze spans a vacancy or begins the history.
-  claim if succeeds {
-    full_rent_holds_in_freezes(result.months, rules, history, history.first_tenancy())
-  }
-
-  // What comes off a tenant's month is its faults' reductions, up to the base rent, and no more.
-  claim if succeeds {
-    every row in result.months { audit.is_reduced(row, rules, history) }
-  }
-
-  // There's room for the next increase in its month.
-  claim if succeeds { result.next.is_open(rules, history, today) }
-
-  // It comes after every lawful notice that's been served. If it's by a notice, the month's other
-  // notices are all void, and none that binds is still to be served in time.
-  claim if succeeds {
-    audit.respects_notices(result.next, today, rules, history, result.rulings)
-  }
-
-  // Its limit is, to the cent, the one that a ruling in that month would apply. It's called a floor
-  // exactly when an unknown allowance could raise it.
-  claim if succeeds and result.next.month_number() is some(now) {
-    audit.next_follows(
-      result.next,
-      today,
-      rules,
-      history,
-      history.first_tenancy(),
-      as_of(result.rulings, now),
-    )
+    promises.on_next_increase(result, rules, history, earliest, today)
   }
 
   history.check()
