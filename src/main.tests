@@ -1,8 +1,8 @@
-// These run the real main on a simulated machine.
-import server/scenarios { CommandResult, run_command, write_file }
+// The command line, and the shape of its output.
+import server/scenarios { CommandResult, run_command }
+import ./cases/command { refusal, rules_json, run_on }
 
-const rules_file = `{"allowances": [{"year": 2021, "percent": 2}, {"year": 2022, "percent": 3}]}`
-const history_file = `
+const ann_and_her_boiler = `
   {
     "tenancies": [{"tenant": "Ann", "from": "2020-12", "rent": 1000}],
     "notices": [
@@ -12,15 +12,6 @@ const history_file = `
     "improvements": [{"work": "boiler", "from": "2022-03", "total": 600, "monthly": 25}]
   }
   `
-
-fn with_files(scene: fn()) {
-  files = [("rules", rules_file.bytes), ("history", history_file.bytes)]
-  scenarios.run(main, autostart: false, files: files, scene)
-}
-
-fn refusal(exit_code: u8, message: Str) -> CommandResult {
-  CommandResult { exit_code, stderr: "banked-rent: {message}\n" }
-}
 
 test "the report shows each part of the ledger" with scenarios {
   expected = """
@@ -51,54 +42,54 @@ test "the report shows each part of the ledger" with scenarios {
     and perhaps by more once the allowance for 2023 is known.
 
     """
-  with_files(() => {
-    expect run_command("rules history --as-of 2022-06-15") == CommandResult { stdout: expected }
-  })
+  expect run_on(rules_json([2, 3]), ann_and_her_boiler, "--as-of 2022-06-15")
+    == CommandResult { stdout: expected }
 }
 
 test "JSON has every month" with scenarios {
-  with_files(() => {
-    output = json.parse(run_command("rules history --as-of 2022-06-15 --json").stdout)
-    expect output.at("months").items().count() == 19
-    expect output.at("months").item(12).at("overcharge").json() == "100.00"
-    expect output.at("rulings").item(0).at("verdict").json() == `{"void":{"over_limit":1020.00}}`
-  })
+  output =
+    json.parse(run_on(rules_json([2, 3]), ann_and_her_boiler, "--as-of 2022-06-15 --json").stdout)
+  expect output.at("months").items().count() == 19
+  expect output.at("months").item(12).at("overcharge").json() == "100.00"
+  expect output.at("rulings").item(0).at("verdict").json() == `{"void":{"over_limit":1020.00}}`
+}
+
+test "JSON has no `owed` unless there are claims, a complaint or a repayment" with scenarios {
+  result = run_on(rules_json([2, 3]), ann_and_her_boiler, "--as-of 2022-06-15 --json")
+  expect result.exit_code == 0 and not result.stdout.contains("owed")
 }
 
 test "the ledger runs through today, unless another day is given" with scenarios {
-  with_files(() => {
-    today = time.date(Clock.now())
-    years = "2021 2022 2023 2024 2025 2026 2027".words()
-      .map(year => `{"year": ` + year + `, "percent": 2}`)
-    write_file("rules", `{"allowances": [` + years.join(", ") + "]}")
-    result = run_command("rules history")
-    expect result.exit_code == 0 and result == run_command("rules history --as-of {today}")
+  rules = rules_json([2, 2, 2, 2, 2, 2, 2])
+  today = time.date(Clock.now())
+  result = run_on(rules, ann_and_her_boiler)
+  expect result.exit_code == 0 and result == run_on(rules, ann_and_her_boiler, "--as-of {today}")
+}
+
+test "a wrong command line or a missing file exits with 2" with scenarios {
+  scenarios.run(main, autostart: false, files: [("rules", rules_json([2, 3]).bytes)], () => {
+    expect run_command("rules").exit_code == 2
+    expect run_command("rules x") == refusal(2, `"x": no such file or folder`)
   })
 }
 
-test "each mistake is named" with scenarios {
-  with_files(() => {
-    expect run_command("rules").exit_code == 2
-    expect run_command("rules x") == refusal(2, `"x": no such file or folder`)
-    expect run_command("rules history --as-of 2023-01-01")
-      == refusal(1, "the rules give no allowance for 2023 (write 0 if there was none)")
+test "a missing allowance, an empty history and a day before it begins are each named"
+    with scenarios {
+  rules = rules_json([2, 3])
+  expect run_on(rules, ann_and_her_boiler, "--as-of 2023-01-01")
+    == refusal(1, "the rules give no allowance for 2023 (write 0 if there was none)")
+  expect run_on(rules, `{"tenancies": []}`) == refusal(1, "the history has no tenancy")
+  expect run_on(rules, ann_and_her_boiler, "--as-of 2020-11-30")
+    == refusal(1, "the history doesn't begin until 2020-12")
+}
 
-    write_file("empty", `{"tenancies": []}`)
-    expect run_command("rules empty") == refusal(1, "the history has no tenancy")
-
-    expect run_command("rules history --as-of 2020-11-30")
-      == refusal(1, "the history doesn't begin until 2020-12")
-
-    write_file("misspelled", `{"tenancies": [], "notice": []}`)
-    expect run_command("rules misspelled")
-      == refusal(1, "in the history: line 1: notice isn't allowed here. Did you mean notices?")
-
-    write_file("misspelled", `{"allowances": [], "max_increse": 5}`)
-    expect run_command("misspelled history") == refusal(
-      1,
-      "in the rules: line 1: max_increse isn't allowed here. Did you mean max_increase?",
-    )
-  })
+test "a misspelled field is named, along with its file" with scenarios {
+  expect run_on(rules_json([2, 3]), `{"tenancies": [], "notice": []}`)
+    == refusal(1, "in the history: line 1: notice isn't allowed here. Did you mean notices?")
+  expect run_on(`{"allowances": [], "max_increse": 5}`, ann_and_her_boiler) == refusal(
+    1,
+    "in the rules: line 1: max_increse isn't allowed here. Did you mean max_increase?",
+  )
 }
 
 fn ana_twice(first_through: Str) -> Text {
@@ -108,51 +99,39 @@ fn ana_twice(first_through: Str) -> Text {
     + `", "rent": 1000}]}`
 }
 
-test "a renewal is refused under any vacancy rule, but a tenant may come back" with scenarios {
-  market = `
-    {
-      "allowances": [{"year": 2021, "percent": 4}, {"year": 2022, "percent": 3}],
-      "vacancy": {"increase": "market", "keeps_bank": false, "keeps_surcharges": false}
-    }
-    `
-  with_files(() => {
-    write_file("market", market)
-    write_file("renewed", ana_twice(first_through: "2020-12"))
-    for rules in ["market", "rules"] {
-      expect run_command("{rules} renewed --as-of 2021-03-15")
-        == refusal(1, "the tenancy from 2021-01 is a renewal, so enter it as a notice")
-    }
+const market = `"vacancy": {"increase": "market", "keeps_bank": false, "keeps_surcharges": false}`
 
-    write_file("back", ana_twice(first_through: "2020-11"))
-    expect run_command("market back --as-of 2021-03-15").stdout == """
-      From     Through  Tenant        Base  Surcharge    Lawful   Charged  Over  Banked
-      2020-01  2020-11  Ana       1,000.00       0.00  1,000.00  1,000.00  0.00   0.00%
-      2020-12  2020-12  (vacant)  1,000.00       0.00      0.00      0.00  0.00   0.00%
-      2021-01  2021-03  Ana       2,000.00       0.00  2,000.00  2,000.00  0.00   0.00%
+test "a renewal is refused under any vacancy rule" with scenarios {
+  rules = each(rules_json([4, 3], market), rules_json([2, 3]))
+  expect run_on(rules, ana_twice(first_through: "2020-12"), "--as-of 2021-03-15")
+    == refusal(1, "the tenancy from 2021-01 is a renewal, so enter it as a notice")
+}
 
-      Month    By         Base     Asked  Ruling
-      2021-01  lease  1,000.00  2,000.00  lawful
+test "a tenant who comes back after a vacant month has a new lease" with scenarios {
+  history = ana_twice(first_through: "2020-11")
+  expect run_on(rules_json([4, 3], market), history, "--as-of 2021-03-15").stdout == """
+    From     Through  Tenant        Base  Surcharge    Lawful   Charged  Over  Banked
+    2020-01  2020-11  Ana       1,000.00       0.00  1,000.00  1,000.00  0.00   0.00%
+    2020-12  2020-12  (vacant)  1,000.00       0.00      0.00      0.00  0.00   0.00%
+    2021-01  2021-03  Ana       2,000.00       0.00  2,000.00  2,000.00  0.00   0.00%
 
-      Year  Allowed   Used   Lost  Banked
-      2021    4.00%  0.00%  4.00%   0.00%
+    Month    By         Base     Asked  Ruling
+    2021-01  lease  1,000.00  2,000.00  lawful
 
-      Total overcharge: 0.00
+    Year  Allowed   Used   Lost  Banked
+    2021    4.00%  0.00%  4.00%   0.00%
 
-      Next increase: 2022-01, with notice served by 2021-12-02.
-      The base rent may rise by up to 60.00, to 2,060.00.
+    Total overcharge: 0.00
 
-      """
-  })
+    Next increase: 2022-01, with notice served by 2021-12-02.
+    The base rent may rise by up to 60.00, to 2,060.00.
+
+    """
 }
 
 test "JSON tells a replaced notice from a lapsed one" with scenarios {
-  monthly = `
-    {
-      "allowances": [{"year": 2021, "percent": 4}, {"year": 2022, "percent": 3}],
-      "months_between_increases": 1
-    }
-    `
-  corrected = `
+  rules = rules_json([4, 3], `"months_between_increases": 1`)
+  history = `
     {
       "tenancies": [{"tenant": "Ana", "from": "2020-11", "rent": 1000}],
       "notices": [
@@ -162,29 +141,15 @@ test "JSON tells a replaced notice from a lapsed one" with scenarios {
       ]
     }
     `
-  with_files(() => {
-    write_file("monthly", monthly)
-    write_file("corrected", corrected)
-    output = json.parse(run_command("monthly corrected --as-of 2021-01-15 --json").stdout)
-    expect output.at("rulings").items().map(ruling => ruling.at("verdict").json()) == [
-      `{"void":"no_tenant"}`,
-      `{"void":"replaced"}`,
-      `{"lawful":[{"year":2021,"percent":4.00}]}`,
-    ]
-    expect output.at("next").at("notice").json()
-      == `{"month":"2022-01","serve_by":"2021-12-02","base":1040.00,"limit":{"exactly":1071.20}}`
-  })
-}
-
-// Runs the command on these two files.
-fn run_on(rules: Str, history: Str, options: Str) -> CommandResult {
-  write_file("rules", rules)
-  write_file("history", history)
-  run_command("rules history {options}")
+  output = json.parse(run_on(rules, history, "--as-of 2021-01-15 --json").stdout)
+  expect output.at("rulings").items().map(ruling => ruling.at("verdict").json())
+    == [`{"void":"no_tenant"}`, `{"void":"replaced"}`, `{"lawful":[{"year":2021,"percent":4.00}]}`]
+  expect output.at("next").at("notice").json()
+    == `{"month":"2022-01","serve_by":"2021-12-02","base":1040.00,"limit":{"exactly":1071.20}}`
 }
 
 test "interest is shown in a wider table" with scenarios {
-  rules = `{"allowances": [{"year": 2022, "percent": 2}], "claims": {"interest": 9}}`
+  rules = rules_json([2], `"claims": {"interest": 9}`, from: 2022)
   history = `
     {
       "tenancies": [{"tenant": "Ana", "from": "2021-01", "through": "2021-04", "rent": 1000}],
@@ -206,26 +171,13 @@ test "interest is shown in a wider table" with scenarios {
     The base rent may rise by up to 0.00, to 1,000.00.
 
     """
-  with_files(() => {
-    expect run_on(rules, history, "--as-of 2021-09-15") == CommandResult { stdout: expected }
-  })
+  expect run_on(rules, history, "--as-of 2021-09-15") == CommandResult { stdout: expected }
 }
 
 test "a month that's too old has expired, and its void increase still isn't the base"
     with scenarios {
-  rules = `
-    {
-      "allowances": [
-        {"year": 2019, "percent": 2},
-        {"year": 2020, "percent": 2},
-        {"year": 2021, "percent": 2},
-        {"year": 2022, "percent": 2},
-        {"year": 2023, "percent": 2},
-        {"year": 2024, "percent": 2}
-      ],
-      "claims": {"look_back_months": 24, "penalty": 200}
-    }
-    `
+  rules =
+    rules_json([2, 2, 2, 2, 2, 2], `"claims": {"look_back_months": 24, "penalty": 200}`, from: 2019)
   history = `
     {
       "tenancies": [
@@ -274,18 +226,14 @@ test "a month that's too old has expired, and its void increase still isn't the 
     The base rent may rise by up to 120.00, to 1,120.00.
 
     """
-  with_files(() => {
-    expect run_on(rules, history, "--as-of 2024-02-10") == CommandResult { stdout: expected }
-  })
+  expect run_on(rules, history, "--as-of 2024-02-10") == CommandResult { stdout: expected }
 }
 
-test "a willful complaint brings a penalty" with scenarios {
-  rules = `
-    {
-      "allowances": [{"year": 2022, "percent": 2}],
-      "claims": {"look_back_months": 6, "interest": 12, "penalty": 200}
-    }
-    `
+// Ana is overcharged 100.00 a month, and complains. She's repaid 156.00, and then these.
+fn after_willful_complaint(later_repayments: [Str]) -> Text {
+  rules =
+    rules_json([2], `"claims": {"look_back_months": 6, "interest": 12, "penalty": 200}`, from: 2022)
+  repayments = [`{"paid": "2021-10-12", "amount": 50}`, `{"paid": "2021-10-11", "amount": 106}`]
   history = `
     {
       "tenancies": [
@@ -294,15 +242,17 @@ test "a willful complaint brings a penalty" with scenarios {
           "from": "2021-01",
           "rent": 1000,
           "complaint": {"filed": "2021-10-12", "is_willful": true},
-          "repayments": [
-            {"paid": "2021-10-12", "amount": 50},
-            {"paid": "2021-10-11", "amount": 106}
-          ]
+          "repayments": [REPAYMENTS]
         }
       ],
       "charges": [{"from": "2021-02", "through": "2021-12", "amount": 1100}]
     }
     `
+  listed = (repayments + later_repayments).join(", ")
+  run_on(rules, history.replace("REPAYMENTS", listed), "--as-of 2022-02-20").stdout
+}
+
+test "a willful complaint brings a penalty" with scenarios {
   expected = """
     Owed to  Moved in      Over  Interest   Penalty  Expired  Repaid  Credit      Owed  File by
     Ana      2021-01   1,100.00     48.20  1,600.00   200.00  156.00    0.00  2,392.20
@@ -310,36 +260,10 @@ test "a willful complaint brings a penalty" with scenarios {
     Total owed: 2,392.20
 
     """
-  with_files(() => {
-    expect run_on(rules, history, "--as-of 2022-02-20").stdout.contains(expected)
-  })
+  expect after_willful_complaint([]).contains(expected)
 }
 
 test "repaying what's owed leaves nothing owed and no credit" with scenarios {
-  rules = `
-    {
-      "allowances": [{"year": 2022, "percent": 2}],
-      "claims": {"look_back_months": 6, "interest": 12, "penalty": 200}
-    }
-    `
-  history = `
-    {
-      "tenancies": [
-        {
-          "tenant": "Ana",
-          "from": "2021-01",
-          "rent": 1000,
-          "complaint": {"filed": "2021-10-12", "is_willful": true},
-          "repayments": [
-            {"paid": "2021-10-12", "amount": 50},
-            {"paid": "2021-10-11", "amount": 106},
-            {"paid": "2022-02-20", "amount": 2392.2}
-          ]
-        }
-      ],
-      "charges": [{"from": "2021-02", "through": "2021-12", "amount": 1100}]
-    }
-    `
   expected = """
     Owed to  Moved in      Over  Interest   Penalty  Expired    Repaid  Credit  Owed  File by
     Ana      2021-01   1,100.00     48.20  1,600.00   200.00  2,548.20    0.00  0.00
@@ -347,13 +271,11 @@ test "repaying what's owed leaves nothing owed and no credit" with scenarios {
     Total owed: 0.00
 
     """
-  with_files(() => {
-    expect run_on(rules, history, "--as-of 2022-02-20").stdout.contains(expected)
-  })
+  expect after_willful_complaint([`{"paid": "2022-02-20", "amount": 2392.2}`]).contains(expected)
 }
 
 test "JSON lists each claim's unpaid months" with scenarios {
-  rules = `{"allowances": [], "claims": {"look_back_months": 12, "interest": 9}}`
+  rules = rules_json([], `"claims": {"look_back_months": 12, "interest": 9}`)
   history = `
     {
       "tenancies": [
@@ -373,18 +295,12 @@ test "JSON lists each claim's unpaid months" with scenarios {
       + `"file_by":"2022-02-28","unpaid":[{"month":"2021-02","overcharge":32.05,"interest":0.48},`
       + `{"month":"2021-03","overcharge":55.00,"interest":1.23}]}],`
       + `"total":88.76},"next":`
-  with_files(() => {
-    expect run_on(rules, history, "--as-of 2021-06-01 --json").stdout.contains(expected)
-  })
+  expect run_on(rules, history, "--as-of 2021-06-01 --json").stdout.contains(expected)
 }
 
 test "one tenancy's credit doesn't reduce the total owed" with scenarios {
-  rules = `
-    {
-      "allowances": [{"year": 2022, "percent": 2}],
-      "claims": {"look_back_months": 2, "interest": 12, "penalty": 200}
-    }
-    `
+  rules =
+    rules_json([2], `"claims": {"look_back_months": 2, "interest": 12, "penalty": 200}`, from: 2022)
   history = `
     {
       "tenancies": [
@@ -412,13 +328,11 @@ test "one tenancy's credit doesn't reduce the total owed" with scenarios {
     Total owed: 106.00
 
     """
-  with_files(() => {
-    expect run_on(rules, history, "--as-of 2022-06-30").stdout.contains(expected)
-  })
+  expect run_on(rules, history, "--as-of 2022-06-30").stdout.contains(expected)
 }
 
 test "a repayment widens the table, even if the rules have no claims" with scenarios {
-  rules = `{"allowances": []}`
+  rules = rules_json([])
   history = `
     {
       "tenancies": [
@@ -441,13 +355,11 @@ test "a repayment widens the table, even if the rules have no claims" with scena
     Total owed: 180.00
 
     """
-  with_files(() => {
-    expect run_on(rules, history, "--as-of 2021-07-01").stdout.contains(expected)
-  })
+  expect run_on(rules, history, "--as-of 2021-07-01").stdout.contains(expected)
 }
 
 test "a repayment before its tenancy is refused" with scenarios {
-  rules = `{"allowances": [], "claims": {}}`
+  rules = rules_json([], `"claims": {}`)
   history = `
     {
       "tenancies": [
@@ -461,10 +373,8 @@ test "a repayment before its tenancy is refused" with scenarios {
       ]
     }
     `
-  with_files(() => {
-    expect run_on(rules, history, "--as-of 2021-07-01")
-      == refusal(1, "the repayment on 2021-03-31 is before its tenancy begins")
-  })
+  expect run_on(rules, history, "--as-of 2021-07-01")
+    == refusal(1, "the repayment on 2021-03-31 is before its tenancy begins")
 }
 
 test "a complaint that isn't counted still brings the total owed, in text and JSON" with scenarios {
@@ -473,22 +383,14 @@ test "a complaint that isn't counted still brings the total owed, in text and JS
       {"tenant": "Ana", "from": "2021-01", "rent": 1000, "complaint": {"filed": "2030-01-01"}}
     ]}
     `
-  with_files(() => {
-    expect not run_command("rules history --as-of 2022-06-15 --json").stdout.contains("owed")
-    expect run_on(rules_file, history, "--as-of 2021-07-01").stdout
-      .contains("\n\nTotal overcharge: 0.00\nTotal owed: 0.00\n\n")
-    expect run_on(rules_file, history, "--as-of 2021-07-01 --json").stdout
-      .contains(`"owed":{"claims":[],"total":0.00}`)
-  })
+  expect run_on(rules_json([2, 3]), history, "--as-of 2021-07-01").stdout
+    .contains("\n\nTotal overcharge: 0.00\nTotal owed: 0.00\n\n")
+  expect run_on(rules_json([2, 3]), history, "--as-of 2021-07-01 --json").stdout
+    .contains(`"owed":{"claims":[],"total":0.00}`)
 }
 
 test "a reduction has its own column, and the rent goes back up after the repair" with scenarios {
-  rules = `
-    {
-      "allowances": [{"year": 2021, "percent": 2}, {"year": 2022, "percent": 3}],
-      "repair_days": 30
-    }
-    `
+  rules = rules_json([2, 3], `"repair_days": 30`)
   history = `
     {
       "tenancies": [{"tenant": "Ana", "from": "2020-06", "rent": 1000}],
@@ -520,19 +422,12 @@ test "a reduction has its own column, and the rent goes back up after the repair
     The base rent may rise by up to 30.60, to 1,050.60.
 
     """
-  with_files(() => {
-    expect run_on(rules, history, "--as-of 2021-09-15") == CommandResult { stdout: expected }
-  })
+  expect run_on(rules, history, "--as-of 2021-09-15") == CommandResult { stdout: expected }
 }
 
 test "a reduction leaves the surcharge and its cap alone, and a listed charge may allow for it"
     with scenarios {
-  rules = `
-    {
-      "allowances": [{"year": 2021, "percent": 2}, {"year": 2022, "percent": 3}],
-      "max_surcharge": 5
-    }
-    `
+  rules = rules_json([2, 3], `"max_surcharge": 5`)
   history = `
     {
       "tenancies": [{"tenant": "Ana", "from": "2020-06", "rent": 1000}],
@@ -569,9 +464,7 @@ test "a reduction leaves the surcharge and its cap alone, and a listed charge ma
     The base rent may rise by up to 20.00, to 1,020.00.
 
     """
-  with_files(() => {
-    expect run_on(rules, history, "--as-of 2021-08-10") == CommandResult { stdout: expected }
-  })
+  expect run_on(rules, history, "--as-of 2021-08-10") == CommandResult { stdout: expected }
 }
 
 test "several reductions add up, to at most the base rent" with scenarios {
@@ -612,18 +505,12 @@ test "several reductions add up, to at most the base rent" with scenarios {
     Next increase: none until the faults are repaired.
 
     """
-  with_files(() => {
-    expect run_on(rules_file, history, "--as-of 2021-08-31") == CommandResult { stdout: expected }
-  })
+  expect run_on(rules_json([2, 3]), history, "--as-of 2021-08-31")
+    == CommandResult { stdout: expected }
 }
 
 test "each tenant can claim the reduction of their own months" with scenarios {
-  rules = `
-    {
-      "allowances": [{"year": 2021, "percent": 2}, {"year": 2022, "percent": 3}],
-      "claims": {"look_back_months": 48, "interest": 12}
-    }
-    `
+  rules = rules_json([2, 3], `"claims": {"look_back_months": 48, "interest": 12}`)
   history = `
     {
       "tenancies": [
@@ -660,9 +547,7 @@ test "each tenant can claim the reduction of their own months" with scenarios {
     The base rent may rise by up to 50.00, to 1,050.00.
 
     """
-  with_files(() => {
-    expect run_on(rules, history, "--as-of 2021-07-15") == CommandResult { stdout: expected }
-  })
+  expect run_on(rules, history, "--as-of 2021-07-15") == CommandResult { stdout: expected }
 }
 
 test "in JSON, only a month that has a reduction shows one" with scenarios {
@@ -686,19 +571,12 @@ test "in JSON, only a month that has a reduction shows one" with scenarios {
     + `"next":{"notice":{"month":"2022-01","serve_by":"2021-12-02","base":1000.00,`
     + `"limit":{"exactly":1030.00}}}}`
     + "\n"
-  with_files(() => {
-    expect run_on(rules_file, history, "--as-of 2021-03-15 --json")
-      == CommandResult { stdout: expected }
-  })
+  expect run_on(rules_json([2, 3]), history, "--as-of 2021-03-15 --json")
+    == CommandResult { stdout: expected }
 }
 
 test "there's no Reduction column if no month has one" with scenarios {
-  rules = `
-    {
-      "allowances": [{"year": 2021, "percent": 2}, {"year": 2022, "percent": 3}],
-      "repair_days": 30
-    }
-    `
+  rules = rules_json([2, 3], `"repair_days": 30`)
   history = `
     {
       "tenancies": [{"tenant": "Ana", "from": "2020-06", "rent": 1000}],
@@ -724,9 +602,7 @@ test "there's no Reduction column if no month has one" with scenarios {
     The base rent may rise by up to 20.00, to 1,020.00.
 
     """
-  with_files(() => {
-    expect run_on(rules, history, "--as-of 2021-09-15") == CommandResult { stdout: expected }
-  })
+  expect run_on(rules, history, "--as-of 2021-09-15") == CommandResult { stdout: expected }
 }
 
 test "a negative reduction is refused" with scenarios {
@@ -736,20 +612,9 @@ test "a negative reduction is refused" with scenarios {
       "violations": [{"fault": "leak", "cited": "2021-02-10", "reduction": -100}]
     }
     `
-  with_files(() => {
-    expect run_on(rules_file, history, "--as-of 2021-09-15")
-      == refusal(1, `in the history: "violations[0].reduction": must be 0 to 100000000000`)
-  })
+  expect run_on(rules_json([2, 3]), history, "--as-of 2021-09-15")
+    == refusal(1, `in the history: "violations[0].reduction": must be 0 to 100000000000`)
 }
-
-const rules_through_2024 = `
-  {
-    "allowances": [
-      {"year": 2021, "percent": 2}, {"year": 2022, "percent": 2},
-      {"year": 2023, "percent": 2}, {"year": 2024, "percent": 2}
-    ]
-  }
-  `
 
 test "a reduction ends with its own repair, while another fault still freezes the rent"
     with scenarios {
@@ -792,10 +657,8 @@ test "a reduction ends with its own repair, while another fault still freezes th
     Next increase: none until the faults are repaired.
 
     """
-  with_files(() => {
-    expect run_on(rules_through_2024, history, "--as-of 2023-01-15")
-      == CommandResult { stdout: expected }
-  })
+  expect run_on(rules_json([2, 2, 2, 2]), history, "--as-of 2023-01-15")
+    == CommandResult { stdout: expected }
 }
 
 test "a repaired fault's reduction doesn't come back for a later tenant" with scenarios {
@@ -841,10 +704,8 @@ test "a repaired fault's reduction doesn't come back for a later tenant" with sc
     The base rent may rise by up to 80.00, to 1,080.00.
 
     """
-  with_files(() => {
-    expect run_on(rules_through_2024, history, "--as-of 2024-07-15")
-      == CommandResult { stdout: expected }
-  })
+  expect run_on(rules_json([2, 2, 2, 2]), history, "--as-of 2024-07-15")
+    == CommandResult { stdout: expected }
 }
 
 test "an improvement that's listed twice is refused" with scenarios {
@@ -857,10 +718,8 @@ test "an improvement that's listed twice is refused" with scenarios {
       ]
     }
     `
-  with_files(() => {
-    expect run_on(rules_through_2024, history, "--as-of 2021-07-15")
-      == refusal(1, `the improvement "roof" from 2021-01 is listed twice`)
-  })
+  expect run_on(rules_json([2, 2, 2, 2]), history, "--as-of 2021-07-15")
+    == refusal(1, `the improvement "roof" from 2021-01 is listed twice`)
 }
 
 test "so is a fault that's listed twice, even if only one of the two is repaired" with scenarios {
@@ -874,10 +733,8 @@ test "so is a fault that's listed twice, even if only one of the two is repaired
       ]
     }
     `
-  with_files(() => {
-    expect run_on(rules_through_2024, history, "--as-of 2021-07-15")
-      == refusal(1, `the fault "leak" cited on 2021-04-10 is listed twice`)
-  })
+  expect run_on(rules_json([2, 2, 2, 2]), history, "--as-of 2021-07-15")
+    == refusal(1, `the fault "leak" cited on 2021-04-10 is listed twice`)
 }
 
 test "a notice that's served after its tenant's last month lapses" with scenarios {
@@ -921,13 +778,9 @@ test "a notice that's served after its tenant's last month lapses" with scenario
     The base rent may rise by up to 40.00, to 1,040.00.
 
     """
-  with_files(() => {
-    expect run_on(rules_through_2024, history, "--as-of 2022-03-15")
-      == CommandResult { stdout: expected }
-  })
+  expect run_on(rules_json([2, 2, 2, 2]), history, "--as-of 2022-03-15")
+    == CommandResult { stdout: expected }
 }
-
-const rules_for_2021 = `{"allowances": [{"year": 2021, "percent": 2}]}`
 
 test "the advised notice is ruled on before its year's allowance is known" with scenarios {
   history = `
@@ -954,10 +807,8 @@ test "the advised notice is ruled on before its year's allowance is known" with 
     and perhaps by more once the allowance for 2022 is known.
 
     """
-  with_files(() => {
-    expect run_on(rules_for_2021, history, "--as-of 2021-11-15")
-      == CommandResult { stdout: expected }
-  })
+  expect run_on(rules_json([2]), history, "--as-of 2021-11-15")
+    == CommandResult { stdout: expected }
 }
 
 test "one cent more has to wait for that allowance" with scenarios {
@@ -967,19 +818,15 @@ test "one cent more has to wait for that allowance" with scenarios {
       "notices": [{"served": "2021-11-15", "effective": "2022-01", "rent": 1020.01}]
     }
     `
-  with_files(() => {
-    expect run_on(rules_for_2021, history, "--as-of 2021-11-15")
-      == refusal(1, "the rules give no allowance for 2022 (write 0 if there was none)")
-  })
+  expect run_on(rules_json([2]), history, "--as-of 2021-11-15")
+    == refusal(1, "the rules give no allowance for 2022 (write 0 if there was none)")
 }
 
 test "an allowance that a new lease will have lost isn't the one awaited" with scenarios {
-  rules = `
-    {
-      "allowances": [{"year": 2021, "percent": 2}],
-      "vacancy": {"increase": {"percent": 10}, "keeps_bank": false, "keeps_surcharges": true}
-    }
-    `
+  rules = rules_json(
+    [2],
+    `"vacancy": {"increase": {"percent": 10}, "keeps_bank": false, "keeps_surcharges": true}`,
+  )
   history = `
     {
       "tenancies": [
@@ -1006,7 +853,5 @@ test "an allowance that a new lease will have lost isn't the one awaited" with s
     and perhaps by more once the allowance for 2023 is known.
 
     """
-  with_files(() => {
-    expect run_on(rules, history, "--as-of 2021-11-15") == CommandResult { stdout: expected }
-  })
+  expect run_on(rules, history, "--as-of 2021-11-15") == CommandResult { stdout: expected }
 }
