@@ -60,3 +60,24 @@ test "so is a fault that's listed twice, even if only one of the two is repaired
   expect run_on(rules_json([2, 2, 2, 2]), history, "--as-of 2021-07-15")
     == refusal(1, `the fault "leak" cited on 2021-04-10 is listed twice`)
 }
+
+test "overlapping charges are named before a repeated fault and a renewal" with scenarios {
+  rules = rules_json([2])
+  history = `
+    {
+      "tenancies": [
+        {"tenant": "Ana", "from": "2020-06", "through": "2020-12", "rent": 1000},
+        {"tenant": "Ana", "from": "2021-01", "rent": 1000}
+      ],
+      "violations": [
+        {"fault": "leak", "cited": "2021-02-10"},
+        {"fault": "leak", "cited": "2021-02-10"}
+      ],
+      "charges": [
+        {"from": "2021-01", "through": "2021-03", "amount": 1000},
+        {"from": "2021-03", "through": "2021-04", "amount": 1010}
+      ]
+    }
+    `
+  expect run_on(rules, history, "--as-of 2021-07-15") == refusal(1, "two charges cover 2021-03")
+}

@@ -75,3 +75,32 @@ test "an allowance that a new lease will have lost isn't the one awaited" with s
     """
   expect run_on(rules, history, "--as-of 2021-11-15") == CommandResult { stdout: expected }
 }
+
+test "the advised notice loses the report if it spends what a later lease counted on"
+    with scenarios {
+  rules = rules_json([0, 2, 2], `"months_between_increases": 24`, from: 2020)
+  history = `
+    {
+      "tenancies": [
+        {"tenant": "Ana", "from": "2019-01", "through": "2022-12", "rent": 1000},
+        {"tenant": "Ben", "from": "2023-01", "rent": 1040}
+      ],
+      "notices": [{"served": "2021-04-01", "effective": "2021-06", "rent": 1020}]
+    }
+    `
+  expect run_on(rules, history, "--as-of 2021-04-15")
+    == refusal(1, "the rules give no allowance for 2023 (write 0 if there was none)")
+}
+
+test "the advised notice loses the report if the rules skip its year" with scenarios {
+  rules = `{"allowances": [{"year": 2021, "percent": 2}, {"year": 2023, "percent": 2}]}`
+  tenancies = `"tenancies": [{"tenant": "Ana", "from": "2020-06", "rent": 1000}]`
+  expect run_on(rules, "\{{tenancies}}", "--as-of 2021-11-15").stdout.contains(
+    "Next increase: 2022-01, with notice served by 2021-12-02.\n"
+      + "The base rent may rise by up to 20.00, to 1,020.00,\n"
+  )
+
+  notices = `"notices": [{"served": "2021-11-15", "effective": "2022-01", "rent": 1020}]`
+  expect run_on(rules, "\{{tenancies}, {notices}}", "--as-of 2021-11-15")
+    == refusal(1, "the rules give no allowance for 2022 (write 0 if there was none)")
+}

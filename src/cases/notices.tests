@@ -1,4 +1,4 @@
-// The command on notices that are replaced, or that lapse.
+// The command on notices that are lawful, void, replaced or lapsed.
 import json
 import server/scenarios { CommandResult }
 import ./command { rules_json, run_on }
@@ -65,4 +65,77 @@ test "a notice that's served after its tenant's last month lapses" with scenario
     """
   expect run_on(rules_json([2, 2, 2, 2]), history, "--as-of 2022-03-15")
     == CommandResult { stdout: expected }
+}
+
+test "a notice uses what hasn't expired, in rent years that begin in October" with scenarios {
+  rules = rules_json(
+    [1, 3, 2.5, 2],
+    `"year_starts_in": 10, "bank_years": 1, "max_increase": 4, "notice_days": 60`,
+  )
+  history = `
+    {
+      "tenancies": [{"tenant": "Ana", "from": "2021-06", "rent": 1000}],
+      "notices": [
+        {"served": "2023-08-15", "effective": "2023-11", "rent": 1040},
+        {"served": "2024-02-01", "effective": "2024-05", "rent": 1050}
+      ]
+    }
+    `
+  expected = """
+    From     Through  Tenant      Base  Surcharge    Lawful   Charged   Over  Banked
+    2021-06  2021-09  Ana     1,000.00       0.00  1,000.00  1,000.00   0.00   0.00%
+    2021-10  2022-09  Ana     1,000.00       0.00  1,000.00  1,000.00   0.00   1.00%
+    2022-10  2023-09  Ana     1,000.00       0.00  1,000.00  1,000.00   0.00   4.00%
+    2023-10  2023-10  Ana     1,000.00       0.00  1,000.00  1,000.00   0.00   5.50%
+    2023-11  2024-04  Ana     1,040.00       0.00  1,040.00  1,040.00   0.00   1.50%
+    2024-05  2024-06  Ana     1,040.00       0.00  1,040.00  1,050.00  10.00   1.50%
+
+    Month    By          Base     Asked  Ruling
+    2023-11  notice  1,000.00  1,040.00  lawful: uses 3.00% from 2022, 1.00% from 2023
+    2024-05  notice  1,040.00  1,050.00  void: too soon after the last increase or move-in
+
+    Year  Allowed   Used   Lost  Banked
+    2021    1.00%  0.00%  1.00%   0.00%
+    2022    3.00%  3.00%  0.00%   0.00%
+    2023    2.50%  1.00%  0.00%   1.50%
+
+    Owed to  Moved in  Amount
+    Ana      2021-06    20.00
+    Total overcharge: 20.00
+
+    Next increase: 2024-11, with notice served by 2024-09-02.
+    The base rent may rise by up to 36.40, to 1,076.40.
+
+    """
+  expect run_on(rules, history, "--as-of 2024-06-15") == CommandResult { stdout: expected }
+}
+
+test "a cap of 0 voids a rise of one cent, and leaves no next increase" with scenarios {
+  rules = rules_json([2], `"max_increase": 0`)
+  history = `
+    {
+      "tenancies": [{"tenant": "Ana", "from": "2020-06", "rent": 1000}],
+      "notices": [{"served": "2021-04-01", "effective": "2021-06", "rent": 1000.01}]
+    }
+    `
+  expected = """
+    From     Through  Tenant      Base  Surcharge    Lawful   Charged  Over  Banked
+    2020-06  2020-12  Ana     1,000.00       0.00  1,000.00  1,000.00  0.00   0.00%
+    2021-01  2021-05  Ana     1,000.00       0.00  1,000.00  1,000.00  0.00   2.00%
+    2021-06  2021-07  Ana     1,000.00       0.00  1,000.00  1,000.01  0.01   2.00%
+
+    Month    By          Base     Asked  Ruling
+    2021-06  notice  1,000.00  1,000.01  void: the most allowed was 1,000.00
+
+    Year  Allowed   Used   Lost  Banked
+    2021    2.00%  0.00%  0.00%   2.00%
+
+    Owed to  Moved in  Amount
+    Ana      2020-06     0.02
+    Total overcharge: 0.02
+
+    Next increase: none.
+
+    """
+  expect run_on(rules, history, "--as-of 2021-07-15") == CommandResult { stdout: expected }
 }
