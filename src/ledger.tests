@@ -1,19 +1,18 @@
 import ./apartment { Verdict }
-import ./history { Improvement, Notice }
+import ./history { Improvement }
 import ./rents { Demand }
 import ./rules { Allowance, Vacancy }
-import ./samples { allowing, charge, day, improvement, month, notice, tenancy, violation }
+import ./samples { allowing, ann, charge, day, improvement, month, notice, tenancy, violation }
 
 const decontrol = Vacancy { increase: :market, keeps_bank: false, keeps_surcharges: false }
-
-// Ann has paid 1,000.00 since January 2020.
-fn ann(notices: List<Notice> = []) -> History {
-  History { tenancies: [tenancy("Ann", "2020-01", 1000)], notices }
-}
 
 fn Ledger.at(self, text: Str) -> Row {
   @months.first_where(row => row.month == month(text)) else panic("no such month")
 }
+
+fn Ledger.verdicts(self) -> List<Verdict> { @rulings.map(ruling => ruling.verdict) }
+
+fn using(percent: money.Rate) -> Verdict { :lawful([bank.Draw { year: 2021, percent }]) }
 
 test "every month has a row, and skipped allowances build up" {
   ledger = replay(allowing([2, 3]), ann(), day("2022-03-15"))
@@ -328,10 +327,6 @@ test "of improvements that begin together, the smallest goes first however they'
   ledger = replay(Rules { ..allowing([]), max_surcharge: 5 }, history, day("2020-12-15"))
   expect ledger.at("2020-03").lawful == 1010 and ledger.overcharge == 0
 }
-
-fn Ledger.verdicts(self) -> List<Verdict> { @rulings.map(ruling => ruling.verdict) }
-
-fn using(percent: money.Rate) -> Verdict { :lawful([bank.Draw { year: 2021, percent }]) }
 
 test "a corrected notice replaces the earlier one, whatever either asks for" {
   (rent, used) = each<(money.Rent, money.Rate)>((1020, 2), (1040, 4))

@@ -1,7 +1,7 @@
 import ./history { Notice }
 import ./ledger
 import ./rules { Vacancy }
-import ./samples { allowing, day, month, notice, tenancy, violation }
+import ./samples { allowing, ann, day, month, notice, tenancy, violation }
 
 fn next(rules: Rules, history: History, today: Str) -> Outlook {
   ledger.replay(rules, history, day(today)).next
@@ -9,10 +9,6 @@ fn next(rules: Rules, history: History, today: Str) -> Outlook {
 
 fn by(effective: Str, serve_by: Str, base: Rent, limit: Limit) -> Outlook {
   :notice(ByNotice { month: month(effective), serve_by: day(serve_by), base, limit })
-}
-
-fn ann(through: Str? = none) -> History {
-  History { tenancies: [tenancy("Ann", "2020-01", 1000, through)] }
 }
 
 test "the next increase leaves time for notice" {
@@ -23,7 +19,7 @@ test "the next increase leaves time for notice" {
 }
 
 test "it comes a year after a lawful notice, even one that's still to take effect" {
-  history = History { ..ann(), notices: [notice("2021-03", 1010)] }
+  history = ann([notice("2021-03", 1010)])
   expect next(allowing([2, 3]), history, "2021-01-15")
     == by("2022-03", "2022-01-30", 1010, :exactly(1050.40))
 }
@@ -94,13 +90,13 @@ test "a tenant who's still to move in can't be served until then" {
 
 test "a void notice can be put right for its own month" {
   rules = Rules { ..allowing([5, 1]), bank_years: 0 }
-  history = History { ..ann(), notices: [notice("2021-12", 1100, served: "2021-10-01")] }
+  history = ann([notice("2021-12", 1100, served: "2021-10-01")])
   expect next(rules, history, "2021-10-15") == by("2021-12", "2021-11-01", 1000, :exactly(1050))
 }
 
 test "a cut uses up its month, whether it's been served or is still to be" {
   served = each("2021-01-14", "2021-01-15", "2021-01-16", "2021-01-31", "2021-03-20")
-  history = History { ..ann(), notices: [notice("2021-03", 900, served)] }
+  history = ann([notice("2021-03", 900, served)])
   expect next(allowing([2]), history, "2021-01-15")
     == by("2021-04", "2021-03-02", 900, :exactly(918))
 }
@@ -111,7 +107,7 @@ test "it comes after a lawful notice that's been served, even one that raises no
     (1000, by("2021-08", "2021-07-02", 1000, :exactly(1040))),
     (900, by("2021-08", "2021-07-02", 900, :exactly(936))),
   )
-  history = History { ..ann(), notices: [notice("2021-07", rent, served: "2021-01-15")] }
+  history = ann([notice("2021-07", rent, served: "2021-01-15")])
   expect next(allowing([4, 3, 2]), history, "2021-01-15") == expected
 }
 
@@ -121,7 +117,7 @@ test "of several that have been served, it comes after the last lawful one" {
     notice("2021-07", 1000, served: "2021-01-05"),
     notice("2021-10", 1100, served: "2021-01-12"),
   ]
-  history = History { ..ann(), notices: each([0, 1, 2], [2, 1, 0]).map(at => notices[at]) }
+  history = ann(each([0, 1, 2], [2, 1, 0]).map(at => notices[at]))
   expect next(allowing([4]), history, "2021-01-15")
     == by("2021-08", "2021-07-02", 1000, :exactly(1040))
 }
@@ -134,7 +130,7 @@ test "it skips a month whose notice is still to be served in time, but isn't hel
     ("2021-01-30", by("2021-04", "2021-03-02", 1000, :exactly(1040))),
     ("2021-01-31", by("2021-03", "2021-01-30", 1000, :exactly(1040))),
   )
-  history = History { ..ann(), notices: [notice("2021-03", 1100, served), later] }
+  history = ann([notice("2021-03", 1100, served), later])
   expect next(allowing([4, 3, 2]), history, "2021-01-15") == expected
 }
 
@@ -144,7 +140,7 @@ test "a served notice that's replaced holds nothing back, even if the new one as
     ("2021-01-16", by("2021-03", "2021-01-30", 1000, :exactly(1040))),
   )
   notices: List<Notice> = [notice("2021-07", 1040, served), notice("2021-07", 1040, "2021-01-10")]
-  expect next(allowing([4, 3]), History { ..ann(), notices }, "2021-01-15") == expected
+  expect next(allowing([4, 3]), ann(notices), "2021-01-15") == expected
 }
 
 test "what a replaced or late notice asked for is still saved for the next increase" {
@@ -152,7 +148,7 @@ test "what a replaced or late notice asked for is still saved for the next incre
     [notice("2021-01", 1040, "2020-11-01"), notice("2021-01", 1020, "2020-11-15")],
     [notice("2021-01", 1020, "2020-11-01"), notice("2021-01", 1040, "2020-12-03")],
   )
-  expect next(allowing([4, 3, 2]), History { ..ann(), notices }, "2021-03-15")
+  expect next(allowing([4, 3, 2]), ann(notices), "2021-03-15")
     == by("2022-01", "2021-12-02", 1020, :exactly(1071))
 }
 
@@ -161,7 +157,7 @@ test "a cut that a void notice replaced doesn't lower the next increase in its m
     notice("2021-03", 900, "2021-01-05"),
     notice("2021-03", 1100, "2021-01-10"),
   ]
-  expect next(allowing([4]), History { ..ann(), notices }, "2021-01-15")
+  expect next(allowing([4]), ann(notices), "2021-01-15")
     == by("2021-03", "2021-01-30", 1000, :exactly(1040))
 }
 
@@ -171,7 +167,7 @@ test "a notice for a tenant who's still to move in takes its month only if it bi
     ("2021-03-31", by("2021-06", "2021-04-02", 1000, :exactly(1020))),
     ("2021-04-01", by("2021-07", "2021-05-02", 1000, :exactly(1020))),
   )
-  var history = History { ..ann(through: "2021-01"), notices: [notice("2021-06", 1100, served)] }
+  var history = ann([notice("2021-06", 1100, served)], through: "2021-01")
   history.tenancies.push(tenancy("Bo", "2021-04", 1000))
   expect next(rules, history, "2021-01-15") == expected
 }

@@ -6,18 +6,52 @@ import ./history { History, Notice, Repayment, Tenancy, Violation }
 import ./ledger { Ledger }
 import ./money { Money, Rate }
 import ./monthly { Row }
-import ./outlook { Limit }
+import ./outlook { ByNotice, Limit }
 import ./rents { Ruling }
 import ./rules { Allowance, Rules }
 import ./worlds { Days, Dispute, Few, MonthIndex, World }
 
 fn World.replay(self, history: History) -> Ledger { ledger.replay(@rules(), history, @today()) }
 
+fn with_notice(history: History, notice: Notice) -> History {
+  History { ..history, notices: history.notices + [notice] }
+}
+
+fn with_lease(history: History, from: YearMonth, rent: Money) -> History {
+  History { ..history, tenancies: history.tenancies + [Tenancy { tenant: "new", from, rent }] }
+}
+
+fn highest(limit: Limit) -> Money? {
+  match limit {
+    :exactly(rent) => rent
+    :at_least(known) => known.rent
+    :market => none
+  }
+}
+
+// The notice that a report advises: for the highest rent, and served on the last day.
+fn advised(next: ByNotice) -> Notice {
+  rent = highest(next.limit) else panic("a notice always has a limit")
+  Notice { served: next.serve_by, effective: next.month, rent }
+}
+
+// The first day on which a notice for this month can be served on its tenant.
+fn World.first_day_to_serve(self, month: YearMonth) -> Date {
+  history = @history()
+  tenancy = history.tenancy_in(month) else panic("that month has a tenant")
+  max(@today(), tenancy.from.first_day())
+}
+
 // Each notice, with the ruling on it. The rulings on notices come in this order.
 fn ruled_notices(history: History, result: Ledger) -> List<(Notice, Ruling)> {
   in_order = history.notices.sorted_by(notice => (notice.effective, notice.served))
   rulings = result.rulings.filter(ruling => ruling.demand is :notice)
   List.filled_by(in_order.size, at => (in_order[at], rulings[at]))
+}
+
+fn is_upheld(notice: Notice, history: History, result: Ledger) -> Bool {
+  ruled_notices(history, result)
+    .any(((ruled, ruling)) => ruled == notice and ruling.verdict is :lawful(_))
 }
 
 // The lawful notices that have been served, with their rulings.
@@ -132,39 +166,26 @@ fn World.is_raised(self, history: History, month: YearMonth, rent: Money, unknow
 }
 
 fn World.may_notice(self, served: Date, month: YearMonth, rent: Money, unknown: Rate = 0) -> Bool {
-  var history = @history()
-  history.notices.push(Notice { served, effective: month, rent })
+  history = with_notice(@history(), Notice { served, effective: month, rent })
   @is_raised(history, month, rent, unknown)
 }
 
 fn World.may_lease(self, month: YearMonth, rent: Money, unknown: Rate = 0) -> Bool {
-  var history = @history()
-  history.tenancies.push(Tenancy { tenant: "new", from: month, rent })
-  @is_raised(history, month, rent, unknown)
+  @is_raised(with_lease(@history(), month, rent), month, rent, unknown)
 }
 
 // A month's base rent, if one more notice for it is served as soon as it can be.
 fn World.base_with_notice(self, month: YearMonth, rent: Money) -> Money {
-  var history = @history()
-  tenancy = history.tenancy_in(month) else panic("that month has a tenant")
-  served = max(@today(), tenancy.from.first_day())
-  history.notices.push(Notice { served, effective: month, rent })
+  notice = Notice { served: @first_day_to_serve(month), effective: month, rent }
+  history = with_notice(@history(), notice)
   months = ledger.replay(@rules_through(month, unknown: 0), history, month.first_day()).months
   months[months.size - 1].base
-}
-
-fn highest(limit: Limit) -> Money? {
-  match limit {
-    :exactly(rent) => rent
-    :at_least(known) => known.rent
-    :market => none
-  }
 }
 
 test "the next increase would be lawful, and one cent more wouldn't be" (world: World) {
   match world.replay(world.history()).next {
     :notice(next) => {
-      rent = highest(next.limit) else panic("a notice always has a limit")
+      rent = advised(next).rent
       a_day_late = next.serve_by.plus_days(1) else panic("that's near 2020")
       expect next.serve_by >= world.today()
       expect world.may_notice(next.serve_by, next.month, rent) == (rent > next.base)
@@ -188,35 +209,28 @@ test "serving it in time is lawful, and leaves each served notice's ruling as it
   world: World,
   is_prompt: Bool,
 ) {
-  var history = world.history()
-  before = world.replay(history)
+  before = world.replay(world.history())
   :notice(next) = before.next else return
-  standing = world.standing(history, before)
+  var notice = advised(next)
+  if is_prompt { notice.served = world.first_day_to_serve(next.month) }
 
-  tenancy = history.tenancy_in(next.month) else panic("that month has a tenant")
-  served = if is_prompt { max(world.today(), tenancy.from.first_day()) } else { next.serve_by }
-  rent = highest(next.limit) else panic("a notice always has a limit")
-  advised = Notice { served, effective: next.month, rent }
-  history.notices.push(advised)
+  history = with_notice(world.history(), notice)
   after = ledger.replay(world.rules_through(next.month, unknown: 0), history, world.today())
+  expect is_upheld(notice, history, after)
+
   ruled = ruled_notices(history, after)
-  expect ruled.any(((notice, ruling)) => notice == advised and ruling.verdict is :lawful(_))
-  expect standing.all(pair => ruled.has(pair))
+  expect world.standing(world.history(), before).all(pair => ruled.has(pair))
 }
 
 test "entering it as a notice gives a report, with no more allowances than before" (drawn: World) {
   world = World { ..drawn, known: :begun }
-  var history = world.history()
-  :notice(next) = world.replay(history).next else return
+  :notice(next) = world.replay(world.history()).next else return
 
   // A later rent may have counted on the same savings.
-  if history.last_demand() is some(last) and last > next.month { return }
+  if world.history().last_demand() is some(last) and last > next.month { return }
 
-  rent = highest(next.limit) else panic("a notice always has a limit")
-  advised = Notice { served: next.serve_by, effective: next.month, rent }
-  history.notices.push(advised)
-  expect ruled_notices(history, world.replay(history))
-    .any(((notice, ruling)) => notice == advised and ruling.verdict is :lawful(_))
+  history = with_notice(world.history(), advised(next))
+  expect is_upheld(advised(next), history, world.replay(history))
 }
 
 test "an exact limit holds whatever the unknown allowances are, and a floor stays lawful" (
@@ -240,18 +254,15 @@ test "an exact limit holds whatever the unknown allowances are, and a floor stay
 }
 
 test "a floor can be beaten if the allowance that it awaits is large" (world: World) {
-  var history = world.history()
-  (month, known) = match world.replay(history).next {
+  (history, month, known) = match world.replay(world.history()).next {
     :notice(next) => {
       :at_least(floor) = next.limit else return
-      rent = floor.rent + 0.01
-      history.notices.push(Notice { served: next.serve_by, effective: next.month, rent })
-      (next.month, floor)
+      notice = Notice { ..advised(next), rent: floor.rent + 0.01 }
+      (with_notice(world.history(), notice), next.month, floor)
     }
     :lease(next) => {
       :at_least(floor) = next.limit else return
-      history.tenancies.push(Tenancy { tenant: "new", from: next.month, rent: floor.rent + 0.01 })
-      (next.month, floor)
+      (with_lease(world.history(), next.month, floor.rent + 0.01), next.month, floor)
     }
     :frozen | :no_month => return
   }
@@ -364,7 +375,6 @@ test "a notice that's served after I've left never changes my rent or what I'm o
       rent: worlds.rent(rent),
     }
 
-    expect dispute.share_of(mine, History { ..history, notices: history.notices + [late] })
-      == dispute.share_of(mine, history)
+    expect dispute.share_of(mine, with_notice(history, late)) == dispute.share_of(mine, history)
   }
 }

@@ -1,6 +1,6 @@
 // Short ways to write the tests' values.
 import time { Date, YearMonth }
-import ./history { Charge, Improvement, Notice, Repayment, Tenancy, Violation }
+import ./history { Charge, History, Improvement, Notice, Repayment, Tenancy, Violation }
 import ./money { Amount, Rate, Rent }
 import ./rules { Allowance, Rules }
 
@@ -17,6 +17,11 @@ pub fn allowing(percents: [Rate]) -> Rules {
 
 pub fn tenancy(tenant: Str, from: Str, rent: Rent, through: Str? = none) -> Tenancy {
   Tenancy { tenant, from: month(from), through: through.map(last => month(last)), rent }
+}
+
+// Ann has paid 1,000.00 since January 2020.
+pub fn ann(notices: List<Notice> = [], through: Str? = none) -> History {
+  History { tenancies: [tenancy("Ann", "2020-01", 1000, through)], notices }
 }
 
 // A notice that was served in good time, unless a day is given.
