@@ -31,7 +31,7 @@ test "a repayment pays the oldest months first" {
     == [(month("2021-02"), 80), (month("2021-03"), 100)]
 }
 
-test "one that's dated after the as-of day isn't counted" {
+test "a repayment that's dated after the as-of day isn't counted" {
   tenant = ana([repayment("2021-07-02", 120)])
   result = claim_on("2021-07-01", tenant, [over("2021-01", "2021-03")])
   expect result.repaid == 0 and result.owed == 300
@@ -62,7 +62,7 @@ test "a tenancy that begins after the as-of day has no claim yet" {
   expect owed_on("2021-07-31", History { tenancies: [first, later] }).claims.is_empty()
 }
 
-test "nothing is worked out unless it's asked for" {
+test "no claim is worked out without claim rules, a complaint or a repayment" {
   history = History { tenancies: [ana()], charges: [over("2021-01", "2021-03")] }
   expect ledger.replay(allowing([]), history, day("2021-07-01")).owed is none
 }

@@ -31,7 +31,7 @@ test "a tenancy that follows straight on from the same tenant's is a renewal" {
   expect History { tenancies }.check() fails :renewal(YearMonth { year: 2021, month: 1 })
 }
 
-test "it isn't one after a vacant month or another tenant, or if the name differs at all" {
+test "a tenancy isn't a renewal after a vacant month or another tenant, or under another name" {
   ann = tenancy("Ann", "2020-01", 1000, "2020-12")
   back = tenancy("Ann", "2021-02", 2000)
   later = each<List<Tenancy>>(
@@ -118,7 +118,7 @@ test "an improvement is listed twice if its work and month repeat, whatever else
   expect history.check() fails :improvement_twice("roof", YearMonth { year: 2020, month: 2 })
 }
 
-test "so is a violation, if its fault and day repeat" {
+test "a violation is listed twice if its fault and day repeat, whatever else differs" {
   var history = History { tenancies: [tenancy("Ann", "2020-01", 800)] }
   history.violations = [
     violation("2020-02-10"),
@@ -132,7 +132,7 @@ test "so is a violation, if its fault and day repeat" {
   expect history.check() fails :violation_twice("no heat", Date { year: 2020, month: 2, day: 10 })
 }
 
-test "either is named before a renewal" {
+test "a violation that's listed twice is named before a renewal" {
   history = History {
     tenancies: [tenancy("Ann", "2020-01", 800, "2020-12"), tenancy("Ann", "2021-01", 800)],
     violations: [violation("2020-02-10"), violation("2020-02-10")],
@@ -190,7 +190,7 @@ test "a repayment can't be before its own tenancy's first month, but may be afte
   })
 }
 
-test "nor can a complaint" {
+test "a complaint can't be before its own tenancy's first month, but may be after its last" {
   var ann = tenancy("Ann", "2021-04", 800, "2021-05")
   ann.complaint = Complaint { filed: day(each("2021-04-01", "2030-01-01")) }
   History { tenancies: [ann] }.check()

@@ -87,7 +87,7 @@ test "a notice lapses when its tenant leaves" {
   expect ledger.at("2022-06").charged == 1000
 }
 
-test "it binds if it's served by the tenant's last day, and lapses later, even if they're back" {
+test "a notice that's served after the tenant's last day lapses, even if they've come back" {
   (served, verdict, lawful) = each<(Str, Verdict, Money)>(
     ("2020-04-30", :lawful([]), 900),
     ("2020-05-01", :void(:no_tenant), 1000),
@@ -139,7 +139,7 @@ test "a year that's still to come needs no allowance, and what's saved pays for 
   expect ledger.verdicts() == [using(1)]
 }
 
-test "nor does a notice in it that's void for anything but its size" {
+test "a notice that's void for anything but its size needs no allowance that's still to come" {
   history = History {
     ..ann([
       notice("2022-01", 2000, served: "2021-10-01"),
@@ -155,7 +155,7 @@ test "nor does a notice in it that's void for anything but its size" {
     == [:void(:replaced), using(2), :void(:too_soon), :void(:short_notice), :void(:frozen)]
 }
 
-test "a rent in it that's over its limit names the first missing year, even if it's over the cap" {
+test "a rent over its limit in a year to come names the first missing year, even over the cap" {
   rules = Rules { ..allowing([2, 0]), max_increase: each<money.Rate?>(none, 2) }
   by_lease = History {
     tenancies: [tenancy("Ann", "2020-01", 1000, "2024-12"), tenancy("Bo", "2025-01", 1020.01)],
@@ -165,7 +165,7 @@ test "a rent in it that's over its limit names the first missing year, even if i
   expect replay(rules, history, day("2021-11-15")) fails Unanswerable.no_allowance(2023)
 }
 
-test "one that's over its limit before that year begins is just void" {
+test "a rent that's over its limit before the first missing year begins is just void" {
   history = ann([notice("2021-12", 1020.01), notice("2022-01", 1020)])
   expect replay(allowing([2]), history, day("2021-11-15")).verdicts()
     == [:void(:over_limit(1020)), using(2)]
@@ -249,7 +249,7 @@ test "a repair puts the rent back up, even while another fault freezes it" {
   expect ledger.overcharge == overcharge
 }
 
-test "after that repair, the surcharge and a cut still count in full" {
+test "once a reduction ends in a freeze, the surcharge and a cut still count in full" {
   history = History {
     ..ann([notice("2020-05", 900)]),
     improvements: [improvement("2020-01", total: 150, monthly: 50)],
@@ -341,7 +341,7 @@ test "a corrected notice replaces the earlier one, whatever either asks for" {
   expect ledger.overcharge == 0
 }
 
-test "of two on one day the later in the list counts, and if it's void the other stays replaced" {
+test "of two notices served on one day, the later in the list replaces the other, even if void" {
   history = ann([notice("2021-01", 1020, "2020-11-01"), notice("2021-01", 1050, "2020-11-01")])
   ledger = replay(allowing([4]), history, day("2021-03-15"))
   expect ledger.verdicts() == [:void(:replaced), :void(:over_limit(1040))]

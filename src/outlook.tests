@@ -18,13 +18,13 @@ test "the next increase leaves time for notice" {
     == by("2021-04", "2021-03-02", 1000, :exactly(1020))
 }
 
-test "it comes a year after a lawful notice, even one that's still to take effect" {
+test "the next increase comes a year after a lawful notice, even one still to take effect" {
   history = ann([notice("2021-03", 1010)])
   expect next(allowing([2, 3]), history, "2021-01-15")
     == by("2022-03", "2022-01-30", 1010, :exactly(1050.40))
 }
 
-test "with an empty bank, it waits for an allowance" {
+test "with an empty bank, the next increase waits for an allowance" {
   expect next(allowing([0, 3]), ann(), "2021-01-15")
     == by("2022-01", "2021-12-02", 1000, :exactly(1030))
 }
@@ -34,7 +34,7 @@ test "until a year's allowance is known, the limit is only a floor" {
     == by("2022-01", "2021-12-02", 1000, :at_least(Provisional { rent: 1020, awaits: 2022 }))
 }
 
-test "a freeze puts it off until the repair" {
+test "a freeze puts the next increase off until the repair" {
   var history = History { ..ann(), violations: [violation("2021-01-10")] }
   expect next(allowing([2]), history, "2021-01-15") == :frozen
 
@@ -53,7 +53,7 @@ test "an increase may come between one freeze and another that's still to begin"
   expect next(rules, history, "2021-01-15") == by("2021-03", "2021-01-30", 1000, :exactly(1020))
 }
 
-test "if the tenant leaves first, the vacancy rules set it" {
+test "if the tenant leaves first, the vacancy rules set the next increase" {
   var rules = allowing([2])
   rules.vacancy = Vacancy { increase: :percent(10), keeps_bank: true, keeps_surcharges: true }
   expect next(rules, ann(through: "2021-02"), "2021-01-15")
@@ -76,7 +76,7 @@ test "a lease's limit awaits an unknown allowance only if the bank is kept" {
     == :lease(ByLease { month: month("2022-01"), base: 1000, limit: :exactly(1100) })
 }
 
-test "the search ends with the calendar" {
+test "the search for the next increase ends with the calendar" {
   expect next(Rules { ..allowing([2]), notice_days: Int.max_value() }, ann(), "2021-01-15")
     == :no_month
 }
@@ -101,7 +101,7 @@ test "a cut uses up its month, whether it's been served or is still to be" {
     == by("2021-04", "2021-03-02", 900, :exactly(918))
 }
 
-test "it comes after a lawful notice that's been served, even one that raises nothing" {
+test "the next increase comes after a served lawful notice, even one that raises nothing" {
   (rent, expected) = each<(Rent, Outlook)>(
     (1040, by("2022-07", "2022-06-01", 1040, :exactly(1071.20))),
     (1000, by("2021-08", "2021-07-02", 1000, :exactly(1040))),
@@ -111,7 +111,7 @@ test "it comes after a lawful notice that's been served, even one that raises no
   expect next(allowing([4, 3, 2]), history, "2021-01-15") == expected
 }
 
-test "of several that have been served, it comes after the last lawful one" {
+test "the next increase comes after the last of several lawful notices that have been served" {
   notices = [
     notice("2021-05", 1000, served: "2021-01-10"),
     notice("2021-07", 1000, served: "2021-01-05"),
@@ -122,7 +122,7 @@ test "of several that have been served, it comes after the last lawful one" {
     == by("2021-08", "2021-07-02", 1000, :exactly(1040))
 }
 
-test "it skips a month whose notice is still to be served in time, but isn't held back by one" {
+test "a notice still to be served in time takes its month, but doesn't block an earlier one" {
   later = notice("2021-07", 1040, served: "2021-05-01")
   (served, expected) = each(
     ("2021-01-15", by("2021-03", "2021-01-30", 1000, :exactly(1040))),
@@ -172,7 +172,7 @@ test "a notice for a tenant who's still to move in takes its month only if it bi
   expect next(rules, history, "2021-01-15") == expected
 }
 
-test "a later lease doesn't hold it back, even if a lapsed notice shares its month" {
+test "a later lease doesn't delay the next increase, even if a lapsed notice shares its month" {
   var history = ann(through: "2021-06")
   history.tenancies.push(tenancy("Bo", "2021-07", 1040))
   history.notices.push(notice("2021-07", 1000, served: "2021-01-10"))
@@ -185,7 +185,7 @@ test "a limit that's at the cap doesn't await an allowance" {
     == by("2022-01", "2021-12-02", 1000, :exactly(1040))
 }
 
-test "nor does the limit of a lease that's too soon to use the bank" {
+test "the limit of a lease that's too soon to use the bank doesn't await an allowance" {
   var rules = allowing([2])
   rules.vacancy = Vacancy { increase: :percent(10), keeps_bank: true, keeps_surcharges: true }
   history = History { tenancies: [tenancy("Ann", "2021-06", 1000, "2021-12")] }

@@ -77,7 +77,9 @@ test "void notices make no difference to any lawful rent or the bank" (world: Wo
     == before.months.map(row => (row.base, row.lawful, row.banked))
 }
 
-test "nor to the next increase, unless they're still to be served in time" (world: World) {
+test "void notices don't change the next increase, unless they're still to be served in time" (
+  world: World,
+) {
   history = world.history()
   before = world.replay(history)
   notices = ruled_notices(history, before)
@@ -205,7 +207,7 @@ test "the next increase would be lawful, and one cent more wouldn't be" (world: 
   }
 }
 
-test "serving it in time is lawful, and leaves each served notice's ruling as it was" (
+test "the advised notice is lawful, and leaves each served lawful notice's ruling as it was" (
   world: World,
   is_prompt: Bool,
 ) {
@@ -222,7 +224,9 @@ test "serving it in time is lawful, and leaves each served notice's ruling as it
   expect world.standing(world.history(), before).all(pair => ruled.has(pair))
 }
 
-test "entering it as a notice gives a report, with no more allowances than before" (drawn: World) {
+test "entering the advised notice gives a report, with no more allowances than before" (
+  drawn: World,
+) {
   world = World { ..drawn, known: :begun }
   :notice(next) = world.replay(world.history()).next else return
 

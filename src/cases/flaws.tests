@@ -46,7 +46,8 @@ test "an improvement that's listed twice is refused" with scenarios {
     == refusal(1, `the improvement "roof" from 2021-01 is listed twice`)
 }
 
-test "so is a fault that's listed twice, even if only one of the two is repaired" with scenarios {
+test "a fault that's listed twice is refused, even if only one of the two is repaired"
+    with scenarios {
   history = `
     {
       "tenancies": [{"tenant": "Ana", "from": "2020-06", "rent": 1000}],

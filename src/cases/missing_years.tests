@@ -31,7 +31,7 @@ test "the advised notice is ruled on before its year's allowance is known" with 
     == CommandResult { stdout: expected }
 }
 
-test "one cent more has to wait for that allowance" with scenarios {
+test "a cent more than the advised notice has to wait for its year's allowance" with scenarios {
   history = `
     {
       "tenancies": [{"tenant": "Ana", "from": "2020-06", "rent": 1000}],
