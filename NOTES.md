@@ -39,16 +39,15 @@ These are the finer points that README.md leaves out.
 - Saved allowances don't compound. They're added up, and the sum applies to the lawful base rent.
   Limits are rounded down to the cent.
 - An increase uses the oldest allowances first. It's rounded up to 0.01%, and the rest stays saved.
-- All of an excessive increase is void, even for one cent over, and it uses no allowance.
+  A void one uses none.
 
 ### Notices and leases
 - A notice that doesn't raise the lawful base needs no notice period, and doesn't restart the wait.
   A cut lowers the base, so going back up is an increase like any other.
-- A notice lapses, whatever it asks for, if its month is vacant, or if it was served before the
-  first month or after the last month of the tenancy that it's for. Any other notice binds its
-  month's tenant.
-- Only a binding notice replaces others, whatever either asks for, and it's ruled on as if they had
-  never been served. They stay replaced even if it's void. No notice replaces a lease.
+- A notice binds a tenant if it's served on any day of their months, for one of their months. Any
+  other notice lapses, even one that doesn't raise the rent.
+- A notice replaces others whatever either asks for, and is ruled on as if they had never been
+  served. They stay replaced even if it's void. No notice replaces a lease.
 - A void ruling gives the first of these reasons that applies: lapsed, replaced, frozen, too little
   notice, too soon, and over the limit.
 - A lapsed or replaced notice doesn't restart the wait, and isn't taken to have been charged.
@@ -105,9 +104,8 @@ These are the finer points that README.md leaves out.
   served in time, or a late one that would take the whole increase back.
 - Nothing else holds it back: not a void notice that's been served, nor one whose correction is
   still to come, a later lease, or a notice that's still to be served for a later month.
-- If an allowance that the rules don't give yet could raise its limit, what the bank alone allows is
-  given as a floor, even if that's a rise of 0.00. An allowance that will have expired, or been lost
-  at a new lease, isn't awaited.
+- While it awaits an allowance, what the bank alone allows is given as a floor, even if that's a
+  rise of 0.00. An allowance that will have expired, or been lost at a new lease, isn't awaited.
 
 ### Refusals
 - A history with several flaws is refused for the first of these, whatever the as-of day:

@@ -1,8 +1,9 @@
 // What `ledger.replay` is proved to do, with a function for each subject. Their terms are defined
 // in audit/. `first` is always the history's first tenancy.
 //
-// The promises that compare two replays are proved in proofs/independence.stet and
-// proofs/foresight.stet, or tested in promises.tests.
+// The claims on `ledger.replay` itself say when it fails, and those on `History.check` say which
+// flaws are refused. The promises that compare two replays are proved in proofs/independence.stet
+// and proofs/foresight.stet, or tested in promises.tests.
 import time { Date, YearMonth }
 import ./audit { as_of, last_month_ruled }
 import ./calendar { month_number }
