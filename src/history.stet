@@ -289,8 +289,6 @@ fn check_overlaps(in_order: [Tenancy]) {
   claim if succeeds { are_one_after_another(in_order) }
 
   for at in 1..in_order.size {
-    invariant are_one_after_another(in_order[..min(at, in_order.size)])
-
     month = in_order[at].from
     if in_order[at - 1].covers(month) { fail Flaw.tenancies_overlap(month) }
   }

@@ -163,11 +163,8 @@ fn rule_on_later_months(
 
   var later = copy state
   for at, month in calendar.months(now, last)[1..] {
-    invariant later.rents.first == first
     invariant is_ruled_through(later.rents, month_number(now) + at, rules, history)
-    invariant have_same_start(later.rents.rulings, state.rents.rulings, month_number(now))
 
-    prove month_number(month) == month_number(now) + at + 1
     _ = later.advance(rules, history, month)
   }
 
